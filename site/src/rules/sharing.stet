@@ -1,0 +1,63 @@
+// How the canal's remaining room is shared out among the districts.
+import ./land { District }
+import ./water { Volume }
+
+pub type ByDistrict = List<Volume> where it.size == land.district_count
+
+pub fn zeros() -> ByDistrict { List.filled(land.district_count, 0) }
+
+// A volume of water for each district's homes, and another for its fields.
+pub data Portions { homes: ByDistrict = zeros(), fields: ByDistrict = zeros() }
+
+// Who may use the canal's `room` between now and the next low tide.
+pub type Plan {
+  pub readonly room: Volume,
+  pub readonly needs: Portions,
+  pub readonly shares: Portions,
+}
+  // Nobody is given more than they need.
+  claim every d: District {
+    @shares.homes[d] <= @needs.homes[d] and @shares.fields[d] <= @needs.fields[d]
+  }
+  // No more is given out than there is, and none is held back while anyone needs it.
+  claim @shares.homes.sum() + @shares.fields.sum()
+    == min(@room, @needs.homes.sum() + @needs.fields.sum())
+  // No field gets anything unless the homes of every district have all that they need.
+  claim if @shares.fields.sum() > 0 { @shares.homes == @needs.homes }
+
+pub fn Plan.new(room: Volume, needs: Portions) -> Plan {
+  claim result.room == room and result.needs == needs
+
+  homes = divide(room, needs.homes)
+  fields = divide(room - homes.sum(), needs.fields)
+  Plan { room, needs, shares: Portions { homes, fields } }
+}
+
+// Gives everyone what they need if there's enough, and otherwise the same fraction of it.
+fn divide(room: Volume, needs: [Volume]) -> List<Volume> {
+  claim result.size == needs.size and result.sum() == min(room, needs.sum())
+  claim every k in 0..needs.size { result[k] <= needs[k] }
+  claim if room >= needs.sum() { result == needs }
+
+  // When there isn't enough, each share is less than one unit from its exact fraction.
+  claim if room < needs.sum() {
+    every k in 0..needs.size {
+      (result[k] * needs.sum() - room * needs[k]).abs() < needs.sum()
+    }
+  }
+
+  total = needs.sum()
+  if room >= total { return needs }
+
+  // What's lost in rounding one share down is carried to the next, so that none goes unused.
+  var shares = List<Volume>(), carry = 0
+  for at, need in needs {
+    invariant 0 <= carry < total and shares.sum() * total + carry == room * needs[..at].sum()
+
+    due = room * need + carry
+    shares.push(due / total)
+    carry = due % total
+  }
+
+  shares
+}
