@@ -1,0 +1,92 @@
+// Where water can go, which is worked out afresh whenever the works change.
+import ./land { District, Plot }
+import ./works { Works }
+
+// Ditches that are joined on one terrace, so that their water finds one level. Its pumps are listed
+// first. It `is_drained` if they lead, stage by stage, to the canal.
+pub data Reach { plots: List<Plot>, district: District, is_drained: Bool }
+
+// A plot's drain, which runs under the ground to a ditch that's `distance` plots away.
+pub data Drain { plot: Plot, ditch: Plot, distance: Int, is_drained: Bool }
+
+// For each plot of ditch that has a way to a pump, `downstream` has the next plot on that way.
+pub data Network {
+  reaches: List<Reach>,
+  drains: List<Drain>,
+  canal_pumps: List<Plot>,
+  stage_pumps: List<Plot>,
+  downstream: Map<Plot, Plot>,
+}
+
+pub fn Network.new(works: Works) -> Network {
+  pumps = land.lowland.filter(plot => works.at(plot) == :pump)
+  canal_pumps = pumps.filter(pump => land.depth(pump) == 1)
+  stage_pumps = pumps.filter(pump => land.depth(pump) > 1 and works.at(outfall(pump)).is_channel())
+  reaches = find_reaches(works)
+  var downstream = Map<Plot, Plot>()
+  for plot, trail in explore(canal_pumps + stage_pumps, plot => works.at(plot).is_channel()) {
+    if trail.distance > 0 { downstream[plot] = trail.back }
+  }
+
+  Network { reaches, drains: find_drains(works, reaches), canal_pumps, stage_pumps, downstream }
+}
+
+// The plot that a pump lifts its water to.
+pub fn outfall(pump: Plot) -> Plot { pump - land.columns }
+
+// Higher reaches come first, so each can tell whether the one that it feeds is drained.
+fn find_reaches(works: Works) -> List<Reach> {
+  var reaches = List<Reach>(), seen = Set<Plot>(), drained = Set<Plot>()
+  for start in land.lowland.sorted_by(land.depth) {
+    if seen.has(start) or not works.at(start).is_channel() { continue }
+    plots = explore([start], plot => works.at(plot).is_channel()).keys()
+    pumps = plots.filter(plot => works.at(plot) == :pump)
+    is_drained = pumps.any(pump => land.depth(pump) == 1 or drained.has(outfall(pump)))
+    for plot in plots {
+      seen.add(plot)
+      if is_drained { drained.add(plot) }
+    }
+
+    reaches.push(Reach {
+      plots: pumps + plots.filter(plot => not pumps.has(plot)),
+      district: land.district(start),
+      is_drained,
+    })
+  }
+
+  reaches
+}
+
+// A plot drains to the nearest ditch on its terrace that leads to the canal. Only if there's no
+// such ditch does it use a dead end.
+fn find_drains(works: Works, reaches: [Reach]) -> List<Drain> {
+  to_canal = explore(reaches.filter(it => it.is_drained).flat_map(it => it.plots), _ => true)
+  to_any = explore(reaches.flat_map(reach => reach.plots), _ => true)
+  land.lowland.filter(plot => not works.at(plot).is_channel()).filter_map(plot => {
+    trail = try (if to_canal.has(plot) { to_canal.get(plot) } else { to_any.get(plot) })
+    Drain { plot, ditch: trail.start, distance: trail.distance, is_drained: to_canal.has(plot) }
+  })
+}
+
+// The shortest way to a plot from one of the starts. `back` is the plot before it on that way.
+data Trail { start: Plot, back: Plot, distance: Int }
+
+// Searches outward from the starts, without leaving their terraces.
+fn explore(starts: [Plot], can_enter: fn(Plot) -> Bool) -> Map<Plot, Trail> {
+  var trails = Map<Plot, Trail>(), waiting = Deque<(Plot, Trail)>()
+  for start in starts {
+    waiting.push_back((start, Trail { start, back: start, distance: 0 }))
+  }
+
+  while waiting.pop_front() is some((plot, trail)) {
+    if trails.has(plot) { continue }
+    trails[plot] = trail
+    for next in land.neighbors(plot) {
+      if land.depth(next) == land.depth(plot) and can_enter(next) {
+        waiting.push_back((next, Trail { ..trail, back: plot, distance: trail.distance + 1 }))
+      }
+    }
+  }
+
+  trails
+}

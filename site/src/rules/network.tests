@@ -1,0 +1,45 @@
+import ./helpers { at }
+
+fn drain_of(works: Works, plot: Plot) -> Drain? {
+  Network(works).drains.first_where(drain => drain.plot == plot)
+}
+
+test "at first, everything drains but the lower terraces of Nieuwland" {
+  works = Works.first()
+  network = Network(works)
+  for plot in land.lowland.filter(plot => not works.at(plot).is_channel()) {
+    is_left_out = land.district(plot) == 4 and land.depth(plot) > 1
+    expect network.drains.any(drain => drain.plot == plot and drain.is_drained) != is_left_out
+  }
+}
+
+test "the deepest land needs every stage of its pumps" {
+  y = each(6, 9, 13)
+  var works = Works.first()
+  expect drain_of(works, at(17, 15))?.is_drained == true
+  works.build(at(20, y), :ditch)
+  expect drain_of(works, at(17, 15))?.is_drained == false
+}
+
+test "a pump with no ditch above it has nowhere to lift to" {
+  var works = Works()
+  works.build(at(3, 13), :pump)
+  expect Network(works).stage_pumps.is_empty()
+  works.build(at(3, 12), :ditch)
+  expect Network(works).stage_pumps == [at(3, 13)]
+}
+
+test "a plot passes a dead end by, for a ditch that leads somewhere" {
+  var works = Works()
+  works.build(at(0, 9), :ditch)
+  expect drain_of(works, at(0, 8))?.ditch == at(0, 9)
+  works.build(at(3, 6), :pump)
+  expect drain_of(works, at(0, 8))
+    == Drain { plot: at(0, 8), ditch: at(3, 6), distance: 5, is_drained: true }
+}
+
+test "a ditch runs toward its pump" {
+  downstream = Network(Works.first()).downstream
+  expect downstream.get(at(1, 9)) == at(2, 9) and downstream.get(at(3, 7)) == at(3, 6)
+  expect downstream.get(at(3, 6)) is none
+}
