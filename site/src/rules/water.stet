@@ -83,7 +83,7 @@ pub fn Water.lift_to_ditch(edit self, from: Plot, ditch: Plot, most: Volume) -> 
 pub fn Water.lift_to_canal(edit self, from: Plot, most: Volume) -> Volume {
   claim result == min(min(most, old @plots[from]), canal_brim - old @canal)
   claim @canal == old @canal + result and @plots[from] == old @plots[from] - result
-  claim every plot: Plot { @plots[plot] <= (old @plots)[plot] }
+  claim every other: Plot { other == from or @plots[other] == (old @plots)[other] }
   claim @sea == old @sea and @fallen == old @fallen
 
   amount = min(min(most, @plots[from]), @canal_room())

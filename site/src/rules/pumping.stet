@@ -1,0 +1,74 @@
+// A minute's work of the pumps. Each function adds what a pump lifts to its plot's entry in
+// `moved`.
+import ./land { District, Plot }
+import ./network
+import ./sharing { ByDistrict, Plan }
+import ./tide
+import ./water { Volume, Water, ditch_brim }
+
+pub const pump_per_minute = 60
+
+// How much a district may lift into the canal this minute. Homes take their share at once. While
+// the sluice is shut, a share that's too small for the fields is spread over the time to the next
+// low tide. Otherwise the room would go to whoever had the most pumps.
+fn allowance(plan: Plan, district: District, minute: Size) -> Volume {
+  claim 0 <= result - plan.shares.homes[district] <= plan.shares.fields[district]
+  claim plan.shares.fields[district] == 0 or result > plan.shares.homes[district]
+
+  (homes, fields) = (plan.shares.homes[district], plan.shares.fields[district])
+  is_rationed = fields < plan.needs.fields[district] and not tide.is_low(minute)
+  homes + if is_rationed { fields.ceil_div(tide.minutes_to_next_low(minute)) } else { fields }
+}
+
+// Returns how much each district lifted.
+pub fn run_canal_pumps(
+  edit water: Water,
+  pumps: [Plot],
+  plan: Plan,
+  minute: Size,
+  edit moved: List<Volume>,
+) -> ByDistrict {
+  proved require plan.room <= water.canal_room()
+  claim water.canal == old water.canal + result.sum()
+  claim water.fallen == old water.fallen and water.sea == old water.sea
+  claim every d: District { result[d] <= plan.shares.homes[d] + plan.shares.fields[d] }
+
+  // No field ever takes room that a home needs. If any district lifted more than its homes asked
+  // for, the canal can still hold all that every home has left to lift.
+  claim if any d: District { result[d] > plan.needs.homes[d] } {
+    water.canal_room()
+      >= range_list(0, land.district_count).sum(d => max(plan.needs.homes[d] - result[d], 0))
+  }
+
+  // While the homes need all of the room, a district that has no home in danger lifts nothing.
+  claim if plan.needs.homes.sum() >= plan.room {
+    every plot: Plot {
+      plan.needs.homes[land.district(plot)] > 0 or water.plots[plot] == (old water.plots)[plot]
+    }
+  }
+
+  var lifted = sharing.zeros()
+  for pump in pumps {
+    district = land.district(pump)
+    allowed = allowance(plan, district, minute) - lifted[district]
+    amount = water.lift_to_canal(pump, min(allowed, pump_per_minute))
+    lifted[district] += amount
+    moved[pump] += amount
+  }
+
+  lifted
+}
+
+pub fn run_stage_pumps(edit water: Water, pumps: [Plot], edit moved: List<Volume>) {
+  // No pump raises a ditch above its brim, however many of them feed it.
+  claim every plot: Plot {
+    water.plots[plot] <= max((old water.plots)[plot], ditch_brim)
+  }
+
+  claim water.canal == old water.canal and water.sea == old water.sea
+  claim water.fallen == old water.fallen
+
+  for pump in pumps {
+    moved[pump] += water.lift_to_ditch(pump, network.outfall(pump), pump_per_minute)
+  }
+}
