@@ -1,0 +1,54 @@
+import ./helpers { at }
+import ./works { Works }
+
+const dry = Forecast { plots: List.filled(land.plot_count, 0) }
+
+fn plan_for(puddles: [(Plot, Int)], forecast: Forecast = dry, minute: Size = 300) -> Plan {
+  var water = Water()
+  for (plot, amount) in puddles { water.rain_on_land(plot, amount) }
+  plan(water, Network(Works.first()), forecast, minute)
+}
+
+// These are a home, a ditch and a field in Oudedorp.
+fn village(on_home: Int) -> List<(Plot, Int)> {
+  [(at(8, 7), on_home), (at(11, 8), 30), (at(8, 13), 700)]
+}
+
+test "a home that's only damp is drained with the fields" {
+  expect plan_for(village(249)).needs == Portions { fields: [0, 979, 0, 0, 0] }
+}
+
+test "a threatened home asks for its own water and the ditches', but not for the fields'" {
+  expect plan_for(village(250)).needs
+    == Portions { homes: [0, 280, 0, 0, 0], fields: [0, 700, 0, 0, 0] }
+}
+
+test "rain that's still to come threatens a dry home, and takes up room in the canal" {
+  var forecast = Forecast { ..dry, canal: 8000 }
+  forecast.plots[at(8, 7)] = 600
+  made = plan_for([], forecast: forecast)
+  expect (made.needs.homes, made.room) == ([0, 600, 0, 0, 0], 40_000)
+}
+
+test "no room is kept for more than the pumps can lift before low tide" {
+  expect plan_for(village(900), minute: tide.period - 5).needs
+    == Portions { homes: [0, 600, 0, 0, 0] }
+}
+
+test "land with no way to the canal asks for nothing" {
+  expect plan_for([(at(38, 17), 5000)]).needs == Portions {}
+}
+
+test "fields hold their water back while their own district's homes are threatened" {
+  field = Drain { plot: at(8, 13), ditch: at(8, 15), distance: 2, is_drained: true }
+  needs = plan_for(village(250)).needs
+  expect ditch_limit(Plan(280, needs), field, false) == 0
+  expect ditch_limit(Plan(281, needs), field, false) == 200
+  expect ditch_limit(plan_for(village(0)), field, false) == 400
+}
+
+test "inlets open for a threatened home or a short share, and not otherwise" {
+  expect opens_inlets(plan_for(village(250)), 1)
+  expect opens_inlets(Plan(729, plan_for(village(0)).needs), 1)
+  expect not opens_inlets(Plan(730, plan_for(village(0)).needs), 1)
+}
