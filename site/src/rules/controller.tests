@@ -27,7 +27,7 @@ test "rain that's still to come threatens a dry home, and takes up room in the c
   var forecast = Forecast { ..dry, canal: 8000 }
   forecast.plots[at(8, 7)] = 600
   made = plan_for([], forecast: forecast)
-  expect (made.needs.homes, made.room) == ([0, 600, 0, 0, 0], 40_000)
+  expect (made.needs.homes, made.room) == ([0, 600, 0, 0, 0], 28_000)
 }
 
 test "no room is kept for more than the pumps can lift before low tide" {

@@ -6,12 +6,12 @@ import ./water { Volume, Water, ditch_brim }
 import ./works { Works }
 
 // Heights are given as the volume that fills a plot that high.
-const terrace_height = 6000
+const terrace_height = 10_000
 const furrow_height = 150
 const bank_height = 500
-pub const meadow_brim = 2500
+pub const meadow_brim = 5000
 
-const inlet_per_minute = 20
+const inlet_per_minute = 30
 
 // ## Over the ground
 

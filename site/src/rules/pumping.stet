@@ -20,6 +20,16 @@ fn allowance(plan: Plan, district: District, minute: Size) -> Volume {
   homes + if is_rationed { fields.ceil_div(tide.minutes_to_next_low(minute)) } else { fields }
 }
 
+// No field takes room that a home needs. If any district has lifted more than its homes asked for,
+// the canal can still hold all that every district's homes have left to lift.
+pub spec fn keeps_room_for_homes(needs: ByDistrict, lifted: ByDistrict, room_left: Volume) -> Bool {
+  if any d: District { lifted[d] > needs[d] } {
+    room_left >= range_list(0, land.district_count).sum(d => max(needs[d] - lifted[d], 0))
+  } else {
+    true
+  }
+}
+
 // Returns how much each district lifted.
 pub fn run_canal_pumps(
   edit water: Water,
@@ -33,12 +43,7 @@ pub fn run_canal_pumps(
   claim water.fallen == old water.fallen and water.sea == old water.sea
   claim every d: District { result[d] <= plan.shares.homes[d] + plan.shares.fields[d] }
 
-  // No field ever takes room that a home needs. If any district lifted more than its homes asked
-  // for, the canal can still hold all that every home has left to lift.
-  claim if any d: District { result[d] > plan.needs.homes[d] } {
-    water.canal_room()
-      >= range_list(0, land.district_count).sum(d => max(plan.needs.homes[d] - result[d], 0))
-  }
+  claim keeps_room_for_homes(plan.needs.homes, result, water.canal_room())
 
   // While the homes need all of the room, a district that has no home in danger lifts nothing.
   claim if plan.needs.homes.sum() >= plan.room {

@@ -3,7 +3,7 @@
 import ./land { Plot }
 import ./tide
 
-pub const canal_brim = 48_000
+pub const canal_brim = 36_000
 pub const ditch_brim = 400
 pub const sluice_per_minute = 420
 

@@ -5,15 +5,15 @@ import ./water { Volume, Water }
 
 // `peak` is how much falls on a plot in a minute at the storm's heart, and `radius` is in plots.
 pub table Force | label: Str   | peak: F32 | radius: F32 {
-  shower        | "Shower"     | 2.5       | 3.6
-  gale          | "Gale"       | 4.5       | 4.8
-  cloudburst    | "Cloudburst" | 9.0       | 5.6
+  shower        | "Shower"     | 3.5       | 3.6
+  gale          | "Gale"       | 6.0       | 4.8
+  cloudburst    | "Cloudburst" | 12.0      | 5.6
 }
 
 const gathering_minutes: F32 = 20
 const fading_minutes: F32 = 120
 const minutes_after_release = 260
-const calm_minutes = 1500
+const calm_minutes = 600
 
 // `at` is measured in plots from the northwest corner, and `wind` in plots a minute.
 pub data Storm { at: Vec2, wind: Vec2, force: Force, age: Int = 0, minutes_left: Int }
@@ -44,7 +44,7 @@ fn Storm.each_wet_plot(self, f: fn(Plot, F32)) {
   }
 }
 
-// With `is_wild`, a new storm blows in from the west a day or so after the last has gone.
+// With `is_wild`, a new storm blows in from the west ten hours after the last has gone.
 pub type Weather {
   pub readonly storm: Storm? = none,
   pub readonly is_held: Bool = false,

@@ -15,8 +15,8 @@ test "a held storm stays put, and rains hardest at its heart" {
   weather.hold(vec2(20.5, 12.5), :cloudburst)
   _ = rain_for(edit weather, 1000)
   water = rain_for(edit weather, 100)
-  expect water.plots[at(20, 12)] == 900
-  expect 0 < water.plots[at(20, 17)] < 250 and water.plots[at(20, 18)] == 0
+  expect water.plots[at(20, 12)] == 1200
+  expect 0 < water.plots[at(20, 17)] < 300 and water.plots[at(20, 18)] == 0
 }
 
 test "rain on the sea, the canal and the dikes is all counted" {

@@ -1,0 +1,69 @@
+// The whole of the rules, a minute at a time.
+import ./controller
+import ./flow
+import ./land { Plot }
+import ./network { Network }
+import ./pumping
+import ./sharing { ByDistrict, Plan, Portions }
+import ./silt { Silt }
+import ./tide
+import ./water { Volume, Water }
+import ./weather { Weather }
+import ./works { Work, Works }
+
+// `moved` is all that has ever passed through each plot's pump or drain, and `lifted` is what each
+// district lifted into the canal in the last minute.
+pub type Polder {
+  pub readonly minute: Size = 0,
+  pub readonly water: Water = Water(),
+  pub readonly works: Works,
+  pub readonly network: Network,
+  pub weather: Weather = Weather(),
+  pub readonly plan: Plan = Plan(0, Portions {}),
+  pub readonly silt: Silt = Silt(),
+  pub readonly moved: List<Volume> = List.filled(land.plot_count, 0),
+  pub readonly lifted: ByDistrict = sharing.zeros(),
+  pub readonly released: Volume = 0,
+}
+
+pub fn Polder.new(works: Works) -> Polder { Polder { works, network: Network(works) } }
+
+// Building moves no water. A ditch that's filled in leaves its water standing on the plot.
+pub fn Polder.build(edit self, plot: Plot, work: Work) {
+  claim identical(@water, old @water)
+
+  if @works.at(plot) == work { return }
+  @works.build(plot, work)
+  @network = Network(@works)
+}
+
+pub fn Polder.step(edit self) {
+  // Whenever a district has lifted more than its homes need, the canal is left with room for all
+  // that every home has still to lift.
+  claim pumping.keeps_room_for_homes(@plan.needs.homes, @lifted, @water.canal_room())
+
+  @minute += 1
+  @weather.step()
+  @weather.rain(edit @water, @minute)
+  @released = @water.work_sluice(@minute)
+  flow.spread(edit @water, @works)
+  @run_drains()
+  for reach in @network.reaches { flow.level(edit @water, reach) }
+
+  forecast = @weather.forecast(tide.minutes_to_next_low(@minute))
+  @plan = controller.plan(@water, @network, forecast, @minute)
+  @lifted = pumping.run_canal_pumps(edit @water, @network.canal_pumps, @plan, @minute, edit @moved)
+  pumping.run_stage_pumps(edit @water, @network.stage_pumps, edit @moved)
+  @silt.settle(@water, @works, @minute)
+}
+
+// The drains and inlets are set by the last minute's plan.
+fn Polder.run_drains(edit self) {
+  for drain in @network.drains {
+    limit = controller.ditch_limit(@plan, drain, @works.at(drain.plot) == :flood_meadow)
+    @moved[drain.plot] += flow.run_drain(edit @water, drain, limit, @minute)
+    if controller.opens_inlets(@plan, land.district(drain.plot)) {
+      _ = flow.run_inlet(edit @water, @works, drain)
+    }
+  }
+}

@@ -1,0 +1,120 @@
+import shading { vec2 }
+import ./helpers { at }
+import ./water { canal_brim }
+import ./weather { Force }
+
+fn calm_polder() -> Polder {
+  var polder = Polder(Works.first())
+  polder.weather.is_wild = false
+  polder
+}
+
+fn run_for(edit polder: Polder, minutes: Int) {
+  for _ in 0..minutes { polder.step() }
+}
+
+fn pour(edit polder: Polder, x: F32, y: F32, minutes: Int) {
+  polder.weather.hold(vec2(x, y), :cloudburst)
+  run_for(edit polder, minutes)
+  polder.weather.release()
+}
+
+fn water_in(polder: Polder, district: Int) -> Int {
+  land.lowland.filter(plot => land.district(plot) == district).sum(plot => polder.water.plots[plot])
+}
+
+test "rain on the deepest land is lifted through three stages, and all reaches the sea" {
+  var polder = calm_polder()
+  pour(edit polder, 18, 17, 60)
+  run_for(edit polder, 6 * tide.period)
+  (bottom, middle, top) =
+    (polder.moved[at(20, 13)], polder.moved[at(20, 9)], polder.moved[at(20, 6)])
+  expect 0 < bottom < middle <= top
+  expect polder.water.sea == polder.water.fallen
+}
+
+test "Nieuwland's lake stays until the player builds the missing stages" {
+  var polder = calm_polder()
+  pour(edit polder, 37, 17, 100)
+  run_for(edit polder, 3 * tide.period)
+  expect water_in(polder, 4) > 20_000
+
+  for y in 10..=17 {
+    polder.build(at(36, y), if y == 10 or y == 14 { :pump } else { :ditch })
+  }
+
+  run_for(edit polder, 6 * tide.period)
+  expect water_in(polder, 4) == 0
+}
+
+test "with the village threatened, the tulips' pump waits, and the tulips take the silt" {
+  var polder = calm_polder()
+  run_for(edit polder, tide.low_minutes)
+  pour(edit polder, 3, 10, 150)
+  expect polder.lifted[0] > 0
+
+  pour(edit polder, 12, 9, 150)
+  before = polder.moved[at(3, 6)]
+  run_for(edit polder, 30)
+  expect polder.moved[at(3, 6)] == before and polder.silt.is_stained(at(1, 10))
+}
+
+test "flood meadows fill up, and leave less water in every home of their district" {
+  var plain = calm_polder(), marked = calm_polder()
+  for x in 8..=15 {
+    if x != 11 and x != 12 { marked.build(at(x, 6), :flood_meadow) }
+  }
+
+  pour(edit plain, 12, 9, 150)
+  pour(edit marked, 12, 9, 150)
+  run_for(edit plain, 250)
+  run_for(edit marked, 250)
+  expect marked.water.plots[at(9, 6)] >= flow.meadow_brim > plain.water.plots[at(9, 6)] * 3
+  for home in land.lowland.filter(plot => land.cover(plot) == :home and land.district(plot) == 1) {
+    expect marked.water.plots[home] < plain.water.plots[home] - 50
+  }
+}
+
+type Move = build(Plot, Work) | hold(Plot, Force) | release | wait(u8)
+
+// This watches the water itself, and not the controller's own figures.
+fn step_and_check(edit polder: Polder) {
+  (water_before, moved_before) = (copy polder.water, copy polder.moved)
+  polder.step()
+  after = polder.water
+  expect after.fallen == after.plots.sum() + after.canal + after.sea and after.canal <= canal_brim
+  expect tide.is_low(polder.minute) or after.canal >= water_before.canal
+
+  // A district without homes, like Tulpwaard, only lifts if the canal can take the homes' water
+  // too.
+  forecast = polder.weather.forecast(tide.minutes_to_next_low(polder.minute))
+  tulip_pumps = polder.network.canal_pumps.filter(pump => land.district(pump) == 0)
+  if tulip_pumps.any(pump => polder.moved[pump] > moved_before[pump]) {
+    threatened = polder.network.drains.filter(
+      drain => drain.is_drained and controller.is_threatened(drain.plot, after, forecast)
+    )
+    could_lift = pumping.pump_per_minute * (tide.minutes_to_next_low(polder.minute) - 2)
+    expect after.canal_room() >= min(threatened.sum(drain => after.plots[drain.plot]), could_lift)
+  }
+}
+
+test "the rules hold whatever the player does" (moves: List<Move>) {
+  set_time_limit(120s)
+  var polder = Polder(Works.first())
+  for move in moves[..min(moves.size, 10)] {
+    match move {
+      :build(plot, work) => polder.build(plot, work) catch _ {}
+      :hold(plot, force) =>
+        polder.weather.hold(vec2(F32(land.column(plot)), F32(land.row(plot))), force)
+      :release => polder.weather.release()
+      :wait(minutes) => for _ in 0..minutes { step_and_check(edit polder) }
+    }
+  }
+}
+
+test "the rules hold through a week of wild weather" {
+  set_time_limit(120s)
+  var polder = Polder(Works.first())
+  for _ in 0..7 * 24 * 60 { step_and_check(edit polder) }
+  expect polder.water.sea > polder.water.fallen * 3 / 4
+}
