@@ -1,0 +1,35 @@
+// Helpers for the page's tests, which find things by their place in the picture.
+import test_tabs { BrowserTab, TestColor, css, open_blank_tab, wait }
+
+// Opens the page with a GPU that draws nothing until `look` is called, which is much quicker.
+pub fn open_world() -> BrowserTab {
+  tab = open_blank_tab()
+  tab.add_gpu()
+  tab.resize(828, 760)
+  tab.set_frame_rate(5)
+  tab.visit("/")
+  tab.set_gpu_drawing(false)
+  wait(200ms)
+  tab
+}
+
+pub fn look(tab: BrowserTab) {
+  tab.set_gpu_drawing(true)
+  wait(400ms)
+  tab.set_gpu_drawing(false)
+}
+
+// In that window a plot is 20 pixels wide, and the picture ends 21.5 plots down.
+pub fn on_canvas(tab: BrowserTab, x: F64, y: F64) -> (F64, F64) {
+  ((x + 0.7) * 20, tab.bounding_box(css("canvas")).height - (21.5 - y) * 20)
+}
+
+pub fn color(tab: BrowserTab, x: F64, y: F64) -> TestColor {
+  (left, top) = on_canvas(tab, x, y)
+  tab.color_at(css("canvas"), left, top)
+}
+
+pub fn is_blue(c: TestColor) -> Bool { c.b > c.r + 30 and c.b > c.g - 10 }
+pub fn is_green(c: TestColor) -> Bool { c.g > c.r + 15 and c.g > c.b + 25 }
+pub fn is_red(c: TestColor) -> Bool { c.r > c.g + 35 and c.r > c.b + 35 }
+pub fn is_sandy(c: TestColor) -> Bool { c.r >= c.g and c.g > c.b + 15 and c.g > 70 }
