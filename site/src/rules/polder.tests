@@ -61,8 +61,8 @@ test "with the village threatened, the tulips' pump waits, and the tulips take t
 
 test "flood meadows fill up, and leave less water in every home of their district" {
   var plain = calm_polder(), marked = calm_polder()
-  for x in 8..=15 {
-    if x != 11 and x != 12 { marked.build(at(x, 6), :flood_meadow) }
+  for (x, y) in [(8, 6), (9, 6), (13, 6), (14, 6), (15, 6), (8, 8)] {
+    marked.build(at(x, y), :flood_meadow)
   }
 
   pour(edit plain, 12, 9, 150)

@@ -3,7 +3,7 @@ import ./sharing { Portions }
 import ./water { canal_brim }
 
 const field_pump = 6 * land.columns + 3
-const village_pump = 6 * land.columns + 11
+const village_pump = 6 * land.columns + 12
 
 // Runs both pumps for a minute, with 100 minutes to go until low tide unless it says otherwise.
 fn lifted(room: Volume, needs: Portions, minute: Size = tide.period - 100) -> ByDistrict {

@@ -77,8 +77,8 @@ pub fn Weather.step(edit self) {
 }
 
 fn Weather.blow_in(edit self) {
-  seed = @storm_count * 4
-  (start, end) = (vec2(-5, 6 + random(seed) * 10), vec2(45, 6 + random(seed + 1) * 10))
+  seed = @storm_count * 2 + 2
+  (start, end) = (vec2(-5, 8 + random(seed) * 8), vec2(45, 8 + random(seed + 1) * 8))
   force: Force = if @storm_count % 3 == 1 { :shower } else { :gale }
   minutes = 1100
   @storm = Storm { at: start, wind: (end - start) / F32(minutes), force, minutes_left: minutes }

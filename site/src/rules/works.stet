@@ -56,8 +56,8 @@ const first_works_map = """
   ........................................
   ........................................
   ........................................
-  ...P.......PP.......P......P.......P....
-  ...+.......++.......+......+.......+....
+  ...P......P+P.......P......P.......P....
+  ...+.......+........+......+.......+....
   ...+.......+........+......+.......+....
   .+++++..++++++++....P......++++..++++...
   ...+.......+........+......+............

@@ -1,7 +1,7 @@
 // What covers the land: grass, crops, the villages' yards and the roads along the dikes.
 import shading { Rgb, Vec2, floor, fract, noise, sin, smoothstep, srgb, vec2 }
 import ./picture
-import ./shapes { disc, scatter, stripes }
+import ./shapes { disc, parcel, scatter, stripes }
 import ./sky { Sky }
 import ./tiles { Tile }
 
@@ -14,6 +14,7 @@ const pale_cabbage = srgb(0x9fd6a4)
 const red_cabbage = srgb(0x8a62a8)
 const straw = srgb(0xecc860)
 const ripe_straw = srgb(0xd39f3c)
+const cobbles = srgb(0xb9b8b0)
 const paving = srgb(0xd8c5a0)
 
 const tulip_colors: [Rgb; 6] = [
@@ -34,23 +35,16 @@ pub fn grass(at: Vec2) -> Rgb {
 pub fn color(tile: Tile, at: Vec2, sky: Sky) -> Rgb {
   if tile.cover == :dike { return dike(at, sky) }
   verge = meadow(at, sky) * (1.06 - tile.depth * 0.07)
-  if tile.cover == :meadow { return verge }
+  if tile.cover == :meadow or tile.work != :nothing { return verge }
 
   crop = match tile.cover {
     :tulips => tulips(at, tile.seed, sky)
     :wheat => wheat(at, tile.seed, sky)
     :cabbages => cabbages(at, tile.seed, sky)
-    else => paving * (0.9 + noise(at * 14) * 0.16)
+    else => cobbles * (0.85 + noise(at * 16) * 0.3)
   }
 
-  sky.paint(verge, crop, parcel_outline(tile, at))
-}
-
-// A parcel stops a little short of each side on which it doesn't go on.
-pub fn parcel_outline(tile: Tile, at: Vec2) -> F32 {
-  (x, y) = (fract(at.x), fract(at.y))
-  0.07
-    - min(min(y + tile.joins.x, 1 - x + tile.joins.y), min(1 - y + tile.joins.z, x + tile.joins.w))
+  sky.paint(verge, crop, parcel(at, tile.joins) + 0.07)
 }
 
 fn meadow(at: Vec2, sky: Sky) -> Rgb {

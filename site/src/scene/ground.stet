@@ -2,6 +2,7 @@
 import shading { Rgb, Vec2, floor, fract, noise, smoothstep, srgb, vec2 }
 import ./coast
 import ./fields
+import ./floods
 import ./picture { wall_height }
 import ./shapes { scatter, stripes }
 import ./sky { Sky }
@@ -32,7 +33,9 @@ pub fn color_at(at: Vec2, tiles: Tiles, sky: Sky) -> Rgb {
   match tile.cover {
     :sea => coast.sea(at, sky)
     :canal => coast.canal(at, sky)
-    else => fields.color(tile, on_map, sky) * shelter(tile, on_map, tiles)
+    :dike => fields.color(tile, on_map, sky)
+    else => floods.over(fields.color(tile, on_map, sky), tile, on_map, tiles, sky)
+      * shelter(tile, on_map, tiles)
   }
 }
 

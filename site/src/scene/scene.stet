@@ -24,7 +24,7 @@ pub fn Scene.draw(self, canvas: HTMLCanvasElement, polder: Polder, camera: Camer
     canal: F32(polder.water.canal) / F32(water.canal_brim),
   }
 
-  tiles = Tiles()
+  tiles = Tiles(polder)
   frame.render_to_screen(black, (edit pass) => {
     pass.camera = camera
     pass.fill(pixel => ground.color_at(pixel.position_2d(), tiles, sky))
