@@ -1,5 +1,8 @@
 import test_tabs { open_tab, wait }
-import ./tab { color, is_blue, is_green, is_red, is_sandy, look, open_world }
+import ./tab {
+  color, colors_in, count_in, is_alarm, is_white, is_blue, is_green, is_red, is_sandy, look,
+  open_world,
+}
 
 with test_tabs
 
@@ -30,4 +33,28 @@ test "a flood covers a meadow, and leaves silt where it stood" {
   wait(60s)
   look(page)
   expect is_sandy(color(page, 5.5, 14.7)) and is_green(color(page, 25.6, 7.1))
+}
+
+test "a threatened home is marked, and the sluice shows red until the tide is low" {
+  set_time_limit(3m)
+  page = open_world()
+  wait(5s)
+  look(page)
+  expect is_red(color(page, 34.35, 8.7)) and is_red(color(page, 21.02, 3.67))
+  expect count_in(page, (22.3, 14.9), (22.7, 15.9), is_alarm) > 0
+  expect count_in(page, (38.3, 8.7), (38.7, 9.7), is_alarm) == 0
+  wait(20s)
+  look(page)
+  expect is_green(color(page, 21.02, 3.67))
+}
+
+test "a mill's sails turn while it has water to lift, and stand still while it has none" {
+  set_time_limit(3m)
+  page = open_world()
+  sails = [(2.2, 13.2), (34.2, 5.6)]
+  look(page)
+  before = sails.map(((x, y)) => colors_in(page, (x, y + 0.4), (x + 0.5, y + 0.9)).map(is_white))
+  look(page)
+  after = sails.map(((x, y)) => colors_in(page, (x, y + 0.4), (x + 0.5, y + 0.9)).map(is_white))
+  expect before[0] != after[0] and before[1] == after[1] and after[1].has(true)
 }

@@ -25,10 +25,11 @@ pub fn advance(seconds: F64) {
   @unspent += seconds * minutes_a_second
   while @unspent >= 1 {
     @polder.step()
+    @scene.follow(@polder)
     @unspent -= 1
   }
 
-  @scene.step(seconds)
+  @scene.animate(seconds)
 }
 
 pub fn draw(canvas: HTMLCanvasElement) {

@@ -29,6 +29,27 @@ pub fn color(tab: BrowserTab, x: F64, y: F64) -> TestColor {
   tab.color_at(css("canvas"), left, top)
 }
 
+// A grid of 25 colors, from one corner of a rectangle to the other.
+pub fn colors_in(tab: BrowserTab, from: (F64, F64), to: (F64, F64)) -> List<TestColor> {
+  (left, top) = on_canvas(tab, from.0, from.1)
+  (across, down) = ((to.0 - from.0) * 5, (to.1 - from.1) * 5)
+  List.filled_by(
+    25,
+    k => tab.color_at(css("canvas"), left + F64(k % 5) * across, top + F64(k / 5) * down),
+  )
+}
+
+pub fn count_in(
+  tab: BrowserTab,
+  from: (F64, F64),
+  to: (F64, F64),
+  matches: fn(TestColor) -> Bool,
+) -> Int {
+  colors_in(tab, from, to).count(matches)
+}
+
+pub fn is_white(c: TestColor) -> Bool { min(c.r, min(c.g, c.b)) > 190 }
+pub fn is_alarm(c: TestColor) -> Bool { c.r > 240 and c.g < 170 and c.b < 170 }
 pub fn is_blue(c: TestColor) -> Bool { c.b > c.r + 30 and c.b > c.g - 10 }
 pub fn is_green(c: TestColor) -> Bool { c.g > c.r + 15 and c.g > c.b + 25 }
 pub fn is_red(c: TestColor) -> Bool { c.r > c.g + 35 and c.r > c.b + 35 }

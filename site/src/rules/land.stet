@@ -94,6 +94,7 @@ const depths: List<Depth> = symbols(depth_map).map(read_depth)
 
 // The plots that lie below the canal, where rain collects.
 pub const lowland: List<Plot> = all_plots().filter(plot => depth(plot) > 0)
+pub const homes: List<Plot> = lowland.filter(plot => cover(plot) == :home)
 
 pub fn all_plots() -> List<Plot> { List.filled_by(plot_count, plot => plot) }
 

@@ -8,7 +8,7 @@ import ./sharing { ByDistrict, Plan, Portions }
 import ./silt { Silt }
 import ./tide
 import ./water { Volume, Water }
-import ./weather { Weather }
+import ./weather { Forecast, Weather }
 import ./works { Work, Works }
 
 // `moved` is all that has ever passed through each plot's pump or drain, and `lifted` is what each
@@ -19,6 +19,7 @@ pub type Polder {
   pub readonly works: Works,
   pub readonly network: Network,
   pub weather: Weather = Weather(),
+  pub readonly forecast: Forecast = Weather().forecast(0),
   pub readonly plan: Plan = Plan(0, Portions {}),
   pub readonly silt: Silt = Silt(),
   pub readonly moved: List<Volume> = List.filled(land.plot_count, 0),
@@ -50,8 +51,8 @@ pub fn Polder.step(edit self) {
   @run_drains()
   for reach in @network.reaches { flow.level(edit @water, reach) }
 
-  forecast = @weather.forecast(tide.minutes_to_next_low(@minute))
-  @plan = controller.plan(@water, @network, forecast, @minute)
+  @forecast = @weather.forecast(tide.minutes_to_next_low(@minute))
+  @plan = controller.plan(@water, @network, @forecast, @minute)
   @lifted = pumping.run_canal_pumps(edit @water, @network.canal_pumps, @plan, @minute, edit @moved)
   pumping.run_stage_pumps(edit @water, @network.stage_pumps, edit @moved)
   @silt.settle(@water, @works, @minute)

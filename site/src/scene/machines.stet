@@ -1,0 +1,56 @@
+// The moving parts of the mills and the sluice, which follow what the water really does.
+import math { tau }
+import shading { mix, modulo, random, vec2 }
+import ../rules/land { Plot }
+import ../rules/polder { Polder }
+import ../rules/pumping { pump_per_minute }
+import ../rules/tide
+import ./picture
+import ./props { Prop }
+
+// `pace` is 1.0 when the pump runs flat out, and `lifted` is its total when it was last looked at.
+data Mill { turn: F32, pace: F32 = 0, lifted: Int }
+
+pub type Machines { mills: Map<Plot, Mill> = Map(), gates_open: F32 = 0 }
+
+pub fn Machines.new() -> Machines { Machines {} }
+
+// Call this after each of the polder's minutes.
+pub fn Machines.follow(edit self, polder: Polder) {
+  @mills.retain((plot, _) => polder.works.at(plot) == :pump)
+  for plot in pumps(polder) {
+    lifted = polder.moved[plot]
+    edit mill = @mills.get_or_insert(plot, Mill { turn: random(plot), lifted })
+    mill.pace = mix(mill.pace, F32(lifted - mill.lifted) / F32(pump_per_minute), 0.15)
+    mill.lifted = lifted
+  }
+
+  @gates_open = mix(@gates_open, if tide.is_low(polder.minute) { 1 } else { 0 }, 0.2)
+}
+
+// The square root lets a pump that's only trickling still be seen to turn.
+pub fn Machines.turn(edit self, seconds: F32) {
+  for _, edit mill in @mills {
+    mill.turn = modulo(mill.turn + mill.pace.sqrt() * seconds * 4, tau)
+  }
+}
+
+fn pumps(polder: Polder) -> List<Plot> {
+  land.lowland.filter(plot => polder.works.at(plot) == :pump)
+}
+
+pub fn Machines.add_props(self, edit props: List<Prop>, polder: Polder) {
+  props.push(Prop { kind: :sluice, foot: vec2(picture.sluice_x, 4.3), amount: @gates_open })
+  for plot in pumps(polder) {
+    mill = @mills.get(plot) else Mill { turn: random(plot), lifted: 0 }
+    is_waiting = mill.pace < 0.004 and polder.water.plots[plot] >= pump_per_minute
+    middle = picture.middle_of(plot)
+    props.push(Prop { kind: :screw, foot: middle - vec2(0, 0.25), amount: mill.turn })
+    props.push(Prop {
+      kind: :mill,
+      foot: middle + vec2(-0.6, 0.2),
+      amount: mill.turn,
+      sign: if is_waiting { 1 } else { 0 },
+    })
+  }
+}

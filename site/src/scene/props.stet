@@ -1,0 +1,39 @@
+// The things that stand on the land. Each is cut out of one quad by its shader.
+import shading { Quad, Rgba, Vec2, vec2, white }
+import ./buildings
+import ./ink { Ink }
+import ./sky { Sky }
+
+// `reach` is how far it spreads to each side of its foot, and `height` how far above.
+pub table Kind | reach: F32 | height: F32 {
+  house        | 0.75       | 1.45
+  mill         | 0.95       | 1.95
+  screw        | 0.25       | 1.15
+  sluice       | 1.4        | 1.55
+}
+
+// What `amount` and `sign` mean depends on the kind.
+pub data Prop { kind: Kind, foot: Vec2, seed: F32 = 0, amount: F32 = 0, sign: F32 = 0 }
+
+const below_foot: F32 = 0.25
+
+pub fn Prop.quad(self) -> Quad {
+  Quad {
+    center: @foot + vec2(0, (below_foot - @kind.height) / 2),
+    across: vec2(@kind.reach, 0),
+    down: vec2(0, (below_foot + @kind.height) / 2),
+  }
+}
+
+pub fn Prop.color_at(self, in_picture: Vec2, sky: Sky) -> Rgba {
+  at = in_picture - @foot
+  var ink = Ink(sky.pixel)
+  match @kind {
+    :house => buildings.house(edit ink, at, @seed, @amount, @sign, sky.time)
+    :mill => buildings.mill(edit ink, at, @amount, @sign)
+    :screw => buildings.screw(edit ink, at, @amount)
+    :sluice => buildings.sluice(edit ink, at, @amount, sky.time)
+  }
+
+  ink.under(white)
+}
