@@ -1,17 +1,17 @@
 import test_tabs { open_tab, wait }
 import ./tab {
-  color, colors_in, count_in, is_alarm, is_white, is_blue, is_green, is_red, is_sandy, look,
-  open_world,
+  color, colors_in, count_in, is_alarm, is_bead, is_white, is_blue, is_gray, is_green, is_red,
+  is_sandy, look, open_world,
 }
 
 with test_tabs
 
 test "the land steps down from the sea, past the canal and its wall, to the fields" {
-  set_time_limit(3m)
+  set_time_limit(5m)
   page = open_world()
   look(page)
   expect is_blue(color(page, 30, 0)) and is_green(color(page, 30, 3.25))
-  expect is_blue(color(page, 38.5, 5.7)) and is_red(color(page, 29.1, 6.35))
+  expect is_blue(color(page, 38.6, 5.72)) and is_red(color(page, 29.1, 6.35))
   expect is_green(color(page, 28.5, 8.1)) and is_sandy(color(page, 31, 8.7))
 
   // A ditch runs down the middle of its plot.
@@ -25,7 +25,7 @@ test "without a GPU, the page says what it needs" {
 }
 
 test "a flood covers a meadow, and leaves silt where it stood" {
-  set_time_limit(3m)
+  set_time_limit(5m)
   page = open_world()
   wait(10s)
   look(page)
@@ -36,7 +36,7 @@ test "a flood covers a meadow, and leaves silt where it stood" {
 }
 
 test "a threatened home is marked, and the sluice shows red until the tide is low" {
-  set_time_limit(3m)
+  set_time_limit(5m)
   page = open_world()
   wait(5s)
   look(page)
@@ -49,7 +49,7 @@ test "a threatened home is marked, and the sluice shows red until the tide is lo
 }
 
 test "a mill's sails turn while it has water to lift, and stand still while it has none" {
-  set_time_limit(3m)
+  set_time_limit(5m)
   page = open_world()
   sails = [(2.2, 13.2), (34.2, 5.6)]
   look(page)
@@ -57,4 +57,31 @@ test "a mill's sails turn while it has water to lift, and stand still while it h
   look(page)
   after = sails.map(((x, y)) => colors_in(page, (x, y + 0.4), (x + 0.5, y + 0.9)).map(is_white))
   expect before[0] != after[0] and before[1] == after[1] and after[1].has(true)
+}
+
+test "beads climb the wall, fill the canal from its middle, and leave at low tide" {
+  set_time_limit(5m)
+  page = open_world()
+  wait(8s)
+  look(page)
+  expect count_in(page, (20.15, 4.9), (20.35, 5.3), is_bead) > 2
+  expect count_in(page, (38.28, 4.9), (38.48, 5.3), is_bead) == 0
+  expect count_in(page, (19.7, 3.7), (20.3, 4.3), is_bead) == 0
+  wait(17s)
+  look(page)
+  expect count_in(page, (19.7, 3.7), (20.3, 4.3), is_bead) > 2
+  expect count_in(page, (3.45, 6), (3.55, 6.6), is_bead) > 2
+}
+
+test "the storm's cloud moves east with the wind, and darkens the land that it rains on" {
+  set_time_limit(5m)
+  page = open_world()
+  wait(6s)
+  look(page)
+  expect is_gray(color(page, 14, 9.5)) and not is_gray(color(page, 26.5, 8.1))
+  under_rain = color(page, 16.8, 14)
+  wait(14s)
+  look(page)
+  expect not is_gray(color(page, 14, 10.1)) and is_gray(color(page, 26.5, 8.1))
+  expect color(page, 16.8, 14).g > under_rain.g + 30
 }

@@ -8,24 +8,26 @@ import ./scene/scene { Scene }
 
 const minutes_a_second = 20.0
 
-var polder = opening_polder()
-var scene = Scene()
+var polder = Polder(Works.first())
+var scene = Scene(@polder)
 
 // The part of a minute that has passed since the polder's last step.
 var unspent = 0.0
 
 // The world opens in the middle of its first storm, so that there's something to watch.
-fn opening_polder() -> Polder {
-  var opening = Polder(Works.first())
-  for _ in 0..300 { opening.step() }
-  opening
+task open {
+  for _ in 0..300 { step() }
+}
+
+fn step() {
+  @polder.step()
+  @scene.follow(@polder)
 }
 
 pub fn advance(seconds: F64) {
   @unspent += seconds * minutes_a_second
   while @unspent >= 1 {
-    @polder.step()
-    @scene.follow(@polder)
+    step()
     @unspent -= 1
   }
 
@@ -34,5 +36,5 @@ pub fn advance(seconds: F64) {
 
 pub fn draw(canvas: HTMLCanvasElement) {
   window = vec2(F32(max(canvas.width, 1)), F32(max(canvas.height, 1)))
-  @scene.draw(canvas, @polder, picture.camera(window))
+  @scene.draw(canvas, @polder, F32(@unspent), picture.camera(window))
 }

@@ -50,6 +50,8 @@ pub fn count_in(
 
 pub fn is_white(c: TestColor) -> Bool { min(c.r, min(c.g, c.b)) > 190 }
 pub fn is_alarm(c: TestColor) -> Bool { c.r > 240 and c.g < 170 and c.b < 170 }
+pub fn is_bead(c: TestColor) -> Bool { c.g > 170 and c.b > 200 }
+pub fn is_gray(c: TestColor) -> Bool { c.r <= c.g <= c.b < c.r + 60 and c.r > 70 }
 pub fn is_blue(c: TestColor) -> Bool { c.b > c.r + 30 and c.b > c.g - 10 }
 pub fn is_green(c: TestColor) -> Bool { c.g > c.r + 15 and c.g > c.b + 25 }
 pub fn is_red(c: TestColor) -> Bool { c.r > c.g + 35 and c.r > c.b + 35 }

@@ -1,5 +1,5 @@
 // The things that stand on the land. Each is cut out of one quad by its shader.
-import shading { Quad, Rgba, Vec2, vec2, white }
+import shading { Quad, Rgba, Vec2, vec2 }
 import ./buildings
 import ./ink { Ink }
 import ./sky { Sky }
@@ -35,5 +35,5 @@ pub fn Prop.color_at(self, in_picture: Vec2, sky: Sky) -> Rgba {
     :sluice => buildings.sluice(edit ink, at, @amount, sky.time)
   }
 
-  ink.under(white)
+  ink.under(sky.light_at(@foot))
 }

@@ -1,24 +1,31 @@
 // Draws the polder, from the ground up.
 import browser
 import gpu
-import graphics
+import graphics { RenderPass }
 import shading { Camera2d, black }
 import ../rules/polder { Polder }
 import ../rules/tide
 import ../rules/water
+import ./beads { Bead }
+import ./berths
 import ./ground
+import ./journeys { Journeys }
 import ./machines { Machines }
 import ./props { Prop }
 import ./scenery
-import ./sky { Sky }
+import ./sky { Rainfall, Sky }
+import ./storm
 import ./tiles { Tiles }
 
-pub type Scene { seconds: F64 = 0, machines: Machines = Machines() }
+pub type Scene { seconds: F64 = 0, machines: Machines = Machines(), journeys: Journeys }
 
-pub fn Scene.new() -> Scene { Scene {} }
+pub fn Scene.new(polder: Polder) -> Scene { Scene { journeys: Journeys(polder) } }
 
 // Call this after each of the polder's minutes.
-pub fn Scene.follow(edit self, polder: Polder) { @machines.follow(polder) }
+pub fn Scene.follow(edit self, polder: Polder) {
+  @machines.follow(polder)
+  @journeys.follow(polder)
+}
 
 // Call this once a frame, with the time that has passed.
 pub fn Scene.animate(edit self, seconds: F64) {
@@ -34,24 +41,47 @@ fn Scene.props(self, polder: Polder) -> List<Prop> {
   props.sorted_by(prop => prop.foot.y)
 }
 
-pub fn Scene.draw(self, canvas: HTMLCanvasElement, polder: Polder, camera: Camera2d) {
+// `since` is the part of a minute that has passed since the polder's last step.
+pub fn Scene.draw(self, canvas: HTMLCanvasElement, polder: Polder, since: F32, camera: Camera2d) {
   frame = graphics.Frame.new(canvas)
+  drift = if polder.weather.is_held { 0 } else { since }
   sky = Sky {
     time: F32(@seconds),
     pixel: camera.size.y / F32(frame.height),
-    tide: F32(tide.height(F64(polder.minute))),
+    tide: F32(tide.height(F64(polder.minute) + since)),
     canal: F32(polder.water.canal) / F32(water.canal_brim),
+    rain: polder.weather.storm.map(it => storm.rainfall(it, drift)) else Rainfall {},
   }
 
   tiles = Tiles(polder)
   frame.render_to_screen(black, (edit pass) => {
     pass.camera = camera
-    pass.fill(pixel => ground.color_at(pixel.position_2d(), tiles, sky))
-    pass.draw_quads(
-      gpu.Buffer.of(@props(polder)),
-      :premultiplied,
-      prop => prop.quad(),
-      (pixel, prop) => prop.color_at(pixel.position_2d(), sky),
-    )
+    pass.fill(pixel => {
+      at = pixel.position_2d()
+      ground.color_at(at, tiles, sky) * sky.light_at(at)
+    })
+
+    draw_beads(edit pass, berths.as_beads(polder, sky), sky)
+    draw_props(edit pass, @props(polder), sky)
+    draw_beads(edit pass, @journeys.as_beads(since), sky)
+    if sky.rain.power > 0 { storm.draw(edit pass, sky) }
   })
+}
+
+fn draw_props(edit pass: RenderPass, props: List<Prop>, sky: Sky) {
+  pass.draw_quads(
+    gpu.Buffer.of(props),
+    :premultiplied,
+    prop => prop.quad(),
+    (pixel, prop) => prop.color_at(pixel.position_2d(), sky),
+  )
+}
+
+fn draw_beads(edit pass: RenderPass, beads: List<Bead>, sky: Sky) {
+  pass.draw_quads(
+    gpu.Buffer.of(beads),
+    :premultiplied,
+    bead => bead.quad(),
+    (pixel, bead) => bead.color_at(pixel.position_2d(), sky),
+  )
 }

@@ -1,0 +1,18 @@
+import ../rules/works { Works }
+
+test "a bead sets out up a wall for each 150 cubic meters that a pump lifts, and none lingers" {
+  var polder = Polder(Works.first()), journeys = Journeys(polder), climbs = 0
+  polder.weather.is_wild = false
+  polder.weather.hold(vec2(20, 16), :gale)
+  polder.weather.release()
+  for _ in 0..5000 {
+    polder.step()
+    journeys.follow(polder)
+    climbs += journeys.under_way.count(journey => journey.leg == :climb and journey.gone == 0)
+  }
+
+  pumps = polder.network.canal_pumps + polder.network.stage_pumps
+  expect climbs == pumps.sum(pump => polder.moved[pump] / 150) and climbs > 300
+  expect journeys.count == polder.water.sea / 150
+  expect journeys.under_way.is_empty()
+}
