@@ -2,7 +2,14 @@
 import browser
 import gpu
 import graphics
+import shading { Vec2, vec2 }
+import widgets/shortcuts
+import widgets/toasts
+import widgets/tooltips
 import ./game
+import ./hand
+import ./panels/toolbar
+import ./scene/picture
 
 var screen: HTMLCanvasElement? = none
 var has_gpu: Bool? = none
@@ -28,22 +35,48 @@ task play {
     now = await Window.next_frame()
 
     // A hidden tab gets no frames, so the gap is limited.
-    game.advance(min((now - last_frame) / 1000.0, 0.25))
+    seconds = min((now - last_frame) / 1000.0, 0.25)
     last_frame = now
+    hand.pull_storm(seconds)
+    game.advance(seconds)
     graphics.resize_to_display(canvas)
-    game.draw(canvas)
+    game.draw(
+      canvas,
+      picture.camera(vec2(F32(max(canvas.width, 1)), F32(max(canvas.height, 1)))),
+      hand.pointing,
+    )
   }
 }
 
+fn point_of(event: PointerEvent) -> Vec2 {
+  window = vec2(F32(max(event.width, 1)), F32(max(event.height, 1)))
+  camera = picture.camera(window)
+  camera.top_left + vec2(F32(event.x), F32(event.y)) / window * camera.size
+}
+
 view Page() {
-  <main>
+  var keys = shortcuts.Listener()
+
+  <main
+    class="dark"
+    on.keydown={if @keys.press(event, toolbar.commands) is some(chosen) { toolbar.run(chosen) }}
+  >
     <div class="stage">
       <canvas
         role="img"
         aria-label="Five districts of low fields, in terraces below a canal and the sea"
+        class="tool-{hand.tool.name}"
         on.mount={@screen = element}
+        on.pointerdown={if event.button == 0 { hand.press(point_of(event)) }}
+        on.pointermove={hand.move(point_of(event))}
+        on.pointerup={hand.release()}
+        on.pointercancel={hand.release()}
+        on.pointerleave={hand.leave()}
       ></canvas>
       if @has_gpu == false { <p class="no-gpu">"This page needs WebGPU."</p> }
     </div>
+    <div class="dock"><toolbar.Toolbar/></div>
+    <toasts.ToastList/>
+    <tooltips.Tooltips/>
   </main>
 }

@@ -1,7 +1,7 @@
 import test_tabs { open_tab, wait }
 import ./tab {
   color, colors_in, count_in, is_alarm, is_bead, is_white, is_blue, is_gray, is_green, is_red,
-  is_sandy, look, open_world,
+  is_sandy, look, open_world, point, stroke,
 }
 
 with test_tabs
@@ -84,4 +84,50 @@ test "the storm's cloud moves east with the wind, and darkens the land that it r
   look(page)
   expect not is_gray(color(page, 14, 10.1)) and is_gray(color(page, 26.5, 8.1))
   expect color(page, 16.8, 14).g > under_rain.g + 30
+}
+
+test "the tools build where the pointer is, on the lowest terrace too, and clear it again" {
+  set_time_limit(5m)
+  page = open_world()
+  page.click("Ditch")
+  stroke(page, [(36.5, 17.3), (36.5, 20.3)])
+  page.press("3")
+  stroke(page, [(36.5, 15.5)])
+  page.click("Meadow")
+  stroke(page, [(25.5, 7.1), (26.5, 8.1)])
+  look(page)
+  expect is_blue(color(page, 36.5, 19.3)) and is_green(color(page, 36.05, 19.3))
+  expect count_in(page, (35.3, 14.8), (36.3, 16), is_white) > 0
+  expect count_in(page, (25.07, 6.8), (25.07, 7.4), is_blue) > 0
+
+  page.click("Clear")
+  stroke(page, [(36.5, 20.3), (36.5, 16.3)])
+  point(page, 30, 1)
+  look(page)
+  expect is_green(color(page, 36.5, 19.3))
+  expect count_in(page, (35.3, 14.8), (36.3, 16), is_white) == 0
+}
+
+test "a tool says why it can't be used" {
+  set_time_limit(5m)
+  page = open_world()
+  page.click("Pump")
+  stroke(page, [(26.5, 9.1)])
+  expect page.is_visible("A pump lifts one step, so it has to stand at the foot of a wall.")
+  page.click("Meadow")
+  stroke(page, [(1.5, 8.1)])
+  expect page.is_visible("Only a meadow may be flooded on purpose.")
+}
+
+test "a held storm floods the land under the pointer" {
+  set_time_limit(5m)
+  page = open_world()
+  page.type("Your storm", "Cloudburst")
+  point(page, 30, 2)
+  page.pointer_down()
+  point(page, 37, 19)
+  wait(6s)
+  look(page)
+  expect is_blue(color(page, 36.5, 19.3)) and is_green(color(page, 28.5, 7.1))
+  expect is_gray(color(page, 36, 13.2))
 }

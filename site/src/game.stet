@@ -1,14 +1,24 @@
 // The state of the page. The polder is kept here, so it outlasts the loss of a GPU.
 import browser
-import shading { Vec2, vec2 }
+import shading { Camera2d, Vec2 }
+import ./rules/land { Plot }
+import ./rules/weather { Force }
 import ./rules/polder { Polder }
-import ./rules/works { Works }
-import ./scene/picture
+import ./rules/works { Work, Works }
+import ./scene/cursor { Cursor }
 import ./scene/scene { Scene }
+import ./tools
 
 const minutes_a_second = 20.0
 
-var polder = Polder(Works.first())
+pub table Pace | speed: F64 {
+  paused       | 0.0
+  normal       | 1.0
+  fast         | 4.0
+}
+
+pub var pace = Pace.normal
+pub var polder = Polder(Works.first())
 var scene = Scene(@polder)
 
 // The part of a minute that has passed since the polder's last step.
@@ -25,16 +35,27 @@ fn step() {
 }
 
 pub fn advance(seconds: F64) {
-  @unspent += seconds * minutes_a_second
+  @unspent += seconds * @pace.speed * minutes_a_second
   while @unspent >= 1 {
     step()
     @unspent -= 1
   }
 
-  @scene.animate(seconds)
+  @scene.animate(seconds * min(@pace.speed, 2))
 }
 
-pub fn draw(canvas: HTMLCanvasElement) {
-  window = vec2(F32(max(canvas.width, 1)), F32(max(canvas.height, 1)))
-  @scene.draw(canvas, @polder, F32(@unspent), picture.camera(window))
+pub fn draw(canvas: HTMLCanvasElement, camera: Camera2d, pointing: Cursor?) {
+  @scene.draw(canvas, @polder, F32(@unspent), camera, pointing)
 }
+
+// ## What the player can do
+
+pub fn toggle_pace(chosen: Pace) {
+  @pace = if @pace == chosen { :normal } else { chosen }
+}
+
+pub fn set_wild(is_wild: Bool) { @polder.weather.is_wild = is_wild }
+pub fn hold_storm(at: Vec2, force: Force) { @polder.weather.hold(at, force) }
+pub fn release_storm() { @polder.weather.release() }
+pub fn press(work: Work, plot: Plot) { tools.press(edit @polder, work, plot) }
+pub fn drag(work: Work, from: Plot, to: Plot) { tools.drag(edit @polder, work, from, to) }

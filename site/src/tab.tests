@@ -24,6 +24,21 @@ pub fn on_canvas(tab: BrowserTab, x: F64, y: F64) -> (F64, F64) {
   ((x + 0.7) * 20, tab.bounding_box(css("canvas")).height - (21.5 - y) * 20)
 }
 
+pub fn point(tab: BrowserTab, x: F64, y: F64) {
+  (left, top) = on_canvas(tab, x, y)
+  tab.point_at(css("canvas"), left, top)
+}
+
+// Presses at the first point, moves through the others and lets go.
+pub fn stroke(tab: BrowserTab, points: [(F64, F64)]) {
+  for k, (x, y) in points {
+    point(tab, x, y)
+    if k == 0 { tab.pointer_down() }
+  }
+
+  tab.pointer_up()
+}
+
 pub fn color(tab: BrowserTab, x: F64, y: F64) -> TestColor {
   (left, top) = on_canvas(tab, x, y)
   tab.color_at(css("canvas"), left, top)

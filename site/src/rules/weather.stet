@@ -57,7 +57,7 @@ pub fn Weather.new() -> Weather { Weather {} }
 
 // Brings the storm to a place, or gathers one there, and keeps it raining until it's released.
 pub fn Weather.hold(edit self, at: Vec2, force: Force) {
-  age = (@storm.map(storm => storm.power() * gathering_minutes) else 0).to_int_clamped()
+  age = (@storm.map(storm => storm.power() * gathering_minutes) else 0).round().to_int_clamped()
   @storm = Storm { at, wind: vec2(0.02, 0), force, age, minutes_left: minutes_after_release }
   @is_held = true
 }

@@ -1,6 +1,7 @@
 // The things that stand on the land. Each is cut out of one quad by its shader.
 import shading { Quad, Rgba, Vec2, vec2 }
 import ./buildings
+import ./cursor
 import ./ink { Ink }
 import ./sky { Sky }
 
@@ -10,6 +11,8 @@ pub table Kind | reach: F32 | height: F32 {
   mill         | 0.95       | 1.95
   screw        | 0.25       | 1.15
   sluice       | 1.4        | 1.55
+  frame        | 0.65       | 1.15
+  pump_site    | 0.35       | 0.85
 }
 
 // What `amount` and `sign` mean depends on the kind.
@@ -33,6 +36,8 @@ pub fn Prop.color_at(self, in_picture: Vec2, sky: Sky) -> Rgba {
     :mill => buildings.mill(edit ink, at, @amount, @sign)
     :screw => buildings.screw(edit ink, at, @amount)
     :sluice => buildings.sluice(edit ink, at, @amount, sky.time)
+    :frame => cursor.frame(edit ink, at, @sign > 0)
+    :pump_site => cursor.arrow(edit ink, at, sky.time)
   }
 
   ink.under(sky.light_at(@foot))

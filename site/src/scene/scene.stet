@@ -8,6 +8,7 @@ import ../rules/tide
 import ../rules/water
 import ./beads { Bead }
 import ./berths
+import ./cursor { Cursor }
 import ./ground
 import ./journeys { Journeys }
 import ./machines { Machines }
@@ -42,7 +43,14 @@ fn Scene.props(self, polder: Polder) -> List<Prop> {
 }
 
 // `since` is the part of a minute that has passed since the polder's last step.
-pub fn Scene.draw(self, canvas: HTMLCanvasElement, polder: Polder, since: F32, camera: Camera2d) {
+pub fn Scene.draw(
+  self,
+  canvas: HTMLCanvasElement,
+  polder: Polder,
+  since: F32,
+  camera: Camera2d,
+  pointing: Cursor?,
+) {
   frame = graphics.Frame.new(canvas)
   drift = if polder.weather.is_held { 0 } else { since }
   sky = Sky {
@@ -62,7 +70,7 @@ pub fn Scene.draw(self, canvas: HTMLCanvasElement, polder: Polder, since: F32, c
     })
 
     draw_beads(edit pass, berths.as_beads(polder, sky), sky)
-    draw_props(edit pass, @props(polder), sky)
+    draw_props(edit pass, @props(polder) + (pointing.map(it => it.marks(polder)) else []), sky)
     draw_beads(edit pass, @journeys.as_beads(since), sky)
     if sky.rain.power > 0 { storm.draw(edit pass, sky) }
   })

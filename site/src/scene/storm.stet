@@ -11,7 +11,7 @@ import ./shapes { scatter, stroke }
 import ./sky { Rainfall, Sky }
 
 // The storm is drawn as if all of the land were this many terraces down.
-pub const usual_depth: F32 = 1.5
+const usual_depth: F32 = 1.5
 
 const puff_count = 22
 const slant: F32 = 0.16
@@ -32,6 +32,16 @@ pub fn rainfall(storm: Storm, since: F32) -> Rainfall {
 
 // The cloud keeps well above its rain, so that it doesn't hide what the rain does.
 fn cloud_middle(rain: Rainfall) -> Vec2 { rain.at - vec2(slant, 1) * (rain.radius * 0.95) }
+
+// Where on the map a storm is, if its rain is drawn at this point.
+pub fn on_map(in_picture: Vec2) -> Vec2 { picture.place(in_picture, -usual_depth) }
+
+// How far a point on the cloud is from the heart of its rain. It's zero for a point off the cloud.
+pub fn grip(storm: Storm, at: Vec2) -> Vec2 {
+  rain = rainfall(storm, 0)
+  is_on_cloud = ((at - cloud_middle(rain)) * vec2(1, 2)).length() < rain.radius
+  if is_on_cloud { at - rain.at } else { Vec2.zero() }
+}
 
 pub fn draw(edit pass: RenderPass, sky: Sky) {
   drop_count = (sky.rain.power * (150 + sky.rain.weight * 900)).to_int_clamped(1, 2000)

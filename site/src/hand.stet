@@ -1,0 +1,72 @@
+// The player's hand on the map: the tool that it holds, where it is, and what pressing does.
+import shading { Vec2, exp }
+import widgets/toasts
+import ./game
+import ./rules/land { Plot }
+import ./rules/weather { Force }
+import ./scene/picture
+import ./scene/cursor { Cursor }
+import ./scene/storm
+import ./tools { Tool }
+
+pub var tool = Tool.storm
+pub var force = Force.gale
+
+// The plot that the pointer is over.
+pub var plot: Plot? = none
+
+// A storm is held by the point that's `grip` away from the heart of its rain.
+type Drag = storm(to: Vec2, grip: Vec2) | works
+
+var drag: Drag? = none
+
+pub live pointing = @tool.work.map(work => Cursor { work, plot: @plot })
+
+pub fn choose(chosen: Tool) {
+  release()
+  @tool = chosen
+}
+
+pub fn choose_force(chosen: Force) {
+  @force = chosen
+  choose(:storm)
+}
+
+// `at` is a point of the picture.
+pub fn press(at: Vec2) {
+  @plot = picture.plot_under(at)
+  work = @tool.work else {
+    @drag = :storm(at, game.polder.weather.storm.map(it => storm.grip(it, at)) else Vec2.zero())
+    return
+  }
+
+  pressed = @plot else return
+  if work != :pump { @drag = :works }
+  game.press(work, pressed) catch why { toasts.show(why.reason, kind: :warning) }
+}
+
+pub fn move(at: Vec2) {
+  last = replace(edit @plot, picture.plot_under(at))
+  match @drag {
+    some(:storm(_, grip)) => @drag = :storm(at, grip)
+    some(:works) => if @tool.work is some(work) and @plot is some(now) {
+      game.drag(work, last else now, now)
+    }
+    none => {}
+  }
+}
+
+pub fn release() {
+  @drag = none
+  game.release_storm()
+}
+
+pub fn leave() { @plot = none }
+
+// Call this once a frame. A storm is heavy, so it glides after the pointer.
+pub fn pull_storm(seconds: F64) {
+  some(:storm(to, grip)) = @drag else return
+  goal = storm.on_map(to - grip)
+  from = game.polder.weather.storm?.at else goal
+  game.hold_storm(goal.mix(from, exp(F32(seconds) * -9)), @force)
+}

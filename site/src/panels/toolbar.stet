@@ -1,0 +1,84 @@
+// The row of tools and controls, and the keys that work them.
+import icons { Icon }
+import widgets/shortcuts { Command }
+import ../game { Pace }
+import ../hand
+import ../rules/weather { Force }
+import ../tools { Tool }
+
+pub type Action = choose(Tool) | pause | hurry
+
+pub const commands: List<Command<Action>> = Tool.all.map(tool => Command {
+  id: Action.choose(tool),
+  label: tool.label,
+  keys: "{Int(tool) + 1}",
+})
+  + [
+    Command { id: Action.pause, label: "Pause", keys: "p" },
+    Command { id: Action.hurry, label: "Faster", keys: "f" },
+  ]
+
+pub fn run(action: Action) {
+  match action {
+    :choose(tool) => hand.choose(tool)
+    :pause => game.toggle_pace(:paused)
+    :hurry => game.toggle_pace(:fast)
+  }
+}
+
+pub view Toolbar() {
+  <div class="toolbar">
+    <div class="segmented tools" role="group" aria-label="Tool">
+      for tool in Tool.all {
+        <button
+          aria-pressed={hand.tool == tool}
+          data-tip={tool.hint}
+          data-tip-keys="{Int(tool) + 1}"
+          on.click={hand.choose(tool)}
+        >
+          <ToolIcon tool={tool}/>{tool.label}
+        </button>
+      }
+    </div>
+    <div class="weather">
+      <select aria-label="Your storm" value={hand.force} on.change={hand.choose_force(value)}>
+        for force in Force.all { <option value={force.name}>{force.label}</option> }
+      </select>
+      <label data-tip="Storms blow in by themselves">
+        <input
+          type="checkbox"
+          role="switch"
+          checked={game.polder.weather.is_wild}
+          on.change={game.set_wild(checked)}
+        />
+        "Wild weather"
+      </label>
+    </div>
+    <div class="controls">
+      <PaceButton pace={:paused} label="Pause"><Icon name={icons.pause}/></PaceButton>
+      <PaceButton pace={:fast} label="Faster"><Icon name={icons.fast_forward}/></PaceButton>
+    </div>
+  </div>
+}
+
+view PaceButton(pace: Pace, label: Str, children: view()) {
+  <button
+    class="ghost icon"
+    aria-label={label}
+    data-tip={label}
+    aria-pressed={game.pace == pace}
+    on.click={game.toggle_pace(pace)}
+  >
+    children()
+  </button>
+}
+
+view ToolIcon(tool: Tool) {
+  match tool {
+    :storm => <Icon name={icons.cloud_rain}/>
+    :ditch => <Icon name={icons.shovel}/>
+    :pump => <Icon name={icons.fan}/>
+    :meadow => <Icon name={icons.droplets}/>
+    :clear => <Icon name={icons.eraser}/>
+  }
+}

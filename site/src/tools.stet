@@ -1,0 +1,39 @@
+// The player's tools, and what a stroke of one does to the polder.
+import ./rules/land { Plot }
+import ./rules/polder { Polder }
+import ./rules/works { Work }
+
+pub table Tool | label: Str | work: Work?   | hint: Str {
+  storm        | "Storm"    | none          | "Drag a storm across the land. It rains for as long as you hold it."
+  ditch        | "Ditch"    | :ditch        | "Drag to dig. Land drains to the nearest ditch on its terrace."
+  pump         | "Pump"     | :pump         | "Place a pump at the foot of a wall, with the canal or a ditch above it."
+  meadow       | "Meadow"   | :flood_meadow | "Mark meadows that may be flooded when their district is short of room."
+  clear        | "Clear"    | :nothing      | "Drag over ditches, pumps and flood meadows to remove them."
+}
+
+// A ditch is often begun at a pump, so pressing there leaves the pump standing.
+pub fn press(edit polder: Polder, work: Work, plot: Plot) {
+  if work != :ditch or polder.works.at(plot) != :pump { polder.build(plot, work) }
+}
+
+// Builds on each plot of a line, and passes over those that can't take it. Only clearing removes
+// what's already there, so that a careless stroke can't cut a ditch or knock down a mill.
+pub fn drag(edit polder: Polder, work: Work, from: Plot, to: Plot) {
+  for plot in line(from, to) {
+    is_free = work == :nothing or polder.works.at(plot) == :nothing
+    if is_free {
+      polder.build(plot, work) catch _ {}
+    }
+  }
+}
+
+// The plots from one to another. Each shares a side with the last, so a ditch along them is
+// unbroken.
+fn line(from: Plot, to: Plot) -> List<Plot> {
+  (across, down) = (land.column(to) - land.column(from), land.row(to) - land.row(from))
+  steps = across.abs() + down.abs()
+  List.filled_by(steps + 1, step => {
+    sideways = if steps == 0 { 0 } else { (2 * step * across.abs() + steps) / (2 * steps) }
+    from + sideways * across.clamp(-1, 1) + (step - sideways) * down.clamp(-1, 1) * land.columns
+  })
+}
