@@ -2,8 +2,10 @@
 @palette { color: #3fb6e8; gray: cool }
 
 :root { --font-size: 14px; --font-heading: Georgia, "Times New Roman", serif; --bedrock: #14202b; }
+:root { --water: #6fdcff; --homes: #ff8a78; --fields: #b4e86a; --rain: #c9cfe6; --waiting: #ffc247; --faint: #9db2c2; }
 html, body { margin: 0; height: 100%; overflow: hidden; background: var(--bedrock); }
-main { display: flex; flex-direction: column; height: 100dvh; }
+h1, h2, p, ul { margin: 0; padding: 0; list-style: none; }
+main { font-variant-numeric: tabular-nums; display: flex; flex-direction: column; height: 100dvh; }
 
 /* The map */
 .stage { position: relative; flex: 1; min-height: 0; overflow: hidden; }
@@ -13,6 +15,25 @@ canvas.tool-storm:active { cursor: grabbing; }
 .no-gpu { position: absolute; inset: 45% 0 auto; text-align: center; }
 .toasts { --toasts-inset: 5.5rem 1rem auto auto; }
 
+/* What floats over the sea */
+hgroup, .tide { position: absolute; top: 0.6rem; padding: 0.45rem 0.9rem; border-radius: 0.7rem; background: #0c2236cc; pointer-events: none; }
+hgroup { left: 0.75rem; }
+h1 { font-size: 1.45rem; font-weight: 400; font-style: italic; line-height: 1.2; }
+hgroup p { color: #bcd3e2; font-size: 0.8rem; }
+.tide { right: 0.75rem; display: flex; align-items: center; gap: 0.9rem; }
+.tide svg { width: 7.5rem; overflow: visible; }
+.tide rect { fill: #5cf08e; opacity: 0.16; }
+.tide polyline { fill: none; stroke: var(--water); stroke-width: 2; }
+.tide circle { fill: white; }
+.tide p { display: grid; min-width: 10.5em; }
+.tide span { color: #bcd3e2; }
+.tide.is-low strong { color: #5cf08e; }
+.key { font-size: 0.72rem; line-height: 1.3; }
+.key li::before { content: ""; display: inline-block; width: 0.55rem; height: 0.55rem; margin-inline-end: 0.35rem; border: 2px solid var(--color); border-radius: 50%; }
+.for-homes { --color: var(--homes); }
+.for-fields { --color: var(--fields); }
+.for-rain { --color: var(--rain); }
+
 /* The dock under it */
 .dock { display: grid; gap: 0.5rem; padding: 0.25rem 1.25rem 0.6rem; background: var(--bedrock); }
 .toolbar { display: flex; flex-wrap: wrap; align-items: center; gap: 0.4rem 1.25rem; }
@@ -20,4 +41,21 @@ canvas.tool-storm:active { cursor: grabbing; }
 .weather select { width: auto; }
 .weather label { white-space: nowrap; }
 .controls { gap: 0.15rem; margin-inline-start: auto; }
-.toolbar button[aria-pressed="true"] { background: #6fdcff; color: #0b1c28; }
+.toolbar button[aria-pressed="true"] { background: var(--water); color: #0b1c28; }
+.footnotes { display: flex; justify-content: space-between; gap: 2rem; color: var(--faint); font-size: 0.8rem; white-space: nowrap; }
+.hint { overflow: hidden; text-overflow: ellipsis; color: var(--foreground); }
+.account b { color: var(--water); font-weight: 600; }
+
+/* Each card is as wide as its district, so that it stands under it. */
+.districts { display: grid; grid-template-columns: 7.5fr 9fr 8fr 8fr 7.5fr; gap: 0.6rem; justify-self: center; width: min(100%, max(60rem, (100dvh - 11.4rem) * 40 / 22)); }
+.districts li { display: grid; grid-template-columns: auto 1fr; align-items: baseline; gap: 0.1rem 0.5rem; min-width: 0; padding: 0.4rem 0.7rem; border-radius: 0.6rem; background: #1d2e3d; --tone: var(--faint); }
+.districts h2 { font-size: 1.05rem; font-weight: 400; }
+.districts p, .share { grid-column: 1 / -1; }
+.districts p, .doing { overflow: hidden; font-size: 0.78rem; line-height: 1.3; text-overflow: ellipsis; white-space: nowrap; }
+.doing { color: var(--tone); font-weight: 600; text-align: end; }
+.silt { color: #d3b07a; }
+.share { display: flex; height: 0.3rem; margin-block: 0.1rem; overflow: hidden; border-radius: 1rem; background: #0d1720; }
+.share span { background: var(--color); }
+.districts .is-pumping, .districts .is-rationed { --tone: var(--fields); }
+.districts .is-saving_homes { --tone: var(--homes); }
+.districts .is-waits_for_homes, .districts .is-waits_for_tide, .districts .is-cut_off { --tone: var(--waiting); }

@@ -8,6 +8,8 @@ import widgets/toasts
 import widgets/tooltips
 import ./game
 import ./hand
+import ./panels/districts
+import ./panels/gauges
 import ./panels/toolbar
 import ./scene/picture
 
@@ -73,9 +75,18 @@ view Page() {
         on.pointercancel={hand.release()}
         on.pointerleave={hand.leave()}
       ></canvas>
+      <hgroup>
+        <h1>"Lifting Rain to the Sea"</h1>
+        <p>"One canal, five districts, and a sluice that opens only at low tide"</p>
+      </hgroup>
+      <gauges.Tide/>
       if @has_gpu == false { <p class="no-gpu">"This page needs WebGPU."</p> }
     </div>
-    <div class="dock"><toolbar.Toolbar/></div>
+    <div class="dock">
+      <districts.Districts/>
+      <toolbar.Toolbar/>
+      <div class="footnotes"><p class="hint">{hand.hint}</p><gauges.Account/></div>
+    </div>
     <toasts.ToastList/>
     <tooltips.Tooltips/>
   </main>

@@ -1,6 +1,7 @@
 // The state of the page. The polder is kept here, so it outlasts the loss of a GPU.
 import browser
 import shading { Camera2d, Vec2 }
+import ./report { Report }
 import ./rules/land { Plot }
 import ./rules/weather { Force }
 import ./rules/polder { Polder }
@@ -20,6 +21,16 @@ pub table Pace | speed: F64 {
 pub var pace = Pace.normal
 pub var polder = Polder(Works.first())
 var scene = Scene(@polder)
+
+// The panels are brought up to date a few times a second, which is slow enough to read.
+pub var latest = Report(@polder)
+
+task keep_reporting {
+  loop {
+    await sleep(200ms)
+    @latest = Report(@polder)
+  }
+}
 
 // The part of a minute that has passed since the polder's last step.
 var unspent = 0.0

@@ -2,6 +2,7 @@
 import shading { Vec2, exp }
 import widgets/toasts
 import ./game
+import ./report
 import ./rules/land { Plot }
 import ./rules/weather { Force }
 import ./scene/picture
@@ -21,6 +22,15 @@ type Drag = storm(to: Vec2, grip: Vec2) | works
 var drag: Drag? = none
 
 pub live pointing = @tool.work.map(work => Cursor { work, plot: @plot })
+
+// What there is to say about the plot under the pointer, or else about the tool.
+pub live hint: Text = if @plot is some(plot)
+    and @drag is none
+    and report.describe(plot, game.polder) is some(text) {
+  text
+} else {
+  @tool.hint
+}
 
 pub fn choose(chosen: Tool) {
   release()

@@ -31,6 +31,15 @@ pub fn Network.new(works: Works) -> Network {
   Network { reaches, drains: find_drains(works, reaches), canal_pumps, stage_pumps, downstream }
 }
 
+// The pumps that have somewhere to lift to.
+pub fn Network.pumps(self) -> List<Plot> { @canal_pumps + @stage_pumps }
+
+// The plots whose water has a way to the canal.
+pub fn Network.drained_plots(self) -> Set<Plot> {
+  ditches = @reaches.filter(reach => reach.is_drained).flat_map(reach => reach.plots)
+  Set.of(ditches + @drains.filter(drain => drain.is_drained).map(drain => drain.plot))
+}
+
 // The plot that a pump lifts its water to.
 pub fn outfall(pump: Plot) -> Plot { pump - land.columns }
 

@@ -53,7 +53,7 @@ pub fn Journeys.follow(edit self, polder: Polder) {
     if @is_due(drain.plot, polder) { @set_out(:drain, drain.plot, drain.ditch, polder) }
   }
 
-  for pump in polder.network.canal_pumps + polder.network.stage_pumps {
+  for pump in polder.network.pumps() {
     if @is_due(pump, polder) { @set_out(:climb, pump, network.outfall(pump), polder) }
   }
 

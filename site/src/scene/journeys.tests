@@ -11,7 +11,7 @@ test "a bead sets out up a wall for each 150 cubic meters that a pump lifts, and
     climbs += journeys.under_way.count(journey => journey.leg == :climb and journey.gone == 0)
   }
 
-  pumps = polder.network.canal_pumps + polder.network.stage_pumps
+  pumps = polder.network.pumps()
   expect climbs == pumps.sum(pump => polder.moved[pump] / 150) and climbs > 300
   expect journeys.count == polder.water.sea / 150
   expect journeys.under_way.is_empty()

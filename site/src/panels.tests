@@ -1,0 +1,62 @@
+import test_tabs { BrowserTab, css, wait }
+import ./app
+import ./tab { open_world, point }
+
+with test_tabs
+
+fn numbers(page: BrowserTab, selector: Str) -> List<Int> {
+  page.texts(css(selector))
+    .map(text => text.replace(",", "").to_int() else panic("{text} isn't a number"))
+}
+
+test "the cards say who has the room and who waits, and the account adds up" {
+  set_time_limit(5m)
+  page = open_world()
+  wait(11s)
+  expect page.texts(css(".districts h2"))
+    == ["Tulpwaard", "Oudedorp", "Diepmeer", "Graswijk", "Nieuwland"]
+  expect page.texts(css(".doing"))
+    == ["Waits for homes", "Homes first", "Homes first", "Rain on the way", "Dry"]
+  expect page.texts(css(".room"))[0].starts_with("Room for 0 of 13,")
+  expect page.texts(css(".silt"))[0] == "Silt on 19 fields, 19 meadows"
+  expect page.texts(css(".tide strong"))[0].starts_with("Low tide in 3 h ")
+  expect page.texts(css(".tide span")) == ["Canal 73% full"]
+
+  [fallen, on_land, in_channels, in_sea] =
+    numbers(page, ".account b") else panic("a figure is missing")
+  expect fallen == on_land + in_channels + in_sea and on_land > in_channels > in_sea > 0
+}
+
+test "the clock stops for Pause, and runs four times as fast for Faster" {
+  set_time_limit(5m)
+  page = open_world()
+  page.click("Pause")
+  wait(1s)
+  stopped = page.texts(css(".tide strong"))
+  wait(5s)
+  expect page.texts(css(".tide strong")) == stopped and stopped[0].starts_with("Low tide in 7 h ")
+  page.press("f")
+  wait(6s)
+  expect page.texts(css(".tide strong"))[0].starts_with("Sluice open for 2 h ")
+}
+
+test "the hint is about the plot under the pointer, or else about the tool" {
+  set_time_limit(5m)
+  page = open_world()
+  page.click("Ditch")
+  expect page.texts(css(".hint"))
+    == ["Drag to dig. Land drains to the nearest ditch on its terrace."]
+  point(page, 33.5, 17.3)
+  expect page.texts(css(".hint"))
+    == ["Nieuwland: wheat, 3 steps below the canal. It has no way to the canal."]
+}
+
+test "the polder outlasts the loss of its GPU" {
+  set_time_limit(5m)
+  page = open_world()
+  wait(5s)
+  fallen = numbers(page, ".account b")[0]
+  page.lose_gpu()
+  wait(10s)
+  expect numbers(page, ".account b")[0] > fallen
+}

@@ -1,0 +1,33 @@
+// A card under each district, with its share of the canal and what the floods have cost it.
+import ../game
+import ../report { DistrictReport }
+
+pub view Districts() {
+  <ul class="districts" aria-label="Districts">
+    for district in game.latest.districts key district.name { <Card district={district}/> }
+  </ul>
+}
+
+view Card(district: DistrictReport) {
+  live given = district.homes_share + district.fields_share
+  live whole = max(district.need, 1)
+
+  <li class="is-{district.status.name}">
+    <h2>{district.name}</h2>
+    <span class="doing">{district.status.label}</span>
+    <div class="share" aria-hidden="true">
+      <span class="for-homes" style.width="{district.homes_share * 100 / @whole}%"></span>
+      <span class="for-fields" style.width="{district.fields_share * 100 / @whole}%"></span>
+    </div>
+    <p class="room">
+      if district.need > 0 {
+        "Room for {@given.with_commas()} of {district.need.with_commas()} m³"
+      } else if district.stranded > 0 {
+        "{district.stranded.with_commas()} m³ needs ditches and pumps"
+      } else {
+        "Needs no room"
+      }
+    </p>
+    <p class="silt">{district.silt_text()}</p>
+  </li>
+}

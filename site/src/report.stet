@@ -1,0 +1,131 @@
+// The figures and sentences that the panels show.
+import ./rules/land { District, Plot }
+import ./rules/polder { Polder }
+import ./rules/silt
+import ./rules/tide
+import ./rules/water { canal_brim }
+
+pub table Status  | label: Str {
+  dry             | "Dry"
+  cut_off         | "Cut off"
+  expecting       | "Rain on the way"
+  pumping         | "Pumping"
+  rationed        | "Rationed"
+  saving_homes    | "Homes first"
+  waits_for_homes | "Waits for homes"
+  waits_for_tide  | "Waits for the tide"
+}
+
+// `stranded` is the water that has no way to the canal. The last three count plots with silt.
+pub data DistrictReport {
+  name: Text,
+  status: Status,
+  need: Int,
+  homes_share: Int,
+  fields_share: Int,
+  stranded: Int,
+  silted_homes: Int,
+  silted_crops: Int,
+  silted_meadows: Int,
+}
+
+pub data Report {
+  minute: Size,
+  canal_percent: Int,
+  fallen: Int,
+  on_land: Int,
+  in_channels: Int,
+  in_sea: Int,
+  districts: List<DistrictReport>,
+}
+
+pub fn Report.new(polder: Polder) -> Report {
+  claim result.fallen == polder.water.fallen and result.in_sea == polder.water.sea
+  claim result.fallen == result.on_land + result.in_channels + result.in_sea
+
+  water = polder.water
+  on_land = land.lowland.sum(plot => silt.standing(plot, water, polder.works))
+  drained = polder.network.drained_plots()
+  Report {
+    minute: polder.minute,
+    canal_percent: water.canal * 100 / canal_brim,
+    fallen: water.fallen,
+    on_land,
+    in_channels: water.plots.sum() - on_land + water.canal,
+    in_sea: water.sea,
+    districts: List.filled_by(
+      land.district_count,
+      district => on_district(district, polder, drained),
+    ),
+  }
+}
+
+fn on_district(district: District, polder: Polder, drained: Set<Plot>) -> DistrictReport {
+  plan = polder.plan
+  plots = land.lowland.filter(plot => land.district(plot) == district)
+  stranded = plots.filter(plot => not drained.has(plot)).sum(plot => polder.water.plots[plot])
+  to_lift = plots.sum(plot => polder.water.plots[plot]) - stranded
+  silted = plots.filter(plot => polder.silt.is_stained(plot)).map(land.cover)
+  DistrictReport {
+    name: land.district_names[district],
+    status: status(district, polder, to_lift, stranded),
+    need: plan.needs.homes[district] + plan.needs.fields[district],
+    homes_share: plan.shares.homes[district],
+    fields_share: plan.shares.fields[district],
+    stranded,
+    silted_homes: silted.count(cover => cover == :home),
+    silted_crops: silted.count(cover => cover.is_crop()),
+    silted_meadows: silted.count(cover => cover == :meadow),
+  }
+}
+
+fn status(district: District, polder: Polder, to_lift: Int, stranded: Int) -> Status {
+  (needs, shares) = (polder.plan.needs, polder.plan.shares)
+  if to_lift == 0 {
+    if needs.homes[district] + needs.fields[district] > 0 { return :expecting }
+    return if stranded > 0 { :cut_off } else { :dry }
+  }
+
+  if shares.homes[district] > 0 { return :saving_homes }
+  if needs.homes[district] > 0 { return :waits_for_tide }
+  if shares.fields[district] == needs.fields[district] { return :pumping }
+  if shares.fields[district] > 0 { return :rationed }
+  if shares.homes.sum() > 0 { :waits_for_homes } else { :waits_for_tide }
+}
+
+pub fn DistrictReport.silt_text(self) -> Text {
+  counts = [(@silted_homes, "home"), (@silted_crops, "field"), (@silted_meadows, "meadow")]
+  parts = counts
+    .filter(((count, _)) => count > 0)
+    .map(((count, noun)) => count.with_noun(noun, "{noun}s"))
+  if parts.is_empty() { "No silt" } else { "Silt on {parts.join(", ")}" }
+}
+
+pub fn tide_text(minute: Size) -> Text {
+  if tide.is_low(minute) {
+    "Sluice open for {hours(tide.low_minutes_left(minute))}"
+  } else {
+    "Low tide in {hours(tide.minutes_to_next_low(minute))}"
+  }
+}
+
+fn hours(minutes: Int) -> Text { "{minutes / 60} h {(minutes % 60).zero_pad(2)}" }
+
+// What there is to know about a plot, which is nothing for one that isn't low land.
+pub fn describe(plot: Plot, polder: Polder) -> Text? {
+  if land.depth(plot) == 0 { return none }
+  work = polder.works.at(plot)
+  what = if work == :nothing { land.cover(plot).name } else { work.name.replace("_", " ") }
+  millimeters = silt.standing(plot, polder.water, polder.works) / 10
+  trouble = if work == :pump and not polder.network.pumps().has(plot) {
+    " It needs a ditch above the wall."
+  } else if not polder.network.drained_plots().has(plot) {
+    " It has no way to the canal."
+  } else {
+    ""
+  }
+
+  steps = land.depth(plot).with_noun("step", "steps")
+  wetness = if millimeters > 0 { ", under {millimeters} mm of water" } else { "" }
+  "{land.district_names[land.district(plot)]}: {what}, {steps} below the canal{wetness}.{trouble}"
+}

@@ -1,0 +1,46 @@
+import shading { vec2 }
+import ./rules/helpers { at }
+import ./rules/works { Works }
+
+fn after_cloudbursts(places: [(F32, F32)]) -> Polder {
+  var polder = Polder(Works.first())
+  polder.weather.is_wild = false
+  for _ in 0..tide.low_minutes { polder.step() }
+  for (x, y) in places {
+    polder.weather.hold(vec2(x, y), :cloudburst)
+    for _ in 0..100 { polder.step() }
+  }
+
+  polder
+}
+
+expect tide_text(135) == "Sluice open for 1 h 05" and tide_text(200) == "Low tide in 9 h 04"
+
+test "before any rain, every district is dry and clean" {
+  report = Report(after_cloudbursts([]))
+  expect report.districts.all(it => it.status == :dry and it.silt_text() == "No silt")
+}
+
+test "the tulips wait while the village comes first" {
+  report = Report(after_cloudbursts([(2, 13), (12, 12)]))
+  expect report.districts.map(it => it.status)[..2] == [:waits_for_homes, :saving_homes]
+  expect report.districts[0].silted_homes == 0 and report.districts[1].silted_homes > 5
+}
+
+test "water in a ditch counts as in a channel, and what's over its brim as on the land" {
+  polder = after_cloudbursts([(2, 10)])
+  ditches = land.lowland.filter(plot => polder.works.at(plot).is_channel())
+  expect Report(polder).in_channels
+    == polder.water.canal + ditches.sum(plot => min(polder.water.plots[plot], 400))
+}
+
+test "a plot's description says what keeps it from draining" {
+  var polder = after_cloudbursts([])
+  polder.build(at(36, 14), :pump)
+  expect describe(at(17, 17), polder) == "Diepmeer: wheat, 3 steps below the canal."
+  expect describe(at(36, 16), polder)
+    == "Nieuwland: meadow, 3 steps below the canal. It has no way to the canal."
+  expect describe(at(36, 14), polder)
+    == "Nieuwland: pump, 3 steps below the canal. It needs a ditch above the wall."
+  expect describe(at(7, 9), polder) is none
+}
