@@ -47,7 +47,7 @@ hgroup p { color: #bcd3e2; font-size: 0.8rem; }
 .account b { color: var(--water); font-weight: 600; }
 
 /* Each card is as wide as its district, so that it stands under it. */
-.districts { display: grid; grid-template-columns: 7.5fr 9fr 8fr 8fr 7.5fr; gap: 0.6rem; justify-self: center; width: min(100%, max(60rem, (100dvh - 11.4rem) * 40 / 22)); }
+.districts { display: grid; grid-template-columns: 7.5fr 9fr 8fr 8fr 7.5fr; gap: 0.6rem; justify-self: center; width: min(100%, max(60rem, (100dvh - 163px) * 40 / 22)); }
 .districts li { display: grid; grid-template-columns: auto 1fr; align-items: baseline; gap: 0.1rem 0.5rem; min-width: 0; padding: 0.4rem 0.7rem; border-radius: 0.6rem; background: #1d2e3d; --tone: var(--faint); }
 .districts h2 { font-size: 1.05rem; font-weight: 400; }
 .districts p, .share { grid-column: 1 / -1; }

@@ -131,3 +131,11 @@ test "a held storm floods the land under the pointer" {
   expect is_blue(color(page, 36.5, 19.3)) and is_green(color(page, 28.5, 7.1))
   expect is_gray(color(page, 36, 13.2))
 }
+
+test "cattle graze in Graswijk, and poplars line the dikes" {
+  set_time_limit(5m)
+  page = open_world()
+  look(page)
+  expect color(page, 24.8, 11.2).g < color(page, 24.1, 11.2).g - 15
+  expect count_in(page, (25.15, 8.95), (25.85, 9.15), is_white) > 0
+}

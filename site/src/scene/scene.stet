@@ -37,7 +37,7 @@ pub fn Scene.animate(edit self, seconds: F64) {
 // They're sorted from north to south, so that the nearer ones are drawn in front.
 fn Scene.props(self, polder: Polder) -> List<Prop> {
   var props = List<Prop>()
-  scenery.add_props(edit props, polder)
+  scenery.add_props(edit props, polder, F32(@seconds))
   @machines.add_props(edit props, polder)
   props.sorted_by(prop => prop.foot.y)
 }
