@@ -139,3 +139,13 @@ test "cattle graze in Graswijk, and poplars line the dikes" {
   expect color(page, 24.8, 11.2).g < color(page, 24.1, 11.2).g - 15
   expect count_in(page, (25.15, 8.95), (25.85, 9.15), is_white) > 0
 }
+
+test "at night the land is dark and blue, and the windows are lit" {
+  set_time_limit(5m)
+  page = open_world()
+  wait(50s)
+  look(page)
+  (grass, window) = (color(page, 25.6, 7.1), color(page, 33.38, 9.23))
+  expect 40 < grass.g < 110 and grass.b > grass.r
+  expect window.r > 240 and window.g > 180 and window.b < 150
+}

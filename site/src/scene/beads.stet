@@ -26,6 +26,6 @@ pub fn Bead.color_at(self, in_picture: Vec2, sky: Sky) -> Rgba {
   // Light goes in at the top left, and gathers at the bottom right, as it does in a drop.
   body = @color * (0.3 + saturate(from_center.dot(vec2(0.3, 0.45)) + 0.55) * 0.85)
   glint = smoothstep(0.42, 0.2, (from_center + vec2(0.3, 0.36)).length())
-  halo = @color * (smoothstep(2.2, 0.8, from_center.length()).powi(2) * 0.14)
+  halo = @color * (smoothstep(2.2, 0.8, from_center.length()).powi(2) * (0.14 + sky.night * 0.2))
   halo.with_alpha(0).mix(body.mix(white, glint).opaque(), sky.coverage(outline))
 }

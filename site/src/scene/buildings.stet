@@ -3,6 +3,7 @@ import math { tau }
 import shading { Rgb, Vec2, direction, fract, mix, saturate, sin, srgb, vec2 }
 import ./ink { Ink }
 import ./shapes { box, disc, stripes, stroke }
+import ./sky { Sky }
 
 const wall_colors: [Rgb; 4] = [srgb(0xf6ecd6), srgb(0xb85c42), srgb(0x3f7f68), srgb(0xf0d08c)]
 const roof_tiles = srgb(0xd9613a)
@@ -16,10 +17,11 @@ const glass = srgb(0x2d4358)
 const water = srgb(0x3aa3c4)
 const alarm = srgb(0xff5d52)
 const amber = srgb(0xffc247)
+const lamplight = srgb(0xffb347)
 const go_green = srgb(0x5cf08e)
 
 // A gabled house. `flood` is how far the water has risen, and `danger` raises a sign over it.
-pub fn house(edit ink: Ink, at: Vec2, seed: F32, flood: F32, danger: F32, time: F32) {
+pub fn house(edit ink: Ink, at: Vec2, seed: F32, flood: F32, danger: F32, sky: Sky) {
   eaves = -0.34 - fract(seed * 7) * 0.16
   gable = eaves - 0.34 + at.x.abs() * 1.05
   roof = if fract(seed * 13) < 0.3 { slate } else { roof_tiles }
@@ -39,12 +41,18 @@ pub fn house(edit ink: Ink, at: Vec2, seed: F32, flood: F32, danger: F32, time: 
   )
   ink.paint(trim, windows - 0.022)
   ink.paint(glass, windows)
+  lamps(edit ink, at, windows, sky)
 
-  waterline = -saturate(flood * 0.3 - 0.2) * 0.3 + sin(at.x * 22 + time * 3) * 0.012
+  waterline = -saturate(flood * 0.3 - 0.2) * 0.3 + sin(at.x * 22 + sky.time * 3) * 0.012
   ink.paint(water, max(front - 0.03, waterline - at.y), saturate(flood * 4 - 3) * 0.9)
   if danger > 0 {
-    warning(edit ink, at - vec2(0, eaves - 0.62 + sin(time * 4 + seed * 9) * 0.03))
+    warning(edit ink, at - vec2(0, eaves - 0.62 + sin(sky.time * 4 + seed * 9) * 0.03))
   }
+}
+
+fn lamps(edit ink: Ink, at: Vec2, windows: F32, sky: Sky) {
+  if sky.night > 0.4 { ink.shine(lamplight * 1.5, windows) }
+  ink.halo(lamplight * (sky.night * 0.3), (at + vec2(0, 0.15)) * vec2(1, 1.5), 0.62)
 }
 
 fn warning(edit ink: Ink, at: Vec2) {
@@ -57,7 +65,7 @@ fn warning(edit ink: Ink, at: Vec2) {
 }
 
 // A windmill, whose sails have turned through `turn`. A sign shows while it has to wait.
-pub fn mill(edit ink: Ink, at: Vec2, turn: F32, waiting: F32) {
+pub fn mill(edit ink: Ink, at: Vec2, turn: F32, waiting: F32, sky: Sky) {
   ink.shadow(at, 0.55)
   half_width = mix(0.32, 0.17, -at.y)
   side: F32 = if at.x > half_width * 0.35 {
@@ -74,6 +82,7 @@ pub fn mill(edit ink: Ink, at: Vec2, turn: F32, waiting: F32) {
   )
   ink.paint(trim, box(at, vec2(0, -0.12), vec2(0.075, 0.12)))
   ink.paint(timber, box(at, vec2(0, -0.1), vec2(0.05, 0.1)))
+  lamps(edit ink, at, box(at, vec2(0, -0.1), vec2(0.05, 0.1)), sky)
   ink.outline(slate * side, max(disc(at, vec2(0, -0.98), 0.22), at.y + 0.94))
   sails(edit ink, (at - vec2(0, -1.02)).rotate(direction(turn)))
 

@@ -14,8 +14,14 @@ const clay = srgb(0x7a5a3e)
 const peat = srgb(0x3b2b25)
 const bedrock = srgb(0x14202b)
 
-// This follows the line of sight down through the terraces, until it meets one's floor or its wall.
+// The soil fades into the color of the page, whatever the light.
 pub fn color_at(at: Vec2, tiles: Tiles, sky: Sky) -> Rgb {
+  lit = surface(at, tiles, sky) * sky.light_at(at)
+  lit.mix(bedrock, smoothstep(1.8, 2.5, at.y - picture.south_edge))
+}
+
+// This follows the line of sight down through the terraces, until it meets one's floor or its wall.
+fn surface(at: Vec2, tiles: Tiles, sky: Sky) -> Rgb {
   var on_map = at, depth: F32 = 0, tile = tiles.at(at)
   for _ in 0..3 {
     if tile.depth > depth {
@@ -66,6 +72,5 @@ fn soil(at: Vec2, below_turf: F32, sky: Sky) -> Rgb {
   level = at.y - picture.south_edge + noise(at * vec2(0.4, 1)) * 0.3
   layers = clay.mix(peat, smoothstep(0, 2.2, floor(level * 3) / 3))
     * (0.88 + noise(at * vec2(7, 16)) * 0.24)
-  cut = sky.paint(layers, fields.grass(at) * 0.5, below_turf - 0.04 - noise(at * vec2(9, 0)) * 0.08)
-  cut.mix(bedrock, smoothstep(1.7, 2.5, at.y - picture.south_edge))
+  sky.paint(layers, fields.grass(at) * 0.5, below_turf - 0.04 - noise(at * vec2(9, 0)) * 0.08)
 }

@@ -24,6 +24,11 @@ pub fn Ink.shine(edit self, color: Rgb, distance: F32) {
   @glow += color * saturate(0.5 - distance / @pixel)
 }
 
+// A pool of lamplight, which lies over whatever has been painted so far.
+pub fn Ink.halo(edit self, color: Rgb, from_center: Vec2, radius: F32) {
+  @glow += color * smoothstep(radius, 0, from_center.length()).powi(2)
+}
+
 // A soft shadow on the ground, which falls to the east of a thing's foot.
 pub fn Ink.shadow(edit self, at: Vec2, radius: F32) {
   off_center = ((at - vec2(radius * 0.4, 0)) * vec2(1, 2.6)).length()

@@ -45,8 +45,8 @@ pub fn Prop.color_at(self, in_picture: Vec2, sky: Sky) -> Rgba {
   at = (in_picture - @foot) * vec2(@facing, 1)
   var ink = Ink(sky.pixel)
   match @kind {
-    :house => buildings.house(edit ink, at, @seed, @amount, @sign, sky.time)
-    :mill => buildings.mill(edit ink, at, @amount, @sign)
+    :house => buildings.house(edit ink, at, @seed, @amount, @sign, sky)
+    :mill => buildings.mill(edit ink, at, @amount, @sign, sky)
     :screw => buildings.screw(edit ink, at, @amount)
     :sluice => buildings.sluice(edit ink, at, @amount, sky.time)
     :tree => nature.tree(edit ink, at, @seed, @amount, sky.time)

@@ -9,6 +9,7 @@ import ../rules/water
 import ./beads { Bead }
 import ./berths
 import ./cursor { Cursor }
+import ./daylight
 import ./ground
 import ./journeys { Journeys }
 import ./machines { Machines }
@@ -59,16 +60,14 @@ pub fn Scene.draw(
     tide: F32(tide.height(F64(polder.minute) + since)),
     canal: F32(polder.water.canal) / F32(water.canal_brim),
     rain: polder.weather.storm.map(it => storm.rainfall(it, drift)) else Rainfall {},
+    daylight: daylight.color(polder.minute),
+    night: daylight.night(polder.minute),
   }
 
   tiles = Tiles(polder)
   frame.render_to_screen(black, (edit pass) => {
     pass.camera = camera
-    pass.fill(pixel => {
-      at = pixel.position_2d()
-      ground.color_at(at, tiles, sky) * sky.light_at(at)
-    })
-
+    pass.fill(pixel => ground.color_at(pixel.position_2d(), tiles, sky))
     draw_beads(edit pass, berths.as_beads(polder, sky), sky)
     draw_props(edit pass, @props(polder) + (pointing.map(it => it.marks(polder)) else []), sky)
     draw_beads(edit pass, @journeys.as_beads(since), sky)

@@ -82,14 +82,15 @@ fn Drop.quad(self) -> Quad {
 }
 
 fn Drop.color_at(self, at: Vec2, sky: Sky) -> Rgba {
+  rain_color = raindrop * (1 - sky.night * 0.6)
   if @age < 1 {
     fade = saturate(1 - (at - @head).length() / 0.6)
-    return raindrop.with_alpha(sky.coverage(stroke(at, @tail(), @head, 0.016)) * fade * 0.75)
+    return rain_color.with_alpha(sky.coverage(stroke(at, @tail(), @head, 0.016)) * fade * 0.75)
   }
 
   spread = (@age - 1) / splash_time
   ring = (((at - @lands) * vec2(1, 1.7)).length() - spread * 0.22).abs() - 0.012
-  raindrop.with_alpha(sky.coverage(ring) * (1 - spread) * 0.6)
+  rain_color.with_alpha(sky.coverage(ring) * (1 - spread) * 0.6)
 }
 
 // ## The cloud
@@ -113,5 +114,7 @@ fn cloud(at: Vec2, sky: Sky) -> Rgba {
     cover = max(cover, inside)
   }
 
-  color.with_alpha(cover * smoothstep(0, 0.6, rain.power) * 0.95)
+  (color * sky.daylight.mix(pale_cloud, 0.12)).with_alpha(
+    cover * smoothstep(0, 0.6, rain.power) * 0.95
+  )
 }
