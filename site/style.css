@@ -35,7 +35,7 @@ hgroup p { color: #bcd3e2; font-size: 0.8rem; }
 .for-rain { --color: var(--rain); }
 
 /* The dock under it */
-.dock { display: grid; gap: 0.5rem; padding: 0.25rem 1.25rem 0.6rem; background: var(--bedrock); }
+.dock { display: grid; grid-template-columns: minmax(0, 1fr); gap: 0.5rem; padding: 0.25rem 1.25rem 0.6rem; background: var(--bedrock); }
 .toolbar { display: flex; flex-wrap: wrap; align-items: center; gap: 0.4rem 1.25rem; }
 .weather, .controls { display: flex; align-items: center; gap: 0.75rem; }
 .weather select { width: auto; }
@@ -48,10 +48,10 @@ hgroup p { color: #bcd3e2; font-size: 0.8rem; }
 
 /* Each card is as wide as its district, so that it stands under it. */
 .districts { display: grid; grid-template-columns: 7.5fr 9fr 8fr 8fr 7.5fr; gap: 0.6rem; justify-self: center; width: min(100%, max(60rem, (100dvh - 163px) * 40 / 22)); }
-.districts li { display: grid; grid-template-columns: auto 1fr; align-items: baseline; gap: 0.1rem 0.5rem; min-width: 0; padding: 0.4rem 0.7rem; border-radius: 0.6rem; background: #1d2e3d; --tone: var(--faint); }
+.districts li { display: grid; grid-template-columns: auto 1fr; align-items: baseline; gap: 0.1rem 0.5rem; min-width: 0; padding: 0.4rem 0.6rem; border-radius: 0.6rem; background: #1d2e3d; --tone: var(--faint); }
 .districts h2 { font-size: 1.05rem; font-weight: 400; }
 .districts p, .share { grid-column: 1 / -1; }
-.districts p, .doing { overflow: hidden; font-size: 0.78rem; line-height: 1.3; text-overflow: ellipsis; white-space: nowrap; }
+.districts p, .doing { overflow: hidden; font-size: 0.75rem; line-height: 1.3; text-overflow: ellipsis; white-space: nowrap; }
 .doing { color: var(--tone); font-weight: 600; text-align: end; }
 .silt { color: #d3b07a; }
 .share { display: flex; height: 0.3rem; margin-block: 0.1rem; overflow: hidden; border-radius: 1rem; background: #0d1720; }
@@ -59,3 +59,21 @@ hgroup p { color: #bcd3e2; font-size: 0.8rem; }
 .districts .is-pumping, .districts .is-rationed { --tone: var(--fields); }
 .districts .is-saving_homes { --tone: var(--homes); }
 .districts .is-waits_for_homes, .districts .is-waits_for_tide, .districts .is-cut_off { --tone: var(--waiting); }
+
+@media (max-width: 1000px) {
+  hgroup p, .tide svg { display: none; }
+  .districts { grid-template-columns: repeat(5, minmax(13rem, 1fr)); overflow-x: auto; }
+  .footnotes { display: block; }
+  .account { white-space: normal; }
+}
+
+@media (max-width: 640px) {
+  hgroup { padding: 0.25rem 0.7rem; }
+  h1 { font-size: 1.1rem; }
+  .tide { top: 2.8rem; right: auto; left: 0.75rem; padding: 0.25rem 0.7rem; font-size: 0.8rem; }
+  .dock { padding-inline: 0.6rem; }
+  .toolbar { column-gap: 0.25rem; }
+  .tools { width: 100%; }
+  .tools button { flex: 1; flex-direction: column; gap: 0; height: auto; padding: 0.25rem 0; font-size: 0.75rem; }
+  .hint, .account { min-height: 2lh; white-space: normal; }
+}

@@ -18,7 +18,7 @@ test "the cards say who has the room and who waits, and the account adds up" {
   expect page.texts(css(".doing"))
     == ["Waits for homes", "Homes first", "Homes first", "Rain on the way", "Dry"]
   expect page.texts(css(".room"))[0].starts_with("Room for 0 of 13,")
-  expect page.texts(css(".silt"))[0] == "Silt on 19 fields, 19 meadows"
+  expect page.texts(css(".silt"))[0] == "Silt: 19 fields, 19 meadows"
   expect page.texts(css(".tide strong"))[0].starts_with("Low tide in 3 h ")
   expect page.texts(css(".tide span")) == ["Canal 73% full"]
 
@@ -59,4 +59,35 @@ test "the polder outlasts the loss of its GPU" {
   page.lose_gpu()
   wait(10s)
   expect numbers(page, ".account b")[0] > fallen
+}
+
+test "the wheel zooms in, and the pointer still finds the right plot" {
+  set_time_limit(5m)
+  page = open_world()
+  page.scroll_by(css("canvas"), 0, -400)
+  point(page, 34.5, 17.3)
+  expect page.texts(css(".hint"))[0].starts_with("Graswijk")
+  page.click("Show all")
+  point(page, 34.5, 17.3)
+  expect page.texts(css(".hint"))[0].starts_with("Nieuwland")
+}
+
+test "on a phone everything fits, a tap builds, and a pinch doesn't" {
+  set_time_limit(5m)
+  page = open_world()
+  page.resize(390, 800)
+  wait(400ms)
+  expect not page.overflows_horizontally(css("html"))
+  expect not page.bounding_box(css("hgroup")).overlaps(page.bounding_box(css(".tide")))
+
+  page.click("Pump")
+  page.finger_down(css("canvas"), 100, 330)
+  page.finger_down(css("canvas"), 200, 330, finger: 2)
+  page.finger_move(css("canvas"), 210, 330, finger: 2)
+  page.finger_up(finger: 2)
+  page.finger_up()
+  expect page.count(css(".toast")) == 0
+  page.finger_down(css("canvas"), 100, 330)
+  page.finger_up()
+  expect page.count(css(".toast")) == 1
 }

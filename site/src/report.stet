@@ -98,7 +98,7 @@ pub fn DistrictReport.silt_text(self) -> Text {
   parts = counts
     .filter(((count, _)) => count > 0)
     .map(((count, noun)) => count.with_noun(noun, "{noun}s"))
-  if parts.is_empty() { "No silt" } else { "Silt on {parts.join(", ")}" }
+  if parts.is_empty() { "No silt" } else { "Silt: {parts.join(", ")}" }
 }
 
 pub fn tide_text(minute: Size) -> Text {
