@@ -13,7 +13,7 @@ canvas { position: absolute; inset: 0; width: 100%; height: 100%; touch-action: 
 canvas.tool-storm { cursor: grab; }
 canvas.tool-storm:active { cursor: grabbing; }
 .no-gpu { position: absolute; inset: 45% 0 auto; text-align: center; }
-.toasts { --toasts-inset: 5.5rem 1rem auto auto; }
+.toasts { --toasts-inset: 7.5rem 1rem auto auto; }
 
 /* What floats over the sea */
 hgroup, .tide { position: absolute; top: 0.6rem; padding: 0.45rem 0.9rem; border-radius: 0.7rem; background: #0c2236cc; pointer-events: none; }
@@ -21,6 +21,7 @@ hgroup { left: 0.75rem; }
 h1 { font-size: 1.45rem; font-weight: 400; font-style: italic; line-height: 1.2; }
 hgroup p { color: #bcd3e2; font-size: 0.8rem; }
 .tide { right: 0.75rem; display: flex; align-items: center; gap: 0.9rem; }
+.zoom { position: absolute; top: 7.2rem; right: 0.25rem; width: 10rem; }
 .tide svg { width: 7.5rem; overflow: visible; }
 .tide rect { fill: #5cf08e; opacity: 0.16; }
 .tide polyline { fill: none; stroke: var(--water); stroke-width: 2; }
@@ -60,6 +61,13 @@ hgroup p { color: #bcd3e2; font-size: 0.8rem; }
 .districts .is-saving_homes { --tone: var(--homes); }
 .districts .is-waits_for_homes, .districts .is-waits_for_tide, .districts .is-cut_off { --tone: var(--waiting); }
 
+/* The guide */
+.help { width: min(38rem, 92vw); max-width: none; line-height: 1.5; }
+.help > * + * { margin-top: 0.7rem; }
+.help p { color: var(--foreground); }
+.help ul { padding-inline-start: 1.2rem; list-style: disc; }
+.help .shortcuts { columns: 2; }
+
 @media (max-width: 1000px) {
   hgroup p, .tide svg { display: none; }
   .districts { grid-template-columns: repeat(5, minmax(13rem, 1fr)); overflow-x: auto; }
@@ -71,8 +79,11 @@ hgroup p { color: #bcd3e2; font-size: 0.8rem; }
   hgroup { padding: 0.25rem 0.7rem; }
   h1 { font-size: 1.1rem; }
   .tide { top: 2.8rem; right: auto; left: 0.75rem; padding: 0.25rem 0.7rem; font-size: 0.8rem; }
+  .zoom { top: 2.9rem; }
   .dock { padding-inline: 0.6rem; }
   .toolbar { column-gap: 0.25rem; }
+  .weather { gap: 0.4rem; font-size: 0.8rem; }
+  .controls { gap: 0; }
   .tools { width: 100%; }
   .tools button { flex: 1; flex-direction: column; gap: 0; height: auto; padding: 0.25rem 0; font-size: 0.75rem; }
   .hint, .account { min-height: 2lh; white-space: normal; }

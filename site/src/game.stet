@@ -11,6 +11,7 @@ import ./scene/scene { Scene }
 import ./tools
 
 const minutes_a_second = 20.0
+const opening_minutes = 300
 
 pub table Pace | speed: F64 {
   paused       | 0.0
@@ -35,9 +36,16 @@ task keep_reporting {
 // The part of a minute that has passed since the polder's last step.
 var unspent = 0.0
 
-// The world opens in the middle of its first storm, so that there's something to watch.
 task open {
-  for _ in 0..300 { step() }
+  start_over()
+}
+
+// The world opens in the middle of its first storm, so that there's something to watch.
+pub fn start_over() {
+  @polder = Polder(Works.first())
+  @scene = Scene(@polder)
+  for _ in 0..opening_minutes { step() }
+  @latest = Report(@polder)
 }
 
 fn step() {

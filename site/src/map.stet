@@ -117,10 +117,12 @@ pub view MapCanvas() {
   if @has_gpu == false {
     <p class="no-gpu">"This page needs WebGPU."</p>
   } else {
-    <buttons.Buttons
-      can_zoom_in={@viewing.zoom.scale < most_zoom}
-      can_zoom_out={@viewing.zoom.scale > 1}
-      on.zoom={zoom_by(value)}
-    />
+    <div class="zoom">
+      <buttons.Buttons
+        can_zoom_in={@viewing.zoom.scale < most_zoom}
+        can_zoom_out={@viewing.zoom.scale > 1}
+        on.zoom={zoom_by(value)}
+      />
+    </div>
   }
 }

@@ -1,6 +1,6 @@
-import test_tabs { BrowserTab, css, wait }
+import test_tabs { BrowserTab, css, open_tab, wait }
 import ./app
-import ./tab { open_world, point }
+import ./tab { open_world, point, stroke }
 
 with test_tabs
 
@@ -90,4 +90,24 @@ test "on a phone everything fits, a tap builds, and a pinch doesn't" {
   page.finger_down(css("canvas"), 100, 330)
   page.finger_up()
   expect page.count(css(".toast")) == 1
+}
+
+test "starting over takes away what was built, once it has been confirmed" {
+  set_time_limit(5m)
+  page = open_world()
+  page.click("Ditch")
+  stroke(page, [(33.5, 17.3)])
+  expect page.texts(css(".hint"))[0].starts_with("Nieuwland: ditch")
+  page.click("Start over")
+  page.click("Yes, start over")
+  point(page, 33.5, 17.3)
+  expect page.texts(css(".hint"))[0].starts_with("Nieuwland: wheat")
+}
+
+test "the guide opens and closes" {
+  page = open_tab("/")
+  page.click("How it works")
+  expect page.is_visible("Things to try")
+  page.click("Back to the polder")
+  expect not page.is_visible("Things to try")
 }

@@ -1,10 +1,12 @@
 // The row of tools and controls, and the keys that work them.
 import icons { Icon }
+import widgets/dialog
 import widgets/shortcuts { Command }
 import ../game { Pace }
 import ../hand
 import ../rules/weather { Force }
 import ../tools { Tool }
+import ./help
 
 pub type Action = choose(Tool) | pause | hurry
 
@@ -26,7 +28,14 @@ pub fn run(action: Action) {
   }
 }
 
+fn start_over() {
+  detail = "Your ditches, pumps and meadows will go, and so will the silt."
+  if await dialog.confirm("Start over?", detail: detail, accept: "Yes, start over") { game.start_over() }
+}
+
 pub view Toolbar() {
+  var shows_help = false
+
   <div class="toolbar">
     <div class="segmented tools" role="group" aria-label="Tool">
       for tool in Tool.all {
@@ -57,6 +66,10 @@ pub view Toolbar() {
     <div class="controls">
       <PaceButton pace={:paused} label="Pause"><Icon name={icons.pause}/></PaceButton>
       <PaceButton pace={:fast} label="Faster"><Icon name={icons.fast_forward}/></PaceButton>
+      <button class="ghost icon" aria-label="Start over" data-tip="Start over" on.click={await start_over()}><Icon name={icons.rotate_ccw}/></button>
+      <button class="ghost icon" aria-label="How it works" data-tip="How it works" on.click={@shows_help = true}><Icon name={icons.info}/></button>
+      if @shows_help { <help.Help on.close={@shows_help = false}/> }
+      <dialog.ConfirmDialog/>
     </div>
   </div>
 }
