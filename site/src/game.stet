@@ -36,9 +36,7 @@ task keep_reporting {
 // The part of a minute that has passed since the polder's last step.
 var unspent = 0.0
 
-task open {
-  start_over()
-}
+task open { start_over() }
 
 // The world opens in the middle of its first storm, so that there's something to watch.
 pub fn start_over() {

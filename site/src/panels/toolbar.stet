@@ -30,7 +30,9 @@ pub fn run(action: Action) {
 
 fn start_over() {
   detail = "Your ditches, pumps and meadows will go, and so will the silt."
-  if await dialog.confirm("Start over?", detail: detail, accept: "Yes, start over") { game.start_over() }
+  if await dialog.confirm("Start over?", detail: detail, accept: "Yes, start over") {
+    game.start_over()
+  }
 }
 
 pub view Toolbar() {
@@ -66,8 +68,22 @@ pub view Toolbar() {
     <div class="controls">
       <PaceButton pace={:paused} label="Pause"><Icon name={icons.pause}/></PaceButton>
       <PaceButton pace={:fast} label="Faster"><Icon name={icons.fast_forward}/></PaceButton>
-      <button class="ghost icon" aria-label="Start over" data-tip="Start over" on.click={await start_over()}><Icon name={icons.rotate_ccw}/></button>
-      <button class="ghost icon" aria-label="How it works" data-tip="How it works" on.click={@shows_help = true}><Icon name={icons.info}/></button>
+      <button
+        class="ghost icon"
+        aria-label="Start over"
+        data-tip="Start over"
+        on.click={await start_over()}
+      >
+        <Icon name={icons.rotate_ccw}/>
+      </button>
+      <button
+        class="ghost icon"
+        aria-label="How it works"
+        data-tip="How it works"
+        on.click={@shows_help = true}
+      >
+        <Icon name={icons.info}/>
+      </button>
       if @shows_help { <help.Help on.close={@shows_help = false}/> }
       <dialog.ConfirmDialog/>
     </div>

@@ -4,7 +4,7 @@ import ./network { Drain, Network }
 import ./pumping { pump_per_minute }
 import ./sharing { Plan, Portions }
 import ./tide
-import ./water { Volume, Water, ditch_brim }
+import ./water { Volume, Water, ditch_brim, sluice_per_minute }
 import ./weather { Forecast }
 
 const threat_level = 250
@@ -17,31 +17,70 @@ pub fn is_threatened(plot: Plot, water: Water, forecast: Forecast) -> Bool {
 pub fn plan(water: Water, network: Network, forecast: Forecast, minute: Size) -> Plan {
   claim result.room == max(water.canal_room() - forecast.canal, 0)
 
-  // No threatened home is overlooked, as long as it has a way to the canal.
-  claim every drain in network.drains {
-    spec d = land.district(drain.plot)
-    if drain.is_drained and is_threatened(drain.plot, water, forecast) {
-      result.needs.homes[d]
-        >= min(expected(drain.plot, water, forecast), capacity(network, d, minute))
-    }
+  // No threatened home is overlooked, as long as it has a way to the canal. While the sluice is
+  // shut, they ask for all of their water that the pumps could lift by the next low tide.
+  claim every d: District {
+    spec minutes = if tide.is_low(minute) { 1 } else { tide.minutes_to_next_low(minute) }
+    result.needs.homes[d] >= min(
+      on_threatened_homes(d, network.drains, water, forecast),
+      pump_rate(network, d) * minutes,
+    )
   }
 
   var needs = Portions {}
   for district in 0..land.district_count {
-    most = capacity(network, district, minute)
-    (homes, fields) = needs_of(district, water, network, forecast)
+    (needs.homes[district], needs.fields[district]) = needs_of(district, water, network, forecast)
+  }
 
-    // It's no use keeping room for more than the district's pumps could lift in the time.
-    needs.homes[district] = min(homes, most)
-    needs.fields[district] = min(fields, most - needs.homes[district])
+  // It's no use keeping room for more than a district's pumps could lift in the time.
+  minutes = minutes_ahead(needs, water, network, forecast, minute)
+  for district in 0..land.district_count {
+    most = pump_rate(network, district) * minutes
+    needs.homes[district] = min(needs.homes[district], most)
+    needs.fields[district] = min(needs.fields[district], most - needs.homes[district])
   }
 
   Plan(max(water.canal_room() - forecast.canal, 0), needs)
 }
 
-fn capacity(network: Network, district: District, minute: Size) -> Volume {
-  pumps = network.canal_pumps.count(pump => land.district(pump) == district)
-  pumps * pump_per_minute * tide.minutes_to_next_low(minute)
+spec fn on_threatened_homes(
+  district: District,
+  drains: [Drain],
+  water: Water,
+  forecast: Forecast,
+) -> Int {
+  drains.sum(drain => {
+    load = water.plots[drain.plot] + forecast.plots[drain.plot]
+    is_home = land.cover(drain.plot) == :home and land.district(drain.plot) == district
+    if is_home and drain.is_drained and load >= threat_level { load } else { 0 }
+  })
+}
+
+// How much a district can lift into the canal in a minute.
+fn pump_rate(network: Network, district: District) -> Volume {
+  network.canal_pumps.count(pump => land.district(pump) == district) * pump_per_minute
+}
+
+// Room is usually kept until the next low tide. But if the open sluice has time to let out all
+// that's in the canal, and all that the homes can add, then what a field lifts now costs the homes
+// nothing. It's then enough to plan for the next hour.
+fn minutes_ahead(
+  needs: Portions,
+  water: Water,
+  network: Network,
+  forecast: Forecast,
+  minute: Size,
+) -> Volume {
+  claim result >= 1 and (tide.is_low(minute) or result == tide.minutes_to_next_low(minute))
+
+  open_for = tide.low_minutes_left(minute) - 1
+  var to_let_out = water.canal + forecast.canal + network.canal_pumps.size * pump_per_minute
+  for district in 0..land.district_count {
+    to_let_out += min(needs.homes[district], pump_rate(network, district) * open_for)
+  }
+
+  has_time = open_for > 0 and to_let_out <= sluice_per_minute * open_for
+  if has_time { min(open_for, 60) } else { tide.minutes_to_next_low(minute) }
 }
 
 // What a district would have to lift to be dry by the next low tide. If a home is threatened, the
@@ -53,13 +92,7 @@ fn needs_of(
   network: Network,
   forecast: Forecast,
 ) -> (Volume, Volume) {
-  claim every drain in network.drains {
-    if drain.is_drained
-        and land.district(drain.plot) == district
-        and is_threatened(drain.plot, water, forecast) {
-      result.0 >= expected(drain.plot, water, forecast)
-    }
-  }
+  claim result.0 >= on_threatened_homes(district, network.drains, water, forecast)
 
   var on_homes: Volume = 0, on_fields: Volume = 0, in_ditches: Volume = 0, has_threat = false
   for drain in network.drains {

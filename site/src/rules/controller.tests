@@ -52,3 +52,10 @@ test "inlets open for a threatened home or a short share, and not otherwise" {
   expect opens_inlets(Plan(729, plan_for(village(0)).needs), 1)
   expect not opens_inlets(Plan(730, plan_for(village(0)).needs), 1)
 }
+
+test "fields pump while the open sluice has time to spare, and then make way for the homes" {
+  flooded = land.homes.map(home => (home, 3000)) + [(at(1, 7), 9000)]
+  expect plan_for(flooded, minute: 50).shares.fields[0] == 3600
+  expect plan_for(flooded, minute: 198).shares.fields[0] == 0
+  expect plan_for(flooded, minute: 300).shares.fields[0] == 0
+}

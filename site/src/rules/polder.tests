@@ -94,7 +94,9 @@ fn step_and_check(edit polder: Polder) {
       drain => drain.is_drained and controller.is_threatened(drain.plot, after, forecast)
     )
     could_lift = pumping.pump_per_minute * (tide.minutes_to_next_low(polder.minute) - 2)
-    expect after.canal_room() >= min(threatened.sum(drain => after.plots[drain.plot]), could_lift)
+    still_to_drain = water.sluice_per_minute * max(tide.low_minutes_left(polder.minute) - 1, 0)
+    expect after.canal_room() + still_to_drain
+      >= min(threatened.sum(drain => after.plots[drain.plot]), could_lift)
   }
 }
 

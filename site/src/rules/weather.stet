@@ -101,7 +101,7 @@ pub fn Weather.rain(self, edit water: Water, minute: Size) {
 }
 
 // The rain that's expected to end up on each plot, and in the canal.
-pub data Forecast { plots: List<Volume>, canal: Volume = 0 }
+pub data Forecast { plots: List<Volume>, canal: Volume = 0 } where plots.size == land.plot_count
 
 const forecast_step = 30
 
