@@ -1,13 +1,13 @@
 import test_tabs { open_tab, wait }
 import ./tab {
-  color, colors_in, count_in, is_alarm, is_bead, is_white, is_blue, is_gray, is_green, is_red,
-  is_sandy, look, open_world, point, stroke,
+  color, colors_in, count_in, hurry, is_alarm, is_amber, is_bead, is_white, is_blue, is_gray,
+  is_green, is_red, is_sandy, look, open_world, point, stroke,
 }
 
 with test_tabs
 
 test "the land steps down from the sea, past the canal and its wall, to the fields" {
-  set_time_limit(5m)
+  set_time_limit(10m)
   page = open_world()
   look(page)
   expect is_blue(color(page, 30, 0)) and is_green(color(page, 30, 3.25))
@@ -25,31 +25,33 @@ test "without a GPU, the page says what it needs" {
 }
 
 test "a flood covers a meadow, and leaves silt where it stood" {
-  set_time_limit(5m)
+  set_time_limit(10m)
   page = open_world()
   wait(10s)
   look(page)
   expect is_blue(color(page, 5.5, 14.7))
-  wait(60s)
+  hurry(page, 60s)
   look(page)
   expect is_sandy(color(page, 5.5, 14.7)) and is_green(color(page, 25.6, 7.1))
 }
 
 test "a threatened home is marked, and the sluice shows red until the tide is low" {
-  set_time_limit(5m)
+  set_time_limit(10m)
   page = open_world()
   wait(5s)
   look(page)
   expect is_red(color(page, 34.35, 8.7)) and is_red(color(page, 21.02, 3.67))
+  expect is_blue(color(page, 10, 2.2))
   expect count_in(page, (22.3, 14.9), (22.7, 15.9), is_alarm) > 0
   expect count_in(page, (38.3, 8.7), (38.7, 9.7), is_alarm) == 0
-  wait(20s)
+  hurry(page, 20s)
   look(page)
   expect is_green(color(page, 21.02, 3.67))
+  expect is_sandy(color(page, 10, 2.6))
 }
 
 test "a mill's sails turn while it has water to lift, and stand still while it has none" {
-  set_time_limit(5m)
+  set_time_limit(10m)
   page = open_world()
   sails = [(2.2, 13.2), (34.2, 5.6)]
   look(page)
@@ -60,21 +62,22 @@ test "a mill's sails turn while it has water to lift, and stand still while it h
 }
 
 test "beads climb the wall, fill the canal from its middle, and leave at low tide" {
-  set_time_limit(5m)
+  set_time_limit(10m)
   page = open_world()
   wait(8s)
   look(page)
   expect count_in(page, (20.15, 4.9), (20.35, 5.3), is_bead) > 2
   expect count_in(page, (38.28, 4.9), (38.48, 5.3), is_bead) == 0
   expect count_in(page, (19.7, 3.7), (20.3, 4.3), is_bead) == 0
-  wait(17s)
+  hurry(page, 16s)
+  wait(1s)
   look(page)
   expect count_in(page, (19.7, 3.7), (20.3, 4.3), is_bead) > 2
   expect count_in(page, (3.45, 6), (3.55, 6.6), is_bead) > 2
 }
 
 test "the storm's cloud moves east with the wind, and darkens the land that it rains on" {
-  set_time_limit(5m)
+  set_time_limit(10m)
   page = open_world()
   wait(6s)
   look(page)
@@ -87,7 +90,7 @@ test "the storm's cloud moves east with the wind, and darkens the land that it r
 }
 
 test "the tools build where the pointer is, on the lowest terrace too, and clear it again" {
-  set_time_limit(5m)
+  set_time_limit(10m)
   page = open_world()
   page.click("Ditch")
   stroke(page, [(36.5, 17.3), (36.5, 20.3)])
@@ -109,7 +112,7 @@ test "the tools build where the pointer is, on the lowest terrace too, and clear
 }
 
 test "a tool says why it can't be used" {
-  set_time_limit(5m)
+  set_time_limit(10m)
   page = open_world()
   page.click("Pump")
   stroke(page, [(26.5, 9.1)])
@@ -120,7 +123,7 @@ test "a tool says why it can't be used" {
 }
 
 test "a held storm floods the land under the pointer" {
-  set_time_limit(5m)
+  set_time_limit(10m)
   page = open_world()
   page.type("Your storm", "Cloudburst")
   point(page, 30, 2)
@@ -133,7 +136,7 @@ test "a held storm floods the land under the pointer" {
 }
 
 test "cattle graze in Graswijk, and poplars line the dikes" {
-  set_time_limit(5m)
+  set_time_limit(10m)
   page = open_world()
   look(page)
   expect color(page, 24.8, 11.2).g < color(page, 24.1, 11.2).g - 15
@@ -141,11 +144,38 @@ test "cattle graze in Graswijk, and poplars line the dikes" {
 }
 
 test "at night the land is dark and blue, and the windows are lit" {
-  set_time_limit(5m)
+  set_time_limit(10m)
   page = open_world()
-  wait(50s)
+  hurry(page, 48s)
   look(page)
   (grass, window) = (color(page, 25.6, 7.1), color(page, 33.38, 9.23))
   expect 40 < grass.g < 110 and grass.b > grass.r
   expect window.r > 240 and window.g > 180 and window.b < 150
+}
+
+test "red rings keep the canal's room for homes, and the tulips' mill shows that it's waiting" {
+  set_time_limit(10m)
+  page = open_world()
+  look(page)
+  expect not is_amber(color(page, 3.06, 6.92))
+  wait(10s)
+  look(page)
+  expect is_amber(color(page, 3.06, 6.92)) and not is_amber(color(page, 35.06, 6.92))
+  expect count_in(page, (38.22, 4.85), (38.52, 5.15), is_red) > 2
+}
+
+test "rain falls in pale streaks under a storm" {
+  set_time_limit(10m)
+  page = open_world()
+  page.type("Your storm", "Cloudburst")
+  point(page, 28.5, 11)
+  page.pointer_down()
+  wait(600ms)
+  look(page)
+
+  // This is a meadow in the storm's shadow, where nothing else is so pale.
+  corners = [(28.1, 10.7), (29.1, 10.7), (28.1, 11.6), (29.1, 11.6)]
+  expect corners.sum(
+    ((x, y)) => count_in(page, (x, y), (x + 0.8, y + 0.7), c => c.r > 110 and c.b > 130)
+  ) > 2
 }

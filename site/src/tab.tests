@@ -13,6 +13,13 @@ pub fn open_world() -> BrowserTab {
   tab
 }
 
+// Lets this much of the world's time pass, in a quarter of the frames.
+pub fn hurry(tab: BrowserTab, time: Duration) {
+  tab.press("f")
+  wait(time / 4)
+  tab.press("f")
+}
+
 pub fn look(tab: BrowserTab) {
   tab.set_gpu_drawing(true)
   wait(400ms)
@@ -64,6 +71,7 @@ pub fn count_in(
 }
 
 pub fn is_white(c: TestColor) -> Bool { min(c.r, min(c.g, c.b)) > 190 }
+pub fn is_amber(c: TestColor) -> Bool { c.r > 240 and 170 < c.g < 210 and c.b < 110 }
 pub fn is_alarm(c: TestColor) -> Bool { c.r > 240 and c.g < 170 and c.b < 170 }
 pub fn is_bead(c: TestColor) -> Bool { c.g > 170 and c.b > 200 }
 pub fn is_gray(c: TestColor) -> Bool { c.r <= c.g <= c.b < c.r + 60 and c.r > 70 }
