@@ -75,6 +75,20 @@ test "flood meadows fill up, and leave less water in every home of their distric
   }
 }
 
+test "room is kept for a village that's still dry, when a storm is on its way there" {
+  var polder = Polder(Works.first())
+  run_for(edit polder, 300)
+  expect water_in(polder, 2) == 0 and polder.plan.shares.homes[2] > 1000
+}
+
+test "a flood meadow stays dry while the canal has room and no home is threatened" {
+  var polder = calm_polder()
+  polder.build(at(6, 9), :flood_meadow)
+  for y in 6..=12 { polder.water.rain_on_land(at(3, y), 600) }
+  run_for(edit polder, 10)
+  expect polder.water.plots[at(5, 9)] > 200 and polder.water.plots[at(6, 9)] == 0
+}
+
 type Move = build(Plot, Work) | hold(Plot, Force) | release | wait(u8)
 
 // This watches the water itself, and not the controller's own figures.
