@@ -50,12 +50,16 @@ pub fn Polder.step(edit self) {
   flow.spread(edit @water, @works)
   @run_drains()
   for reach in @network.reaches { flow.level(edit @water, reach) }
+  @run_mills()
+  @silt.settle(@water, @works, @minute)
+}
 
+// The controller makes its plan for the water as it stands, and the mills follow it for a minute.
+fn Polder.run_mills(edit self) {
   @forecast = @weather.forecast(tide.minutes_to_next_low(@minute))
   @plan = controller.plan(@water, @network, @forecast, @minute)
   @lifted = pumping.run_canal_pumps(edit @water, @network.canal_pumps, @plan, @minute, edit @moved)
   pumping.run_stage_pumps(edit @water, @network.stage_pumps, edit @moved)
-  @silt.settle(@water, @works, @minute)
 }
 
 // The drains and inlets are set by the last minute's plan.
