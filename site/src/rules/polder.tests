@@ -89,6 +89,54 @@ test "a flood meadow stays dry while the canal has room and no home is threatene
   expect polder.water.plots[at(5, 9)] > 200 and polder.water.plots[at(6, 9)] == 0
 }
 
+// ## Homes before fields, ditch by ditch
+
+// The plan and one minute of the mills, with the sluice shut, no storm and no water but this.
+fn after_mills(canal: Volume, puddles: [(Int, Int, Volume)], new_pump: Plot? = none) -> Polder {
+  var polder = calm_polder()
+  if new_pump is some(plot) { polder.build(plot, :pump) }
+  polder.minute = 300
+  polder.water.rain_on_canal(at(0, 6), canal)
+  for (x, y, amount) in puddles { polder.water.rain_on_land(at(x, y), amount) }
+  polder.run_mills()
+  polder
+}
+
+// A home in Oudedorp, a mill on its way, and the mill below the village.
+const wet_village: List<(Int, Int, Volume)> = [(8, 7, 250), (10, 6, 30), (11, 13, 300)]
+
+test "the ditch below a threatened village counts as the fields', and has its turn if there's room" {
+  polder = after_mills(0, wet_village)
+  expect polder.plan.needs == Portions { homes: [0, 280, 0, 0, 0], fields: [0, 300, 0, 0, 0] }
+  expect (polder.moved[at(10, 6)], polder.moved[at(11, 13)]) == (30, 60)
+}
+
+test "a threatened home wins no room for the tulips below it, at another district's cost" {
+  polder =
+    after_mills(35_000, [(8, 7, 750), (30, 12, 250), (26, 16, 400), (27, 16, 400), (28, 16, 200)])
+  expect polder.plan.shares == Portions { homes: [0, 750, 0, 250, 0] }
+}
+
+// Graswijk's home, the mill on its way, and one on the canal that joins no ditch.
+fn with_lone_mill(canal: Volume) -> Polder {
+  after_mills(canal, [(30, 12, 1000), (27, 6, 100), (31, 6, 400)], new_pump: at(31, 6))
+}
+
+test "a mill on the canal that serves no home has the fields' share, if there's room" {
+  polder = with_lone_mill(0)
+  expect polder.plan.shares == Portions { homes: [0, 0, 0, 1100, 0], fields: [0, 0, 0, 400, 0] }
+  expect (polder.moved[at(27, 6)], polder.moved[at(31, 6)]) == (60, 60)
+}
+
+test "every stage above a threatened home counts as its own, and runs while room is short" {
+  polder = after_mills(35_800, [(18, 14, 600), (20, 13, 100), (20, 9, 100), (20, 6, 100)])
+  expect polder.plan.needs == Portions { homes: [0, 0, 900, 0, 0] }
+  expect polder.plan.shares == Portions { homes: [0, 0, 200, 0, 0] }
+  expect [13, 9, 6].all(y => polder.moved[at(20, y)] == 60)
+}
+
+// ## Whatever happens
+
 type Move = build(Plot, Work) | hold(Plot, Force) | release | wait(u8)
 
 // This watches the water itself, and not the controller's own figures.
