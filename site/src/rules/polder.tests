@@ -1,5 +1,7 @@
+import random
 import shading { vec2 }
 import ./helpers { at }
+import ./model
 import ./water { canal_brim }
 import ./weather { Force }
 
@@ -133,6 +135,55 @@ test "every stage above a threatened home counts as its own, and runs while room
   expect polder.plan.needs == Portions { homes: [0, 0, 900, 0, 0] }
   expect polder.plan.shares == Portions { homes: [0, 0, 200, 0, 0] }
   expect [13, 9, 6].all(y => polder.moved[at(20, y)] == 60)
+}
+
+// Ditches and mills are scattered so that they fork, join and come to dead ends. A few homes are
+// damp or threatened, the canal is often nearly full, and there may be a storm.
+fn scattered_polder(seed: u32) -> Polder {
+  var rng = random.new(seed)
+  var works = if rng.chance(0.5) { Works.first() } else { Works() }
+  (dug, wet) = (0.1 + rng.float() * 0.5, rng.float() * 0.5)
+  for plot in land.lowland {
+    if rng.chance(dug) {
+      works.build(plot, :ditch) catch _ {}
+    }
+
+    if rng.chance(0.3) {
+      works.build(plot, :pump) catch _ {}
+    }
+  }
+
+  var polder = Polder(works)
+  polder.minute = rng.below(tide.period)
+  polder.water.rain_on_canal(at(0, 6), canal_brim - rng.below(canal_brim) / rng.between(1, 40))
+  for plot in land.lowland {
+    if works.at(plot) == :pump or rng.chance(wet) {
+      polder.water.rain_on_land(plot, rng.below(450))
+    }
+  }
+
+  if rng.chance(0.3) {
+    polder.weather.hold(vec2(F32(rng.below(land.columns)), 12), :shower)
+  }
+
+  polder
+}
+
+test "only the ditches on a threatened home's way count as the homes', whatever is built" (
+  seed: u32,
+) {
+  set_time_limit(120s)
+  var polder = scattered_polder(seed)
+  polder.minute = max(polder.minute, tide.low_minutes)
+  before = copy polder.water
+  polder.run_mills()
+  for district in 0..land.district_count {
+    (homes, fields) = model.needs(district, polder, before)
+    mills = polder.network.canal_pumps.count(pump => land.district(pump) == district)
+    most = mills * pumping.pump_per_minute * (tide.period - polder.minute)
+    expect polder.plan.needs.homes[district] == min(homes, most)
+    expect polder.plan.needs.fields[district] == min(fields, max(most - homes, 0))
+  }
 }
 
 // ## Whatever happens
