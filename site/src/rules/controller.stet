@@ -27,9 +27,11 @@ pub fn plan(water: Water, network: Network, forecast: Forecast, minute: Size) ->
     )
   }
 
+  ways = threatened_ways(water, network, forecast)
   var needs = Portions {}
   for district in 0..land.district_count {
-    (needs.homes[district], needs.fields[district]) = needs_of(district, water, network, forecast)
+    (needs.homes[district], needs.fields[district]) =
+      needs_of(district, ways, water, network, forecast)
   }
 
   // It's no use keeping room for more than a district's pumps could lift in the time.
@@ -54,6 +56,12 @@ spec fn on_threatened_homes(
     is_home = land.cover(drain.plot) == :home and land.district(drain.plot) == district
     if is_home and drain.is_drained and load >= threat_level { load } else { 0 }
   })
+}
+
+// The ditches and mills that the threatened homes' water goes through.
+fn threatened_ways(water: Water, network: Network, forecast: Forecast) -> Set<Plot> {
+  drains = network.drains.filter(drain => is_threatened(drain.plot, water, forecast))
+  network.ways_from(drains.map(drain => drain.ditch))
 }
 
 // How much a district can lift into the canal in a minute.
@@ -84,17 +92,18 @@ fn minutes_ahead(
 }
 
 // What a district would have to lift to be dry by the next low tide. If a home is threatened, the
-// water on its homes counts as theirs, and so does the water in the ditches, which is in their way.
+// water on its homes counts as theirs, and so does the water in the ditches on their `ways`.
 // Land that has no way to the canal asks for nothing, since it couldn't use it.
 fn needs_of(
   district: District,
+  ways: Set<Plot>,
   water: Water,
   network: Network,
   forecast: Forecast,
 ) -> (Volume, Volume) {
   claim result.0 >= on_threatened_homes(district, network.drains, water, forecast)
 
-  var on_homes: Volume = 0, on_fields: Volume = 0, in_ditches: Volume = 0, has_threat = false
+  var on_homes: Volume = 0, on_fields: Volume = 0, on_ways: Volume = 0, has_threat = false
   for drain in network.drains {
     if not drain.is_drained or land.district(drain.plot) != district { continue }
     load = expected(drain.plot, water, forecast)
@@ -108,14 +117,13 @@ fn needs_of(
 
   for reach in network.reaches {
     if not reach.is_drained or reach.district != district { continue }
-    for plot in reach.plots { in_ditches += expected(plot, water, forecast) }
+    for plot in reach.plots {
+      load = expected(plot, water, forecast)
+      if ways.has(plot) { on_ways += load } else { on_fields += load }
+    }
   }
 
-  if has_threat {
-    (on_homes + in_ditches, on_fields)
-  } else {
-    (0, on_homes + in_ditches + on_fields)
-  }
+  if has_threat { (on_homes + on_ways, on_fields) } else { (0, on_homes + on_ways + on_fields) }
 }
 
 fn expected(plot: Plot, water: Water, forecast: Forecast) -> Volume {

@@ -18,7 +18,7 @@ test "a home that's only damp is drained with the fields" {
   expect plan_for(village(249)).needs == Portions { fields: [0, 979, 0, 0, 0] }
 }
 
-test "a threatened home asks for its own water and the ditches', but not for the fields'" {
+test "a threatened home asks for its own water and its ditch's, but not for the fields'" {
   expect plan_for(village(250)).needs
     == Portions { homes: [0, 280, 0, 0, 0], fields: [0, 700, 0, 0, 0] }
 }

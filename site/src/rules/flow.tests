@@ -57,6 +57,6 @@ test "an inlet takes the top half of a ditch, and only into a marked meadow" {
 test "a reach finds one level, and the odd units go to its pump" {
   plots: List<Plot> = [at(3, 6), at(3, 7), at(3, 8)]
   var water = wet(at(3, 8), 302)
-  level(edit water, Reach { plots, district: 0, is_drained: true })
+  level(edit water, Reach { plots, outfalls: [], district: 0, is_drained: true })
   expect plots.map(plot => water.plots[plot]) == [102, 100, 100]
 }

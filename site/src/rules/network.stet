@@ -3,8 +3,8 @@ import ./land { District, Plot }
 import ./works { Works }
 
 // Ditches that are joined on one terrace, so that their water finds one level. Its pumps are listed
-// first. It `is_drained` if they lead, stage by stage, to the canal.
-pub data Reach { plots: List<Plot>, district: District, is_drained: Bool }
+// first, and lift to its `outfalls`. It `is_drained` if they lead, stage by stage, to the canal.
+pub data Reach { plots: List<Plot>, outfalls: List<Plot>, district: District, is_drained: Bool }
 
 // A plot's drain, which runs under the ground to a ditch that's `distance` plots away.
 pub data Drain { plot: Plot, ditch: Plot, distance: Int, is_drained: Bool }
@@ -40,6 +40,19 @@ pub fn Network.drained_plots(self) -> Set<Plot> {
   Set.of(ditches + @drains.filter(drain => drain.is_drained).map(drain => drain.plot))
 }
 
+// Every plot of ditch on the way up from these: their own reaches, and each reach that those lift
+// into, stage by stage. Going from the lowest reach to the highest finds them all in one pass.
+pub fn Network.ways_from(self, ditches: [Plot]) -> Set<Plot> {
+  var entrances = Set.of(ditches), ways = Set<Plot>()
+  for reach in reverse @reaches {
+    if not reach.plots.any(plot => entrances.has(plot)) { continue }
+    ways.extend(reach.plots)
+    entrances.extend(reach.outfalls)
+  }
+
+  ways
+}
+
 // The plot that a pump lifts its water to.
 pub fn outfall(pump: Plot) -> Plot { pump - land.columns }
 
@@ -58,6 +71,7 @@ fn find_reaches(works: Works) -> List<Reach> {
 
     reaches.push(Reach {
       plots: pumps + plots.filter(plot => not pumps.has(plot)),
+      outfalls: pumps.map(outfall),
       district: land.district(start),
       is_drained,
     })
