@@ -164,6 +164,14 @@ test "red rings keep the canal's room for homes, and the tulips' mill shows that
   expect count_in(page, (38.22, 4.85), (38.52, 5.15), is_red) > 2
 }
 
+test "in the first storm, the mill below Oudedorp waits for the village, and Diepmeer's runs on" {
+  set_time_limit(10m)
+  page = open_world()
+  wait(10600ms)
+  look(page)
+  expect is_amber(color(page, 11.06, 14.52)) and not is_amber(color(page, 20.06, 15.12))
+}
+
 test "rain falls in pale streaks under a storm" {
   set_time_limit(10m)
   page = open_world()

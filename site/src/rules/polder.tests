@@ -113,6 +113,28 @@ test "the ditch below a threatened village counts as the fields', and has its tu
   expect (polder.moved[at(10, 6)], polder.moved[at(11, 13)]) == (30, 60)
 }
 
+test "the mill below a village that's short of room waits, and another district's doesn't" {
+  polder = after_mills(35_800, wet_village + [(3, 13, 300)])
+  expect (polder.plan.shares.homes[1], polder.plan.needs.homes[1]) == (200, 280)
+  expect [at(10, 6), at(11, 13), at(3, 13)].map(mill => polder.moved[mill]) == [30, 0, 60]
+}
+
+test "the mill below the village waits out a gale, and the village's own mills run" {
+  var polder = calm_polder()
+  run_for(edit polder, 200)
+  pour(edit polder, 12, 18, 200)
+  polder.weather.hold(vec2(12, 8), :gale)
+  before = copy polder.moved
+  while polder.minute < 743 {
+    if polder.minute == 500 { polder.weather.release() }
+    polder.step()
+    expect polder.plan.shares.homes[1] < polder.plan.needs.homes[1]
+  }
+
+  expect polder.moved[at(11, 13)] - before[at(11, 13)] == 0
+  expect [at(10, 6), at(12, 6)].sum(mill => polder.moved[mill] - before[mill]) == 14_518
+}
+
 test "a threatened home wins no room for the tulips below it, at another district's cost" {
   polder =
     after_mills(35_000, [(8, 7, 750), (30, 12, 250), (26, 16, 400), (27, 16, 400), (28, 16, 200)])
@@ -128,6 +150,13 @@ test "a mill on the canal that serves no home has the fields' share, if there's 
   polder = with_lone_mill(0)
   expect polder.plan.shares == Portions { homes: [0, 0, 0, 1100, 0], fields: [0, 0, 0, 400, 0] }
   expect (polder.moved[at(27, 6)], polder.moved[at(31, 6)]) == (60, 60)
+}
+
+test "a mill on the canal that serves no home waits while its district's homes are short" {
+  polder = with_lone_mill(35_500)
+  expect (polder.moved[at(27, 6)], polder.moved[at(31, 6)]) == (60, 0)
+  expect polder.plan.needs == Portions { homes: [0, 0, 0, 1100, 0], fields: [0, 0, 0, 400, 0] }
+  expect polder.plan.shares == Portions { homes: [0, 0, 0, 500, 0] }
 }
 
 test "every stage above a threatened home counts as its own, and runs while room is short" {
