@@ -2,7 +2,7 @@ import random
 import shading { vec2 }
 import ./helpers { at }
 import ./model
-import ./water { canal_brim }
+import ./water { canal_brim, ditch_brim }
 import ./weather { Force }
 
 fn calm_polder() -> Polder {
@@ -215,6 +215,28 @@ test "only the ditches on a threatened home's way count as the homes', whatever 
   }
 }
 
+test "a mill waits just when its district's homes are short and it's on none of their ways" (
+  seed: u32,
+) {
+  set_time_limit(120s)
+  var polder = scattered_polder(seed)
+  before = copy polder.water
+  polder.run_mills()
+  (needs, shares, ways) = (polder.plan.needs, polder.plan.shares, model.ways(polder, before))
+  for mill in polder.network.pumps() {
+    district = land.district(mill)
+    load = min(before.plots[mill], pumping.pump_per_minute)
+    if shares.homes[district] < needs.homes[district] and not ways.has(mill) {
+      expect polder.moved[mill] == 0
+    } else if land.depth(mill) > 1 {
+      expect polder.moved[mill] >= min(load, ditch_brim - before.plots[mill - land.columns])
+    } else if polder.moved[mill] < load {
+      // Its district has used up the homes' share, and has begun on the fields' if there is one.
+      expect polder.lifted[district] >= shares.homes[district] + min(shares.fields[district], 1)
+    }
+  }
+}
+
 // ## Whatever happens
 
 type Move = build(Plot, Work) | hold(Plot, Force) | release | wait(u8)
@@ -226,6 +248,14 @@ fn step_and_check(edit polder: Polder) {
   after = polder.water
   expect after.fallen == after.plots.sum() + after.canal + after.sea and after.canal <= canal_brim
   expect tide.is_low(polder.minute) or after.canal >= water_before.canal
+
+  // Mills move no home's water, so the homes that are threatened now are those that were planned
+  // for.
+  ways = model.ways(polder, after)
+  for mill in polder.network.pumps().filter(mill => polder.moved[mill] > moved_before[mill]) {
+    district = land.district(mill)
+    expect ways.has(mill) or polder.plan.shares.homes[district] == polder.plan.needs.homes[district]
+  }
 
   // A district without homes, like Tulpwaard, only lifts if the canal can take the homes' water
   // too.
