@@ -42,7 +42,7 @@ pub fn plan(water: Water, network: Network, forecast: Forecast, minute: Size) ->
     needs.fields[district] = min(needs.fields[district], most - needs.homes[district])
   }
 
-  Plan(max(water.canal_room() - forecast.canal, 0), needs)
+  Plan(max(water.canal_room() - forecast.canal, 0), needs, ways: ways)
 }
 
 spec fn on_threatened_homes(
@@ -58,7 +58,6 @@ spec fn on_threatened_homes(
   })
 }
 
-// The ditches and mills that the threatened homes' water goes through.
 fn threatened_ways(water: Water, network: Network, forecast: Forecast) -> Set<Plot> {
   drains = network.drains.filter(drain => is_threatened(drain.plot, water, forecast))
   network.ways_from(drains.map(drain => drain.ditch))

@@ -59,7 +59,7 @@ fn Polder.run_mills(edit self) {
   @forecast = @weather.forecast(tide.minutes_to_next_low(@minute))
   @plan = controller.plan(@water, @network, @forecast, @minute)
   @lifted = pumping.run_canal_pumps(edit @water, @network.canal_pumps, @plan, @minute, edit @moved)
-  pumping.run_stage_pumps(edit @water, @network.stage_pumps, edit @moved)
+  pumping.run_stage_pumps(edit @water, @network.stage_pumps, @plan, edit @moved)
 }
 
 // The drains and inlets are set by the last minute's plan.

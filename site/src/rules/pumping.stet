@@ -54,6 +54,7 @@ pub fn run_canal_pumps(
 
   var lifted = sharing.zeros()
   for pump in pumps {
+    if plan.holds_back(pump) { continue }
     district = land.district(pump)
     allowed = allowance(plan, district, minute) - lifted[district]
     amount = water.lift_to_canal(pump, min(allowed, pump_per_minute))
@@ -64,7 +65,7 @@ pub fn run_canal_pumps(
   lifted
 }
 
-pub fn run_stage_pumps(edit water: Water, pumps: [Plot], edit moved: List<Volume>) {
+pub fn run_stage_pumps(edit water: Water, pumps: [Plot], plan: Plan, edit moved: List<Volume>) {
   // No pump raises a ditch above its brim, however many of them feed it.
   claim every plot: Plot {
     water.plots[plot] <= max((old water.plots)[plot], ditch_brim)
@@ -74,6 +75,7 @@ pub fn run_stage_pumps(edit water: Water, pumps: [Plot], edit moved: List<Volume
   claim water.fallen == old water.fallen
 
   for pump in pumps {
+    if plan.holds_back(pump) { continue }
     moved[pump] += water.lift_to_ditch(pump, network.outfall(pump), pump_per_minute)
   }
 }

@@ -11,8 +11,8 @@ fn lifted(room: Volume, needs: Portions, minute: Size = tide.period - 100) -> By
   water.rain_on_canal(at(0, 6), canal_brim - room)
   water.rain_on_land(field_pump, 400)
   water.rain_on_land(village_pump, 400)
-  result =
-    run_canal_pumps(edit water, [field_pump, village_pump], Plan(room, needs), minute, edit moved)
+  plan = Plan(room, needs, ways: Set.of([village_pump]))
+  result = run_canal_pumps(edit water, [field_pump, village_pump], plan, minute, edit moved)
   expect (moved[field_pump], moved[village_pump]) == (result[0], result[1])
   result
 }
@@ -39,6 +39,9 @@ test "a lower stage stops when the ditch above it is full" {
   var water = Water(), moved = List<Volume>.filled(land.plot_count, 0)
   water.rain_on_land(at(3, 13), 400)
   water.rain_on_land(at(3, 12), ditch_brim - 70)
-  for _ in 0..3 { run_stage_pumps(edit water, [at(3, 13)], edit moved) }
+  for _ in 0..3 {
+    run_stage_pumps(edit water, [at(3, 13)], Plan(0, Portions {}), edit moved)
+  }
+
   expect (moved[at(3, 13)], water.plots[at(3, 12)]) == (70, ditch_brim)
 }

@@ -1,5 +1,5 @@
 // How the canal's remaining room is shared out among the districts.
-import ./land { District }
+import ./land { District, Plot }
 import ./water { Volume }
 
 pub type ByDistrict = List<Volume> where it.size == land.district_count
@@ -9,11 +9,13 @@ pub fn zeros() -> ByDistrict { List.filled(land.district_count, 0) }
 // A volume of water for each district's homes, and another for its fields.
 pub data Portions { homes: ByDistrict = zeros(), fields: ByDistrict = zeros() }
 
-// Who may use the canal's `room` between now and the next low tide.
+// Who may use the canal's `room` between now and the next low tide. `ways` has the ditches and
+// mills that the threatened homes' water goes through.
 pub type Plan {
   pub readonly room: Volume,
   pub readonly needs: Portions,
   pub readonly shares: Portions,
+  pub readonly ways: Set<Plot>,
 }
   // Nobody is given more than they need.
   claim every d: District {
@@ -25,12 +27,19 @@ pub type Plan {
   // No field gets anything unless the homes of every district have all that they need.
   claim if @shares.fields.sum() > 0 { @shares.homes == @needs.homes }
 
-pub fn Plan.new(room: Volume, needs: Portions) -> Plan {
-  claim result.room == room and result.needs == needs
+pub fn Plan.new(room: Volume, needs: Portions, ways: Set<Plot> = Set()) -> Plan {
+  claim result.room == room and result.needs == needs and identical(result.ways, ways)
 
   homes = divide(room, needs.homes)
   fields = divide(room - homes.sum(), needs.fields)
-  Plan { room, needs, shares: Portions { homes, fields } }
+  Plan { room, needs, shares: Portions { homes, fields }, ways }
+}
+
+// While a district's homes are short of room, its mills that serve only fields have to wait. What
+// they lifted would end up in the homes' share, even if it went by way of another ditch.
+pub fn Plan.holds_back(self, pump: Plot) -> Bool {
+  district = land.district(pump)
+  @shares.homes[district] < @needs.homes[district] and not @ways.has(pump)
 }
 
 // Gives everyone what they need if there's enough, and otherwise the same fraction of it.
