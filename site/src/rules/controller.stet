@@ -1,6 +1,6 @@
 // The controller, which looks ahead to the next low tide and decides who has to wait.
 import ./land { District, Plot }
-import ./network { Drain, Network }
+import ./network { Drain, Network, Reach }
 import ./pumping { pump_per_minute }
 import ./sharing { Plan, Portions }
 import ./tide
@@ -25,6 +25,13 @@ pub fn plan(water: Water, network: Network, forecast: Forecast, minute: Size) ->
       on_threatened_homes(d, network.drains, water, forecast),
       pump_rate(network, d) * minutes,
     )
+  }
+
+  // The homes ask for nothing but what's on them, and in the ditches on their ways.
+  claim every d: District {
+    result.needs.homes[d]
+      <= on_all_homes(d, network.drains, water, forecast)
+        + in_ditches_on(result.ways, d, network.reaches, water, forecast)
   }
 
   ways = threatened_ways(water, network, forecast)
@@ -56,6 +63,31 @@ spec fn on_threatened_homes(
     is_home = land.cover(drain.plot) == :home and land.district(drain.plot) == district
     if is_home and drain.is_drained and load >= threat_level { load } else { 0 }
   })
+}
+
+spec fn on_all_homes(district: District, drains: [Drain], water: Water, forecast: Forecast) -> Int {
+  drains.sum(drain => {
+    is_home = land.cover(drain.plot) == :home and land.district(drain.plot) == district
+    if is_home { water.plots[drain.plot] + forecast.plots[drain.plot] } else { 0 }
+  })
+}
+
+spec fn in_ditches_on(
+  ways: Set<Plot>,
+  district: District,
+  reaches: [Reach],
+  water: Water,
+  forecast: Forecast,
+) -> Int {
+  reaches.sum(reach => if reach.is_drained and reach.district == district {
+    in_plots_on(ways, reach.plots, water, forecast)
+  } else {
+    0
+  })
+}
+
+spec fn in_plots_on(ways: Set<Plot>, plots: [Plot], water: Water, forecast: Forecast) -> Int {
+  plots.sum(plot => if ways.has(plot) { water.plots[plot] + forecast.plots[plot] } else { 0 })
 }
 
 fn threatened_ways(water: Water, network: Network, forecast: Forecast) -> Set<Plot> {
@@ -101,9 +133,14 @@ fn needs_of(
   forecast: Forecast,
 ) -> (Volume, Volume) {
   claim result.0 >= on_threatened_homes(district, network.drains, water, forecast)
+  claim result.0
+    <= on_all_homes(district, network.drains, water, forecast)
+      + in_ditches_on(ways, district, network.reaches, water, forecast)
 
   var on_homes: Volume = 0, on_fields: Volume = 0, on_ways: Volume = 0, has_threat = false
-  for drain in network.drains {
+  for at, drain in network.drains {
+    invariant on_homes <= on_all_homes(district, network.drains[..at], water, forecast)
+
     if not drain.is_drained or land.district(drain.plot) != district { continue }
     load = expected(drain.plot, water, forecast)
     if land.cover(drain.plot) == :home {
@@ -114,9 +151,14 @@ fn needs_of(
     }
   }
 
-  for reach in network.reaches {
+  for at, reach in network.reaches {
+    invariant on_ways == in_ditches_on(ways, district, network.reaches[..at], water, forecast)
+
     if not reach.is_drained or reach.district != district { continue }
-    for plot in reach.plots {
+    spec before = on_ways
+    for k, plot in reach.plots {
+      invariant on_ways == before + in_plots_on(ways, reach.plots[..k], water, forecast)
+
       load = expected(plot, water, forecast)
       if ways.has(plot) { on_ways += load } else { on_fields += load }
     }

@@ -27,6 +27,7 @@ pub fn ways(polder: Polder, water: Water) -> Set<Plot> {
     land.cover(drain.plot) == :home
       and water.plots[drain.plot] + polder.forecast.plots[drain.plot] >= 250
   })
+
   reached_from(threatened.map(drain => drain.ditch), polder.works)
 }
 

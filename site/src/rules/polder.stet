@@ -3,7 +3,7 @@ import ./controller
 import ./flow
 import ./land { Plot }
 import ./network { Network }
-import ./pumping
+import ./pumping { ByPlot }
 import ./sharing { ByDistrict, Plan, Portions }
 import ./silt { Silt }
 import ./tide
@@ -22,7 +22,7 @@ pub type Polder {
   pub readonly forecast: Forecast = Weather().forecast(0),
   pub readonly plan: Plan = Plan(0, Portions {}),
   pub readonly silt: Silt = Silt(),
-  pub readonly moved: List<Volume> = List.filled(land.plot_count, 0),
+  pub readonly moved: ByPlot = List.filled(land.plot_count, 0),
   pub readonly lifted: ByDistrict = sharing.zeros(),
   pub readonly released: Volume = 0,
 }
@@ -56,6 +56,8 @@ pub fn Polder.step(edit self) {
 
 // The controller makes its plan for the water as it stands, and the mills follow it for a minute.
 fn Polder.run_mills(edit self) {
+  claim pumping.holds_back_fields(@plan, old @moved, @moved)
+
   @forecast = @weather.forecast(tide.minutes_to_next_low(@minute))
   @plan = controller.plan(@water, @network, @forecast, @minute)
   @lifted = pumping.run_canal_pumps(edit @water, @network.canal_pumps, @plan, @minute, edit @moved)

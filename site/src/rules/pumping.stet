@@ -8,6 +8,8 @@ import ./water { Volume, Water, ditch_brim }
 
 pub const pump_per_minute = 60
 
+pub type ByPlot = List<Volume> where it.size == land.plot_count
+
 // How much a district may lift into the canal this minute. Homes take their share at once. While
 // the sluice is shut, a share that's too small for the fields is spread over the time to the next
 // low tide. Otherwise the room would go to whoever had the most pumps.
@@ -30,13 +32,27 @@ pub spec fn keeps_room_for_homes(needs: ByDistrict, lifted: ByDistrict, room_lef
   }
 }
 
+// While a district's homes are short of room, its pumps that are on none of their ways lift
+// nothing.
+pub spec fn holds_back_fields(plan: Plan, moved_before: ByPlot, moved: ByPlot) -> Bool {
+  every pump: Plot {
+    d = land.district(pump)
+    plan.shares.homes[d] == plan.needs.homes[d]
+      or plan.ways.has(pump)
+      or moved[pump] == moved_before[pump]
+  }
+}
+
+// What a pump would lift in a minute, if nothing stopped it.
+spec fn load(pump: Plot, water: Water) -> Int { min(water.plots[pump], pump_per_minute) }
+
 // Returns how much each district lifted.
 pub fn run_canal_pumps(
   edit water: Water,
   pumps: [Plot],
   plan: Plan,
   minute: Size,
-  edit moved: List<Volume>,
+  edit moved: ByPlot,
 ) -> ByDistrict {
   proved require plan.room <= water.canal_room()
   claim water.canal == old water.canal + result.sum()
@@ -44,6 +60,14 @@ pub fn run_canal_pumps(
   claim every d: District { result[d] <= plan.shares.homes[d] + plan.shares.fields[d] }
 
   claim keeps_room_for_homes(plan.needs.homes, result, water.canal_room())
+  claim holds_back_fields(plan, old moved, moved)
+
+  // A pump on a threatened home's way lifts its whole load, unless the homes' share is used up.
+  claim every pump in pumps {
+    not plan.ways.has(pump)
+      or moved[pump] - (old moved)[pump] >= load(pump, old water)
+      or result[land.district(pump)] >= plan.shares.homes[land.district(pump)]
+  }
 
   // While the homes need all of the room, a district that has no home in danger lifts nothing.
   claim if plan.needs.homes.sum() >= plan.room {
@@ -53,7 +77,18 @@ pub fn run_canal_pumps(
   }
 
   var lifted = sharing.zeros()
-  for pump in pumps {
+  for at, pump in pumps {
+    invariant every plot: Plot {
+      moved[plot] >= (old moved)[plot]
+        and water.plots[plot] + moved[plot] == (old water.plots)[plot] + (old moved)[plot]
+    }
+
+    invariant every done in pumps[..at] {
+      not plan.ways.has(done)
+        or moved[done] - (old moved)[done] >= load(done, old water)
+        or lifted[land.district(done)] >= plan.shares.homes[land.district(done)]
+    }
+
     if plan.holds_back(pump) { continue }
     district = land.district(pump)
     allowed = allowance(plan, district, minute) - lifted[district]
@@ -65,16 +100,40 @@ pub fn run_canal_pumps(
   lifted
 }
 
-pub fn run_stage_pumps(edit water: Water, pumps: [Plot], plan: Plan, edit moved: List<Volume>) {
+spec fn lifts_what_fits(pump: Plot, water: Water, amount: Int) -> Bool {
+  pump >= land.columns
+    and amount >= min(load(pump, water), ditch_brim - water.plots[pump - land.columns])
+}
+
+pub fn run_stage_pumps(edit water: Water, pumps: [Plot], plan: Plan, edit moved: ByPlot) {
   // No pump raises a ditch above its brim, however many of them feed it.
   claim every plot: Plot {
     water.plots[plot] <= max((old water.plots)[plot], ditch_brim)
   }
 
+  claim holds_back_fields(plan, old moved, moved)
+
+  // A pump on a threatened home's way lifts as much of its load as the ditch above has room for.
+  claim every pump in pumps {
+    not plan.ways.has(pump) or lifts_what_fits(pump, old water, moved[pump] - (old moved)[pump])
+  }
+
   claim water.canal == old water.canal and water.sea == old water.sea
   claim water.fallen == old water.fallen
 
-  for pump in pumps {
+  for at, pump in pumps {
+    invariant every plot: Plot {
+      lifted = moved[plot] - (old moved)[plot]
+      lifted >= 0
+        and water.plots[plot] >= (old water.plots)[plot] - lifted
+        and (plot < land.columns
+          or water.plots[plot - land.columns] <= (old water.plots)[plot - land.columns] + lifted)
+    }
+
+    invariant every done in pumps[..at] {
+      not plan.ways.has(done) or lifts_what_fits(done, old water, moved[done] - (old moved)[done])
+    }
+
     if plan.holds_back(pump) { continue }
     moved[pump] += water.lift_to_ditch(pump, network.outfall(pump), pump_per_minute)
   }

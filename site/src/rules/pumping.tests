@@ -7,7 +7,7 @@ const village_pump = 6 * land.columns + 12
 
 // Runs both pumps for a minute, with 100 minutes to go until low tide unless it says otherwise.
 fn lifted(room: Volume, needs: Portions, minute: Size = tide.period - 100) -> ByDistrict {
-  var water = Water(), moved = List<Volume>.filled(land.plot_count, 0)
+  var water = Water(), moved: ByPlot = List.filled(land.plot_count, 0)
   water.rain_on_canal(at(0, 6), canal_brim - room)
   water.rain_on_land(field_pump, 400)
   water.rain_on_land(village_pump, 400)
@@ -36,7 +36,7 @@ test "a short share is made to last until low tide, and is then used freely" {
 test "nothing is lifted into a full canal" { expect lifted(0, after_storm) == [0, 0, 0, 0, 0] }
 
 test "a lower stage stops when the ditch above it is full" {
-  var water = Water(), moved = List<Volume>.filled(land.plot_count, 0)
+  var water = Water(), moved: ByPlot = List.filled(land.plot_count, 0)
   water.rain_on_land(at(3, 13), 400)
   water.rain_on_land(at(3, 12), ditch_brim - 70)
   for _ in 0..3 {
