@@ -38,6 +38,17 @@ test "a plot passes a dead end by, for a ditch that leads somewhere" {
     == Drain { plot: at(0, 8), ditch: at(3, 6), distance: 5, is_drained: true }
 }
 
+test "a way takes in every fork above it, even a dead end, but no ditch that only feeds it" {
+  var works = Works.first()
+  for plot in [at(21, 13), at(22, 12)] { works.build(plot, :ditch) }
+  works.build(at(21, 12), :nothing)
+  works.build(at(22, 13), :pump)
+  network = Network(works)
+  from_homes = network.ways_from([at(21, 16)])
+  expect [at(20, 13), at(17, 12), at(20, 6), at(22, 12)].all(plot => from_homes.has(plot))
+  expect network.ways_from([at(20, 8)]).keys().sorted() == [at(20, 6), at(20, 7), at(20, 8)]
+}
+
 test "a ditch runs toward its pump" {
   downstream = Network(Works.first()).downstream
   expect downstream.get(at(1, 9)) == at(2, 9) and downstream.get(at(3, 7)) == at(3, 6)
