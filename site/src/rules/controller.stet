@@ -2,7 +2,7 @@
 import ./land { District, Plot }
 import ./network { Drain, Network, Reach }
 import ./pumping { pump_per_minute }
-import ./sharing { Plan, Portions }
+import ./sharing { ByDistrict, Plan, Portions }
 import ./tide
 import ./water { Volume, Water, ditch_brim, sluice_per_minute }
 import ./weather { Forecast }
@@ -17,14 +17,9 @@ pub fn is_threatened(plot: Plot, water: Water, forecast: Forecast) -> Bool {
 pub fn plan(water: Water, network: Network, forecast: Forecast, minute: Size) -> Plan {
   claim result.room == max(water.canal_room() - forecast.canal, 0)
 
-  // No threatened home is overlooked, as long as it has a way to the canal. While the sluice is
-  // shut, they ask for all of their water that the pumps could lift by the next low tide.
+  // No threatened home is overlooked, as long as it has a way to the canal.
   claim every d: District {
-    spec minutes = if tide.is_low(minute) { 1 } else { tide.minutes_to_next_low(minute) }
-    result.needs.homes[d] >= min(
-      on_threatened_homes(d, network.drains, water, forecast),
-      pump_rate(network, d) * minutes,
-    )
+    result.needs.homes[d] >= owed_to_homes(d, water.canal, water, network, forecast, minute)
   }
 
   // The homes ask for nothing but what's on them, and in the ditches on their ways.
@@ -37,19 +32,96 @@ pub fn plan(water: Water, network: Network, forecast: Forecast, minute: Size) ->
   ways = threatened_ways(water, network, forecast)
   var needs = Portions {}
   for district in 0..land.district_count {
+    invariant every d in 0..district {
+      on_threatened_homes(d, network.drains, water, forecast)
+        <= needs.homes[d]
+        <= on_all_homes(d, network.drains, water, forecast)
+          + in_ditches_on(ways, d, network.reaches, water, forecast)
+    }
+
     (needs.homes[district], needs.fields[district]) =
       needs_of(district, ways, water, network, forecast)
   }
 
   // It's no use keeping room for more than a district's pumps could lift in the time.
   minutes = minutes_ahead(needs, water, network, forecast, minute)
+  spec wanted = needs.homes
+  prove every d: District {
+    owed_to_homes(d, water.canal, water, network, forecast, minute)
+      <= min(wanted[d], could_lift(d, network, minutes))
+  } by {
+    more_water_is_owed_more(d, wanted, water, network, forecast, minute)
+  }
+
   for district in 0..land.district_count {
+    invariant every d: District {
+      needs.homes[d]
+        == if d < district { min(wanted[d], could_lift(d, network, minutes)) } else { wanted[d] }
+    }
+
     most = pump_rate(network, district) * minutes
     needs.homes[district] = min(needs.homes[district], most)
     needs.fields[district] = min(needs.fields[district], most - needs.homes[district])
   }
 
   Plan(max(water.canal_room() - forecast.canal, 0), needs, ways: ways)
+}
+
+// The least room that a district's threatened homes have to ask for, while the canal holds `canal`.
+// It's all of their water that the mills could lift in the time that has to be planned for.
+pub spec fn owed_to_homes(
+  district: District,
+  canal: Int,
+  water: Water,
+  network: Network,
+  forecast: Forecast,
+  minute: Size,
+) -> Int {
+  threatened = range_list(0, land.district_count)
+    .map(d => on_threatened_homes(d, network.drains, water, forecast))
+  minutes = minutes_to_plan(threatened, canal + forecast.canal, network, minute)
+  min(threatened[district], could_lift(district, network, minutes))
+}
+
+// It's the time to the next low tide, unless the sluice is open and has time to spare. That is, in
+// the minutes after this one it can let out what's `in_canal`, this minute's work of every mill,
+// and all that the mills could lift of what's `on_homes`.
+spec fn minutes_to_plan(on_homes: [Int], in_canal: Int, network: Network, minute: Size) -> Int {
+  open_for = tide.low_minutes_left(minute) - 1
+  from_homes =
+    range_list(0, land.district_count).sum(d => min(on_homes[d], could_lift(d, network, open_for)))
+  to_let_out = in_canal + network.canal_pumps.size * pump_per_minute + from_homes
+  if open_for > 0 and to_let_out <= open_for * sluice_per_minute {
+    min(open_for, 60)
+  } else {
+    tide.minutes_to_next_low(minute)
+  }
+}
+
+// With more water to lift than is on the threatened homes, the plan looks at least as far ahead.
+proof fn more_water_is_owed_more(
+  district: District,
+  wanted: ByDistrict,
+  water: Water,
+  network: Network,
+  forecast: Forecast,
+  minute: Size,
+) {
+  require every d: District {
+    on_threatened_homes(d, network.drains, water, forecast) <= wanted[d]
+  }
+
+  spec minutes = minutes_to_plan(wanted, water.canal + forecast.canal, network, minute)
+  claim owed_to_homes(district, water.canal, water, network, forecast, minute)
+    <= min(wanted[district], could_lift(district, network, minutes))
+
+  spec threatened = range_list(0, land.district_count)
+    .map(d => on_threatened_homes(d, network.drains, water, forecast))
+  prove minutes_to_plan(threatened, water.canal + forecast.canal, network, minute) <= minutes
+}
+
+spec fn could_lift(district: District, network: Network, minutes: Int) -> Int {
+  network.canal_pumps.count(pump => land.district(pump) == district) * pump_per_minute * minutes
 }
 
 spec fn on_threatened_homes(
@@ -111,6 +183,7 @@ fn minutes_ahead(
   minute: Size,
 ) -> Volume {
   claim result >= 1 and (tide.is_low(minute) or result == tide.minutes_to_next_low(minute))
+  claim result == minutes_to_plan(needs.homes, water.canal + forecast.canal, network, minute)
 
   open_for = tide.low_minutes_left(minute) - 1
   var to_let_out = water.canal + forecast.canal + network.canal_pumps.size * pump_per_minute

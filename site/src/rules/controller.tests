@@ -59,3 +59,19 @@ test "fields pump while the open sluice has time to spare, and then make way for
   expect plan_for(flooded, minute: 198).shares.fields[0] == 0
   expect plan_for(flooded, minute: 300).shares.fields[0] == 0
 }
+
+// At minute 150 the sluice can let out 20,580 in the 49 minutes after this one. Of that, 360 is for
+// this minute's work of the six mills, and 1,000 for the rain on the canal. Oudedorp's home adds
+// its 3,000, and Nieuwland's only the 2,940 that its one mill could lift. That leaves 13,280.
+test "the sluice has time to spare only if it can also let out what's in the canal already" {
+  (canal, minutes) = each((13_280, 49), (13_281, 594))
+  var water = Water()
+  water.rain_on_canal(at(0, 6), canal)
+  for (plot, amount) in [(at(8, 7), 3000), (at(33, 8), 50_000), (at(1, 7), 50_000)] {
+    water.rain_on_land(plot, amount)
+  }
+
+  made = plan(water, Network(Works.first()), Forecast { ..dry, canal: 1000 }, 150)
+  expect made.needs
+    == Portions { homes: [0, 3000, 0, 0, 60 * minutes], fields: [60 * minutes, 0, 0, 0, 0] }
+}

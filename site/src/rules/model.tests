@@ -2,6 +2,7 @@
 // It walks from plot to plot, and knows nothing of the network's reaches.
 import ./land { District, Plot }
 import ./polder { Polder }
+import ./sharing { Portions }
 import ./water { Water }
 import ./works { Works }
 
@@ -31,8 +32,33 @@ pub fn ways(polder: Polder, water: Water) -> Set<Plot> {
   reached_from(threatened.map(drain => drain.ditch), polder.works)
 }
 
+// How much a district's mills can lift into the canal in a minute.
+pub fn lift_rate(district: District, works: Works) -> Int {
+  mills = land.lowland.filter(plot => works.at(plot) == :pump and land.depth(plot) == 1)
+  60 * mills.count(mill => land.district(mill) == district)
+}
+
+// What everyone asks for, which is no more than their mills could lift in the time that's planned.
+pub fn needs(polder: Polder, water: Water) -> Portions {
+  wanted = List.filled_by(5, district => to_lift(district, polder, water))
+  rates = List.filled_by(5, district => lift_rate(district, polder.works))
+  open_for = 199 - polder.minute % 744
+  var spare = 420 * open_for - water.canal - polder.forecast.canal - rates.sum()
+  for district, (homes, _) in wanted { spare -= min(homes, rates[district] * open_for) }
+  minutes = if open_for > 0 and spare >= 0 { min(open_for, 60) } else { 744 - polder.minute % 744 }
+
+  var asked = Portions {}
+  for district, (homes, fields) in wanted {
+    most = rates[district] * minutes
+    asked.homes[district] = min(homes, most)
+    asked.fields[district] = min(fields, max(most - homes, 0))
+  }
+
+  asked
+}
+
 // What a district's homes and its fields have to lift, however long that would take.
-pub fn needs(district: District, polder: Polder, water: Water) -> (Int, Int) {
+fn to_lift(district: District, polder: Polder, water: Water) -> (Int, Int) {
   on_ways = ways(polder, water).filter(plot => land.district(plot) == district)
   has_threat = on_ways.any(plot => leads_to_canal(plot, polder.works))
   var homes = 0, fields = 0

@@ -206,13 +206,39 @@ test "only the ditches on a threatened home's way count as the homes', whatever 
   polder.minute = max(polder.minute, tide.low_minutes)
   before = copy polder.water
   polder.run_mills()
-  for district in 0..land.district_count {
-    (homes, fields) = model.needs(district, polder, before)
-    mills = polder.network.canal_pumps.count(pump => land.district(pump) == district)
-    most = mills * pumping.pump_per_minute * (tide.period - polder.minute)
-    expect polder.plan.needs.homes[district] == min(homes, most)
-    expect polder.plan.needs.fields[district] == min(fields, max(most - homes, 0))
+  expect polder.plan.needs == model.needs(polder, before)
+}
+
+test "at low tide, the plan is for an hour only if the sluice has time to spare" (seed: u32) {
+  set_time_limit(120s)
+  var polder = scattered_polder(seed)
+  polder.minute %= tide.low_minutes
+  before = copy polder.water
+  polder.run_mills()
+  expect polder.plan.needs == model.needs(polder, before)
+}
+
+// Two polders differ only in a flood on the tulips. It's a dry day, so nothing takes the controller
+// by surprise. A home that's only damp has to share with the fields.
+test "what the tulips lift at low tide leaves no threatened home any wetter" {
+  set_time_limit(120s)
+  (minute, canal) = each((0, 0), (0, canal_brim), (100, 20_000), (150, 10_000), (150, 30_000))
+  var spared = calm_polder()
+  spared.minute = minute
+  spared.water.rain_on_canal(at(0, 6), canal)
+  for home in land.homes { spared.water.rain_on_land(home, 3000) }
+  var flooded = copy spared
+  for y in 6..=12 { flooded.water.rain_on_land(at(3, y), 5000) }
+
+  while spared.minute < tide.period {
+    spared.step()
+    flooded.step()
+    for home in land.homes.filter(home => flooded.water.plots[home] >= 250) {
+      expect flooded.water.plots[home] <= spared.water.plots[home]
+    }
   }
+
+  expect minute > 100 or flooded.moved[at(3, 6)] > 0
 }
 
 test "a mill waits just when its district's homes are short and it's on none of their ways" (

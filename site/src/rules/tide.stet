@@ -16,7 +16,12 @@ pub fn minutes_to_next_low(minute: Size) -> Int {
 }
 
 // How much longer the tide stays low, which is 0 if it isn't.
-pub fn low_minutes_left(minute: Size) -> Int { max(low_minutes - minute % period, 0) }
+pub fn low_minutes_left(minute: Size) -> Int {
+  claim result >= 0 and (minute + result) % period >= low_minutes
+  claim every later in minute..minute + result { later % period < low_minutes }
+
+  max(low_minutes - minute % period, 0)
+}
 
 // The height of the sea, from -1.0 in the middle of a low tide to 1.0 half a tide later.
 pub fn height(minute: F64) -> F64 {
