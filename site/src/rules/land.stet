@@ -96,6 +96,10 @@ const depths: List<Depth> = symbols(depth_map).map(read_depth)
 pub const lowland: List<Plot> = all_plots().filter(plot => depth(plot) > 0)
 pub const homes: List<Plot> = lowland.filter(plot => cover(plot) == :home)
 
+pub proof fn lowland_is_complete() {
+  claim every plot: Plot { lowland.has(plot) == (depth(plot) > 0) }
+}
+
 pub fn all_plots() -> List<Plot> { List.filled_by(plot_count, plot => plot) }
 
 pub fn cover(plot: Plot) -> Cover { covers[plot] }

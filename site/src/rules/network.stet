@@ -18,7 +18,29 @@ pub data Network {
   downstream: Map<Plot, Plot>,
 }
 
+// The network has every mill that has somewhere to lift to, and nothing else as a mill. Each drain
+// runs from a plot that isn't dug to one that is, and a reach is all ditch.
+pub spec fn Network.fits(self, works: Works) -> Bool {
+  every plot: Plot {
+    is_mill = works.at(plot) == :pump
+    @canal_pumps.has(plot) == (is_mill and land.depth(plot) == 1)
+      and @stage_pumps.has(plot)
+        == (is_mill and land.depth(plot) > 1 and works.at(plot - land.columns).is_channel())
+  }
+    and every drain in @drains {
+      not works.at(drain.plot).is_channel() and works.at(drain.ditch).is_channel()
+    }
+    and every reach in @reaches { is_all_ditch(reach.plots, works) }
+}
+
+spec fn is_all_ditch(plots: [Plot], works: Works) -> Bool {
+  every plot in plots { works.at(plot).is_channel() }
+}
+
 pub fn Network.new(works: Works) -> Network {
+  claim result.fits(works)
+
+  proof land.lowland_is_complete()
   pumps = land.lowland.filter(plot => works.at(plot) == :pump)
   canal_pumps = pumps.filter(pump => land.depth(pump) == 1)
   stage_pumps = pumps.filter(pump => land.depth(pump) > 1 and works.at(outfall(pump)).is_channel())
@@ -58,11 +80,17 @@ pub fn outfall(pump: Plot) -> Plot { pump - land.columns }
 
 // Higher reaches come first, so each can tell whether the one that it feeds is drained.
 fn find_reaches(works: Works) -> List<Reach> {
+  claim every reach in result { is_all_ditch(reach.plots, works) }
+
   var reaches = List<Reach>(), seen = Set<Plot>(), drained = Set<Plot>()
   for start in land.lowland.sorted_by(land.depth) {
+    invariant every reach in reaches { is_all_ditch(reach.plots, works) }
+
     if seen.has(start) or not works.at(start).is_channel() { continue }
     plots = explore([start], plot => works.at(plot).is_channel()).keys()
+    prove is_all_ditch(plots, works)
     pumps = plots.filter(plot => works.at(plot) == :pump)
+    prove is_all_ditch(pumps + plots.filter(plot => not pumps.has(plot)), works)
     is_drained = pumps.any(pump => land.depth(pump) == 1 or drained.has(outfall(pump)))
     for plot in plots {
       seen.add(plot)
@@ -83,8 +111,17 @@ fn find_reaches(works: Works) -> List<Reach> {
 // A plot drains to the nearest ditch on its terrace that leads to the canal. Only if there's no
 // such ditch does it use a dead end.
 fn find_drains(works: Works, reaches: [Reach]) -> List<Drain> {
+  proved require every reach in reaches { is_all_ditch(reach.plots, works) }
+  claim every drain in result {
+    not works.at(drain.plot).is_channel() and works.at(drain.ditch).is_channel()
+  }
+
   to_canal = explore(reaches.filter(it => it.is_drained).flat_map(it => it.plots), _ => true)
   to_any = explore(reaches.flat_map(reach => reach.plots), _ => true)
+  prove is_all_ditch(reaches.filter(it => it.is_drained).flat_map(it => it.plots), works)
+  prove is_all_ditch(reaches.flat_map(reach => reach.plots), works)
+  prove every _, trail in to_canal { works.at(trail.start).is_channel() }
+  prove every _, trail in to_any { works.at(trail.start).is_channel() }
   land.lowland.filter(plot => not works.at(plot).is_channel()).filter_map(plot => {
     trail = try (if to_canal.has(plot) { to_canal.get(plot) } else { to_any.get(plot) })
     Drain { plot, ditch: trail.start, distance: trail.distance, is_drained: to_canal.has(plot) }
@@ -96,15 +133,33 @@ data Trail { start: Plot, back: Plot, distance: Int }
 
 // Searches outward from the starts, without leaving their terraces.
 fn explore(starts: [Plot], can_enter: fn(Plot) -> Bool) -> Map<Plot, Trail> {
+  claim every plot, trail in result {
+    starts.has(trail.start) and (starts.has(plot) or can_enter(plot))
+  }
+
   var trails = Map<Plot, Trail>(), waiting = Deque<(Plot, Trail)>()
   for start in starts {
+    invariant every (plot, trail) in waiting { starts.has(trail.start) and starts.has(plot) }
+
     waiting.push_back((start, Trail { start, back: start, distance: 0 }))
   }
 
   while waiting.pop_front() is some((plot, trail)) {
+    invariant every found, way in trails {
+      starts.has(way.start) and (starts.has(found) or can_enter(found))
+    }
+
+    invariant every (found, way) in waiting {
+      starts.has(way.start) and (starts.has(found) or can_enter(found))
+    }
+
     if trails.has(plot) { continue }
     trails[plot] = trail
     for next in land.neighbors(plot) {
+      invariant every (found, way) in waiting {
+        starts.has(way.start) and (starts.has(found) or can_enter(found))
+      }
+
       if land.depth(next) == land.depth(plot) and can_enter(next) {
         waiting.push_back((next, Trail { ..trail, back: plot, distance: trail.distance + 1 }))
       }

@@ -26,6 +26,7 @@ pub type Polder {
   pub readonly lifted: ByDistrict = sharing.zeros(),
   pub readonly released: Volume = 0,
 }
+  claim @network.fits(@works)
 
 pub fn Polder.new(works: Works) -> Polder { Polder { works, network: Network(works) } }
 

@@ -35,6 +35,7 @@ pub fn Works.new() -> Works { Works { plots: List.filled(land.plot_count, :nothi
 pub fn Works.at(self, plot: Plot) -> Work {
   // No home or crop is ever marked to be flooded.
   claim result != :flood_meadow or land.cover(plot) == :meadow
+  claim refusal(plot, result) is none
 
   @plots[plot]
 }
