@@ -1,5 +1,5 @@
-// A slow, plain account of the homes' ways and of who needs what, to check the controller against.
-// It walks from plot to plot, and knows nothing of the network's reaches.
+// A slow, plain account of the drains, the homes' ways and who needs what, to check the controller
+// against. It walks from plot to plot, and knows nothing of the network's reaches.
 import ./land { District, Plot }
 import ./polder { Polder }
 import ./sharing { Portions }
@@ -22,14 +22,44 @@ fn leads_to_canal(ditch: Plot, works: Works) -> Bool {
   reached_from([ditch], works).any(plot => works.at(plot) == :pump and land.depth(plot) == 1)
 }
 
+// The ditches that a plot may drain to, which are all the same distance away.
+pub data Outlets { ditches: List<Plot>, distance: Int, is_drained: Bool }
+
+// Looks along the terrace in widening rings. It settles for a dead end if it finds nothing better.
+pub fn outlets(plot: Plot, works: Works) -> Outlets? {
+  var ring: List<Plot> = [plot], seen = Set.of([plot]), distance = 0, dead_ends: Outlets? = none
+  while not ring.is_empty() {
+    ditches = ring.filter(near => works.at(near).is_channel())
+    drained = ditches.filter(ditch => leads_to_canal(ditch, works))
+    if not drained.is_empty() { return Outlets { ditches: drained, distance, is_drained: true } }
+    if dead_ends is none and not ditches.is_empty() {
+      dead_ends = Outlets { ditches, distance, is_drained: false }
+    }
+
+    var wider = List<Plot>()
+    for next in ring.flat_map(land.neighbors) {
+      if land.depth(next) == land.depth(plot) and seen.add(next) { wider.push(next) }
+    }
+
+    ring = wider
+    distance += 1
+  }
+
+  dead_ends
+}
+
+// No rule chooses among ditches that are equally near, so that's left to the program.
+fn ditch_of(plot: Plot, polder: Polder) -> Plot? {
+  if polder.works.at(plot).is_channel() { return plot }
+  ditches = (try outlets(plot, polder.works)).ditches
+  chosen = polder.network.drains.first_where(drain => drain.plot == plot)?.ditch
+  ditches.first_where(ditch => chosen == ditch) else ditches[0]
+}
+
 // The ways of the homes that are threatened, with this water and the polder's forecast.
 pub fn ways(polder: Polder, water: Water) -> Set<Plot> {
-  threatened = polder.network.drains.filter(drain => {
-    land.cover(drain.plot) == :home
-      and water.plots[drain.plot] + polder.forecast.plots[drain.plot] >= 250
-  })
-
-  reached_from(threatened.map(drain => drain.ditch), polder.works)
+  threatened = land.homes.filter(home => water.plots[home] + polder.forecast.plots[home] >= 250)
+  reached_from(threatened.filter_map(home => ditch_of(home, polder)), polder.works)
 }
 
 // How much a district's mills can lift into the canal in a minute.
@@ -65,7 +95,7 @@ fn to_lift(district: District, polder: Polder, water: Water) -> (Int, Int) {
   for plot in land.lowland.filter(plot => land.district(plot) == district) {
     load = water.plots[plot] + polder.forecast.plots[plot]
     if load == 0 { continue }
-    ditch = polder.network.drains.first_where(drain => drain.plot == plot)?.ditch else plot
+    ditch = ditch_of(plot, polder) else continue
     if not leads_to_canal(ditch, polder.works) { continue }
     is_homes = on_ways.has(plot) or (has_threat and land.cover(plot) == :home)
     if is_homes { homes += load } else { fields += load }

@@ -166,18 +166,20 @@ test "every stage above a threatened home counts as its own, and runs while room
   expect [13, 9, 6].all(y => polder.moved[at(20, y)] == 60)
 }
 
-// Ditches and mills are scattered so that they fork, join and come to dead ends. A few homes are
-// damp or threatened, the canal is often nearly full, and there may be a storm.
+// Ditches and mills are scattered so that they fork, join and come to dead ends, or else are few
+// and far between. A few homes are damp or threatened, the canal is often nearly full, and there
+// may be a storm.
 fn scattered_polder(seed: u32) -> Polder {
   var rng = random.new(seed)
   var works = if rng.chance(0.5) { Works.first() } else { Works() }
-  (dug, wet) = (0.1 + rng.float() * 0.5, rng.float() * 0.5)
+  dug = if rng.chance(0.25) { rng.float() * 0.05 } else { 0.1 + rng.float() * 0.5 }
+  (milled, wet) = (if rng.chance(0.25) { 0.05 } else { 0.3 }, rng.float() * 0.5)
   for plot in land.lowland {
     if rng.chance(dug) {
       works.build(plot, :ditch) catch _ {}
     }
 
-    if rng.chance(0.3) {
+    if rng.chance(milled) {
       works.build(plot, :pump) catch _ {}
     }
   }
@@ -196,6 +198,23 @@ fn scattered_polder(seed: u32) -> Polder {
   }
 
   polder
+}
+
+test "every plot has one drain, to the nearest ditch that leads to the canal if there is one" (
+  seed: u32,
+) {
+  set_time_limit(120s)
+  polder = scattered_polder(seed)
+  for plot in land.lowland.filter(plot => not polder.works.at(plot).is_channel()) {
+    drains = polder.network.drains.filter(drain => drain.plot == plot)
+    if model.outlets(plot, polder.works) is some(nearest) {
+      expect drains.map(drain => (drain.distance, drain.is_drained))
+        == [(nearest.distance, nearest.is_drained)]
+      expect nearest.ditches.has(drains[0].ditch)
+    } else {
+      expect drains.is_empty()
+    }
+  }
 }
 
 test "only the ditches on a threatened home's way count as the homes', whatever is built" (
