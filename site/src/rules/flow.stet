@@ -62,6 +62,11 @@ table drain_per_hour(distance: Int) -> Int {
 
 // Lets a plot's water into its ditch, as long as that holds less than `ditch_limit`.
 pub fn run_drain(edit water: Water, drain: Drain, ditch_limit: Volume, minute: Size) -> Volume {
+  claim result == 0 or (old water.plots)[drain.ditch] + result <= ditch_limit
+  claim every plot: Plot {
+    water.plots[plot] >= (old water.plots)[plot] - if plot == drain.plot { result } else { 0 }
+  }
+
   claim water.fallen == old water.fallen and water.sea == old water.sea
 
   // Homes have gutters. An hour's amount is dealt out to its minutes in whole units.

@@ -44,6 +44,8 @@ pub fn Polder.step(edit self) {
   // that every home has still to lift.
   claim pumping.keeps_room_for_homes(@plan.needs.homes, @lifted, @water.canal_room())
 
+  claim shuts_drains(old @plan, @works, old @moved, @moved)
+
   @minute += 1
   @weather.step()
   @weather.rain(edit @water, @minute)
@@ -67,11 +69,32 @@ fn Polder.run_mills(edit self) {
 
 // The drains and inlets are set by the last minute's plan.
 fn Polder.run_drains(edit self) {
+  claim shuts_drains(@plan, @works, old @moved, @moved)
+
+  // No water leaves such a field by another way, either.
+  claim every plot: Plot {
+    not is_shut(plot, @plan, @works) or @water.plots[plot] >= (old @water.plots)[plot]
+  }
+
   for drain in @network.drains {
     limit = controller.ditch_limit(@plan, drain, @works.at(drain.plot) == :flood_meadow)
     @moved[drain.plot] += flow.run_drain(edit @water, drain, limit, @minute)
     if controller.opens_inlets(@plan, land.district(drain.plot)) {
       _ = flow.run_inlet(edit @water, @works, drain)
     }
+  }
+}
+
+// Whether this is a field, in a district whose homes are short of room.
+spec fn is_shut(plot: Plot, plan: Plan, works: Works) -> Bool {
+  d = land.district(plot)
+  land.cover(plot) != :home
+    and not works.at(plot).is_channel()
+    and plan.shares.homes[d] < plan.needs.homes[d]
+}
+
+spec fn shuts_drains(plan: Plan, works: Works, moved_before: ByPlot, moved: ByPlot) -> Bool {
+  every plot: Plot {
+    not is_shut(plot, plan, works) or moved[plot] == moved_before[plot]
   }
 }

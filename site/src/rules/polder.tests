@@ -166,6 +166,43 @@ test "every stage above a threatened home counts as its own, and runs while room
   expect [13, 9, 6].all(y => polder.moved[at(20, y)] == 60)
 }
 
+// The sluice is shut on a full canal, and the controller has seen the water on these homes.
+fn with_no_room(wet_homes: [Plot]) -> Polder {
+  var polder = calm_polder()
+  polder.minute = 300
+  polder.water.rain_on_canal(at(0, 6), canal_brim)
+  for home in wet_homes { polder.water.rain_on_land(home, 480) }
+  polder.step()
+  polder
+}
+
+fn is_field(plot: Plot, works: Works) -> Bool {
+  land.cover(plot) != :home and not works.at(plot).is_channel()
+}
+
+test "while a district's homes are short, its fields' drains stay shut, and no other district's do" {
+  short = each(1..land.district_count)
+  var polder = with_no_room(land.homes.filter(home => land.district(home) == short))
+  fields = land.lowland.filter(plot => is_field(plot, polder.works))
+
+  // These puddles are too shallow to run off over the ground.
+  for field in fields { polder.water.rain_on_land(field, 150) }
+  run_for(edit polder, 30)
+  for district in 0..land.district_count {
+    own = fields.filter(field => land.district(field) == district)
+    expect own.any(field => polder.water.plots[field] < 150) == (district != short)
+  }
+}
+
+test "every home's drain runs at its full pace while room is short" {
+  home = land.homes[each(0..land.homes.size)]
+  var polder = with_no_room([home])
+  before = polder.water.plots[home]
+  run_for(edit polder, 60)
+  distance = model.outlets(home, polder.works)?.distance else panic("the home has no drain")
+  expect before - polder.water.plots[home] == [360, 220, 110, 40][min(distance, 4) - 1]
+}
+
 // Ditches and mills are scattered so that they fork, join and come to dead ends, or else are few
 // and far between. A few homes are damp or threatened, the canal is often nearly full, and there
 // may be a storm.
@@ -289,10 +326,18 @@ type Move = build(Plot, Work) | hold(Plot, Force) | release | wait(u8)
 // This watches the water itself, and not the controller's own figures.
 fn step_and_check(edit polder: Polder) {
   (water_before, moved_before) = (copy polder.water, copy polder.moved)
+  last_plan = copy polder.plan
   polder.step()
   after = polder.water
   expect after.fallen == after.plots.sum() + after.canal + after.sea and after.canal <= canal_brim
   expect tide.is_low(polder.minute) or after.canal >= water_before.canal
+
+  // The drains follow the last minute's plan.
+  for plot in land.lowland.filter(plot => polder.moved[plot] > moved_before[plot]) {
+    district = land.district(plot)
+    is_short = last_plan.shares.homes[district] < last_plan.needs.homes[district]
+    expect not (is_short and is_field(plot, polder.works))
+  }
 
   // Mills move no home's water, so the homes that are threatened now are those that were planned
   // for.
@@ -336,4 +381,24 @@ test "the rules hold through a week of wild weather" {
   var polder = Polder(Works.first())
   for _ in 0..7 * 24 * 60 { step_and_check(edit polder) }
   expect polder.water.sea > polder.water.fallen * 3 / 4
+}
+
+test "the rules hold while a cloudburst leaves each district's homes short in turn" {
+  set_time_limit(120s)
+  (district, home) = each((1, at(12, 9)), (2, at(18, 15)), (3, at(30, 12)), (4, at(34, 8)))
+  var polder = calm_polder(), minutes_short = 0
+  polder.water.rain_on_canal(at(0, 6), canal_brim)
+  polder.minute = 100
+  polder.weather.hold(vec2(F32(land.column(home)), F32(land.row(home))), :cloudburst)
+  while polder.minute < tide.period + tide.low_minutes {
+    if polder.minute == 700 { polder.weather.release() }
+    if polder.minute == 400 {
+      polder.water.rain_on_canal(at(0, 6), polder.water.canal_room())
+    }
+
+    step_and_check(edit polder)
+    if polder.plan.shares.homes[district] < polder.plan.needs.homes[district] { minutes_short += 1 }
+  }
+
+  expect minutes_short > 300
 }

@@ -59,6 +59,11 @@ pub fn run_canal_pumps(
   claim water.fallen == old water.fallen and water.sea == old water.sea
   claim every d: District { result[d] <= plan.shares.homes[d] + plan.shares.fields[d] }
 
+  claim every plot: Plot {
+    pumps.has(plot)
+      or (moved[plot] == (old moved)[plot] and water.plots[plot] == (old water.plots)[plot])
+  }
+
   claim keeps_room_for_homes(plan.needs.homes, result, water.canal_room())
   claim holds_back_fields(plan, old moved, moved)
 
@@ -111,6 +116,7 @@ pub fn run_stage_pumps(edit water: Water, pumps: [Plot], plan: Plan, edit moved:
     water.plots[plot] <= max((old water.plots)[plot], ditch_brim)
   }
 
+  claim every plot: Plot { pumps.has(plot) or moved[plot] == (old moved)[plot] }
   claim holds_back_fields(plan, old moved, moved)
 
   // A pump on a threatened home's way lifts as much of its load as the ditch above has room for.
