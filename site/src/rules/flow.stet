@@ -13,6 +13,11 @@ pub const meadow_brim = 5000
 
 const inlet_per_minute = 30
 
+// Nothing here adds any water, or gets it into the canal or the sea.
+pub spec fn stays_on_land(before: Water, after: Water) -> Bool {
+  after.fallen == before.fallen and after.canal == before.canal and after.sea == before.sea
+}
+
 // ## Over the ground
 
 // Each pair of low plots that share a side.
@@ -24,7 +29,7 @@ const borders: List<(Plot, Plot)> = land.lowland.flat_map(plot => {
 
 // Water that's deep enough to cross the border between two plots runs to the one where it's lower.
 pub fn spread(edit water: Water, works: Works) {
-  claim water.fallen == old water.fallen and water.sea == old water.sea
+  claim stays_on_land(old water, water)
 
   for (a, b) in borders {
     if water.plots[a] <= furrow_height and water.plots[b] <= furrow_height { continue }
@@ -67,7 +72,7 @@ pub fn run_drain(edit water: Water, drain: Drain, ditch_limit: Volume, minute: S
     water.plots[plot] >= (old water.plots)[plot] - if plot == drain.plot { result } else { 0 }
   }
 
-  claim water.fallen == old water.fallen and water.sea == old water.sea
+  claim stays_on_land(old water, water)
 
   // Homes have gutters. An hour's amount is dealt out to its minutes in whole units.
   per_hour = drain_per_hour(drain.distance) * if land.cover(drain.plot) == :home { 2 } else { 1 }
@@ -80,7 +85,7 @@ pub fn run_drain(edit water: Water, drain: Drain, ditch_limit: Volume, minute: S
 pub fn run_inlet(edit water: Water, works: Works, drain: Drain) -> Volume {
   claim works.at(drain.plot) == :flood_meadow or identical(water, old water)
   claim result == 0 or land.cover(drain.plot) == :meadow
-  claim water.fallen == old water.fallen and water.sea == old water.sea
+  claim stays_on_land(old water, water)
 
   if works.at(drain.plot) != :flood_meadow { return 0 }
   spare = water.plots[drain.ditch] - ditch_brim / 2
@@ -93,7 +98,7 @@ pub fn run_inlet(edit water: Water, works: Works, drain: Drain) -> Volume {
 // Evens out a reach, by gathering its water on one plot and dealing it out again. What doesn't
 // divide stays on that first plot, which is a pump if there is one, so none is left stranded.
 pub fn level(edit water: Water, reach: Reach) {
-  claim water.fallen == old water.fallen and water.sea == old water.sea
+  claim stays_on_land(old water, water)
 
   first = reach.plots.first() else return
   for plot in reach.plots[1..] { water.flow(plot, first, water.plots[plot]) }

@@ -31,7 +31,10 @@ pub fn outlets(plot: Plot, works: Works) -> Outlets? {
   while not ring.is_empty() {
     ditches = ring.filter(near => works.at(near).is_channel())
     drained = ditches.filter(ditch => leads_to_canal(ditch, works))
-    if not drained.is_empty() { return Outlets { ditches: drained, distance, is_drained: true } }
+    if not drained.is_empty() {
+      return Outlets { ditches: drained, distance, is_drained: true }
+    }
+
     if dead_ends is none and not ditches.is_empty() {
       dead_ends = Outlets { ditches, distance, is_drained: false }
     }

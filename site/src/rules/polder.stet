@@ -40,6 +40,25 @@ pub fn Polder.build(edit self, plot: Plot, work: Work) {
 }
 
 pub fn Polder.step(edit self) {
+  claim @minute == old @minute + 1
+
+  // The sluice runs in each minute of a low tide, and in no other.
+  claim if tide.is_low(@minute) {
+    min(old @water.canal, water.sluice_per_minute) <= @released <= water.sluice_per_minute
+  } else {
+    @released == 0
+  }
+
+  // Apart from the rain, water leaves the land only by the mills, and the canal only by the sluice.
+  claim @water.plots.sum() >= old @water.plots.sum() - @lifted.sum()
+  claim @water.canal >= old @water.canal + @lifted.sum() - @released
+  claim @water.sea >= old @water.sea + @released
+
+  // No flood goes unrecorded.
+  claim every plot: Plot {
+    silt.standing(plot, @water, @works) < silt.flood_level or @silt.is_stained(plot)
+  }
+
   // Whenever a district has lifted more than its homes need, the canal is left with room for all
   // that every home has still to lift.
   claim pumping.keeps_room_for_homes(@plan.needs.homes, @lifted, @water.canal_room())
@@ -69,6 +88,7 @@ fn Polder.run_mills(edit self) {
 
 // The drains and inlets are set by the last minute's plan.
 fn Polder.run_drains(edit self) {
+  claim flow.stays_on_land(old @water, @water)
   claim shuts_drains(@plan, @works, old @moved, @moved)
 
   // No water leaves such a field by another way, either.

@@ -332,6 +332,12 @@ fn step_and_check(edit polder: Polder) {
   expect after.fallen == after.plots.sum() + after.canal + after.sea and after.canal <= canal_brim
   expect tide.is_low(polder.minute) or after.canal >= water_before.canal
 
+  // With no rain, the sea rises by just what the sluice lets out at this minute of the tide.
+  if after.fallen == water_before.fallen {
+    let_out = if polder.minute % 744 < 200 { min(water_before.canal, 420) } else { 0 }
+    expect after.sea == water_before.sea + let_out
+  }
+
   // The drains follow the last minute's plan.
   for plot in land.lowland.filter(plot => polder.moved[plot] > moved_before[plot]) {
     district = land.district(plot)

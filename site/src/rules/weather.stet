@@ -89,6 +89,9 @@ fn Weather.blow_in(edit self) {
 
 // Lets a minute's rain fall. It comes in whole units, so a fraction is the chance of one more.
 pub fn Weather.rain(self, edit water: Water, minute: Size) {
+  claim water.canal >= old water.canal and water.sea >= old water.sea
+  claim water.plots.sum() >= old water.plots.sum()
+
   storm = @storm else return
   storm.each_wet_plot((plot, rate) => {
     amount = (rate + random(minute *% land.plot_count +% plot)).to_int_clamped(0, 100)
