@@ -22,6 +22,10 @@ pub fn plan(water: Water, network: Network, forecast: Forecast, minute: Size) ->
     result.needs.homes[d] >= owed_to_homes(d, water.canal, water, network, forecast, minute)
   }
 
+  claim every d: District {
+    has_threat(d, water, network, forecast) or result.needs.homes[d] == 0
+  }
+
   // The homes ask for nothing but what's on them, and in the ditches on their ways.
   claim every d: District {
     result.needs.homes[d]
@@ -37,6 +41,10 @@ pub fn plan(water: Water, network: Network, forecast: Forecast, minute: Size) ->
         <= needs.homes[d]
         <= on_all_homes(d, network.drains, water, forecast)
           + in_ditches_on(ways, d, network.reaches, water, forecast)
+    }
+
+    invariant every d in 0..district {
+      has_threat(d, water, network, forecast) or needs.homes[d] == 0
     }
 
     (needs.homes[district], needs.fields[district]) =
@@ -124,6 +132,27 @@ spec fn could_lift(district: District, network: Network, minutes: Int) -> Int {
   network.canal_pumps.count(pump => land.district(pump) == district) * pump_per_minute * minutes
 }
 
+pub spec fn has_threat(
+  district: District,
+  water: Water,
+  network: Network,
+  forecast: Forecast,
+) -> Bool {
+  on_threatened_homes(district, network.drains, water, forecast) > 0
+}
+
+// What the homes are owed depends on no water on the land but their own.
+pub proof fn only_homes_count(before: Water, after: Water, network: Network, forecast: Forecast) {
+  require every plot: Plot {
+    land.cover(plot) != :home or after.plots[plot] == before.plots[plot]
+  }
+
+  claim every d: District {
+    on_threatened_homes(d, network.drains, after, forecast)
+      == on_threatened_homes(d, network.drains, before, forecast)
+  }
+}
+
 spec fn on_threatened_homes(
   district: District,
   drains: [Drain],
@@ -206,11 +235,12 @@ fn needs_of(
   forecast: Forecast,
 ) -> (Volume, Volume) {
   claim result.0 >= on_threatened_homes(district, network.drains, water, forecast)
+  claim has_threat(district, water, network, forecast) or result.0 == 0
   claim result.0
     <= on_all_homes(district, network.drains, water, forecast)
       + in_ditches_on(ways, district, network.reaches, water, forecast)
 
-  var on_homes: Volume = 0, on_fields: Volume = 0, on_ways: Volume = 0, has_threat = false
+  var on_homes: Volume = 0, on_fields: Volume = 0, on_ways: Volume = 0, is_at_risk = false
   for at, drain in network.drains {
     invariant on_homes <= on_all_homes(district, network.drains[..at], water, forecast)
 
@@ -218,7 +248,7 @@ fn needs_of(
     load = expected(drain.plot, water, forecast)
     if land.cover(drain.plot) == :home {
       on_homes += load
-      if is_threatened(drain.plot, water, forecast) { has_threat = true }
+      if is_threatened(drain.plot, water, forecast) { is_at_risk = true }
     } else {
       on_fields += load
     }
@@ -237,7 +267,7 @@ fn needs_of(
     }
   }
 
-  if has_threat { (on_homes + on_ways, on_fields) } else { (0, on_homes + on_ways + on_fields) }
+  if is_at_risk { (on_homes + on_ways, on_fields) } else { (0, on_homes + on_ways + on_fields) }
 }
 
 fn expected(plot: Plot, water: Water, forecast: Forecast) -> Volume {

@@ -1,7 +1,7 @@
 // The whole of the rules, a minute at a time.
 import ./controller
 import ./flow
-import ./land { Plot }
+import ./land { District, Plot }
 import ./network { Network }
 import ./pumping { ByPlot }
 import ./sharing { ByDistrict, Plan, Portions }
@@ -59,9 +59,12 @@ pub fn Polder.step(edit self) {
     silt.standing(plot, @water, @works) < silt.flood_level or @silt.is_stained(plot)
   }
 
+  claim @plans_for_real_water()
+  claim @costs_homes_no_room()
+
   // Whenever a district has lifted more than its homes need, the canal is left with room for all
   // that every home has still to lift.
-  claim pumping.keeps_room_for_homes(@plan.needs.homes, @lifted, @water.canal_room())
+  claim pumping.keeps_room_for_homes(@plan.needs.homes, @lifted, @room_left())
 
   claim shuts_drains(old @plan, @works, old @moved, @moved)
 
@@ -78,12 +81,23 @@ pub fn Polder.step(edit self) {
 
 // The controller makes its plan for the water as it stands, and the mills follow it for a minute.
 fn Polder.run_mills(edit self) {
+  claim @plans_for_real_water()
+  claim @costs_homes_no_room()
+  claim pumping.keeps_room_for_homes(@plan.needs.homes, @lifted, @room_left())
   claim pumping.holds_back_fields(@plan, old @moved, @moved)
 
+  spec before = @water
   @forecast = @weather.forecast(tide.minutes_to_next_low(@minute))
   @plan = controller.plan(@water, @network, @forecast, @minute)
   @lifted = pumping.run_canal_pumps(edit @water, @network.canal_pumps, @plan, @minute, edit @moved)
   pumping.run_stage_pumps(edit @water, @network.stage_pumps, @plan, edit @moved)
+  proof controller.only_homes_count(before, @water, @network, @forecast)
+  prove every d: District { @plan.needs.homes[d] >= @owed_to_homes(d) }
+  prove @still_owed()
+    <= range_list(0, land.district_count).sum(d => max(@plan.needs.homes[d] - @lifted[d], 0))
+  prove every d: District {
+    controller.has_threat(d, @water, @network, @forecast) or @plan.needs.homes[d] == 0
+  }
 }
 
 // The drains and inlets are set by the last minute's plan.
@@ -103,6 +117,36 @@ fn Polder.run_drains(edit self) {
       _ = flow.run_inlet(edit @water, @works, drain)
     }
   }
+}
+
+// The plan is made from this minute's forecast, for the canal as it was before the mills ran, and
+// for the water that's really on the homes.
+spec fn Polder.plans_for_real_water(self) -> Bool {
+  @forecast == @weather.forecast(tide.minutes_to_next_low(@minute))
+    and @plan.room == max(@water.canal_room() + @lifted.sum() - @forecast.canal, 0)
+    and every d: District { @plan.needs.homes[d] >= @owed_to_homes(d) }
+}
+
+spec fn Polder.owed_to_homes(self, district: District) -> Int {
+  canal = @water.canal - @lifted.sum()
+  controller.owed_to_homes(district, canal, @water, @network, @forecast, @minute)
+}
+
+// The room in the canal, less what its own rain is expected to take.
+spec fn Polder.room_left(self) -> Int { @water.canal_room() - @forecast.canal }
+
+// This doesn't mention the plan. If a district with no threatened home has lifted anything, the
+// canal still has room for all that's owed to every district's homes.
+spec fn Polder.costs_homes_no_room(self) -> Bool {
+  every d: District {
+    controller.has_threat(d, @water, @network, @forecast)
+      or @lifted[d] == 0
+      or @room_left() >= @still_owed()
+  }
+}
+
+spec fn Polder.still_owed(self) -> Int {
+  range_list(0, land.district_count).sum(d => max(@owed_to_homes(d) - @lifted[d], 0))
 }
 
 // Whether this is a field, in a district whose homes are short of room.

@@ -24,7 +24,7 @@ fn allowance(plan: Plan, district: District, minute: Size) -> Volume {
 
 // No field takes room that a home needs. If any district has lifted more than its homes asked for,
 // the canal can still hold all that every district's homes have left to lift.
-pub spec fn keeps_room_for_homes(needs: ByDistrict, lifted: ByDistrict, room_left: Volume) -> Bool {
+pub spec fn keeps_room_for_homes(needs: ByDistrict, lifted: ByDistrict, room_left: Int) -> Bool {
   if any d: District { lifted[d] > needs[d] } {
     room_left >= range_list(0, land.district_count).sum(d => max(needs[d] - lifted[d], 0))
   } else {
@@ -64,7 +64,7 @@ pub fn run_canal_pumps(
       or (moved[plot] == (old moved)[plot] and water.plots[plot] == (old water.plots)[plot])
   }
 
-  claim keeps_room_for_homes(plan.needs.homes, result, water.canal_room())
+  claim keeps_room_for_homes(plan.needs.homes, result, plan.room - result.sum())
   claim holds_back_fields(plan, old moved, moved)
 
   // A pump on a threatened home's way lifts its whole load, unless the homes' share is used up.
@@ -117,6 +117,11 @@ pub fn run_stage_pumps(edit water: Water, pumps: [Plot], plan: Plan, edit moved:
   }
 
   claim every plot: Plot { pumps.has(plot) or moved[plot] == (old moved)[plot] }
+  claim every plot: Plot {
+    water.plots[plot] == (old water.plots)[plot]
+      or any pump in pumps { plot == pump or plot == pump - land.columns }
+  }
+
   claim holds_back_fields(plan, old moved, moved)
 
   // A pump on a threatened home's way lifts as much of its load as the ditch above has room for.
