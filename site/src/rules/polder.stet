@@ -66,6 +66,18 @@ pub fn Polder.step(edit self) {
   // that every home has still to lift.
   claim pumping.keeps_room_for_homes(@plan.needs.homes, @lifted, @room_left())
 
+  claim @counts_canal_mills(old @moved)
+
+  // While a district's homes are short, its mills that are on none of their ways lift nothing. Its
+  // fields' drains are shut a minute later.
+  claim every mill: Plot {
+    d = land.district(mill)
+    @works.at(mill) != :pump
+      or @plan.shares.homes[d] == @plan.needs.homes[d]
+      or @plan.ways.has(mill)
+      or @moved[mill] == (old @moved)[mill]
+  }
+
   claim shuts_drains(old @plan, @works, old @moved, @moved)
 
   @minute += 1
@@ -85,6 +97,25 @@ fn Polder.run_mills(edit self) {
   claim @costs_homes_no_room()
   claim pumping.keeps_room_for_homes(@plan.needs.homes, @lifted, @room_left())
   claim pumping.holds_back_fields(@plan, old @moved, @moved)
+  claim @counts_canal_mills(old @moved)
+
+  // The mills raise no ditch above its brim, and move no water that isn't in a ditch.
+  claim every plot: Plot {
+    (was, now) = ((old @water.plots)[plot], @water.plots[plot])
+    if @works.at(plot).is_channel() { now <= max(was, water.ditch_brim) } else { now == was }
+  }
+
+  // Every mill on a threatened home's way has its turn, if it has somewhere to lift to.
+  claim every mill: Plot {
+    (amount, d) = (@moved[mill] - (old @moved)[mill], land.district(mill))
+    if @works.at(mill) == :pump and @plan.ways.has(mill) {
+      if land.depth(mill) == 1 {
+        amount >= pumping.load(mill, old @water) or @lifted[d] >= @plan.shares.homes[d]
+      } else if @works.at(mill - land.columns).is_channel() {
+        pumping.lifts_what_fits(mill, old @water, amount)
+      }
+    }
+  }
 
   spec before = @water
   @forecast = @weather.forecast(tide.minutes_to_next_low(@minute))
@@ -103,6 +134,10 @@ fn Polder.run_mills(edit self) {
 // The drains and inlets are set by the last minute's plan.
 fn Polder.run_drains(edit self) {
   claim flow.stays_on_land(old @water, @water)
+  claim every plot: Plot {
+    not @works.at(plot).is_channel() or @moved[plot] == (old @moved)[plot]
+  }
+
   claim shuts_drains(@plan, @works, old @moved, @moved)
 
   // No water leaves such a field by another way, either.
@@ -130,6 +165,13 @@ spec fn Polder.plans_for_real_water(self) -> Bool {
 spec fn Polder.owed_to_homes(self, district: District) -> Int {
   canal = @water.canal - @lifted.sum()
   controller.owed_to_homes(district, canal, @water, @network, @forecast, @minute)
+}
+
+// Whatever a mill has lifted into the canal is counted in its own district's `lifted`.
+spec fn Polder.counts_canal_mills(self, moved_before: ByPlot) -> Bool {
+  every mill in @network.canal_pumps {
+    @moved[mill] - moved_before[mill] <= @lifted[land.district(mill)]
+  }
 }
 
 // The room in the canal, less what its own rain is expected to take.

@@ -308,6 +308,7 @@ test "a mill waits just when its district's homes are short and it's on none of 
   for mill in polder.network.pumps() {
     district = land.district(mill)
     load = min(before.plots[mill], pumping.pump_per_minute)
+    expect polder.moved[mill] <= 60
     if shares.homes[district] < needs.homes[district] and not ways.has(mill) {
       expect polder.moved[mill] == 0
     } else if land.depth(mill) > 1 {

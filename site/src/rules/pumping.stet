@@ -44,7 +44,7 @@ pub spec fn holds_back_fields(plan: Plan, moved_before: ByPlot, moved: ByPlot) -
 }
 
 // What a pump would lift in a minute, if nothing stopped it.
-spec fn load(pump: Plot, water: Water) -> Int { min(water.plots[pump], pump_per_minute) }
+pub spec fn load(pump: Plot, water: Water) -> Int { min(water.plots[pump], pump_per_minute) }
 
 // Returns how much each district lifted.
 pub fn run_canal_pumps(
@@ -59,9 +59,11 @@ pub fn run_canal_pumps(
   claim water.fallen == old water.fallen and water.sea == old water.sea
   claim every d: District { result[d] <= plan.shares.homes[d] + plan.shares.fields[d] }
 
+  // Only the pumps' plots lose water, and it's all counted against their own districts.
   claim every plot: Plot {
-    pumps.has(plot)
-      or (moved[plot] == (old moved)[plot] and water.plots[plot] == (old water.plots)[plot])
+    lost = (old water.plots)[plot] - water.plots[plot]
+    moved[plot] == (old moved)[plot] + lost
+      and 0 <= lost <= if pumps.has(plot) { result[land.district(plot)] } else { 0 }
   }
 
   claim keeps_room_for_homes(plan.needs.homes, result, plan.room - result.sum())
@@ -105,7 +107,7 @@ pub fn run_canal_pumps(
   lifted
 }
 
-spec fn lifts_what_fits(pump: Plot, water: Water, amount: Int) -> Bool {
+pub spec fn lifts_what_fits(pump: Plot, water: Water, amount: Int) -> Bool {
   pump >= land.columns
     and amount >= min(load(pump, water), ditch_brim - water.plots[pump - land.columns])
 }
