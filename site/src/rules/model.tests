@@ -3,8 +3,25 @@
 import ./land { District, Plot }
 import ./polder { Polder }
 import ./sharing { Portions }
-import ./water { Water }
+import ./water { Volume, Water }
+import ./weather { Forecast, Weather }
 import ./works { Works }
+
+// The rain that really falls after this minute, if the storm is let go and no other blows in.
+pub fn rain_to_come(now: Weather, minute: Size, minutes: Size) -> Forecast {
+  var weather = copy now, water = Water(), on_canal: Volume = 0
+  weather.release()
+  weather.is_wild = false
+  for passed in 1..=minutes {
+    weather.step()
+    weather.rain(edit water, minute + passed)
+
+    // The canal is kept empty, so that none runs off it.
+    on_canal += water.work_sluice(0)
+  }
+
+  Forecast { plots: water.plots, canal: on_canal + water.canal }
+}
 
 // Every plot of ditch that water can get to from these, along a terrace or up through a mill.
 fn reached_from(ditches: [Plot], works: Works) -> Set<Plot> {

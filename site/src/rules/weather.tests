@@ -1,4 +1,7 @@
+import random as generators
 import ./helpers { at }
+import ./model
+import ./tide
 
 fn rain_for(edit weather: Weather, minutes: Size) -> Water {
   var water = Water()
@@ -48,4 +51,80 @@ test "the forecast comes true, to within a fiftieth, if the storm is left alone"
   water = rain_for(edit weather, 200)
   expect (forecast.plots.sum() - water.plots.sum()).abs() < water.plots.sum() / 50
   expect (forecast.canal - water.canal).abs() < water.canal / 50
+}
+
+// It judges each half hour by its middle, so it can miss the last quarter of an hour of a storm.
+const missed_on_canal = 200
+
+test "the end of a cloudburst, which the forecast can miss, puts little in the canal" {
+  var weather = Weather()
+  weather.hold(vec2(8.3, 5), :cloudburst)
+  weather.release()
+  _ = rain_for(edit weather, minutes_after_release - each(1..=30))
+  fell = model.rain_to_come(weather, 0, tide.period).canal
+  expect (weather.forecast(tide.period).canal - fell).abs() <= missed_on_canal
+}
+
+// A storm of any force and age, which the wind has brought or the player has dragged anywhere.
+fn some_weather(seed: u32) -> Weather {
+  var rng = generators.new(seed)
+  var weather = Weather { storm_count: rng.below(100) }
+  for _ in 0..=rng.below(1100) { weather.step() }
+  if rng.chance(0.4) { return weather }
+
+  if rng.chance(0.5) { weather = Weather() }
+  place = vec2(F32(rng.float() * 44 - 2), F32(rng.float() * 23 - 2))
+  weather.hold(place, Force.all[rng.below(3)])
+  for _ in 0..rng.below(40) { weather.step() }
+  if rng.chance(0.5) {
+    weather.release()
+    for _ in 0..rng.below(minutes_after_release) { weather.step() }
+  }
+
+  weather
+}
+
+// Rain comes in whole units by chance, so the forecast may be out by `slack` and a fiftieth. It
+// may also be up to a quarter too high for a storm that's still gathering, which is the safe side.
+fn is_near(expected: Int, fell: Int, slack: Int, is_gathering: Bool) -> Bool {
+  margin = slack + fell / 50
+  fell - margin <= expected <= fell + margin + if is_gathering { expected / 4 } else { 0 }
+}
+
+test "the forecast comes true on every plot and on the canal, for any storm" (
+  seed: u32,
+  minute: u32,
+) {
+  set_time_limit(120s)
+  weather = some_weather(seed)
+  minutes = tide.minutes_to_next_low(minute)
+  (forecast, fell) = (weather.forecast(minutes), model.rain_to_come(weather, minute, minutes))
+  is_gathering = (weather.storm?.age else 0) < 20
+  for plot in land.all_plots() {
+    expect is_near(forecast.plots[plot], fell.plots[plot], 45, is_gathering)
+  }
+
+  expect is_near(forecast.canal, fell.canal, 45 + missed_on_canal, is_gathering)
+}
+
+// The rain and its forecast share a storm's shape, so this works that out afresh.
+test "a storm's rain thins out from its heart to its rim, right up to the edges of the map" {
+  (force, peak, radius) =
+    each((Force.shower, 3.5, 3.6), (Force.gale, 6.0, 4.8), (Force.cloudburst, 12.0, 5.6))
+  (x, y) = each((0.0, 9.0), (12.3, 12.8), (16.5, 5.2), (39.5, 18.5), (41.0, 10.0))
+  var weather = Weather()
+  weather.hold(vec2(F32(x), F32(y)), force)
+  _ = rain_for(edit weather, 20)
+  water = rain_for(edit weather, 100)
+
+  var due = List.filled(land.plot_count, 0.0)
+  for plot in land.all_plots().filter(plot => land.cover(plot) is not :sea | :canal) {
+    (across, down) = (F64(land.column(plot)) + 0.5 - x, F64(land.row(plot)) + 0.5 - y)
+    strength = max(1 - (across * across + down * down) / (radius * radius), 0)
+    due[land.below(plot)] += 100 * peak * strength
+  }
+
+  for plot in land.all_plots() {
+    expect (F64(water.plots[plot]) - due[plot]).abs() <= if due[plot] == 0 { 0 } else { 25 }
+  }
 }
