@@ -82,10 +82,24 @@ pub fn ways(polder: Polder, water: Water) -> Set<Plot> {
   reached_from(threatened.filter_map(home => ditch_of(home, polder)), polder.works)
 }
 
+// The water and the rain on each district's threatened homes, if they have a way to the canal.
+pub fn on_threatened_homes(works: Works, water: Water, rain: Forecast) -> List<Int> {
+  var loads = List.filled(5, 0)
+  for home in land.homes {
+    load = water.plots[home] + rain.plots[home]
+    if load >= 250 and outlets(home, works)?.is_drained == true { loads[land.district(home)] += load }
+  }
+
+  loads
+}
+
+pub fn canal_mills(works: Works) -> List<Plot> {
+  land.lowland.filter(plot => works.at(plot) == :pump and land.depth(plot) == 1)
+}
+
 // How much a district's mills can lift into the canal in a minute.
 pub fn lift_rate(district: District, works: Works) -> Int {
-  mills = land.lowland.filter(plot => works.at(plot) == :pump and land.depth(plot) == 1)
-  60 * mills.count(mill => land.district(mill) == district)
+  60 * canal_mills(works).count(mill => land.district(mill) == district)
 }
 
 // What everyone asks for, which is no more than their mills could lift in the time that's planned.

@@ -159,6 +159,13 @@ test "a mill on the canal that serves no home waits while its district's homes a
   expect polder.plan.shares == Portions { homes: [0, 0, 0, 500, 0] }
 }
 
+// The home's water is too shallow to spill onto the fields, which would free some of its room.
+test "a mill that serves no home waits as soon as it has left its district's homes short" {
+  var polder = after_mills(35_420, [(30, 12, 480), (27, 6, 100), (31, 6, 400)], new_pump: at(31, 6))
+  run_for(edit polder, 100)
+  expect polder.moved[at(31, 6)] == 60
+}
+
 test "every stage above a threatened home counts as its own, and runs while room is short" {
   polder = after_mills(35_800, [(18, 14, 600), (20, 13, 100), (20, 9, 100), (20, 6, 100)])
   expect polder.plan.needs == Portions { homes: [0, 0, 900, 0, 0] }
@@ -320,6 +327,33 @@ test "a mill waits just when its district's homes are short and it's on none of 
   }
 }
 
+// This goes by the rain that really falls, less what a forecast may be out by, and not by the
+// program's forecast.
+test "room is kept for the rain that really comes, on the homes and on the canal" (
+  seed: u32,
+  heart: Plot,
+  force: Force,
+  age: u8,
+) {
+  set_time_limit(120s)
+  var polder = scattered_polder(seed)
+  polder.minute = max(polder.minute, tide.low_minutes)
+  polder.weather.hold(vec2(F32(land.column(heart)), F32(land.row(heart))), force)
+  polder.weather.release()
+  for _ in 0..age { polder.weather.step() }
+  minutes = tide.period - polder.minute
+  var rain = model.rain_to_come(polder.weather, polder.minute, minutes)
+  for edit fell in rain.plots { fell = max(fell * 49 / 50 - 45, 0) }
+
+  before = copy polder.water
+  polder.run_mills()
+  expect polder.plan.room <= max(before.canal_room() - (rain.canal * 49 / 50 - 245), 0)
+  for district, load in model.on_threatened_homes(polder.works, before, rain) {
+    expect polder.plan.needs.homes[district]
+      >= min(load, model.lift_rate(district, polder.works) * minutes)
+  }
+}
+
 // ## Whatever happens
 
 type Move = build(Plot, Work) | hold(Plot, Force) | release | wait(u8)
@@ -354,19 +388,45 @@ fn step_and_check(edit polder: Polder) {
     expect ways.has(mill) or polder.plan.shares.homes[district] == polder.plan.needs.homes[district]
   }
 
-  // A district without homes, like Tulpwaard, only lifts if the canal can take the homes' water
-  // too.
-  forecast = polder.weather.forecast(tide.minutes_to_next_low(polder.minute))
-  tulip_pumps = polder.network.canal_pumps.filter(pump => land.district(pump) == 0)
-  if tulip_pumps.any(pump => polder.moved[pump] > moved_before[pump]) {
-    threatened = polder.network.drains.filter(
-      drain => drain.is_drained and controller.is_threatened(drain.plot, after, forecast)
-    )
-    could_lift = pumping.pump_per_minute * (tide.minutes_to_next_low(polder.minute) - 2)
-    still_to_drain = water.sluice_per_minute * max(tide.low_minutes_left(polder.minute) - 1, 0)
-    expect after.canal_room() + still_to_drain
-      >= min(threatened.sum(drain => after.plots[drain.plot]), could_lift)
+  expect_room_for_homes(polder, ways, moved_before)
+}
+
+// Whenever a mill lifts fields' water into the canal, in any district, the canal can still take its
+// own rain and the water on the threatened homes. This reads nothing from the plan.
+fn expect_room_for_homes(polder: Polder, ways: Set<Plot>, moved_before: ByPlot) {
+  var from_fields = sharing.zeros()
+  for mill in model.canal_mills(polder.works).filter(mill => not ways.has(mill)) {
+    from_fields[land.district(mill)] += polder.moved[mill] - moved_before[mill]
   }
+
+  if from_fields.sum() == 0 { return }
+  (to_next_low, open_for) = (744 - polder.minute % 744, 199 - polder.minute % 744)
+  rain = polder.weather.forecast(to_next_low)
+  on_homes = model.on_threatened_homes(polder.works, polder.water, rain)
+  in_canal = polder.water.canal + rain.canal
+  var before_shutting = 0, before_next_low = 0
+  for district, load in on_homes {
+    rate = model.lift_rate(district, polder.works)
+    before_shutting += min(load, rate * open_for)
+
+    // While its homes aren't short, a district's own fields may use some of their room.
+    before_next_low += max(min(load, rate * (to_next_low - 1)) - from_fields[district], 0)
+  }
+
+  is_emptied_in_time = open_for > 0 and in_canal + before_shutting <= 420 * open_for
+  for district, load in on_homes {
+    if from_fields[district] == 0 { continue }
+
+    // Shares are whole units, so a small need can be met in full while there's a slight shortage.
+    rounding = if load == 0 { 0 } else { canal_brim / (min(load, 60 * to_next_low) - 1) }
+    expect is_emptied_in_time or in_canal + before_next_low <= canal_brim + rounding
+  }
+}
+
+test "the rules hold on scattered works, as the canal fills or empties" (seed: u32) {
+  set_time_limit(120s)
+  var polder = scattered_polder(seed)
+  for _ in 0..20 { step_and_check(edit polder) }
 }
 
 test "the rules hold whatever the player does" (moves: List<Move>) {
