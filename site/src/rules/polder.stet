@@ -30,9 +30,11 @@ pub type Polder {
 
 pub fn Polder.new(works: Works) -> Polder { Polder { works, network: Network(works) } }
 
-// Building moves no water. A ditch that's filled in leaves its water standing on the plot.
+// Building moves no water and leaves the plan alone. A ditch that's filled in leaves its water
+// standing on the plot.
 pub fn Polder.build(edit self, plot: Plot, work: Work) {
   claim identical(@water, old @water)
+  claim identical(@plan, old @plan) and @minute == old @minute
 
   if @works.at(plot) == work { return }
   @works.build(plot, work)
@@ -143,6 +145,17 @@ fn Polder.run_drains(edit self) {
   // No water leaves such a field by another way, either.
   claim every plot: Plot {
     not is_shut(plot, @plan, @works) or @water.plots[plot] >= (old @water.plots)[plot]
+  }
+
+  // The only land that's flooded on purpose is a marked meadow, up to its banks, and only when its
+  // own district has a threatened home or is short of room.
+  claim every plot: Plot {
+    d = land.district(plot)
+    if not @works.at(plot).is_channel() and @water.plots[plot] > (old @water.plots)[plot] {
+      @works.at(plot) == :flood_meadow
+        and @water.plots[plot] <= flow.meadow_brim
+        and (@plan.needs.homes[d] > 0 or @plan.shares.fields[d] < @plan.needs.fields[d])
+    }
   }
 
   for drain in @network.drains {

@@ -83,6 +83,14 @@ test "room is kept for a village that's still dry, when a storm is on its way th
   expect water_in(polder, 2) == 0 and polder.plan.shares.homes[2] > 1000
 }
 
+test "a ditch finds one level, even if it leads nowhere" {
+  var polder = calm_polder()
+  for x in 35..=37 { polder.build(at(x, 17), :ditch) }
+  polder.water.rain_on_land(at(35, 17), 300)
+  polder.step()
+  expect [35, 36, 37].all(x => polder.water.plots[at(x, 17)] == 100)
+}
+
 test "a flood meadow stays dry while the canal has room and no home is threatened" {
   var polder = calm_polder()
   polder.build(at(6, 9), :flood_meadow)
@@ -199,6 +207,16 @@ test "while a district's homes are short, its fields' drains stay shut, and no o
     own = fields.filter(field => land.district(field) == district)
     expect own.any(field => polder.water.plots[field] < 150) == (district != short)
   }
+}
+
+test "a flood meadow takes water for its own district's homes, and not for another's" {
+  (home, is_own) = each((at(30, 12), true), (at(8, 7), false))
+  var polder = calm_polder()
+  polder.minute = 300
+  polder.water.rain_on_land(home, 480)
+  for y in 6..=13 { polder.water.rain_on_land(at(27, y), 480) }
+  run_for(edit polder, 5)
+  expect (polder.water.plots[at(28, 13)] > 0) == is_own
 }
 
 test "every home's drain runs at its full pace while room is short" {
