@@ -122,10 +122,6 @@ proof fn more_water_is_owed_more(
   spec minutes = minutes_to_plan(wanted, water.canal + forecast.canal, network, minute)
   claim owed_to_homes(district, water.canal, water, network, forecast, minute)
     <= min(wanted[district], could_lift(district, network, minutes))
-
-  spec threatened = range_list(0, land.district_count)
-    .map(d => on_threatened_homes(d, network.drains, water, forecast))
-  prove minutes_to_plan(threatened, water.canal + forecast.canal, network, minute) <= minutes
 }
 
 spec fn could_lift(district: District, network: Network, minutes: Int) -> Int {

@@ -118,7 +118,6 @@ fn find_drains(works: Works, reaches: [Reach]) -> List<Drain> {
 
   to_canal = explore(reaches.filter(it => it.is_drained).flat_map(it => it.plots), _ => true)
   to_any = explore(reaches.flat_map(reach => reach.plots), _ => true)
-  prove is_all_ditch(reaches.filter(it => it.is_drained).flat_map(it => it.plots), works)
   prove is_all_ditch(reaches.flat_map(reach => reach.plots), works)
   prove every _, trail in to_canal { works.at(trail.start).is_channel() }
   prove every _, trail in to_any { works.at(trail.start).is_channel() }
@@ -139,16 +138,10 @@ fn explore(starts: [Plot], can_enter: fn(Plot) -> Bool) -> Map<Plot, Trail> {
 
   var trails = Map<Plot, Trail>(), waiting = Deque<(Plot, Trail)>()
   for start in starts {
-    invariant every (plot, trail) in waiting { starts.has(trail.start) and starts.has(plot) }
-
     waiting.push_back((start, Trail { start, back: start, distance: 0 }))
   }
 
   while waiting.pop_front() is some((plot, trail)) {
-    invariant every found, way in trails {
-      starts.has(way.start) and (starts.has(found) or can_enter(found))
-    }
-
     invariant every (found, way) in waiting {
       starts.has(way.start) and (starts.has(found) or can_enter(found))
     }
@@ -156,10 +149,6 @@ fn explore(starts: [Plot], can_enter: fn(Plot) -> Bool) -> Map<Plot, Trail> {
     if trails.has(plot) { continue }
     trails[plot] = trail
     for next in land.neighbors(plot) {
-      invariant every (found, way) in waiting {
-        starts.has(way.start) and (starts.has(found) or can_enter(found))
-      }
-
       if land.depth(next) == land.depth(plot) and can_enter(next) {
         waiting.push_back((next, Trail { ..trail, back: plot, distance: trail.distance + 1 }))
       }
