@@ -22,6 +22,7 @@ pub fn plan(water: Water, network: Network, forecast: Forecast, minute: Size) ->
     result.needs.homes[d] >= owed_to_homes(d, water.canal, water, network, forecast, minute)
   }
 
+  // A district with no threatened home asks for nothing in its homes' name.
   claim every d: District {
     has_threat(d, water, network, forecast) or result.needs.homes[d] == 0
   }

@@ -87,7 +87,9 @@ pub fn on_threatened_homes(works: Works, water: Water, rain: Forecast) -> List<I
   var loads = List.filled(5, 0)
   for home in land.homes {
     load = water.plots[home] + rain.plots[home]
-    if load >= 250 and outlets(home, works)?.is_drained == true { loads[land.district(home)] += load }
+    if load >= 250 and outlets(home, works)?.is_drained == true {
+      loads[land.district(home)] += load
+    }
   }
 
   loads

@@ -68,6 +68,8 @@ pub fn Polder.step(edit self) {
   // that every home has still to lift.
   claim pumping.keeps_room_for_homes(@plan.needs.homes, @lifted, @room_left())
 
+  // No district lifts more than its share.
+  claim every d: District { @lifted[d] <= @plan.shares.homes[d] + @plan.shares.fields[d] }
   claim @counts_canal_mills(old @moved)
 
   // While a district's homes are short, its mills that are on none of their ways lift nothing. Its
@@ -99,6 +101,7 @@ fn Polder.run_mills(edit self) {
   claim @costs_homes_no_room()
   claim pumping.keeps_room_for_homes(@plan.needs.homes, @lifted, @room_left())
   claim pumping.holds_back_fields(@plan, old @moved, @moved)
+  claim every d: District { @lifted[d] <= @plan.shares.homes[d] + @plan.shares.fields[d] }
   claim @counts_canal_mills(old @moved)
 
   // The mills raise no ditch above its brim, and move no water that isn't in a ditch.

@@ -401,6 +401,7 @@ fn step_and_check(edit polder: Polder) {
   // Mills move no home's water, so the homes that are threatened now are those that were planned
   // for.
   ways = model.ways(polder, after)
+  expect polder.plan.ways == ways
   for mill in polder.network.pumps().filter(mill => polder.moved[mill] > moved_before[mill]) {
     district = land.district(mill)
     expect ways.has(mill) or polder.plan.shares.homes[district] == polder.plan.needs.homes[district]

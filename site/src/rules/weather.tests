@@ -85,7 +85,7 @@ fn some_weather(seed: u32) -> Weather {
 }
 
 // Rain comes in whole units by chance, so the forecast may be out by `slack` and a fiftieth. It
-// may also be up to a quarter too high for a storm that's still gathering, which is the safe side.
+// may also be up to a third too high for a storm that's still gathering, which is the safe side.
 fn is_near(expected: Int, fell: Int, slack: Int, is_gathering: Bool) -> Bool {
   margin = slack + fell / 50
   fell - margin <= expected <= fell + margin + if is_gathering { expected / 4 } else { 0 }
