@@ -168,10 +168,29 @@ test "a mill on the canal that serves no home waits while its district's homes a
 }
 
 // The home's water is too shallow to spill onto the fields, which would free some of its room.
-test "a mill that serves no home waits as soon as it has left its district's homes short" {
-  var polder = after_mills(35_420, [(30, 12, 480), (27, 6, 100), (31, 6, 400)], new_pump: at(31, 6))
+test "a mill that serves no home lifts only what its district's homes can spare" {
+  spare = each(0, 25)
+  var polder =
+    after_mills(35_420 - spare, [(30, 12, 480), (27, 6, 100), (31, 6, 400)], new_pump: at(31, 6))
   run_for(edit polder, 100)
-  expect polder.moved[at(31, 6)] == 60
+  expect polder.moved[at(31, 6)] == spare
+}
+
+test "the mill below a village lifts into its ditch only what the village can spare" {
+  spare = each(0, 25)
+  polder = after_mills(35_720 - spare, wet_village)
+  expect (polder.moved[at(10, 6)], polder.moved[at(11, 13)]) == (30, spare)
+}
+
+test "the fields around a village drain into its ditch only what the village can spare" {
+  fields = land.lowland.filter(plot => {
+    land.district(plot) == 1 and land.depth(plot) == 1 and is_field(plot, Works.first())
+  })
+
+  puddles = fields.map(field => (land.column(field), land.row(field), Volume(150)))
+  var polder = after_mills(35_520 - 25, puddles + [(8, 7, 480)])
+  polder.step()
+  expect fields.sum(field => polder.moved[field]) == 25
 }
 
 test "every stage above a threatened home counts as its own, and runs while room is short" {
