@@ -101,6 +101,10 @@ fn Polder.run_mills(edit self) {
   claim @costs_homes_no_room()
   claim pumping.keeps_room_for_homes(@plan.needs.homes, @lifted, @room_left())
   claim pumping.holds_back_fields(@plan, old @moved, @moved)
+
+  // The fields' mills together take no more than the room that no home needs.
+  claim lifted_from_fields(@plan, old @moved, @moved)
+    <= max(@plan.room - @plan.needs.homes.sum(), 0)
   claim every d: District { @lifted[d] <= @plan.shares.homes[d] + @plan.shares.fields[d] }
   claim @counts_canal_mills(old @moved)
 
@@ -188,6 +192,15 @@ spec fn Polder.counts_canal_mills(self, moved_before: ByPlot) -> Bool {
   every mill in @network.canal_pumps {
     @moved[mill] - moved_before[mill] <= @lifted[land.district(mill)]
   }
+}
+
+// What the mills that serve no threatened home have lifted into the canal, or onto such a home's
+// way.
+spec fn lifted_from_fields(plan: Plan, moved_before: ByPlot, moved: ByPlot) -> Int {
+  range_list(0, land.plot_count).sum(mill => {
+    is_in_homes_way = land.depth(mill) == 1 or plan.ways.has(mill - land.columns)
+    if is_in_homes_way and not plan.ways.has(mill) { moved[mill] - moved_before[mill] } else { 0 }
+  })
 }
 
 // The room in the canal, less what its own rain is expected to take.

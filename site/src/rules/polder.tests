@@ -318,6 +318,28 @@ test "at low tide, the plan is for an hour only if the sluice has time to spare"
   expect polder.plan.needs == model.needs(polder, before)
 }
 
+// The sluice is shut, no rain comes, and no water is deep enough to spill over a bank. So only what
+// the fields lift or drain could take the homes' room.
+test "homes that have the room they need keep it, however little there is to spare" (
+  seed: u32,
+  spare: u8,
+) {
+  set_time_limit(120s)
+  var polder = scattered_polder(seed)
+  polder.weather = calm_polder().weather
+  polder.minute = polder.minute.clamp(tide.low_minutes, tide.period - 20)
+  while polder.water.canal > 0 { polder.water.work_sluice(0) }
+  fill = canal_brim - model.needs(polder, polder.water).homes.sum() - spare
+  if fill < 0 { return }
+
+  polder.water.rain_on_canal(at(0, 6), fill)
+  polder.run_mills()
+  for _ in 0..10 {
+    polder.step()
+    expect polder.plan.shares.homes == polder.plan.needs.homes
+  }
+}
+
 // Two polders differ only in a flood on the tulips. It's a dry day, so nothing takes the controller
 // by surprise. A home that's only damp has to share with the fields.
 test "what the tulips lift at low tide leaves no threatened home any wetter" {
@@ -432,33 +454,23 @@ fn step_and_check(edit polder: Polder) {
 // Whenever a mill lifts fields' water into the canal, in any district, the canal can still take its
 // own rain and the water on the threatened homes. This reads nothing from the plan.
 fn expect_room_for_homes(polder: Polder, ways: Set<Plot>, moved_before: ByPlot) {
-  var from_fields = sharing.zeros()
-  for mill in model.canal_mills(polder.works).filter(mill => not ways.has(mill)) {
-    from_fields[land.district(mill)] += polder.moved[mill] - moved_before[mill]
-  }
+  from_fields = model.canal_mills(polder.works)
+    .filter(mill => not ways.has(mill))
+    .sum(mill => polder.moved[mill] - moved_before[mill])
+  if from_fields == 0 { return }
 
-  if from_fields.sum() == 0 { return }
   (to_next_low, open_for) = (744 - polder.minute % 744, 199 - polder.minute % 744)
   rain = polder.weather.forecast(to_next_low)
-  on_homes = model.on_threatened_homes(polder.works, polder.water, rain)
   in_canal = polder.water.canal + rain.canal
   var before_shutting = 0, before_next_low = 0
-  for district, load in on_homes {
+  for district, load in model.on_threatened_homes(polder.works, polder.water, rain) {
     rate = model.lift_rate(district, polder.works)
     before_shutting += min(load, rate * open_for)
-
-    // While its homes aren't short, a district's own fields may use some of their room.
-    before_next_low += max(min(load, rate * (to_next_low - 1)) - from_fields[district], 0)
+    before_next_low += min(load, rate * (to_next_low - 1))
   }
 
   is_emptied_in_time = open_for > 0 and in_canal + before_shutting <= 420 * open_for
-  for district, load in on_homes {
-    if from_fields[district] == 0 { continue }
-
-    // Shares are whole units, so a small need can be met in full while there's a slight shortage.
-    rounding = if load == 0 { 0 } else { canal_brim / (min(load, 60 * to_next_low) - 1) }
-    expect is_emptied_in_time or in_canal + before_next_low <= canal_brim + rounding
-  }
+  expect is_emptied_in_time or in_canal + before_next_low <= canal_brim
 }
 
 test "the rules hold on scattered works, as the canal fills or empties" (seed: u32) {
