@@ -35,7 +35,7 @@ fn reached_from(ditches: [Plot], works: Works) -> Set<Plot> {
   reached
 }
 
-fn leads_to_canal(ditch: Plot, works: Works) -> Bool {
+pub fn leads_to_canal(ditch: Plot, works: Works) -> Bool {
   reached_from([ditch], works).any(plot => works.at(plot) == :pump and land.depth(plot) == 1)
 }
 

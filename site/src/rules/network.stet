@@ -12,6 +12,7 @@ pub data Drain { plot: Plot, ditch: Plot, distance: Int, is_drained: Bool }
 // For each plot of ditch that has a way to a pump, `downstream` has the next plot on that way.
 pub data Network {
   reaches: List<Reach>,
+  drained_ditches: Set<Plot>,
   drains: List<Drain>,
   canal_pumps: List<Plot>,
   stage_pumps: List<Plot>,
@@ -50,7 +51,9 @@ pub fn Network.new(works: Works) -> Network {
     if trail.distance > 0 { downstream[plot] = trail.back }
   }
 
-  Network { reaches, drains: find_drains(works, reaches), canal_pumps, stage_pumps, downstream }
+  drained_ditches = Set.of(reaches.filter(reach => reach.is_drained).flat_map(reach => reach.plots))
+  drains = find_drains(works, reaches)
+  Network { reaches, drained_ditches, drains, canal_pumps, stage_pumps, downstream }
 }
 
 // The pumps that have somewhere to lift to.
@@ -58,8 +61,9 @@ pub fn Network.pumps(self) -> List<Plot> { @canal_pumps + @stage_pumps }
 
 // The plots whose water has a way to the canal.
 pub fn Network.drained_plots(self) -> Set<Plot> {
-  ditches = @reaches.filter(reach => reach.is_drained).flat_map(reach => reach.plots)
-  Set.of(ditches + @drains.filter(drain => drain.is_drained).map(drain => drain.plot))
+  Set.of(
+    @drained_ditches.keys() + @drains.filter(drain => drain.is_drained).map(drain => drain.plot)
+  )
 }
 
 // Every plot of ditch on the way up from these: their own reaches, and each reach that those lift

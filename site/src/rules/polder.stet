@@ -12,7 +12,8 @@ import ./weather { Forecast, Weather }
 import ./works { Work, Works }
 
 // `moved` is all that has ever passed through each plot's pump or drain, and `lifted` is what each
-// district lifted into the canal in the last minute.
+// district lifted into the canal in the last minute. `spare_room` is the room that no home needed
+// when the plan was made, less what the fields have taken since.
 pub type Polder {
   pub readonly minute: Size = 0,
   pub readonly water: Water = Water(),
@@ -25,6 +26,7 @@ pub type Polder {
   pub readonly moved: ByPlot = List.filled(land.plot_count, 0),
   pub readonly lifted: ByDistrict = sharing.zeros(),
   pub readonly released: Volume = 0,
+  spare_room: Volume = 0,
 }
   claim @network.fits(@works)
 
@@ -101,10 +103,7 @@ fn Polder.run_mills(edit self) {
   claim @costs_homes_no_room()
   claim pumping.keeps_room_for_homes(@plan.needs.homes, @lifted, @room_left())
   claim pumping.holds_back_fields(@plan, old @moved, @moved)
-
-  // The fields' mills together take no more than the room that no home needs.
-  claim lifted_from_fields(@plan, old @moved, @moved)
-    <= max(@plan.room - @plan.needs.homes.sum(), 0)
+  claim @takes_only_spare_room(old @moved)
   claim every d: District { @lifted[d] <= @plan.shares.homes[d] + @plan.shares.fields[d] }
   claim @counts_canal_mills(old @moved)
 
@@ -129,8 +128,23 @@ fn Polder.run_mills(edit self) {
   spec before = @water
   @forecast = @weather.forecast(tide.minutes_to_next_low(@minute))
   @plan = controller.plan(@water, @network, @forecast, @minute)
-  @lifted = pumping.run_canal_pumps(edit @water, @network.canal_pumps, @plan, @minute, edit @moved)
-  pumping.run_stage_pumps(edit @water, @network.stage_pumps, @plan, edit @moved)
+  @spare_room = @plan.spare_room()
+  @lifted = pumping.run_canal_pumps(
+    edit @water,
+    @network.canal_pumps,
+    @plan,
+    @minute,
+    edit @moved,
+    edit @spare_room,
+  )
+  pumping.run_stage_pumps(
+    edit @water,
+    @network.stage_pumps,
+    @network.drained_ditches,
+    @plan,
+    edit @moved,
+    edit @spare_room,
+  )
   proof controller.only_homes_count(before, @water, @network, @forecast)
   prove every d: District { @plan.needs.homes[d] >= @owed_to_homes(d) }
   prove @still_owed()
@@ -166,8 +180,15 @@ fn Polder.run_drains(edit self) {
   }
 
   for drain in @network.drains {
-    limit = controller.ditch_limit(@plan, drain, @works.at(drain.plot) == :flood_meadow)
-    @moved[drain.plot] += flow.run_drain(edit @water, drain, limit, @minute)
+    var limit = controller.ditch_limit(@plan, drain, @works.at(drain.plot) == :flood_meadow)
+
+    // Once a field's water is on a threatened home's way to the canal, it takes up room.
+    takes_room =
+      land.cover(drain.plot) != :home and drain.is_drained and @plan.ways.has(drain.ditch)
+    if takes_room { limit = min(limit, @water.plots[drain.ditch] + @spare_room) }
+    amount = flow.run_drain(edit @water, drain, limit, @minute)
+    if takes_room { @spare_room -= amount }
+    @moved[drain.plot] += amount
     if controller.opens_inlets(@plan, land.district(drain.plot)) {
       _ = flow.run_inlet(edit @water, @works, drain)
     }
@@ -194,13 +215,11 @@ spec fn Polder.counts_canal_mills(self, moved_before: ByPlot) -> Bool {
   }
 }
 
-// What the mills that serve no threatened home have lifted into the canal, or onto such a home's
-// way.
-spec fn lifted_from_fields(plan: Plan, moved_before: ByPlot, moved: ByPlot) -> Int {
-  range_list(0, land.plot_count).sum(mill => {
-    is_in_homes_way = land.depth(mill) == 1 or plan.ways.has(mill - land.columns)
-    if is_in_homes_way and not plan.ways.has(mill) { moved[mill] - moved_before[mill] } else { 0 }
-  })
+// The fields' mills together take no more than the room that no home needs.
+spec fn Polder.takes_only_spare_room(self, moved_before: ByPlot) -> Bool {
+  pumping.lifted_from_fields(@plan, @network.drained_ditches, @moved)
+      - pumping.lifted_from_fields(@plan, @network.drained_ditches, moved_before)
+    <= max(@plan.room - @plan.needs.homes.sum(), 0)
 }
 
 // The room in the canal, less what its own rain is expected to take.

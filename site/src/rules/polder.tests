@@ -363,7 +363,14 @@ test "what the tulips lift at low tide leaves no threatened home any wetter" {
   expect minute > 100 or flooded.moved[at(3, 6)] > 0
 }
 
-test "a mill waits just when its district's homes are short and it's on none of their ways" (
+// Whether a mill lifts fields' water into the canal, or onto a threatened home's way there.
+fn takes_room(mill: Plot, ways: Set<Plot>, works: Works) -> Bool {
+  above = mill - land.columns
+  not ways.has(mill)
+    and (land.depth(mill) == 1 or (ways.has(above) and model.leads_to_canal(above, works)))
+}
+
+test "a mill waits just when it's on no home's way, and the homes are short or can spare no more" (
   seed: u32,
 ) {
   set_time_limit(120s)
@@ -371,12 +378,17 @@ test "a mill waits just when its district's homes are short and it's on none of 
   before = copy polder.water
   polder.run_mills()
   (needs, shares, ways) = (polder.plan.needs, polder.plan.shares, model.ways(polder, before))
+  takers = polder.network.pumps().filter(mill => takes_room(mill, ways, polder.works))
+  left = max(polder.plan.room - needs.homes.sum(), 0) - takers.sum(mill => polder.moved[mill])
+  expect left >= 0
   for mill in polder.network.pumps() {
     district = land.district(mill)
     load = min(before.plots[mill], pumping.pump_per_minute)
     expect polder.moved[mill] <= 60
     if shares.homes[district] < needs.homes[district] and not ways.has(mill) {
       expect polder.moved[mill] == 0
+    } else if takers.has(mill) and left == 0 {
+      continue
     } else if land.depth(mill) > 1 {
       expect polder.moved[mill] >= min(load, ditch_brim - before.plots[mill - land.columns])
     } else if polder.moved[mill] < load {

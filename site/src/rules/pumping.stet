@@ -1,5 +1,6 @@
 // A minute's work of the pumps. Each function adds what a pump lifts to its plot's entry in
-// `moved`.
+// `moved`. The fields' water takes up room as soon as it's in the canal or on a threatened home's
+// way there, so that has to come out of `spare_room`.
 import ./land { District, Plot }
 import ./network
 import ./sharing { ByDistrict, Plan }
@@ -43,6 +44,17 @@ pub spec fn holds_back_fields(plan: Plan, moved_before: ByPlot, moved: ByPlot) -
   }
 }
 
+// All that the mills that serve no threatened home have lifted into the canal, or onto such a
+// home's way there.
+pub spec fn lifted_from_fields(plan: Plan, drained_ditches: Set<Plot>, moved: ByPlot) -> Int {
+  range_list(0, land.plot_count).sum(mill => {
+    is_on_way = mill >= land.columns
+      and plan.ways.has(mill - land.columns)
+      and drained_ditches.has(mill - land.columns)
+    if not plan.ways.has(mill) and (land.depth(mill) == 1 or is_on_way) { moved[mill] } else { 0 }
+  })
+}
+
 // What a pump would lift in a minute, if nothing stopped it.
 pub spec fn load(pump: Plot, water: Water) -> Int { min(water.plots[pump], pump_per_minute) }
 
@@ -53,8 +65,10 @@ pub fn run_canal_pumps(
   plan: Plan,
   minute: Size,
   edit moved: ByPlot,
+  edit spare_room: Volume,
 ) -> ByDistrict {
   proved require plan.room <= water.canal_room()
+  proved require every pump in pumps { land.depth(pump) == 1 }
   claim water.canal == old water.canal + result.sum()
   claim water.fallen == old water.fallen and water.sea == old water.sea
   claim every d: District { result[d] <= plan.shares.homes[d] + plan.shares.fields[d] }
@@ -68,6 +82,10 @@ pub fn run_canal_pumps(
 
   claim keeps_room_for_homes(plan.needs.homes, result, plan.room - result.sum())
   claim holds_back_fields(plan, old moved, moved)
+  claim every ditches: Set<Plot> {
+    lifted_from_fields(plan, ditches, moved) + spare_room
+      == lifted_from_fields(plan, ditches, old moved) + old spare_room
+  }
 
   // A pump on a threatened home's way lifts its whole load, unless the homes' share is used up.
   claim every pump in pumps {
@@ -85,6 +103,8 @@ pub fn run_canal_pumps(
 
   var lifted = sharing.zeros()
   for at, pump in pumps {
+    invariant every d: District { lifted[d] <= plan.shares.homes[d] + plan.shares.fields[d] }
+    invariant water.canal == old water.canal + lifted.sum()
     invariant every plot: Plot {
       moved[plot] >= (old moved)[plot]
         and water.plots[plot] + moved[plot] == (old water.plots)[plot] + (old moved)[plot]
@@ -96,12 +116,28 @@ pub fn run_canal_pumps(
         or lifted[land.district(done)] >= plan.shares.homes[land.district(done)]
     }
 
+    invariant every ditches: Set<Plot> {
+      lifted_from_fields(plan, ditches, moved) + spare_room
+        == lifted_from_fields(plan, ditches, old moved) + old spare_room
+    }
+
     if plan.holds_back(pump) { continue }
     district = land.district(pump)
-    allowed = allowance(plan, district, minute) - lifted[district]
-    amount = water.lift_to_canal(pump, min(allowed, pump_per_minute))
+    most = min(allowance(plan, district, minute) - lifted[district], pump_per_minute)
+    takes_room = not plan.ways.has(pump)
+    spec before = water
+    amount = water.lift_to_canal(pump, if takes_room { min(most, spare_room) } else { most })
+    prove takes_room
+      or amount >= load(pump, before)
+      or lifted[district] + amount >= plan.shares.homes[district]
+    if takes_room { spare_room -= amount }
     lifted[district] += amount
+    spec moved_before = moved
     moved[pump] += amount
+    prove every ditches: Set<Plot> {
+      lifted_from_fields(plan, ditches, moved)
+        == lifted_from_fields(plan, ditches, moved_before) + if takes_room { amount } else { 0 }
+    }
   }
 
   lifted
@@ -112,7 +148,16 @@ pub spec fn lifts_what_fits(pump: Plot, water: Water, amount: Int) -> Bool {
     and amount >= min(load(pump, water), ditch_brim - water.plots[pump - land.columns])
 }
 
-pub fn run_stage_pumps(edit water: Water, pumps: [Plot], plan: Plan, edit moved: ByPlot) {
+pub fn run_stage_pumps(
+  edit water: Water,
+  pumps: [Plot],
+  drained_ditches: Set<Plot>,
+  plan: Plan,
+  edit moved: ByPlot,
+  edit spare_room: Volume,
+) {
+  proved require every pump in pumps { land.depth(pump) > 1 }
+
   // No pump raises a ditch above its brim, however many of them feed it.
   claim every plot: Plot {
     water.plots[plot] <= max((old water.plots)[plot], ditch_brim)
@@ -125,6 +170,8 @@ pub fn run_stage_pumps(edit water: Water, pumps: [Plot], plan: Plan, edit moved:
   }
 
   claim holds_back_fields(plan, old moved, moved)
+  claim lifted_from_fields(plan, drained_ditches, moved) + spare_room
+    == lifted_from_fields(plan, drained_ditches, old moved) + old spare_room
 
   // A pump on a threatened home's way lifts as much of its load as the ditch above has room for.
   claim every pump in pumps {
@@ -147,7 +194,15 @@ pub fn run_stage_pumps(edit water: Water, pumps: [Plot], plan: Plan, edit moved:
       not plan.ways.has(done) or lifts_what_fits(done, old water, moved[done] - (old moved)[done])
     }
 
+    invariant lifted_from_fields(plan, drained_ditches, moved) + spare_room
+      == lifted_from_fields(plan, drained_ditches, old moved) + old spare_room
+
     if plan.holds_back(pump) { continue }
-    moved[pump] += water.lift_to_ditch(pump, network.outfall(pump), pump_per_minute)
+    outfall = network.outfall(pump)
+    takes_room = not plan.ways.has(pump) and plan.ways.has(outfall) and drained_ditches.has(outfall)
+    most = if takes_room { min(pump_per_minute, spare_room) } else { pump_per_minute }
+    amount = water.lift_to_ditch(pump, outfall, most)
+    if takes_room { spare_room -= amount }
+    moved[pump] += amount
   }
 }

@@ -12,7 +12,15 @@ fn lifted(room: Volume, needs: Portions, minute: Size = tide.period - 100) -> By
   water.rain_on_land(field_pump, 400)
   water.rain_on_land(village_pump, 400)
   plan = Plan(room, needs, ways: Set.of([village_pump]))
-  result = run_canal_pumps(edit water, [field_pump, village_pump], plan, minute, edit moved)
+  var spare_room: Volume = plan.spare_room()
+  result = run_canal_pumps(
+    edit water,
+    [field_pump, village_pump],
+    plan,
+    minute,
+    edit moved,
+    edit spare_room,
+  )
   expect (moved[field_pump], moved[village_pump]) == (result[0], result[1])
   result
 }
@@ -36,11 +44,18 @@ test "a short share is made to last until low tide, and is then used freely" {
 test "nothing is lifted into a full canal" { expect lifted(0, after_storm) == [0, 0, 0, 0, 0] }
 
 test "a lower stage stops when the ditch above it is full" {
-  var water = Water(), moved: ByPlot = List.filled(land.plot_count, 0)
+  var water = Water(), moved: ByPlot = List.filled(land.plot_count, 0), spare_room: Volume = 0
   water.rain_on_land(at(3, 13), 400)
   water.rain_on_land(at(3, 12), ditch_brim - 70)
   for _ in 0..3 {
-    run_stage_pumps(edit water, [at(3, 13)], Plan(0, Portions {}), edit moved)
+    run_stage_pumps(
+      edit water,
+      [at(3, 13)],
+      Set(),
+      Plan(0, Portions {}),
+      edit moved,
+      edit spare_room,
+    )
   }
 
   expect (moved[at(3, 13)], water.plots[at(3, 12)]) == (70, ditch_brim)

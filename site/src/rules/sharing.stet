@@ -35,6 +35,9 @@ pub fn Plan.new(room: Volume, needs: Portions, ways: Set<Plot> = Set()) -> Plan 
   Plan { room, needs, shares: Portions { homes, fields }, ways }
 }
 
+// The room that no home needs.
+pub fn Plan.spare_room(self) -> Volume { max(@room - @needs.homes.sum(), 0) }
+
 // While a district's homes are short of room, its mills that serve only fields have to wait. What
 // they lifted would end up in the homes' share, even if it went by way of another ditch.
 pub fn Plan.holds_back(self, pump: Plot) -> Bool {
