@@ -35,6 +35,14 @@ test "rain on the deepest land is lifted through three stages, and all reaches t
   expect polder.water.sea == polder.water.fallen
 }
 
+test "a pump with no ditch above it doesn't keep the last of the water from the one beside it" {
+  var polder = calm_polder()
+  polder.build(at(2, 13), :pump)
+  polder.water.rain_on_land(at(3, 16), 300)
+  run_for(edit polder, 150)
+  expect (water_in(polder, 0), polder.water.sea) == (0, 300)
+}
+
 test "Nieuwland's lake stays until the player builds the missing stages" {
   var polder = calm_polder()
   pour(edit polder, 37, 17, 100)
