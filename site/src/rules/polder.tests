@@ -306,6 +306,23 @@ test "every plot has one drain, to the nearest ditch that leads to the canal if 
   }
 }
 
+// The dead ends are full, so the mills that feed them are as idle as those with no ditch above.
+test "every ditch that leads to the canal is emptied to the last drop, whatever is built" (
+  seed: u32,
+) {
+  set_time_limit(120s)
+  var polder = Polder(scattered_polder(seed).works)
+  polder.weather.is_wild = false
+  ditches = land.lowland.filter(plot => polder.works.at(plot).is_channel())
+  drained = ditches.filter(ditch => model.leads_to_canal(ditch, polder.works))
+  for k, ditch in ditches {
+    polder.water.rain_on_land(ditch, if drained.has(ditch) { k % 5 } else { ditch_brim })
+  }
+
+  run_for(edit polder, 30)
+  expect drained.sum(ditch => polder.water.plots[ditch]) == 0
+}
+
 test "only the ditches on a threatened home's way count as the homes', whatever is built" (
   seed: u32,
 ) {
