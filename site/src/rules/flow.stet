@@ -96,7 +96,8 @@ pub fn run_inlet(edit water: Water, works: Works, drain: Drain) -> Volume {
 // ## Along the ditches
 
 // Evens out a reach, by gathering its water on one plot and dealing it out again. What doesn't
-// divide stays on that first plot, which is a pump if there is one, so none is left stranded.
+// divide stays on that first plot. If the reach leads to the canal, that's a pump that leads there
+// too, so none is left stranded.
 pub fn level(edit water: Water, reach: Reach) {
   claim stays_on_land(old water, water)
 

@@ -2,8 +2,9 @@
 import ./land { District, Plot }
 import ./works { Works }
 
-// Ditches that are joined on one terrace, so that their water finds one level. Its pumps are listed
-// first, and lift to its `outfalls`. It `is_drained` if they lead, stage by stage, to the canal.
+// Ditches that are joined on one terrace, so that their water finds one level. Its pumps lift to
+// its `outfalls`. It `is_drained` if any of them leads, stage by stage, to the canal, and those
+// that do are listed first.
 pub data Reach { plots: List<Plot>, outfalls: List<Plot>, district: District, is_drained: Bool }
 
 // A plot's drain, which runs under the ground to a ditch that's `distance` plots away.
@@ -94,15 +95,16 @@ fn find_reaches(works: Works) -> List<Reach> {
     plots = explore([start], plot => works.at(plot).is_channel()).keys()
     prove is_all_ditch(plots, works)
     pumps = plots.filter(plot => works.at(plot) == :pump)
-    prove is_all_ditch(pumps + plots.filter(plot => not pumps.has(plot)), works)
-    is_drained = pumps.any(pump => land.depth(pump) == 1 or drained.has(outfall(pump)))
+    outlets = pumps.filter(pump => land.depth(pump) == 1 or drained.has(outfall(pump)))
+    prove is_all_ditch(outlets + plots.filter(plot => not outlets.has(plot)), works)
+    is_drained = not outlets.is_empty()
     for plot in plots {
       seen.add(plot)
       if is_drained { drained.add(plot) }
     }
 
     reaches.push(Reach {
-      plots: pumps + plots.filter(plot => not pumps.has(plot)),
+      plots: outlets + plots.filter(plot => not outlets.has(plot)),
       outfalls: pumps.map(outfall),
       district: land.district(start),
       is_drained,
