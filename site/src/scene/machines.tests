@@ -1,6 +1,13 @@
 import ../rules/helpers { at }
 import ../rules/works { Works }
 
+fn has_sign(mill: Plot, machines: Machines, polder: Polder) -> Bool {
+  var props = List<Prop>()
+  machines.add_props(edit props, polder)
+  place = pumps(polder).find(mill) else panic("there's no mill there")
+  props.filter(prop => prop.kind == :mill)[place].sign == 1
+}
+
 test "the mill below a village that's short of room shows the yellow sign, and the village's don't" {
   var polder = Polder(Works.first()), machines = Machines()
   polder.weather.is_wild = false
@@ -11,11 +18,21 @@ test "the mill below a village that's short of room shows the yellow sign, and t
     machines.follow(polder)
   }
 
-  var props = List<Prop>()
-  machines.add_props(edit props, polder)
-  mills = props.filter(prop => prop.kind == :mill)
-  signs = [at(10, 6), at(12, 6), at(11, 13)].map(
-    plot => mills[pumps(polder).find(plot) else panic("there's no mill there")].sign
-  )
-  expect signs == [0, 0, 1]
+  signs = [at(10, 6), at(12, 6), at(11, 13)].map(mill => has_sign(mill, machines, polder))
+  expect signs == [false, false, true]
+}
+
+test "a mill that's held back shows the yellow sign, though its ditch is shallow" {
+  var polder = Polder(Works.first()), machines = Machines()
+  polder.weather.is_wild = false
+  for minute in 0..330 {
+    if minute == 200 { polder.weather.hold(vec2(12, 18), :shower) }
+    if minute == 230 { polder.weather.hold(vec2(12, 8), :cloudburst) }
+    polder.step()
+    machines.follow(polder)
+  }
+
+  mill = at(11, 13)
+  expect polder.plan.holds_back(mill) and 0 < polder.water.plots[mill] < 60
+  expect has_sign(mill, machines, polder)
 }
