@@ -1,4 +1,5 @@
 import ../rules/helpers { at }
+import ../rules/weather { Force }
 import ../rules/works { Works }
 
 fn has_sign(mill: Plot, machines: Machines, polder: Polder) -> Bool {
@@ -35,4 +36,32 @@ test "a mill that's held back shows the yellow sign, though its ditch is shallow
   mill = at(11, 13)
   expect polder.plan.holds_back(mill) and 0 < polder.water.plots[mill] < 60
   expect has_sign(mill, machines, polder)
+}
+
+// The sails take a little over half an hour to run down.
+test "a mill shows the sign if it has water and stands still, and not if it's dry or at work" (
+  first: Plot,
+  second: Plot,
+  forces: (Force, Force),
+) {
+  set_time_limit(120s)
+  var polder = Polder(Works.first()), machines = Machines()
+  var last_ran = List.filled(land.plot_count, 0)
+  for minute in 0..600 {
+    (heart, force) = if minute < 200 { (first, forces.0) } else { (second, forces.1) }
+    polder.weather.hold(vec2(F32(land.column(heart)), F32(land.row(heart))), force)
+    before = copy polder.moved
+    polder.step()
+    machines.follow(polder)
+    for mill in polder.network.pumps() {
+      lifted = polder.moved[mill] - before[mill]
+      if lifted > 0 { last_ran[mill] = minute }
+      if minute % 10 != 0 { continue }
+      if polder.water.plots[mill] == 0 or lifted > 1 {
+        expect not has_sign(mill, machines, polder)
+      } else if minute - last_ran[mill] > 35 {
+        expect has_sign(mill, machines, polder)
+      }
+    }
+  }
 }
