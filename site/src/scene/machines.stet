@@ -43,7 +43,7 @@ pub fn Machines.add_props(self, edit props: List<Prop>, polder: Polder) {
   props.push(Prop { kind: :sluice, foot: vec2(picture.sluice_x, 4.3), amount: @gates_open })
   for plot in pumps(polder) {
     mill = @mills.get(plot) else Mill { turn: random(plot), lifted: 0 }
-    is_waiting = mill.pace < 0.004 and polder.water.plots[plot] >= pump_per_minute
+    is_waiting = mill.pace < 0.004 and polder.water.plots[plot] > 0
     middle = picture.middle_of(plot)
     props.push(Prop { kind: :screw, foot: middle - vec2(0, 0.25), amount: mill.turn })
     props.push(Prop {
