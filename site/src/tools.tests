@@ -18,3 +18,12 @@ test "a ditch that's dragged along a row spares its homes and its pumps" {
   drag(edit polder, :nothing, at(10, 6), at(12, 6))
   expect polder.network.canal_pumps.all(pump => land.district(pump) != 1)
 }
+
+test "a stroke of meadows that begins on a mill or a ditch leaves it there" {
+  start = each(at(27, 6), at(27, 7))
+  var polder = Polder(Works.first())
+  press(edit polder, :flood_meadow, start)
+  drag(edit polder, :flood_meadow, start, start + 2)
+  expect [0, 1, 2].map(x => polder.works.at(start + x))
+    == [Works.first().at(start), :flood_meadow, :flood_meadow]
+}
