@@ -1,7 +1,7 @@
 // The player's tools, and what a stroke of one does to the polder.
 import ./rules/land { Plot }
 import ./rules/polder { Polder }
-import ./rules/works { Work }
+import ./rules/works { Work, Works }
 
 pub table Tool | label: Str | work: Work?   | hint: Str {
   storm        | "Storm"    | none          | "Drag a storm across the land. It rains for as long as you hold it."
@@ -11,14 +11,29 @@ pub table Tool | label: Str | work: Work?   | hint: Str {
   clear        | "Clear"    | :nothing      | "Drag over ditches, pumps and flood meadows to remove them."
 }
 
+// Every mill is still standing, and no ditch has been cut.
+spec fn spares_channels(before: Works, after: Works) -> Bool {
+  every plot: Plot {
+    if before.at(plot) == :pump {
+      after.at(plot) == :pump
+    } else if before.at(plot) == :ditch {
+      after.at(plot).is_channel()
+    }
+  }
+}
+
 // A ditch is often begun at a pump, so pressing there leaves the pump standing.
 pub fn press(edit polder: Polder, work: Work, plot: Plot) {
+  claim work == :nothing or spares_channels(old polder.works, polder.works)
+
   if work != :ditch or polder.works.at(plot) != :pump { polder.build(plot, work) }
 }
 
 // Builds on each plot of a line, and passes over those that can't take it. Only clearing removes
 // what's already there, so that a careless stroke can't cut a ditch or knock down a mill.
 pub fn drag(edit polder: Polder, work: Work, from: Plot, to: Plot) {
+  claim work == :nothing or spares_channels(old polder.works, polder.works)
+
   for plot in line(from, to) {
     is_free = work == :nothing or polder.works.at(plot) == :nothing
     if is_free {
