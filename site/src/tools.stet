@@ -22,11 +22,12 @@ spec fn spares_channels(before: Works, after: Works) -> Bool {
   }
 }
 
-// A ditch is often begun at a pump, so pressing there leaves the pump standing.
+// A stroke is often begun at a pump or on a ditch, so pressing there leaves it as it is.
 pub fn press(edit polder: Polder, work: Work, plot: Plot) {
   claim work == :nothing or spares_channels(old polder.works, polder.works)
 
-  if work != :ditch or polder.works.at(plot) != :pump { polder.build(plot, work) }
+  if work is :ditch | :flood_meadow and polder.works.at(plot).is_channel() { return }
+  polder.build(plot, work)
 }
 
 // Builds on each plot of a line, and passes over those that can't take it. Only clearing removes
