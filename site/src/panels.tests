@@ -1,6 +1,6 @@
 import test_tabs { BrowserTab, css, open_tab, wait }
 import ./app
-import ./tab { open_world, point, stroke }
+import ./tab { hurry, on_canvas, open_world, point, stroke }
 
 with test_tabs
 
@@ -90,6 +90,42 @@ test "on a phone everything fits, a tap builds, and a pinch doesn't" {
   page.finger_down(css("canvas"), 100, 330)
   page.finger_up()
   expect page.count(css(".toast")) == 1
+}
+
+// The first storm has gone, and no other will blow in.
+fn open_calm_world() -> BrowserTab {
+  page = open_world()
+  page.click("Wild weather")
+  hurry(page, 44s)
+  page
+}
+
+fn rain_so_far(page: BrowserTab) -> Int {
+  wait(1s)
+  numbers(page, ".account b")[0]
+}
+
+// The first finger lands on this point of the picture, and the second a little later.
+fn pinch(page: BrowserTab, x: F64, y: F64, lag: Duration) {
+  (left, top) = on_canvas(page, x, y)
+  page.set_frame_rate(60)
+  wait(200ms)
+  page.finger_down(css("canvas"), left, top)
+  wait(lag)
+  page.finger_down(css("canvas"), left + 100, top, finger: 2)
+  page.finger_move(css("canvas"), left + 150, top, finger: 2)
+  page.finger_up(finger: 2)
+  page.finger_up()
+  page.set_frame_rate(5)
+}
+
+test "a pinch with the storm in hand zooms, and brings no rain" {
+  set_time_limit(5m)
+  page = open_calm_world()
+  before = rain_so_far(page)
+  pinch(page, 12, 9, 50ms)
+  expect not page.is_disabled("Show all")
+  expect rain_so_far(page) == before
 }
 
 test "starting over takes away what was built, once it has been confirmed" {
