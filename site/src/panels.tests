@@ -1,5 +1,6 @@
 import test_tabs { BrowserTab, css, open_tab, wait }
 import ./app
+import ./tools { Tool }
 import ./tab { hurry, on_canvas, open_world, point, stroke }
 
 with test_tabs
@@ -126,6 +127,44 @@ test "a pinch with the storm in hand zooms, and brings no rain" {
   pinch(page, 12, 9, 50ms)
   expect not page.is_disabled("Show all")
   expect rain_so_far(page) == before
+}
+
+// What stands at a point of the picture, such as "Graswijk: ditch".
+fn what_is_at(page: BrowserTab, x: F64, y: F64) -> Text {
+  point(page, x, y)
+  page.texts(css(".hint"))[0].cut(',').0
+}
+
+test "a pinch only zooms, whichever tool is in hand and however late the second finger is" {
+  set_time_limit(10m)
+  page = open_calm_world()
+  before = rain_so_far(page)
+  for tool in Tool.all {
+    page.click(tool.label)
+    for (x, what, lag) in [(26.5, "meadow", 0ms), (26.5, "meadow", 200ms), (27.5, "ditch", 100ms)] {
+      pinch(page, x, 8.1, lag)
+      page.click("Show all")
+      expect what_is_at(page, x, 8.1) == "Graswijk: {what}"
+    }
+
+    expect page.count(css(".toast")) == 0 and rain_so_far(page) == before
+  }
+}
+
+test "one finger brings a storm, whether it taps, rests or drags" {
+  set_time_limit(10m)
+  page = open_calm_world()
+  for (is_tap, slide) in [(true, 0.0), (false, 0.0), (false, 50.0)] {
+    before = rain_so_far(page)
+    expect rain_so_far(page) == before
+    page.finger_down(css("canvas"), 300, 400)
+    page.finger_move(css("canvas"), 300 + slide, 400)
+    wait(200ms)
+    if is_tap { page.finger_up() }
+    expect rain_so_far(page) > before
+    if not is_tap { page.finger_up() }
+    hurry(page, 16s)
+  }
 }
 
 test "starting over takes away what was built, once it has been confirmed" {
