@@ -73,7 +73,7 @@ pub fn release() {
 
 pub fn leave() { @plot = none }
 
-// Call this once a frame. A storm is heavy, so it glides after the pointer.
+// Call this with the time that has passed. A storm is heavy, so it glides after the pointer.
 pub fn pull_storm(seconds: F64) {
   some(:storm(to, grip)) = @drag else return
   goal = storm.on_map(to - grip)

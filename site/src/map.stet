@@ -14,8 +14,13 @@ var has_gpu: Bool? = none
 var viewing = Lens {}
 var pointers = gestures.Pointers.new()
 
-// A finger that lands may be the first of a pinch, so it builds nothing until it moves or lifts.
-var pending_touch: Vec2? = none
+// A finger that lands may be the first of a pinch, so it does nothing until it moves or lifts. A
+// storm can also be held still, so it takes a finger that has rested for `resting_seconds`.
+data Touch { at: Vec2, seconds: F64 = 0 }
+
+const resting_seconds = 0.3
+
+var pending_touch: Touch? = none
 
 // The right and middle buttons move the map, as two fingers do.
 var is_panning = false
@@ -44,6 +49,7 @@ task play {
     seconds = min((now - last_frame) / 1000.0, 0.25)
     last_frame = now
     hand.pull_storm(seconds)
+    rest_finger(seconds)
     game.advance(seconds)
     fit(canvas)
     game.draw(canvas, @viewing.camera(), hand.pointing)
@@ -63,8 +69,8 @@ fn press(event: PointerEvent) {
   at = @viewing.point_at(event.x, event.y)
   if @is_panning {
     let_go()
-  } else if event.touch and hand.tool != :storm {
-    @pending_touch = at
+  } else if event.touch {
+    @pending_touch = Touch { at }
   } else {
     hand.press(at)
   }
@@ -84,8 +90,18 @@ fn lift(event: PointerEvent) {
   let_go()
 }
 
+fn rest_finger(seconds: F64) {
+  touch = @pending_touch else return
+  waited = touch.seconds + seconds
+  @pending_touch = Touch { ..touch, seconds: waited }
+  if hand.tool == :storm and waited >= resting_seconds { press_pending() }
+}
+
+// A storm makes up for the wait, since a tap lets go of it before the next frame.
 fn press_pending() {
-  if @pending_touch.take() is some(at) { hand.press(at) }
+  touch = @pending_touch.take() else return
+  hand.press(touch.at)
+  hand.pull_storm(touch.seconds)
 }
 
 fn let_go() {
