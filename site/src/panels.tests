@@ -21,7 +21,7 @@ test "the cards say who has the room and who waits, and the account adds up" {
   expect page.texts(css(".room"))[0].starts_with("Room for 0 of 13,")
   expect page.texts(css(".silt"))[0] == "Silt: 19 fields, 19 meadows"
   expect page.texts(css(".tide strong"))[0].starts_with("Low tide in 3 h ")
-  expect page.texts(css(".tide span")) == ["Canal 73% full"]
+  expect page.texts(css(".tide span")) == ["Canal 72% full"]
 
   [fallen, on_land, in_channels, in_sea] =
     numbers(page, ".account b") else panic("a figure is missing")
