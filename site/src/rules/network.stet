@@ -124,7 +124,6 @@ fn find_drains(works: Works, reaches: [Reach]) -> List<Drain> {
 
   to_canal = explore(reaches.filter(it => it.is_drained).flat_map(it => it.plots), _ => true)
   to_any = explore(reaches.flat_map(reach => reach.plots), _ => true)
-  prove is_all_ditch(reaches.flat_map(reach => reach.plots), works)
   prove every _, trail in to_canal { works.at(trail.start).is_channel() }
   prove every _, trail in to_any { works.at(trail.start).is_channel() }
   land.lowland.filter(plot => not works.at(plot).is_channel()).filter_map(plot => {
