@@ -450,6 +450,68 @@ test "room is kept for the rain that really comes, on the homes and on the canal
   }
 }
 
+// ## Flood meadows
+
+// The four that Oudedorp begins with.
+const village_meadows: List<Plot> = [at(9, 16), at(10, 16), at(9, 17), at(10, 17)]
+
+fn with_full_meadows(canal: Volume, puddles: [(Int, Int, Volume)] = []) -> Polder {
+  full = village_meadows.map(meadow => (land.column(meadow), land.row(meadow), Volume(5000)))
+  after_mills(canal, full + puddles)
+}
+
+fn run_until(edit polder: Polder, minute: Size) { run_for(edit polder, minute - polder.minute) }
+
+fn on_flood_meadows(polder: Polder, district: District) -> Int {
+  land.lowland
+    .filter(plot => land.district(plot) == district and polder.works.at(plot) == :flood_meadow)
+    .sum(plot => polder.water.plots[plot])
+}
+
+test "flood meadows that hold more than the canal could are drained once the homes are safe" {
+  var polder = calm_polder()
+  meadows = land.lowland.filter(plot => {
+    land.district(plot) == 1 and land.cover(plot) == :meadow and polder.works.at(plot) == :nothing
+  })
+
+  expect meadows.size == 33
+  for meadow in meadows { polder.build(meadow, :flood_meadow) }
+  run_for(edit polder, 200)
+  pour(edit polder, 12, 12, 150)
+  run_until(edit polder, 2452)
+  var lifted = 0
+  while polder.minute < 2696 {
+    polder.step()
+    lifted += polder.lifted[1]
+  }
+
+  expect lifted > 12_000
+  run_until(edit polder, 4850)
+  expect on_flood_meadows(polder, 1) < 11_000
+}
+
+test "full flood meadows ask for no room, and drain into a canal that couldn't take all they hold" {
+  var polder = with_full_meadows(20_000)
+  expect polder.plan.needs == Portions {}
+  run_until(edit polder, 420)
+  expect (on_flood_meadows(polder, 1), polder.water.canal) == (18_700, 21_265)
+}
+
+test "the tulips aren't rationed for the water on a neighbor's flood meadows" {
+  polder = with_full_meadows(30_000, puddles: [(3, 6, 400), (3, 7, 400), (3, 8, 400)])
+  expect (polder.plan.needs.fields[0], polder.plan.shares.fields[0]) == (1200, 1200)
+  expect polder.moved[at(3, 6)] == 60
+}
+
+test "flood meadows ask for no room while a home is threatened, and hold their water until it's safe" {
+  var polder = with_full_meadows(0, puddles: [(8, 7, 480)])
+  expect polder.plan.needs == Portions { homes: [0, 480, 0, 0, 0] }
+  run_until(edit polder, 363)
+  expect (on_flood_meadows(polder, 1), polder.water.plots[at(8, 7)]) == (20_000, 249)
+  run_until(edit polder, 420)
+  expect on_flood_meadows(polder, 1) == 19_382
+}
+
 // ## Whatever happens
 
 type Move = build(Plot, Work) | hold(Plot, Force) | release | wait(u8)
