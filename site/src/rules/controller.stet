@@ -6,6 +6,7 @@ import ./sharing { ByDistrict, Plan, Portions }
 import ./tide
 import ./water { Volume, Water, ditch_brim, sluice_per_minute }
 import ./weather { Forecast }
+import ./works { Works }
 
 const threat_level = 250
 
@@ -14,7 +15,13 @@ pub fn is_threatened(plot: Plot, water: Water, forecast: Forecast) -> Bool {
   land.cover(plot) == :home and expected(plot, water, forecast) >= threat_level
 }
 
-pub fn plan(water: Water, network: Network, forecast: Forecast, minute: Size) -> Plan {
+pub fn plan(
+  water: Water,
+  works: Works,
+  network: Network,
+  forecast: Forecast,
+  minute: Size,
+) -> Plan {
   claim result.room == max(water.canal_room() - forecast.canal, 0)
 
   // No threatened home is overlooked, as long as it has a way to the canal.
@@ -34,6 +41,8 @@ pub fn plan(water: Water, network: Network, forecast: Forecast, minute: Size) ->
         + in_ditches_on(result.ways, d, network.reaches, water, forecast)
   }
 
+  claim keeps_no_room_for_meadows(result, water, works, network, forecast)
+
   ways = threatened_ways(water, network, forecast)
   var needs = Portions {}
   for district in 0..land.district_count {
@@ -48,8 +57,12 @@ pub fn plan(water: Water, network: Network, forecast: Forecast, minute: Size) ->
       has_threat(d, water, network, forecast) or needs.homes[d] == 0
     }
 
+    invariant every d in 0..district {
+      needs.homes[d] + needs.fields[d] == off_flood_meadows(d, water, works, network, forecast)
+    }
+
     (needs.homes[district], needs.fields[district]) =
-      needs_of(district, ways, water, network, forecast)
+      needs_of(district, ways, water, works, network, forecast)
   }
 
   // It's no use keeping room for more than a district's pumps could lift in the time.
@@ -68,12 +81,35 @@ pub fn plan(water: Water, network: Network, forecast: Forecast, minute: Size) ->
         == if d < district { min(wanted[d], could_lift(d, network, minutes)) } else { wanted[d] }
     }
 
+    invariant every d: District {
+      needs.homes[d] + needs.fields[d] <= off_flood_meadows(d, water, works, network, forecast)
+    }
+
     most = pump_rate(network, district) * minutes
     needs.homes[district] = min(needs.homes[district], most)
     needs.fields[district] = min(needs.fields[district], most - needs.homes[district])
   }
 
+  prove needs.homes.sum() + needs.fields.sum()
+    <= range_list(0, land.district_count)
+      .map(d => off_flood_meadows(d, water, works, network, forecast))
+      .sum()
   Plan(max(water.canal_room() - forecast.canal, 0), needs, ways: ways)
+}
+
+// No district asks for room for what's on a flood meadow. So nobody has to wait if there's room for
+// the rest of the water.
+pub spec fn keeps_no_room_for_meadows(
+  plan: Plan,
+  water: Water,
+  works: Works,
+  network: Network,
+  forecast: Forecast,
+) -> Bool {
+  rest = range_list(0, land.district_count)
+    .map(d => off_flood_meadows(d, water, works, network, forecast))
+  every d: District { plan.needs.homes[d] + plan.needs.fields[d] <= rest[d] }
+    and (rest.sum() > plan.room or plan.shares == plan.needs)
 }
 
 // The least room that a district's threatened homes have to ask for, while the canal holds `canal`.
@@ -170,6 +206,44 @@ spec fn on_all_homes(district: District, drains: [Drain], water: Water, forecast
   })
 }
 
+// The water and the rain that have a way to the canal from a district, but for its flood meadows'.
+spec fn off_flood_meadows(
+  district: District,
+  water: Water,
+  works: Works,
+  network: Network,
+  forecast: Forecast,
+) -> Int {
+  on_unmarked_land(district, network.drains, works, water, forecast)
+    + in_ditches(district, network.reaches, water, forecast)
+}
+
+spec fn on_unmarked_land(
+  district: District,
+  drains: [Drain],
+  works: Works,
+  water: Water,
+  forecast: Forecast,
+) -> Int {
+  drains.sum(drain => {
+    is_own = drain.is_drained and land.district(drain.plot) == district
+    load = water.plots[drain.plot] + forecast.plots[drain.plot]
+    if is_own and works.at(drain.plot) != :flood_meadow { load } else { 0 }
+  })
+}
+
+spec fn in_ditches(district: District, reaches: [Reach], water: Water, forecast: Forecast) -> Int {
+  reaches.sum(reach => if reach.is_drained and reach.district == district {
+    in_plots(reach.plots, water, forecast)
+  } else {
+    0
+  })
+}
+
+spec fn in_plots(plots: [Plot], water: Water, forecast: Forecast) -> Int {
+  plots.sum(plot => water.plots[plot] + forecast.plots[plot])
+}
+
 spec fn in_ditches_on(
   ways: Set<Plot>,
   district: District,
@@ -228,10 +302,12 @@ fn needs_of(
   district: District,
   ways: Set<Plot>,
   water: Water,
+  works: Works,
   network: Network,
   forecast: Forecast,
 ) -> (Volume, Volume) {
   claim result.0 >= on_threatened_homes(district, network.drains, water, forecast)
+  claim result.0 + result.1 == off_flood_meadows(district, water, works, network, forecast)
   claim has_threat(district, water, network, forecast) or result.0 == 0
   claim result.0
     <= on_all_homes(district, network.drains, water, forecast)
@@ -240,6 +316,8 @@ fn needs_of(
   var on_homes: Volume = 0, on_fields: Volume = 0, on_ways: Volume = 0, is_at_risk = false
   for at, drain in network.drains {
     invariant on_homes <= on_all_homes(district, network.drains[..at], water, forecast)
+    invariant on_homes + on_fields
+      == on_unmarked_land(district, network.drains[..at], works, water, forecast)
 
     if not drain.is_drained or land.district(drain.plot) != district { continue }
     load = expected(drain.plot, water, forecast)
@@ -251,13 +329,18 @@ fn needs_of(
     }
   }
 
+  spec on_land = on_fields
   for at, reach in network.reaches {
     invariant on_ways == in_ditches_on(ways, district, network.reaches[..at], water, forecast)
+    invariant on_ways + on_fields
+      == on_land + in_ditches(district, network.reaches[..at], water, forecast)
 
     if not reach.is_drained or reach.district != district { continue }
     spec before = on_ways
+    spec both_before = on_ways + on_fields
     for k, plot in reach.plots {
       invariant on_ways == before + in_plots_on(ways, reach.plots[..k], water, forecast)
+      invariant on_ways + on_fields == both_before + in_plots(reach.plots[..k], water, forecast)
 
       load = expected(plot, water, forecast)
       if ways.has(plot) { on_ways += load } else { on_fields += load }

@@ -1,12 +1,11 @@
 import ./helpers { at }
-import ./works { Works }
 
 const dry = Forecast { plots: List.filled(land.plot_count, 0) }
 
 fn plan_for(puddles: [(Plot, Int)], forecast: Forecast = dry, minute: Size = 300) -> Plan {
   var water = Water()
   for (plot, amount) in puddles { water.rain_on_land(plot, amount) }
-  plan(water, Network(Works.first()), forecast, minute)
+  plan(water, Works.first(), Network(Works.first()), forecast, minute)
 }
 
 // These are a home, a ditch and a field in Oudedorp.
@@ -37,6 +36,13 @@ test "no room is kept for more than the pumps can lift before low tide" {
 
 test "land with no way to the canal asks for nothing" {
   expect plan_for([(at(38, 17), 5000)]).needs == Portions {}
+}
+
+test "the water and the rain on a flood meadow ask for nothing, unlike a plain meadow's" {
+  var forecast = copy dry
+  (forecast.plots[at(9, 16)], forecast.plots[at(8, 16)]) = (600, 70)
+  expect plan_for([(at(9, 16), 3000), (at(8, 16), 100)], forecast: forecast).needs
+    == Portions { fields: [0, 170, 0, 0, 0] }
 }
 
 test "fields hold their water back while their own district's homes are threatened" {
@@ -71,7 +77,7 @@ test "the sluice has time to spare only if it can also let out what's in the can
     water.rain_on_land(plot, amount)
   }
 
-  made = plan(water, Network(Works.first()), Forecast { ..dry, canal: 1000 }, 150)
+  made = plan(water, Works.first(), Network(Works.first()), Forecast { ..dry, canal: 1000 }, 150)
   expect made.needs
     == Portions { homes: [0, 3000, 0, 0, 60 * minutes], fields: [60 * minutes, 0, 0, 0, 0] }
 }

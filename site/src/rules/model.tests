@@ -123,14 +123,15 @@ pub fn needs(polder: Polder, water: Water) -> Portions {
   asked
 }
 
-// What a district's homes and its fields have to lift, however long that would take.
+// What a district's homes and its fields have to lift, however long that would take. What's on a
+// flood meadow doesn't count until it's in a ditch.
 fn to_lift(district: District, polder: Polder, water: Water) -> (Int, Int) {
   on_ways = ways(polder, water).filter(plot => land.district(plot) == district)
   has_threat = on_ways.any(plot => leads_to_canal(plot, polder.works))
   var homes = 0, fields = 0
   for plot in land.lowland.filter(plot => land.district(plot) == district) {
     load = water.plots[plot] + polder.forecast.plots[plot]
-    if load == 0 { continue }
+    if load == 0 or polder.works.at(plot) == :flood_meadow { continue }
     ditch = ditch_of(plot, polder) else continue
     if not leads_to_canal(ditch, polder.works) { continue }
     is_homes = on_ways.has(plot) or (has_threat and land.cover(plot) == :home)

@@ -102,6 +102,7 @@ fn Polder.run_mills(edit self) {
   claim @plans_for_real_water()
   claim @costs_homes_no_room()
   claim pumping.keeps_room_for_homes(@plan.needs.homes, @lifted, @room_left())
+  claim controller.keeps_no_room_for_meadows(@plan, old @water, @works, @network, @forecast)
   claim pumping.holds_back_fields(@plan, old @moved, @moved)
   claim @takes_only_spare_room(old @moved)
   claim every d: District { @lifted[d] <= @plan.shares.homes[d] + @plan.shares.fields[d] }
@@ -127,7 +128,7 @@ fn Polder.run_mills(edit self) {
 
   spec before = @water
   @forecast = @weather.forecast(tide.minutes_to_next_low(@minute))
-  @plan = controller.plan(@water, @network, @forecast, @minute)
+  @plan = controller.plan(@water, @works, @network, @forecast, @minute)
   @spare_room = @plan.spare_room()
   @lifted = pumping.run_canal_pumps(
     edit @water,

@@ -256,14 +256,19 @@ test "every home's drain runs at its full pace while room is short" {
 }
 
 // Ditches and mills are scattered so that they fork, join and come to dead ends, or else are few
-// and far between. A few homes are damp or threatened, the canal is often nearly full, and there
-// may be a storm.
+// and far between. Some meadows are marked, a few homes are damp or threatened, the canal is often
+// nearly full, and there may be a storm.
 fn scattered_polder(seed: u32) -> Polder {
   var rng = random.new(seed)
   var works = if rng.chance(0.5) { Works.first() } else { Works() }
   dug = if rng.chance(0.25) { rng.float() * 0.05 } else { 0.1 + rng.float() * 0.5 }
   (milled, wet) = (if rng.chance(0.25) { 0.05 } else { 0.3 }, rng.float() * 0.5)
+  marked = if rng.chance(0.5) { 0.0 } else { rng.float() }
   for plot in land.lowland {
+    if works.at(plot) == :nothing and rng.chance(marked) {
+      works.build(plot, :flood_meadow) catch _ {}
+    }
+
     if rng.chance(dug) {
       works.build(plot, :ditch) catch _ {}
     }
@@ -510,6 +515,22 @@ test "flood meadows ask for no room while a home is threatened, and hold their w
   expect (on_flood_meadows(polder, 1), polder.water.plots[at(8, 7)]) == (20_000, 249)
   run_until(edit polder, 420)
   expect on_flood_meadows(polder, 1) == 19_382
+}
+
+test "no share and no mill's work depends on what the flood meadows hold, whatever is built" (
+  seed: u32,
+) {
+  set_time_limit(120s)
+  var low = scattered_polder(seed)
+  var full = copy low
+  for meadow in land.lowland.filter(plot => full.works.at(plot) == :flood_meadow) {
+    full.water.rain_on_land(meadow, flow.meadow_brim - full.water.plots[meadow])
+  }
+
+  low.run_mills()
+  full.run_mills()
+  expect full.plan.needs == low.plan.needs and full.plan.shares == low.plan.shares
+  expect full.moved == low.moved
 }
 
 // ## Whatever happens

@@ -29,6 +29,7 @@ pub type Plan {
 
 pub fn Plan.new(room: Volume, needs: Portions, ways: Set<Plot> = Set()) -> Plan {
   claim result.room == room and result.needs == needs and identical(result.ways, ways)
+  claim if room >= needs.homes.sum() + needs.fields.sum() { result.shares == needs }
 
   homes = divide(room, needs.homes)
   fields = divide(room - homes.sum(), needs.fields)
