@@ -297,7 +297,8 @@ fn minutes_ahead(
 
 // What a district would have to lift to be dry by the next low tide. If a home is threatened, the
 // water on its homes counts as theirs, and so does the water in the ditches on their `ways`.
-// Land that has no way to the canal asks for nothing, since it couldn't use it.
+// Land that has no way to the canal asks for nothing, since it couldn't use it. Nor does a flood
+// meadow, since it holds its water just when room is short.
 fn needs_of(
   district: District,
   ways: Set<Plot>,
@@ -324,7 +325,7 @@ fn needs_of(
     if land.cover(drain.plot) == :home {
       on_homes += load
       if is_threatened(drain.plot, water, forecast) { is_at_risk = true }
-    } else {
+    } else if works.at(drain.plot) != :flood_meadow {
       on_fields += load
     }
   }
