@@ -53,6 +53,13 @@ test "fields hold their water back while their own district's homes are threaten
   expect ditch_limit(plan_for(village(0)), field, false) == 400
 }
 
+test "a flood meadow fills its ditch a quarter full, unless a home is threatened or a share is short" {
+  meadow = Drain { plot: at(10, 16), ditch: at(11, 16), distance: 1, is_drained: true }
+  expect ditch_limit(plan_for(village(250)), meadow, true) == 0
+  expect ditch_limit(Plan(729, plan_for(village(0)).needs), meadow, true) == 0
+  expect ditch_limit(Plan(730, plan_for(village(0)).needs), meadow, true) == 100
+}
+
 test "inlets open for a threatened home or a short share, and not otherwise" {
   expect opens_inlets(plan_for(village(250)), 1)
   expect opens_inlets(Plan(729, plan_for(village(0)).needs), 1)

@@ -84,6 +84,7 @@ pub fn Polder.step(edit self) {
       or @moved[mill] == (old @moved)[mill]
   }
 
+  // This also covers the flood meadows that have to hold their water.
   claim shuts_drains(old @plan, @works, old @moved, @moved)
 
   @minute += 1
@@ -240,12 +241,17 @@ spec fn Polder.still_owed(self) -> Int {
   range_list(0, land.district_count).sum(d => max(@owed_to_homes(d) - @lifted[d], 0))
 }
 
-// Whether this is a field, in a district whose homes are short of room.
+// Whether this is a field, in a district whose homes are short of room. A flood meadow is shut
+// sooner: as soon as its district has a threatened home, or less room than it needs.
 spec fn is_shut(plot: Plot, plan: Plan, works: Works) -> Bool {
   d = land.district(plot)
-  land.cover(plot) != :home
-    and not works.at(plot).is_channel()
-    and plan.shares.homes[d] < plan.needs.homes[d]
+  if works.at(plot) == :flood_meadow {
+    plan.needs.homes[d] > 0 or plan.shares.fields[d] < plan.needs.fields[d]
+  } else {
+    land.cover(plot) != :home
+      and not works.at(plot).is_channel()
+      and plan.shares.homes[d] < plan.needs.homes[d]
+  }
 }
 
 spec fn shuts_drains(plan: Plan, works: Works, moved_before: ByPlot, moved: ByPlot) -> Bool {

@@ -508,6 +508,16 @@ test "the tulips aren't rationed for the water on a neighbor's flood meadows" {
   expect polder.moved[at(3, 6)] == 60
 }
 
+test "flood meadows hold their water while their district is short of room, until the sluice opens" {
+  var polder = with_full_meadows(canal_brim)
+  polder.step()
+  expect polder.plan.shares.fields[1] < polder.plan.needs.fields[1]
+  for (minute, held) in [(301, 19_990), (743, 19_990), (900, 18_300)] {
+    run_until(edit polder, minute)
+    expect on_flood_meadows(polder, 1) == held
+  }
+}
+
 test "flood meadows ask for no room while a home is threatened, and hold their water until it's safe" {
   var polder = with_full_meadows(0, puddles: [(8, 7, 480)])
   expect polder.plan.needs == Portions { homes: [0, 480, 0, 0, 0] }
