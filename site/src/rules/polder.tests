@@ -91,6 +91,16 @@ test "room is kept for a village that's still dry, when a storm is on its way th
   expect water_in(polder, 2) == 0 and polder.plan.shares.homes[2] > 1000
 }
 
+test "room is kept for the last quarter of an hour of a cloudburst on the canal" {
+  var polder = calm_polder()
+  run_for(edit polder, 200)
+  pour(edit polder, 8, 5, 20)
+  run_for(edit polder, 245)
+  expect model.rain_to_come(polder.weather, polder.minute, 60).canal == 150
+  expect 102 <= polder.forecast.canal <= 198
+  expect polder.plan.room == polder.water.canal_room() + polder.lifted.sum() - polder.forecast.canal
+}
+
 test "a ditch finds one level, even if it leads nowhere" {
   var polder = calm_polder()
   for x in 35..=37 { polder.build(at(x, 17), :ditch) }
