@@ -458,7 +458,7 @@ test "room is kept for the rain that really comes, on the homes and on the canal
 
   before = copy polder.water
   polder.run_mills()
-  expect polder.plan.room <= max(before.canal_room() - (rain.canal * 49 / 50 - 245), 0)
+  expect polder.plan.room <= max(before.canal_room() - (rain.canal * 49 / 50 - 45), 0)
   for district, load in model.on_threatened_homes(polder.works, before, rain) {
     expect polder.plan.needs.homes[district]
       >= min(load, model.lift_rate(district, polder.works) * minutes)

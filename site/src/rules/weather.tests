@@ -53,18 +53,6 @@ test "the forecast comes true, to within a fiftieth, if the storm is left alone"
   expect (forecast.canal - water.canal).abs() < water.canal / 50
 }
 
-// It judges each half hour by its middle, so it can miss the last quarter of an hour of a storm.
-const missed_on_canal = 200
-
-test "the end of a cloudburst, which the forecast can miss, puts little in the canal" {
-  var weather = Weather()
-  weather.hold(vec2(8.3, 5), :cloudburst)
-  weather.release()
-  _ = rain_for(edit weather, minutes_after_release - each(1..=30))
-  fell = model.rain_to_come(weather, 0, tide.period).canal
-  expect (weather.forecast(tide.period).canal - fell).abs() <= missed_on_canal
-}
-
 // A storm of any force and age, which the wind has brought or the player has dragged anywhere.
 fn some_weather(seed: u32) -> Weather {
   var rng = generators.new(seed)
@@ -91,20 +79,35 @@ fn is_near(expected: Int, fell: Int, slack: Int, is_gathering: Bool) -> Bool {
   fell - margin <= expected <= fell + margin + if is_gathering { expected / 4 } else { 0 }
 }
 
-test "the forecast comes true on every plot and on the canal, for any storm" (
-  seed: u32,
-  minute: u32,
-) {
-  set_time_limit(120s)
-  weather = some_weather(seed)
-  minutes = tide.minutes_to_next_low(minute)
+fn expect_true_forecast(weather: Weather, minute: Size, minutes: Size) {
   (forecast, fell) = (weather.forecast(minutes), model.rain_to_come(weather, minute, minutes))
   is_gathering = (weather.storm?.age else 0) < 20
   for plot in land.all_plots() {
     expect is_near(forecast.plots[plot], fell.plots[plot], 45, is_gathering)
   }
 
-  expect is_near(forecast.canal, fell.canal, 45 + missed_on_canal, is_gathering)
+  expect is_near(forecast.canal, fell.canal, 45, is_gathering)
+}
+
+test "the forecast comes true on every plot and on the canal, for any storm" (
+  seed: u32,
+  minute: u32,
+) {
+  set_time_limit(120s)
+  expect_true_forecast(some_weather(seed), minute, tide.minutes_to_next_low(minute))
+}
+
+// The canal is where an error adds up most, and a near low tide leaves the least margin for it.
+test "the forecast comes true at every minute of a cloudburst on the canal, however far it looks" {
+  set_time_limit(120s)
+  minutes = each(1, 19, 20, 29, 30, 31, 45, 100, tide.period)
+  var weather = Weather { is_wild: false }
+  weather.hold(vec2(each(-1, 8.3, 38), 5), :cloudburst)
+  weather.release()
+  for minute in 0..=minutes_after_release {
+    expect_true_forecast(weather, minute, minutes)
+    weather.step()
+  }
 }
 
 // The rain and its forecast share a storm's shape, so this works that out afresh.
