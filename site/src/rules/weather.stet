@@ -32,9 +32,16 @@ fn Storm.later(self, minutes: Int) -> Storm {
   }
 }
 
-// Calls `f` with each plot under the storm, and how much falls on it in a minute.
-fn Storm.each_wet_plot(self, f: fn(Plot, F32)) {
-  (radius, peak) = (@force.radius, @force.peak * @power())
+// How many minutes at full power would bring as much rain as the storm's next `minutes`.
+fn Storm.power_over(self, minutes: Int) -> F32 {
+  var total: F32 = 0
+  for passed in 1..=minutes { total += @later(passed).power() }
+  total
+}
+
+// Calls `f` with each plot under the storm, and how much falls on it in a minute at this `power`.
+fn Storm.each_wet_plot(self, power: F32, f: fn(Plot, F32)) {
+  (radius, peak) = (@force.radius, @force.peak * power)
   (least, most) = (@at - radius, @at + radius + 1)
   for y in least.y.to_int_clamped(0, land.rows)..most.y.to_int_clamped(0, land.rows) {
     for x in least.x.to_int_clamped(0, land.columns)..most.x.to_int_clamped(0, land.columns) {
@@ -93,7 +100,7 @@ pub fn Weather.rain(self, edit water: Water, minute: Size) {
   claim water.plots.sum() >= old water.plots.sum()
 
   storm = @storm else return
-  storm.each_wet_plot((plot, rate) => {
+  storm.each_wet_plot(storm.power(), (plot, rate) => {
     amount = (rate + random(minute *% land.plot_count +% plot)).to_int_clamped(0, 100)
     match land.cover(plot) {
       :sea => water.rain_on_sea(amount)
@@ -109,13 +116,17 @@ pub data Forecast { plots: List<Volume>, canal: Volume = 0 } where plots.size ==
 const forecast_step = 30
 
 // The controller can't know what the player will do, so it expects the storm to go with the wind.
+// Each half hour's rain is put where the storm is halfway through it. Its power is added up minute
+// by minute, since that changes too fast to be judged by the middle.
 pub fn Weather.forecast(self, minutes: Int) -> Forecast {
   var forecast = Forecast { plots: List.filled(land.plot_count, 0) }
   storm = @storm else return forecast
-  for start in 0..minutes by forecast_step {
-    length = min(forecast_step, minutes - start)
-    storm.later(start + length / 2).each_wet_plot((plot, rate) => {
-      amount = (rate * F32(length) + 0.5).to_int_clamped(0, 100 * forecast_step)
+  end = min(minutes, storm.minutes_left)
+  for start in 0..end by forecast_step {
+    length = min(forecast_step, end - start)
+    power = storm.later(start).power_over(length)
+    storm.later(start + length / 2).each_wet_plot(power, (plot, rain) => {
+      amount = (rain + 0.5).to_int_clamped(0, 100 * forecast_step)
       match land.cover(plot) {
         :sea => {}
         :canal => forecast.canal += amount
