@@ -274,7 +274,7 @@ fn pump_rate(network: Network, district: District) -> Volume {
 
 // Room is usually kept until the next low tide. But if the open sluice has time to let out all
 // that's in the canal, and all that the homes can add, then what a field lifts now costs the homes
-// nothing. It's then enough to plan for the next hour.
+// no room. It's then enough to plan for the next hour.
 fn minutes_ahead(
   needs: Portions,
   water: Water,

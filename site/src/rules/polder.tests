@@ -402,6 +402,53 @@ test "what the tulips lift at low tide leaves no threatened home any wetter" {
   expect minute > 100 or flooded.moved[at(3, 6)] > 0
 }
 
+// No more rain comes, and no water is deep enough to spill over a bank.
+test "what a district's fields lift at low tide leaves no other district's threatened home wetter" (
+  seed: u32,
+  district: District,
+) {
+  set_time_limit(120s)
+  var rng = random.new(seed)
+  var spared = Polder(if rng.chance(0.5) { Works.first() } else { scattered_polder(seed).works })
+  spared.weather.is_wild = false
+  spared.minute = rng.below(tide.low_minutes)
+  spared.water.rain_on_canal(at(0, 6), canal_brim - rng.below(canal_brim) / rng.between(1, 10))
+  elsewhere = land.homes.filter(home => land.district(home) != district)
+  for home in elsewhere { spared.water.rain_on_land(home, rng.between(250, 500)) }
+  var flooded = copy spared
+  for plot in land.lowland.filter(it => land.district(it) == district and land.cover(it) != :home) {
+    flooded.water.rain_on_land(plot, 400)
+  }
+
+  for _ in 0..120 {
+    spared.step()
+    flooded.step()
+    for home in elsewhere.filter(home => flooded.water.plots[home] >= 250) {
+      expect flooded.water.plots[home] <= spared.water.plots[home]
+    }
+  }
+}
+
+test "a district's own fields share its mills, so they can leave its homes a little wetter" {
+  var spared = calm_polder()
+  homes = land.homes.filter(home => land.district(home) == 1)
+  ditches =
+    land.lowland.filter(plot => land.district(plot) == 1 and spared.works.at(plot).is_channel())
+  for home in homes { spared.water.rain_on_land(home, 480) }
+  for ditch in ditches.filter(it => land.depth(it) == 1) {
+    spared.water.rain_on_land(ditch, ditch_brim)
+  }
+
+  var flooded = copy spared
+  for ditch in ditches.filter(it => land.depth(it) == 2) {
+    flooded.water.rain_on_land(ditch, ditch_brim)
+  }
+
+  run_for(edit spared, 60)
+  run_for(edit flooded, 60)
+  expect homes.sum(home => flooded.water.plots[home] - spared.water.plots[home]) == 72
+}
+
 // Whether a mill lifts fields' water into the canal, or onto a threatened home's way there.
 fn takes_room(mill: Plot, ways: Set<Plot>, works: Works) -> Bool {
   above = mill - land.columns
