@@ -44,3 +44,19 @@ test "a plot's description says what keeps it from draining" {
     == "Nieuwland: pump, 3 steps below the canal. It needs a ditch above the wall."
   expect describe(at(7, 9), polder) is none
 }
+
+test "a district whose flood meadows hold more than the canal could is shown pumping" {
+  var polder = after_cloudbursts([])
+  for plot in land.lowland.filter(it => land.district(it) == 1 and land.cover(it) == :meadow) {
+    if polder.works.at(plot) == :nothing { polder.build(plot, :flood_meadow) }
+  }
+
+  polder.weather.hold(vec2(12, 12), :cloudburst)
+  for _ in 0..150 { polder.step() }
+  polder.weather.release()
+  while polder.minute < 2600 { polder.step() }
+  meadows = land.lowland.filter(plot => polder.works.at(plot) == :flood_meadow)
+  expect meadows.sum(meadow => polder.water.plots[meadow]) > canal_brim
+  card = Report(polder).districts[1]
+  expect card.status == :pumping and card.fields_share == card.need
+}
