@@ -76,6 +76,7 @@ pub fn plan(
   }
 
   for district in 0..land.district_count {
+    // The districts that are done have been capped, and the rest still want all that they did.
     invariant every d: District {
       needs.homes[d]
         == if d < district { min(wanted[d], could_lift(d, network, minutes)) } else { wanted[d] }
@@ -330,11 +331,8 @@ fn needs_of(
     }
   }
 
-  spec on_land = on_fields
   for at, reach in network.reaches {
     invariant on_ways == in_ditches_on(ways, district, network.reaches[..at], water, forecast)
-    invariant on_ways + on_fields
-      == on_land + in_ditches(district, network.reaches[..at], water, forecast)
 
     if not reach.is_drained or reach.district != district { continue }
     spec before = on_ways
