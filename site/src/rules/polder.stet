@@ -106,6 +106,7 @@ fn Polder.run_mills(edit self) {
   claim controller.keeps_no_room_for_meadows(@plan, old @water, @works, @network, @forecast)
   claim pumping.holds_back_fields(@plan, old @moved, @moved)
   claim @takes_only_spare_room(old @moved)
+  claim @water.canal == old @water.canal + @lifted.sum()
   claim every d: District { @lifted[d] <= @plan.shares.homes[d] + @plan.shares.fields[d] }
   claim @counts_canal_mills(old @moved)
 
