@@ -2,6 +2,7 @@ import random
 import shading { vec2 }
 import ./helpers { at }
 import ./model
+import ./score { Tally }
 import ./water { canal_brim, ditch_brim }
 import ./weather { Force }
 
@@ -597,6 +598,35 @@ test "no share and no mill's work depends on what the flood meadows hold, whatev
   full.run_mills()
   expect full.plan.needs == low.plan.needs and full.plan.shares == low.plan.shares
   expect full.moved == low.moved
+}
+
+// ## What a score counts
+
+fn tally_of(puddles: [(Int, Int, Volume)]) -> Tally {
+  var polder = calm_polder(), tally = Tally {}
+  polder.build(at(0, 6), :ditch)
+  for (x, y, amount) in puddles { polder.water.rain_on_land(at(x, y), amount) }
+  tally.count(polder, polder.moved)
+  tally
+}
+
+test "a home or a crop counts once it stands in 35 mm, dug or not, and a meadow never does" {
+  expect tally_of([(8, 7, 349), (1, 6, 349), (0, 6, 749), (0, 9, 900)]) == Tally {}
+  expect tally_of([(8, 7, 350), (9, 7, 900), (1, 6, 350), (0, 6, 750), (39, 17, 350)])
+    == Tally { homes: [0, 2, 0, 0, 0], crops: [2, 0, 0, 0, 1] }
+}
+
+test "a district waits if a mill on the canal lifts less than both 60 and what stood in its plot" (
+  seed: u32,
+) {
+  set_time_limit(120s)
+  var polder = scattered_polder(seed), tally = Tally {}
+  before = copy polder
+  polder.run_mills()
+  tally.count(polder, before.moved)
+  slowed = model.canal_mills(polder.works)
+    .filter(mill => polder.moved[mill] - before.moved[mill] < min(before.water.plots[mill], 60))
+  expect tally.waits == List.filled_by(5, d => if slowed.map(land.district).has(d) { 1 } else { 0 })
 }
 
 // ## Whatever happens

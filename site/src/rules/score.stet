@@ -1,0 +1,75 @@
+// What a set of works costs, and how it fares in a storm.
+import ./land { District, Plot }
+import ./polder { Polder }
+import ./pumping { ByPlot, pump_per_minute }
+import ./sharing { ByDistrict }
+import ./silt
+import ./works { Work, Works }
+
+// This and the prices are in guilders.
+pub const budget = 300
+
+table price(work: Work) -> Int {
+  :nothing      => 0
+  :ditch        => 1
+  :flood_meadow => 2
+  :pump         => 10
+}
+
+pub fn cost(works: Works) -> Int { land.lowland.sum(plot => price(works.at(plot))) }
+
+// For each district, the minutes that its homes and its crops were flooded, added up over their
+// plots, and the minutes in which it waited for room.
+pub data Tally {
+  homes: ByDistrict = sharing.zeros(),
+  crops: ByDistrict = sharing.zeros(),
+  waits: ByDistrict = sharing.zeros(),
+}
+
+// Counts the minute that has just ended. `moved_before` is the polder's `moved` when that began.
+pub fn Tally.count(edit self, polder: Polder, moved_before: ByPlot) {
+  for district in 0..land.district_count {
+    @homes[district] += flooded(homes_in[district], polder)
+    @crops[district] += flooded(crops_in[district], polder)
+    if has_waited(district, polder, moved_before) { @waits[district] += 1 }
+  }
+}
+
+fn by_district(plots: [Plot]) -> List<List<Plot>> {
+  List.filled_by(land.district_count, d => plots.filter(plot => land.district(plot) == d))
+}
+
+const homes_in: List<List<Plot>> = by_district(land.homes)
+const crops_in: List<List<Plot>> = by_district(land.lowland.filter(it => land.cover(it).is_crop()))
+
+fn flooded(plots: [Plot], polder: Polder) -> Int {
+  plots.count(plot => silt.standing(plot, polder.water, polder.works) >= silt.flood_level)
+}
+
+// No mill can lift into the plot of one on the canal. So if there's water there at the end of the
+// minute, that mill lifted less than stood there.
+fn has_waited(district: District, polder: Polder, moved_before: ByPlot) -> Bool {
+  polder.network.canal_pumps.any(mill => {
+    land.district(mill) == district
+      and polder.moved[mill] - moved_before[mill] < pump_per_minute
+      and polder.water.plots[mill] > 0
+  })
+}
+
+pub data Score { works: Works, tally: Tally }
+
+pub fn Score.is_within_budget(self) -> Bool { cost(@works) <= budget }
+
+fn Score.rank(self) -> (Int, Int, Int) { (@tally.homes.sum(), @tally.crops.sum(), cost(@works)) }
+
+// The best of two scores, either of which may be missing. Works over the budget don't count.
+pub fn best(earlier: Score?, later: Score?) -> Score? {
+  var found: Score? = none
+  for candidate in [earlier, later] {
+    score = candidate else continue
+    if found is some(held) and held.rank() <= score.rank() { continue }
+    if score.is_within_budget() { found = score }
+  }
+
+  found
+}
