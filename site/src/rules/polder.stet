@@ -43,6 +43,12 @@ pub fn Polder.build(edit self, plot: Plot, work: Work) {
   @network = Network(@works)
 }
 
+// Puts these works in place of all that stand, as if they had just been built.
+pub fn Polder.rebuild(edit self, works: Works) {
+  @works = works
+  @network = Network(works)
+}
+
 pub fn Polder.step(edit self) {
   claim @minute == old @minute + 1
 

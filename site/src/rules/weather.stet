@@ -62,6 +62,9 @@ pub type Weather {
 
 pub fn Weather.new() -> Weather { Weather {} }
 
+// A clear sky that stays clear.
+pub fn Weather.calm() -> Weather { Weather { is_wild: false } }
+
 // Brings the storm to a place, or gathers one there, and keeps it raining until it's released.
 pub fn Weather.hold(edit self, at: Vec2, force: Force) {
   age = (@storm.map(storm => storm.power() * gathering_minutes) else 0).round().to_int_clamped()
@@ -81,6 +84,13 @@ pub fn Weather.step(edit self) {
   next = if @is_held { Storm { ..storm, age: storm.age + 1 } } else { storm.later(1) }
   @storm = if next.minutes_left > 0 { next } else { none }
   @calm_left = calm_minutes
+}
+
+// The storm that will be in the sky a minute from now.
+pub fn Weather.next_storm(self) -> Storm? {
+  var next = self
+  next.step()
+  next.storm
 }
 
 fn Weather.blow_in(edit self) {
