@@ -1,0 +1,76 @@
+// Everything that's being played: the world, its last storm, and any trial of that storm.
+import shading { Vec2 }
+import ./land { Plot }
+import ./polder { Polder }
+import ./replay { Recorder }
+import ./trial { Refusal, Trial }
+import ./weather { Force }
+import ./works { Work }
+
+// A trial has a polder of its own, and the world waits until it's left. Between visits it's kept
+// in `last`, with its scores, until another storm ends.
+pub type Session {
+  pub readonly world: Polder,
+  pub trial: Trial? = none,
+  last: Trial? = none,
+  recorder: Recorder = Recorder(),
+}
+
+pub fn Session.new(take world: Polder) -> Session { Session { world } }
+
+// The polder that the player sees.
+pub fn Session.polder(self) -> read Polder {
+  if @trial is some(open) { open.run.polder } else { @world }
+}
+
+pub fn Session.is_time_passing(self) -> Bool { @trial is none or @trial?.stage == :running }
+
+pub fn Session.step(edit self) {
+  if edit @trial is some(open) { return open.step() }
+  if @recorder.watch(@world) is some(ended) { @last = Trial(ended) }
+  @world.step()
+}
+
+// ## The player's tools
+
+// Why the tool that builds this can't be used now. The storm tool builds none.
+pub fn Session.refusal_to_use(self, work: Work?) -> Refusal? {
+  open = try @trial
+  if work is none { Refusal.storm_is_set } else { open.refusal_to_build() }
+}
+
+pub fn Session.build(edit self, plot: Plot, work: Work) {
+  if edit @trial is some(open) { open.build(plot, work) } else { @world.build(plot, work) }
+}
+
+pub fn Session.hold_storm(edit self, at: Vec2, force: Force) {
+  if @trial is none { @world.weather.hold(at, force) }
+}
+
+pub fn Session.release_storm(edit self) {
+  if @trial is none { @world.weather.release() }
+}
+
+pub fn Session.set_wild(edit self, is_wild: Bool) {
+  if @trial is none { @world.weather.is_wild = is_wild }
+}
+
+// ## Into a trial, and out again
+
+pub fn Session.refusal_to_try(self) -> Refusal? {
+  last = @last else return Refusal.no_storm
+  if last.storm.is_too_long() { Refusal.too_long } else { none }
+}
+
+pub fn Session.try_again(edit self) {
+  if @trial is not none { return }
+  if @refusal_to_try() is some(why) { fail why }
+  @trial = @last.take()
+  if edit @trial is some(open) { open.reset(@world.works) }
+}
+
+pub fn Session.leave(edit self, brings_works: Bool) {
+  left = @trial.take() else return
+  if brings_works { @world.rebuild(left.run.polder.works) }
+  @last = left
+}
