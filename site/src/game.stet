@@ -5,6 +5,7 @@ import ./report { Report }
 import ./rules/land { Plot }
 import ./rules/weather { Force }
 import ./rules/polder { Polder }
+import ./rules/session { Session }
 import ./rules/works { Work, Works }
 import ./scene/cursor { Cursor }
 import ./scene/scene { Scene }
@@ -20,16 +21,16 @@ pub table Pace | speed: F64 {
 }
 
 pub var pace = Pace.normal
-pub var polder = Polder(Works.first())
-var scene = Scene(@polder)
+pub var session = Session(Polder(Works.first()))
+var scene = Scene(@session.polder())
 
 // The panels are brought up to date a few times a second, which is slow enough to read.
-pub var latest = Report(@polder)
+pub var latest = Report(@session.polder())
 
 task keep_reporting {
   loop {
     await sleep(200ms)
-    @latest = Report(@polder)
+    @latest = Report(@session.polder())
   }
 }
 
@@ -40,15 +41,15 @@ task open { start_over() }
 
 // The world opens in the middle of its first storm, so that there's something to watch.
 pub fn start_over() {
-  @polder = Polder(Works.first())
-  @scene = Scene(@polder)
+  @session = Session(Polder(Works.first()))
+  @scene = Scene(@session.polder())
   for _ in 0..opening_minutes { step() }
-  @latest = Report(@polder)
+  @latest = Report(@session.polder())
 }
 
 fn step() {
-  @polder.step()
-  @scene.follow(@polder)
+  @session.step()
+  @scene.follow(@session.polder())
 }
 
 pub fn advance(seconds: F64) {
@@ -62,7 +63,7 @@ pub fn advance(seconds: F64) {
 }
 
 pub fn draw(canvas: HTMLCanvasElement, camera: Camera2d, pointing: Cursor?) {
-  @scene.draw(canvas, @polder, F32(@unspent), camera, pointing)
+  @scene.draw(canvas, @session.polder(), F32(@unspent), camera, pointing)
 }
 
 // ## What the player can do
@@ -71,8 +72,8 @@ pub fn toggle_pace(chosen: Pace) {
   @pace = if @pace == chosen { :normal } else { chosen }
 }
 
-pub fn set_wild(is_wild: Bool) { @polder.weather.is_wild = is_wild }
-pub fn hold_storm(at: Vec2, force: Force) { @polder.weather.hold(at, force) }
-pub fn release_storm() { @polder.weather.release() }
-pub fn press(work: Work, plot: Plot) { tools.press(edit @polder, work, plot) }
-pub fn drag(work: Work, from: Plot, to: Plot) { tools.drag(edit @polder, work, from, to) }
+pub fn set_wild(is_wild: Bool) { @session.set_wild(is_wild) }
+pub fn hold_storm(at: Vec2, force: Force) { @session.hold_storm(at, force) }
+pub fn release_storm() { @session.release_storm() }
+pub fn press(work: Work, plot: Plot) { tools.press(edit @session, work, plot) }
+pub fn drag(work: Work, from: Plot, to: Plot) { tools.drag(edit @session, work, from, to) }

@@ -4,7 +4,9 @@ import widgets/toasts
 import ./game
 import ./report
 import ./rules/land { Plot }
+import ./rules/trial
 import ./rules/weather { Force }
+import ./rules/works
 import ./scene/picture
 import ./scene/cursor { Cursor }
 import ./scene/storm
@@ -26,7 +28,7 @@ pub live pointing = @tool.work.map(work => Cursor { work, plot: @plot })
 // What there is to say about the plot under the pointer, or else about the tool.
 pub live hint: Text = if @plot is some(plot)
     and @drag is none
-    and report.describe(plot, game.polder) is some(text) {
+    and report.describe(plot, game.session.polder()) is some(text) {
   text
 } else {
   @tool.hint
@@ -46,14 +48,22 @@ pub fn choose_force(chosen: Force) {
 pub fn press(at: Vec2) {
   @plot = picture.plot_under(at)
   work = @tool.work else {
-    @drag = :storm(at, game.polder.weather.storm.map(it => storm.grip(it, at)) else Vec2.zero())
+    @drag =
+      :storm(at, game.session.world.weather.storm.map(it => storm.grip(it, at)) else Vec2.zero())
     return
   }
 
   pressed = @plot else return
   if work != :pump { @drag = :works }
-  game.press(work, pressed) catch why { toasts.show(why.reason, kind: :warning) }
+  game.press(work, pressed) catch why {
+    match why {
+      works.Refusal(refusal) => refuse(refusal.reason)
+      trial.Refusal(refusal) => refuse(refusal.reason)
+    }
+  }
 }
+
+pub fn refuse(reason: Str) { toasts.show(reason, kind: :warning) }
 
 pub fn move(at: Vec2) {
   last = replace(edit @plot, picture.plot_under(at))
@@ -77,6 +87,6 @@ pub fn leave() { @plot = none }
 pub fn pull_storm(seconds: F64) {
   some(:storm(to, grip)) = @drag else return
   goal = storm.on_map(to - grip)
-  from = game.polder.weather.storm?.at else goal
+  from = game.session.world.weather.storm?.at else goal
   game.hold_storm(goal.mix(from, exp(F32(seconds) * -9)), @force)
 }

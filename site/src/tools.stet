@@ -1,6 +1,6 @@
 // The player's tools, and what a stroke of one does to the polder.
 import ./rules/land { Plot }
-import ./rules/polder { Polder }
+import ./rules/session { Session }
 import ./rules/works { Work, Works }
 
 pub table Tool | label: Str | work: Work?   | hint: Str {
@@ -23,22 +23,22 @@ spec fn spares_channels(before: Works, after: Works) -> Bool {
 }
 
 // A stroke is often begun at a pump or on a ditch, so pressing there leaves it as it is.
-pub fn press(edit polder: Polder, work: Work, plot: Plot) {
-  claim work == :nothing or spares_channels(old polder.works, polder.works)
+pub fn press(edit session: Session, work: Work, plot: Plot) {
+  claim work == :nothing or spares_channels((old session).works(), session.works())
 
-  if work is :ditch | :flood_meadow and polder.works.at(plot).is_channel() { return }
-  polder.build(plot, work)
+  if work is :ditch | :flood_meadow and session.works().at(plot).is_channel() { return }
+  session.build(plot, work)
 }
 
 // Builds on each plot of a line, and passes over those that can't take it. Only clearing removes
 // what's already there, so that a careless stroke can't cut a ditch or knock down a mill.
-pub fn drag(edit polder: Polder, work: Work, from: Plot, to: Plot) {
-  claim work == :nothing or spares_channels(old polder.works, polder.works)
+pub fn drag(edit session: Session, work: Work, from: Plot, to: Plot) {
+  claim work == :nothing or spares_channels((old session).works(), session.works())
 
   for plot in line(from, to) {
-    is_free = work == :nothing or polder.works.at(plot) == :nothing
+    is_free = work == :nothing or session.works().at(plot) == :nothing
     if is_free {
-      polder.build(plot, work) catch _ {}
+      session.build(plot, work) catch _ {}
     }
   }
 }

@@ -59,7 +59,7 @@ pub view Toolbar() {
         <input
           type="checkbox"
           role="switch"
-          checked={game.polder.weather.is_wild}
+          checked={game.session.world.weather.is_wild}
           on.change={game.set_wild(checked)}
         />
         "Wild weather"

@@ -1,5 +1,4 @@
 import shading { vec2 }
-import ./helpers { at }
 import ./land { Plot }
 import ./weather { Force }
 import ./works { Work }

@@ -5,7 +5,7 @@ import ./polder { Polder }
 import ./replay { Recorder }
 import ./trial { Refusal, Trial }
 import ./weather { Force }
-import ./works { Work }
+import ./works { Work, Works }
 
 // A trial has a polder of its own, and the world waits until it's left. Between visits it's kept
 // in `last`, with its scores, until another storm ends.
@@ -23,6 +23,7 @@ pub fn Session.polder(self) -> read Polder {
   if @trial is some(open) { open.run.polder } else { @world }
 }
 
+pub fn Session.works(self) -> read Works { @polder().works }
 pub fn Session.is_time_passing(self) -> Bool { @trial is none or @trial?.stage == :running }
 
 pub fn Session.step(edit self) {

@@ -2,7 +2,6 @@ import shading { vec2 }
 import ./helpers { at }
 import ./score { Score, cost }
 import ./silt
-import ./works { Works }
 
 fn play_until(edit session: Session, minute: Size) {
   while session.polder().minute < minute { session.step() }
@@ -102,7 +101,7 @@ test "a stopped run has no score, and the world goes on as if there had been no 
   session.try_again()
   finish_run(edit session)
   earned = scores(edit session)
-  works = copy session.polder().works
+  works = copy session.works()
   if edit session.trial is some(open) { open.reset(works) }
   start_run(edit session)
   play_until(edit session, 900)
