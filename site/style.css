@@ -2,7 +2,7 @@
 @palette { color: #3fb6e8; gray: cool }
 
 :root { --font-size: 14px; --font-heading: Georgia, "Times New Roman", serif; --bedrock: #14202b; }
-:root { --water: #6fdcff; --homes: #ff8a78; --fields: #b4e86a; --rain: #c9cfe6; --waiting: #ffc247; --faint: #9db2c2; }
+:root { --water: #6fdcff; --homes: #ff8a78; --fields: #b4e86a; --rain: #c9cfe6; --waiting: #ffc247; --faint: #9db2c2; --trial: #d3b8ff; }
 html, body { margin: 0; height: 100%; overflow: hidden; background: var(--bedrock); }
 h1, h2, p, ul { margin: 0; padding: 0; list-style: none; }
 main { font-variant-numeric: tabular-nums; display: flex; flex-direction: column; height: 100dvh; }
@@ -60,6 +60,14 @@ hgroup p { color: #bcd3e2; font-size: 0.8rem; }
 .districts .is-pumping, .districts .is-rationed { --tone: var(--fields); }
 .districts .is-saving_homes { --tone: var(--homes); }
 .districts .is-waits_for_homes, .districts .is-waits_for_tide, .districts .is-cut_off { --tone: var(--waiting); }
+
+/* A trial */
+.in-trial .stage::after { content: ""; position: absolute; inset: 0; border: 3px solid var(--trial); pointer-events: none; }
+.in-trial hgroup { background: var(--trial); color: #1d1433; }
+.in-trial hgroup :is(h1, p) { color: inherit; }
+.try-again.is-refused { color: var(--faint); }
+.trial-controls { display: flex; gap: 0.4rem; }
+.trial-controls .primary { min-width: 5.5em; background: var(--trial); color: #1d1433; }
 
 /* The guide */
 .help { width: min(38rem, 92vw); max-width: none; line-height: 1.5; }

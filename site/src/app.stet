@@ -2,6 +2,7 @@
 import widgets/shortcuts
 import widgets/toasts
 import widgets/tooltips
+import ./game
 import ./hand
 import ./map
 import ./panels/districts
@@ -13,13 +14,19 @@ view Page() {
 
   <main
     class="dark"
+    class.in-trial={game.stage is not none}
     on.keydown={if @keys.press(event, toolbar.commands) is some(chosen) { toolbar.run(chosen) }}
   >
     <div class="stage">
       <map.MapCanvas/>
       <hgroup>
-        <h1>"Lifting Rain to the Sea"</h1>
-        <p>"One canal, five districts, and a sluice that opens only at low tide"</p>
+        if game.stage is some(stage) {
+          <h1>"Trial: {stage.name}"</h1>
+          <p>"The same storm again. Your own world waits as you left it."</p>
+        } else {
+          <h1>"Lifting Rain to the Sea"</h1>
+          <p>"One canal, five districts, and a sluice that opens only at low tide"</p>
+        }
       </hgroup>
       <gauges.Tide/>
     </div>

@@ -25,13 +25,16 @@ var drag: Drag? = none
 
 pub live pointing = @tool.work.map(work => Cursor { work, plot: @plot })
 
+// Why the tool can't be used just now.
+live refusal = game.session.refusal_to_use(@tool.work)
+
 // What there is to say about the plot under the pointer, or else about the tool.
 pub live hint: Text = if @plot is some(plot)
     and @drag is none
     and report.describe(plot, game.session.polder()) is some(text) {
   text
 } else {
-  @tool.hint
+  @refusal?.reason else @tool.hint
 }
 
 pub fn choose(chosen: Tool) {
@@ -47,6 +50,7 @@ pub fn choose_force(chosen: Force) {
 // `at` is a point of the picture.
 pub fn press(at: Vec2) {
   @plot = picture.plot_under(at)
+  if @refusal is some(why) { return refuse(why.reason) }
   work = @tool.work else {
     @drag =
       :storm(at, game.session.world.weather.storm.map(it => storm.grip(it, at)) else Vec2.zero())

@@ -1,14 +1,9 @@
 import test_tabs { BrowserTab, css, open_tab, wait }
 import ./app
 import ./tools { Tool }
-import ./tab { hurry, on_canvas, open_world, point, stroke }
+import ./tab { hurry, numbers, on_canvas, open_world, point, stroke, what_is_at }
 
 with test_tabs
-
-fn numbers(page: BrowserTab, selector: Str) -> List<Int> {
-  page.texts(css(selector))
-    .map(text => text.replace(",", "").to_int() else panic("{text} isn't a number"))
-}
 
 test "the cards say who has the room and who waits, and the account adds up" {
   set_time_limit(5m)
@@ -127,12 +122,6 @@ test "a pinch with the storm in hand zooms, and brings no rain" {
   pinch(page, 12, 9, 50ms)
   expect not page.is_disabled("Show all")
   expect rain_so_far(page) == before
-}
-
-// What stands at a point of the picture, such as "Graswijk: ditch".
-fn what_is_at(page: BrowserTab, x: F64, y: F64) -> Text {
-  point(page, x, y)
-  page.texts(css(".hint"))[0].cut(',').0
 }
 
 test "a pinch only zooms, whichever tool is in hand and however late the second finger is" {

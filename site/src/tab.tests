@@ -46,6 +46,17 @@ pub fn stroke(tab: BrowserTab, points: [(F64, F64)]) {
   tab.pointer_up()
 }
 
+pub fn numbers(tab: BrowserTab, selector: Str) -> List<Int> {
+  tab.texts(css(selector))
+    .map(text => text.replace(",", "").to_int() else panic("{text} isn't a number"))
+}
+
+// What stands at a point of the picture, such as "Graswijk: ditch".
+pub fn what_is_at(tab: BrowserTab, x: F64, y: F64) -> Text {
+  point(tab, x, y)
+  tab.texts(css(".hint"))[0].cut(',').0
+}
+
 pub fn color(tab: BrowserTab, x: F64, y: F64) -> TestColor {
   (left, top) = on_canvas(tab, x, y)
   tab.color_at(css("canvas"), left, top)

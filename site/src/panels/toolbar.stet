@@ -7,6 +7,7 @@ import ../hand
 import ../rules/weather { Force }
 import ../tools { Tool }
 import ./help
+import ./trial_bar
 
 pub type Action = choose(Tool) | pause | hurry
 
@@ -29,7 +30,7 @@ pub fn run(action: Action) {
 }
 
 fn start_over() {
-  detail = "Your ditches, pumps and meadows will go, and so will the silt."
+  detail = "Your ditches, pumps and meadows will go, and so will the silt and any trial."
   if await dialog.confirm("Start over?", detail: detail, accept: "Yes, start over") {
     game.start_over()
   }
@@ -51,20 +52,12 @@ pub view Toolbar() {
         </button>
       }
     </div>
-    <div class="weather">
-      <select aria-label="Your storm" value={hand.force} on.change={hand.choose_force(value)}>
-        for force in Force.all { <option value={force.name}>{force.label}</option> }
-      </select>
-      <label data-tip="Storms blow in by themselves">
-        <input
-          type="checkbox"
-          role="switch"
-          checked={game.session.world.weather.is_wild}
-          on.change={game.set_wild(checked)}
-        />
-        "Wild weather"
-      </label>
-    </div>
+    if game.stage is some(stage) {
+      <trial_bar.Controls stage={stage}/>
+    } else {
+      <WeatherControls/>
+      <trial_bar.TryAgain/>
+    }
     <div class="controls">
       <PaceButton pace={:paused} label="Pause"><Icon name={icons.pause}/></PaceButton>
       <PaceButton pace={:fast} label="Faster"><Icon name={icons.fast_forward}/></PaceButton>
@@ -87,6 +80,23 @@ pub view Toolbar() {
       if @shows_help { <help.Help on.close={@shows_help = false}/> }
       <dialog.ConfirmDialog/>
     </div>
+  </div>
+}
+
+view WeatherControls() {
+  <div class="weather">
+    <select aria-label="Your storm" value={hand.force} on.change={hand.choose_force(value)}>
+      for force in Force.all { <option value={force.name}>{force.label}</option> }
+    </select>
+    <label data-tip="Storms blow in by themselves">
+      <input
+        type="checkbox"
+        role="switch"
+        checked={game.session.world.weather.is_wild}
+        on.change={game.set_wild(checked)}
+      />
+      "Wild weather"
+    </label>
   </div>
 }
 
