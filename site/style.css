@@ -13,7 +13,12 @@ canvas { position: absolute; inset: 0; width: 100%; height: 100%; touch-action: 
 canvas.tool-storm { cursor: grab; }
 canvas.tool-storm:active { cursor: grabbing; }
 .no-gpu { position: absolute; inset: 45% 0 auto; text-align: center; }
-.toasts { --toasts-inset: 7.5rem 1rem auto auto; }
+
+/* A refusal lies over the map, so the pointer goes through it. It goes away by itself. */
+.toasts { --toasts-inset: 7.5rem 1rem auto auto; pointer-events: none; }
+.toast { pointer-events: auto; }
+.toast[data-kind="warning"] { pointer-events: none; }
+.toast[data-kind="warning"] button { display: none; }
 
 /* What floats over the sea */
 hgroup, .tide { position: absolute; top: 0.6rem; padding: 0.45rem 0.9rem; border-radius: 0.7rem; background: #0c2236cc; pointer-events: none; }

@@ -88,6 +88,20 @@ test "on a phone everything fits, a tap builds, and a pinch doesn't" {
   expect page.count(css(".toast")) == 1
 }
 
+test "the pointer builds through a refusal's message" {
+  set_time_limit(5m)
+  page = open_world()
+  page.click("Pump")
+  for _ in 0..3 { stroke(page, [(26.5, 9.1)]) }
+  page.click("Ditch")
+  (left, top) = on_canvas(page, 36.5, 7.1)
+  messages = page.bounding_box(css(".toasts"))
+  expect messages.x < left < messages.x + messages.width
+  expect messages.y < top < messages.y + messages.height
+  stroke(page, [(36.5, 7.1)])
+  expect what_is_at(page, 36.5, 7.1) == "Nieuwland: ditch"
+}
+
 // The first storm has gone, and no other will blow in.
 fn open_calm_world() -> BrowserTab {
   page = open_world()

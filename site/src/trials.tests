@@ -16,9 +16,7 @@ fn after_first_storm() -> BrowserTab {
 fn account(page: BrowserTab) -> List<Int> { numbers(page, ".account b") }
 fn heading(page: BrowserTab) -> Text { page.texts(css("h1"))[0] }
 
-fn toasts(page: BrowserTab) -> List<Text> {
-  page.texts(css(".toast")).map(text => text.replace(" ×", ""))
-}
+fn toasts(page: BrowserTab) -> List<Text> { page.texts(css(".toast")) }
 
 fn skip(page: BrowserTab) {
   page.click("Skip")
