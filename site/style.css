@@ -73,6 +73,18 @@ hgroup p { color: #bcd3e2; font-size: 0.8rem; }
 .try-again.is-refused { color: var(--faint); }
 .trial-controls { display: flex; gap: 0.4rem; }
 .trial-controls .primary { min-width: 5.5em; background: var(--trial); color: #1d1433; }
+.scoreboard { display: grid; grid-template-columns: 11rem repeat(3, minmax(0, 1fr)) auto; align-items: center; gap: 0.3rem 0.6rem; font-size: 0.75rem; line-height: 1.3; }
+.progress { display: grid; gap: 0.2rem; }
+.progress progress { width: 100%; }
+.score { display: grid; grid-template-columns: 1fr auto; align-content: start; align-self: stretch; min-height: 3.1rem; padding: 0.25rem 0.6rem; border-radius: 0.6rem; background: #2a2747; }
+.score h2 { color: var(--trial); font-size: 0.95rem; font-weight: 400; }
+.score button { font-size: inherit; }
+.score p { display: flex; flex-wrap: wrap; grid-column: 1 / -1; column-gap: 0.75rem; }
+.scoreboard b { font-weight: 600; }
+.over-budget { color: var(--waiting); }
+.score-table { width: min(32rem, 96vw); max-width: none; padding: 1rem; }
+.score-table :is(th, td) { height: auto; padding: 0.2rem 0.4rem; }
+.score-table tr:has(.heading) { --row-background: #2a2747; font-weight: 600; }
 
 /* The guide */
 .help { width: min(38rem, 92vw); max-width: none; line-height: 1.5; }
@@ -84,6 +96,11 @@ hgroup p { color: #bcd3e2; font-size: 0.8rem; }
 @media (max-width: 1000px) {
   hgroup p, .tide svg { display: none; }
   .districts { grid-template-columns: repeat(5, minmax(13rem, 1fr)); overflow-x: auto; }
+  .dock { padding-inline: 0.8rem; }
+  .toolbar { column-gap: 0.5rem; }
+  .tools button { padding-inline: 0.4rem; }
+  .scoreboard { grid-template-columns: 9.5rem repeat(3, minmax(0, 1fr)) auto; }
+  .score { min-height: 4.1rem; }
   .footnotes { display: block; }
   .account { white-space: normal; }
 }
@@ -97,6 +114,12 @@ hgroup p { color: #bcd3e2; font-size: 0.8rem; }
   .toolbar { column-gap: 0.25rem; }
   .weather { gap: 0.4rem; font-size: 0.8rem; }
   .controls { gap: 0; }
+  .scoreboard { grid-template-columns: repeat(3, minmax(0, 1fr)); column-gap: 0.3rem; }
+  .progress { grid-area: 1 / 1 / 2 / 3; }
+  .by-district { grid-area: 1 / 3; }
+  .score { min-height: 4.9rem; padding-inline: 0.4rem; }
+  .score p { flex-direction: column; }
+  .score-table :is(th, td) { padding-inline: 0.25rem; font-size: 0.75rem; }
   .tools { width: 100%; }
   .tools button { flex: 1; flex-direction: column; gap: 0; height: auto; padding: 0.25rem 0; font-size: 0.75rem; }
   .hint, .account { min-height: 2lh; white-space: normal; }

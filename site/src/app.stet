@@ -7,6 +7,7 @@ import ./hand
 import ./map
 import ./panels/districts
 import ./panels/gauges
+import ./panels/scores
 import ./panels/toolbar
 
 view Page() {
@@ -32,6 +33,7 @@ view Page() {
     </div>
     <div class="dock">
       <districts.Districts/>
+      if game.stage is some(stage) { <scores.Scoreboard stage={stage}/> }
       <toolbar.Toolbar/>
       <div class="footnotes"><p class="hint">{hand.hint}</p><gauges.Account/></div>
     </div>

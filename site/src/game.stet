@@ -1,7 +1,7 @@
 // The state of the page. The polder is kept here, so it outlasts the loss of a GPU.
 import browser
 import shading { Camera2d, Vec2 }
-import ./report { Report }
+import ./report { Report, Scores }
 import ./rules/land { Plot }
 import ./rules/weather { Force }
 import ./rules/polder { Polder }
@@ -103,6 +103,23 @@ data Showing { scene: Scene, pace: Pace, unspent: F64 }
 
 var left_behind: Showing? = none
 
+pub live scores = if @session.trial is some(open) {
+  Scores { before: open.before(), latest: open.latest, best: open.best() }
+} else {
+  Scores {}
+}
+
+task work_out_before {
+  run while @stage is not none and @scores.before is none
+
+  loop {
+    await sleep(1ms)
+    if edit @session.trial is some(open) {
+      for _ in 0..minutes_a_slice { open.step_before() }
+    }
+  }
+}
+
 pub fn try_again() {
   if @stage is not none { return }
   @session.try_again()
@@ -135,6 +152,13 @@ pub action skip_to_end() {
 pub fn back_to_building() {
   if edit @session.trial is some(open) {
     open.reset(copy open.run.polder.works)
+    show_afresh()
+  }
+}
+
+pub fn put_back(works: Works) {
+  if edit @session.trial is some(open) {
+    open.put_back(works)
     show_afresh()
   }
 }

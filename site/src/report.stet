@@ -1,6 +1,8 @@
 // The figures and sentences that the panels show.
+import fields
 import ./rules/land { District, Plot }
 import ./rules/polder { Polder }
+import ./rules/score { Score }
 import ./rules/silt
 import ./rules/tide
 import ./rules/water { canal_brim }
@@ -109,7 +111,9 @@ pub fn tide_text(minute: Size) -> Text {
   }
 }
 
-fn hours(minutes: Int) -> Text { "{minutes / 60} h {(minutes % 60).zero_pad(2)}" }
+pub fn hours(minutes: Int) -> Text {
+  "{(minutes / 60).with_commas()} h {(minutes % 60).zero_pad(2)}"
+}
 
 // What there is to know about a plot, which is nothing for one that isn't low land.
 pub fn describe(plot: Plot, polder: Polder) -> Text? {
@@ -128,4 +132,54 @@ pub fn describe(plot: Plot, polder: Polder) -> Text? {
   steps = land.depth(plot).with_noun("step", "steps")
   wetness = if millimeters > 0 { ", under {millimeters} mm of water" } else { "" }
   "{land.district_names[land.district(plot)]}: {what}, {steps} below the canal{wetness}.{trouble}"
+}
+
+// ## A trial's scores
+
+pub data Scores { before: Score? = none, latest: Score? = none, best: Score? = none }
+
+// A line of the table of scores. One that isn't a district's heads those that follow it.
+pub data ScoreRow {
+  id: Text,
+  label: Text,
+  is_heading: Bool,
+  before: Text,
+  latest: Text,
+  best: Text,
+}
+
+pub ScoreRow is fields.Fields
+
+table Measure | label: Str        | has_total: Bool {
+  homes       | "Homes flooded"   | true
+  crops       | "Crops flooded"   | true
+  waits       | "Waited for room" | false
+}
+
+fn Measure.of(self, scored: Score) -> List<Int> {
+  match self {
+    :homes => scored.tally.homes
+    :crops => scored.tally.crops
+    :waits => scored.tally.waits
+  }
+}
+
+pub fn Scores.rows(self) -> List<ScoreRow> {
+  var rows = List<ScoreRow>()
+  for measure in Measure.all {
+    rows.push(@row(measure.name, measure.label, true, scored => {
+      if measure.has_total { hours(measure.of(scored).sum()) } else { "" }
+    }))
+
+    for d, name in land.district_names {
+      rows.push(@row("{measure.name}-{d}", name, false, scored => hours(measure.of(scored)[d])))
+    }
+  }
+
+  rows
+}
+
+fn Scores.row(self, id: Str, label: Str, is_heading: Bool, text: fn(Score) -> Text) -> ScoreRow {
+  cells = [@before, @latest, @best].map(found => found.map(text) else "")
+  ScoreRow { id, label, is_heading, before: cells[0], latest: cells[1], best: cells[2] }
 }

@@ -1,6 +1,6 @@
 import test_tabs { BrowserTab, css, open_tab, wait }
 import ./app
-import ./tab { hurry, numbers, open_world, stroke, what_is_at }
+import ./tab { hurry, numbers, open_world, point, stroke, what_is_at }
 
 with test_tabs
 
@@ -113,4 +113,103 @@ test "starting over ends a trial, even as it skips, and forgets its storm" {
   expect page.texts(css(".tide strong"))[0].starts_with("Low tide in 7 h ")
   page.click("Try that storm again")
   expect page.is_visible("No storm has ended yet, so there's none to try.")
+}
+
+// ## The scores
+
+fn score_cards(page: BrowserTab) -> List<Text> { page.texts(css(".score p")) }
+fn cost(page: BrowserTab) -> Text { page.texts(css(".progress p"))[0] }
+
+const first_score = "Homes 11 h 24 Crops 798 h 34 209 guilders"
+
+test "three scores stand side by side, with their districts, and any one's works can be put back" {
+  set_time_limit(10m)
+  page = after_first_storm()
+  page.click("Try that storm again")
+  wait(400ms)
+  expect score_cards(page) == [first_score, "No run yet", first_score]
+  expect cost(page) == "209 of 300 guilders"
+
+  // These are the plots (35, 10) to (35, 16).
+  page.click("Ditch")
+  stroke(page, [(35.5, 11.7), (35.5, 18.3)])
+  page.click("Pump")
+  for y in [11.7, 17.3] { stroke(page, [(35.5, y)]) }
+  expect cost(page) == "234 of 300 guilders"
+  page.click("Run")
+  expect cost(page) == "42 h 20 left to run"
+  page.click("Put back Before's works")
+  expect toasts(page) == ["Nothing can be built during a run. Stop it first."]
+  skip(page)
+  drained = "Homes 11 h 26 Crops 480 h 43 234 guilders"
+  expect score_cards(page) == [first_score, drained, first_score]
+
+  page.click("By district")
+  cells = page.texts(css("tbody td")).chunks(4).list()
+  expect cells[0] == ["Homes flooded", "11 h 24", "11 h 26", "11 h 24"]
+  expect cells[11] == ["Nieuwland", "467 h 08", "146 h 33", "467 h 08"]
+  expect cells.map(row => row[1]) == [
+    "11 h 24", "0 h 00", "3 h 18", "3 h 25", "4 h 41", "0 h 00",
+    "798 h 34", "201 h 08", "75 h 06", "53 h 58", "1 h 14", "467 h 08",
+    "", "18 h 44", "11 h 19", "10 h 23", "8 h 43", "8 h 21",
+  ]
+  page.click("Close")
+
+  page.click("Put back Best's works")
+  expect heading(page) == "Trial: building" and cost(page) == "209 of 300 guilders"
+  page.click("Run")
+  page.click("Stop")
+  page.click("Leave")
+  page.click("Leave without them")
+  page.click("Try that storm again")
+  expect score_cards(page) == [first_score, drained, first_score]
+  page.click("Put back Latest's works")
+  expect cost(page) == "234 of 300 guilders" and what_is_at(page, 35.5, 17.3) == "Nieuwland: pump"
+}
+
+test "works over the budget may run, but are marked, and aren't the best" {
+  set_time_limit(10m)
+  page = after_first_storm()
+  page.click("Try that storm again")
+  page.click("Ditch")
+  for x in 0..40 {
+    stroke(page, [(F64(x) + 0.5, 7.1), (F64(x) + 0.5, 19.5), (F64(x) + 0.5, 20.2)])
+  }
+
+  expect cost(page) == "545 of 300 guilders, over budget"
+  page.click("Run")
+  skip(page)
+  expect score_cards(page)
+    == [first_score, "Homes 0 h 00 Crops 0 h 00 545, over budget", first_score]
+}
+
+fn is_on_screen(page: BrowserTab, selector: Str) -> Bool {
+  box = page.bounding_box(css(selector))
+  box.x >= 0 and box.y >= 0 and box.x + box.width <= 390 and box.y + box.height <= 800
+}
+
+test "on a phone, a finger can build, run, read all three scores and leave" {
+  set_time_limit(10m)
+  page = after_first_storm()
+  page.resize(390, 800)
+  page.tap("Try that storm again")
+  wait(400ms)
+  page.tap("Ditch")
+  page.finger_down(css("canvas"), 20, 330)
+  page.finger_up()
+  expect cost(page) == "210 of 300 guilders"
+  page.tap("Run")
+  page.tap("Skip")
+  wait(400ms)
+  expect score_cards(page).map(card => card.words().list()[8][..]) == ["209", "210", "209"]
+  expect [".scoreboard", ".toolbar", ".account", "hgroup"].all(it => is_on_screen(page, it))
+  expect ["html", "main", ".scoreboard"].all(it => not page.overflows_horizontally(css(it)))
+
+  page.tap("By district")
+  expect is_on_screen(page, ".score-table table")
+  page.tap("Close")
+  page.tap("Leave")
+  expect is_on_screen(page, ".leaving")
+  page.tap("Leave without them")
+  expect heading(page) == "Lifting Rain to the Sea" and not page.overflows_horizontally(css("html"))
 }
