@@ -10,6 +10,7 @@ import ./rules/trial { Stage }
 import ./rules/works { Work, Works }
 import ./scene/cursor { Cursor }
 import ./scene/scene { Scene }
+import ./scene/track { Track }
 import ./tools
 
 const minutes_a_second = 20.0
@@ -58,7 +59,7 @@ pub fn start_over() {
 // Call this when the polder that's shown has been swapped for another.
 fn show_afresh() {
   skip_to_end.stop()
-  @scene = Scene(@session.polder())
+  @scene = Scene(@session.polder(), track: @session.trial.map(open => Track(open.storm.storms())))
   @unspent = 0
   @latest = Report(@session.polder())
 }
@@ -81,7 +82,7 @@ pub fn advance(seconds: F64) {
 }
 
 pub fn draw(canvas: HTMLCanvasElement, camera: Camera2d, pointing: Cursor?) {
-  @scene.draw(canvas, @session.polder(), F32(@unspent), camera, pointing)
+  @scene.draw(canvas, @session.polder(), F32(@unspent), camera, pointing, @stage)
 }
 
 // ## What the player can do

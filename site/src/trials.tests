@@ -1,6 +1,8 @@
 import test_tabs { BrowserTab, css, open_tab, wait }
 import ./app
-import ./tab { hurry, numbers, open_world, point, stroke, what_is_at }
+import ./tab {
+  color, count_in, hurry, is_sandy, is_white, look, numbers, open_world, point, stroke, what_is_at,
+}
 
 with test_tabs
 
@@ -113,6 +115,26 @@ test "starting over ends a trial, even as it skips, and forgets its storm" {
   expect page.texts(css(".tide strong"))[0].starts_with("Low tide in 7 h ")
   page.click("Try that storm again")
   expect page.is_visible("No storm has ended yet, so there's none to try.")
+}
+
+test "the storm's way is drawn while the player builds, and a finished run shows its silt" {
+  set_time_limit(10m)
+  page = after_first_storm()
+  page.click("Try that storm again")
+  look(page)
+
+  // The first is a meadow that the storm will cross, and the second one that it won't.
+  meadows = [(28.1, 10.7), (25.1, 6.7)]
+  hatched = meadows.map(((x, y)) => count_in(page, (x, y), (x + 0.7, y + 0.7), c => c.b > c.g))
+  expect hatched[0] > 2 and hatched[1] == 0 and not is_sandy(color(page, 13.5, 13.1))
+  expect count_in(page, (14, 13.7), (15.6, 14.5), is_white) > 0
+
+  page.click("Run")
+  skip(page)
+  look(page)
+  expect count_in(page, (28.1, 10.7), (28.8, 11.4), c => c.b > c.g) == 0
+  expect count_in(page, (14, 13.7), (15.6, 14.5), is_white) == 0
+  expect is_sandy(color(page, 13.5, 13.1))
 }
 
 // ## The scores

@@ -19,6 +19,9 @@ pub fn Recording.is_too_long(self) -> Bool { @skies.size > longest_storm }
 // The minute at which a run ends.
 pub fn Recording.end(self) -> Int { @start.minute + @skies.size + minutes_after_storm }
 
+// The storm as it was in each of its minutes.
+pub fn Recording.storms(self) -> List<Storm> { @skies.filter_map(sky => sky.next_storm()) }
+
 fn Recording.sky_at(self, minute: Size) -> Weather {
   @skies.get(minute - @start.minute) else Weather.calm()
 }

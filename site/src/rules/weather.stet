@@ -40,7 +40,7 @@ fn Storm.power_over(self, minutes: Int) -> F32 {
 }
 
 // Calls `f` with each plot under the storm, and how much falls on it in a minute at this `power`.
-fn Storm.each_wet_plot(self, power: F32, f: fn(Plot, F32)) {
+pub fn Storm.each_wet_plot(self, power: F32, f: fn(Plot, F32)) {
   (radius, peak) = (@force.radius, @force.peak * power)
   (least, most) = (@at - radius, @at + radius + 1)
   for y in least.y.to_int_clamped(0, land.rows)..most.y.to_int_clamped(0, land.rows) {

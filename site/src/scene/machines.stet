@@ -11,9 +11,14 @@ import ./props { Prop }
 // `pace` is 1.0 when the pump runs flat out, and `lifted` is its total when it was last looked at.
 data Mill { turn: F32, pace: F32 = 0, lifted: Int }
 
-pub type Machines { mills: Map<Plot, Mill> = Map(), gates_open: F32 = 0 }
+// No mill is shown waiting until the machines have watched a minute go by.
+pub type Machines { mills: Map<Plot, Mill> = Map(), gates_open: F32, has_watched: Bool = false }
 
-pub fn Machines.new() -> Machines { Machines {} }
+pub fn Machines.new(polder: Polder) -> Machines { Machines { gates_open: gates_goal(polder) } }
+
+fn gates_goal(polder: Polder) -> F32 {
+  if tide.is_low(polder.minute) { 1 } else { 0 }
+}
 
 // Call this after each of the polder's minutes.
 pub fn Machines.follow(edit self, polder: Polder) {
@@ -25,7 +30,8 @@ pub fn Machines.follow(edit self, polder: Polder) {
     mill.lifted = lifted
   }
 
-  @gates_open = mix(@gates_open, if tide.is_low(polder.minute) { 1 } else { 0 }, 0.2)
+  @gates_open = mix(@gates_open, gates_goal(polder), 0.2)
+  @has_watched = true
 }
 
 // The square root lets a pump that's only trickling still be seen to turn.
@@ -43,7 +49,7 @@ pub fn Machines.add_props(self, edit props: List<Prop>, polder: Polder) {
   props.push(Prop { kind: :sluice, foot: vec2(picture.sluice_x, 4.3), amount: @gates_open })
   for plot in pumps(polder) {
     mill = @mills.get(plot) else Mill { turn: random(plot), lifted: 0 }
-    is_waiting = mill.pace < 0.004 and polder.water.plots[plot] > 0
+    is_waiting = @has_watched and mill.pace < 0.004 and polder.water.plots[plot] > 0
     middle = picture.middle_of(plot)
     props.push(Prop { kind: :screw, foot: middle - vec2(0, 0.25), amount: mill.turn })
     props.push(Prop {

@@ -10,7 +10,7 @@ fn has_sign(mill: Plot, machines: Machines, polder: Polder) -> Bool {
 }
 
 test "the mill below a village that's short of room shows the yellow sign, and the village's don't" {
-  var polder = Polder(Works.first()), machines = Machines()
+  var polder = Polder(Works.first()), machines = Machines(polder)
   polder.weather.is_wild = false
   for minute in 0..450 {
     if minute == 200 { polder.weather.hold(vec2(12, 18), :cloudburst) }
@@ -24,7 +24,7 @@ test "the mill below a village that's short of room shows the yellow sign, and t
 }
 
 test "a mill that's held back shows the yellow sign, though its ditch is shallow" {
-  var polder = Polder(Works.first()), machines = Machines()
+  var polder = Polder(Works.first()), machines = Machines(polder)
   polder.weather.is_wild = false
   for minute in 0..330 {
     if minute == 200 { polder.weather.hold(vec2(12, 18), :shower) }
@@ -38,6 +38,15 @@ test "a mill that's held back shows the yellow sign, though its ditch is shallow
   expect has_sign(mill, machines, polder)
 }
 
+test "where a trial begins, the gates stand as the tide has them, and no mill is shown waiting" {
+  var polder = Polder(Works.first())
+  expect Machines(polder).gates_open == 1
+  for _ in 0..400 { polder.step() }
+  machines = Machines(polder)
+  expect machines.gates_open == 0 and polder.water.plots[at(3, 6)] > 0
+  expect not has_sign(at(3, 6), machines, polder)
+}
+
 // The sails take a little over half an hour to run down.
 test "a mill shows the sign if it has water and stands still, and not if it's dry or at work" (
   first: Plot,
@@ -45,7 +54,7 @@ test "a mill shows the sign if it has water and stands still, and not if it's dr
   forces: (Force, Force),
 ) {
   set_time_limit(120s)
-  var polder = Polder(Works.first()), machines = Machines()
+  var polder = Polder(Works.first()), machines = Machines(polder)
   var last_ran = List.filled(land.plot_count, 0)
   for minute in 0..600 {
     (heart, force) = if minute < 200 { (first, forces.0) } else { (second, forces.1) }

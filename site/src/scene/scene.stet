@@ -5,6 +5,7 @@ import graphics { RenderPass }
 import shading { Camera2d, black }
 import ../rules/polder { Polder }
 import ../rules/tide
+import ../rules/trial { Stage }
 import ../rules/water
 import ./beads { Bead }
 import ./berths
@@ -18,10 +19,17 @@ import ./scenery
 import ./sky { Rainfall, Sky }
 import ./storm
 import ./tiles { Tiles }
+import ./track { Track }
 
-pub type Scene { seconds: F64 = 0, machines: Machines = Machines(), journeys: Journeys }
+// While time stands still in a trial, the land is lit as at this minute, or it could stay dark.
+const midday = 585
 
-pub fn Scene.new(polder: Polder) -> Scene { Scene { journeys: Journeys(polder) } }
+// Only a trial's scene has a `track`.
+pub type Scene { seconds: F64 = 0, machines: Machines, journeys: Journeys, track: Track? }
+
+pub fn Scene.new(polder: Polder, take track: Track? = none) -> Scene {
+  Scene { machines: Machines(polder), journeys: Journeys(polder), track }
+}
 
 // Call this after each of the polder's minutes.
 pub fn Scene.follow(edit self, polder: Polder) {
@@ -51,23 +59,26 @@ pub fn Scene.draw(
   since: F32,
   camera: Camera2d,
   pointing: Cursor?,
+  stage: Stage?,
 ) {
   frame = graphics.Frame.new(canvas)
   drift = if polder.weather.is_held { 0 } else { since }
+  lit_at = if stage == :building or stage == :finished { midday } else { polder.minute }
   sky = Sky {
     time: F32(@seconds),
     pixel: camera.size.y / F32(frame.height),
     tide: F32(tide.height(F64(polder.minute) + since)),
     canal: F32(polder.water.canal) / F32(water.canal_brim),
     rain: polder.weather.storm.map(it => storm.rainfall(it, drift)) else Rainfall {},
-    daylight: daylight.color(polder.minute),
-    night: daylight.night(polder.minute),
+    daylight: daylight.color(lit_at),
+    night: daylight.night(lit_at),
   }
 
   tiles = Tiles(polder)
   frame.render_to_screen(black, (edit pass) => {
     pass.camera = camera
     pass.fill(pixel => ground.color_at(pixel.position_2d(), tiles, sky))
+    if stage == :building and @track is some(way) { way.draw(edit pass, sky) }
     draw_beads(edit pass, berths.as_beads(polder, sky), sky)
     draw_props(edit pass, @props(polder) + (pointing.map(it => it.marks(polder)) else []), sky)
     draw_beads(edit pass, @journeys.as_beads(since), sky)
