@@ -187,3 +187,24 @@ test "rain falls in pale streaks under a storm" {
     ((x, y)) => count_in(page, (x, y), (x + 0.8, y + 0.7), c => c.r > 110 and c.b > 130)
   ) > 2
 }
+
+test "homes, mills and their signs show through the cloud, and the fields don't" {
+  set_time_limit(10m)
+  page = open_world()
+  page.type("Your storm", "Cloudburst")
+  point(page, 7.5, 13.3)
+  page.pointer_down()
+  wait(4s)
+  look(page)
+  expect is_gray(color(page, 5.5, 7.1)) and is_gray(color(page, 10.02, 7.9))
+  expect count_in(page, (9.3, 7.3), (9.7, 7.9), is_red) > 2
+  expect count_in(page, (9.35, 8.1), (9.65, 8.6), c => c.r > 220 and c.g < 170) > 0
+
+  // Tulpwaard's mill is waiting for the village, and the pause keeps it so as the storm is moved.
+  page.press("p")
+  point(page, 4, 12.5)
+  wait(400ms)
+  look(page)
+  sign = color(page, 3.06, 6.92)
+  expect is_gray(color(page, 1.8, 7.1)) and sign.r > 220 and sign.r > sign.b + 100
+}

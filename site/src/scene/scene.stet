@@ -74,15 +74,15 @@ pub fn Scene.draw(
     night: daylight.night(lit_at),
   }
 
-  tiles = Tiles(polder)
+  (tiles, standing) = (Tiles(polder), @props(polder))
   frame.render_to_screen(black, (edit pass) => {
     pass.camera = camera
     pass.fill(pixel => ground.color_at(pixel.position_2d(), tiles, sky))
     if stage == :building and @track is some(way) { way.draw(edit pass, sky) }
     draw_beads(edit pass, berths.as_beads(polder, sky), sky)
-    draw_props(edit pass, @props(polder) + (pointing.map(it => it.marks(polder)) else []), sky)
+    draw_props(edit pass, standing + (pointing.map(it => it.marks(polder)) else []), sky)
     draw_beads(edit pass, @journeys.as_beads(since), sky)
-    if sky.rain.power > 0 { storm.draw(edit pass, sky) }
+    if sky.rain.power > 0 { storm.draw(edit pass, standing, sky) }
   })
 }
 

@@ -7,6 +7,7 @@ import shading {
 }
 import ../rules/weather { Force, Storm }
 import ./picture
+import ./props { Prop }
 import ./shapes { scatter, stroke }
 import ./sky { Rainfall, Sky }
 
@@ -14,6 +15,7 @@ import ./sky { Rainfall, Sky }
 const usual_depth: F32 = 1.5
 
 const puff_count = 22
+const cloud_size = vec2(2.5, 1.5)  // This is in storm radii.
 const slant: F32 = 0.16
 const pale_cloud = srgb(0xf4f6fb)
 const gray_cloud = srgb(0x8493b0)
@@ -43,7 +45,7 @@ pub fn grip(storm: Storm, at: Vec2) -> Vec2 {
   if is_on_cloud { at - rain.at } else { Vec2.zero() }
 }
 
-pub fn draw(edit pass: RenderPass, sky: Sky) {
+pub fn draw(edit pass: RenderPass, props: [Prop], sky: Sky) {
   drop_count = (sky.rain.power * (150 + sky.rain.weight * 900)).to_int_clamped(1, 2000)
   pass.draw_quads(
     gpu.Buffer.of(List.filled_by(drop_count, k => Drop(k, sky))),
@@ -54,8 +56,28 @@ pub fn draw(edit pass: RenderPass, sky: Sky) {
   pass.draw_quads(
     gpu.Buffer.of([cloud_middle(sky.rain)]),
     :alpha,
-    middle => Quad.rectangle(middle, vec2(2.5, 1.5) * sky.rain.radius, 0),
+    middle => Quad.rectangle(middle, cloud_size * sky.rain.radius, 0),
     (pixel, middle) => cloud((pixel.position_2d() - middle) / sky.rain.radius, sky),
+  )
+  show_through(edit pass, props, sky)
+}
+
+// The homes and the mills are painted again, with their signs, wherever the cloud has covered them.
+fn show_through(edit pass: RenderPass, props: [Prop], sky: Sky) {
+  middle = cloud_middle(sky.rain)
+  covered = props.filter(prop => {
+    beyond = (prop.foot - middle).abs() - cloud_size * (sky.rain.radius / 2)
+    prop.kind is :house | :mill and max(beyond.x, beyond.y) < prop.kind.height
+  })
+
+  pass.draw_quads(
+    gpu.Buffer.of(covered),
+    :premultiplied,
+    prop => prop.quad(),
+    (pixel, prop) => {
+      at = pixel.position_2d()
+      prop.color_at(at, sky) * (cloud((at - middle) / sky.rain.radius, sky).a * 0.85)
+    },
   )
 }
 
