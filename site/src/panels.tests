@@ -15,6 +15,7 @@ test "the cards say who has the room and who waits, and the account adds up" {
     == ["Waits for homes", "Homes first", "Homes first", "Rain on the way", "Dry"]
   expect page.texts(css(".room"))[0].starts_with("Room for 0 of 13,")
   expect page.texts(css(".silt"))[0] == "Silt: 19 fields, 19 meadows"
+  expect page.texts(css(".meadows")) == ["Flood meadows: 1,563 m³", "Flood meadows: 0 m³"]
   expect page.texts(css(".tide strong"))[0].starts_with("Low tide in 3 h ")
   expect page.texts(css(".tide span")) == ["Canal 72% full"]
 

@@ -18,7 +18,8 @@ pub table Status  | label: Str {
   waits_for_tide  | "Waits for the tide"
 }
 
-// `stranded` is the water that has no way to the canal. The last three count plots with silt.
+// `stranded` is the water that has no way to the canal, and `in_flood_meadows` is none for a
+// district that has none. The last three count plots with silt.
 pub data DistrictReport {
   name: Text,
   status: Status,
@@ -26,6 +27,7 @@ pub data DistrictReport {
   homes_share: Int,
   fields_share: Int,
   stranded: Int,
+  in_flood_meadows: Int?,
   silted_homes: Int,
   silted_crops: Int,
   silted_meadows: Int,
@@ -68,30 +70,47 @@ fn on_district(district: District, polder: Polder, drained: Set<Plot>) -> Distri
   stranded = plots.filter(plot => not drained.has(plot)).sum(plot => polder.water.plots[plot])
   to_lift = plots.sum(plot => polder.water.plots[plot]) - stranded
   silted = plots.filter(plot => polder.silt.is_stained(plot)).map(land.cover)
+  meadows = plots.filter(plot => polder.works.at(plot) == :flood_meadow)
+  held = meadows.sum(plot => polder.water.plots[plot])
   DistrictReport {
     name: land.district_names[district],
-    status: status(district, polder, to_lift, stranded),
+    status: status(district, polder, to_lift, stranded, meadows),
     need: plan.needs.homes[district] + plan.needs.fields[district],
     homes_share: plan.shares.homes[district],
     fields_share: plan.shares.fields[district],
     stranded,
+    in_flood_meadows: if meadows.is_empty() { none } else { held },
     silted_homes: silted.count(cover => cover == :home),
     silted_crops: silted.count(cover => cover.is_crop()),
     silted_meadows: silted.count(cover => cover == :meadow),
   }
 }
 
-fn status(district: District, polder: Polder, to_lift: Int, stranded: Int) -> Status {
+fn status(
+  district: District,
+  polder: Polder,
+  to_lift: Int,
+  stranded: Int,
+  meadows: [Plot],
+) -> Status {
   (needs, shares) = (polder.plan.needs, polder.plan.shares)
   if to_lift == 0 {
     if needs.homes[district] + needs.fields[district] > 0 { return :expecting }
-    return if stranded > 0 { :cut_off } else { :dry }
+    if stranded > 0 { return :cut_off }
+
+    // The rain on a flood meadow asks for no room, so it isn't among the needs.
+    return if meadows.any(plot => polder.forecast.plots[plot] > 0) { :expecting } else { :dry }
   }
 
   if shares.homes[district] > 0 { return :saving_homes }
   if needs.homes[district] > 0 { return :waits_for_tide }
   if shares.fields[district] == needs.fields[district] { return :pumping }
-  if shares.fields[district] > 0 { return :rationed }
+
+  // A share that's too small only slows the mills while the sluice is shut.
+  if shares.fields[district] > 0 {
+    return if tide.is_low(polder.minute) { :pumping } else { :rationed }
+  }
+
   if shares.homes.sum() > 0 { :waits_for_homes } else { :waits_for_tide }
 }
 

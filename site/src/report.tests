@@ -59,4 +59,35 @@ test "a district whose flood meadows hold more than the canal could is shown pum
   expect meadows.sum(meadow => polder.water.plots[meadow]) > canal_brim
   card = Report(polder).districts[1]
   expect card.status == :pumping and card.fields_share == card.need
+  expect card.in_flood_meadows
+    == meadows.filter(plot => land.district(plot) == 1).sum(plot => polder.water.plots[plot])
+  expect Report(polder).districts.map(it => it.in_flood_meadows is none)
+    == [true, false, true, false, true]
+}
+
+test "a district isn't dry when the only rain that's forecast for it is on its flood meadows" {
+  var polder = after_cloudbursts([])
+  for y in 6..=9 { polder.build(at(25, y), :flood_meadow) }
+
+  // The shower's rim will pass over some of those meadows before the next low tide.
+  while polder.minute < tide.period - 60 { polder.step() }
+  polder.weather.hold(vec2(21.3, 7.5), :shower)
+  polder.weather.release()
+  polder.step()
+  card = Report(polder).districts[3]
+  expect polder.forecast.plots[at(25, 7)] > 0
+  expect (card.status, card.need, card.in_flood_meadows) == (:expecting, 0, 0)
+  expect Report(polder).districts[1].status == :dry
+}
+
+test "a share that's too small is rationed only while the sluice is shut" {
+  var polder = after_cloudbursts([(2, 13), (2, 13), (2, 13)]), seen = Set<(Bool, Status)>()
+  polder.weather.hold(vec2(2, 6), :cloudburst)
+  while polder.minute < tide.period + tide.low_minutes + 60 {
+    polder.step()
+    card = Report(polder).districts[0]
+    if 0 < card.fields_share < card.need { seen.add((tide.is_low(polder.minute), card.status)) }
+  }
+
+  expect seen == Set.of([(false, Status.rationed), (true, Status.pumping)])
 }

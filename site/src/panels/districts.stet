@@ -28,6 +28,9 @@ view Card(district: DistrictReport) {
         "Needs no room"
       }
     </p>
+    if district.in_flood_meadows is some(held) {
+      <p class="meadows">"Flood meadows: {held.with_commas()} m³"</p>
+    }
     <p class="silt">{district.silt_text()}</p>
   </li>
 }
