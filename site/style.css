@@ -53,18 +53,25 @@ hgroup p { color: #bcd3e2; font-size: 0.8rem; }
 .account b { color: var(--water); font-weight: 600; }
 
 /* Each card is as wide as its district, so that it stands under it. */
-.districts { display: grid; grid-template-columns: 7.5fr 9fr 8fr 8fr 7.5fr; gap: 0.6rem; justify-self: center; width: min(100%, max(60rem, (100dvh - 163px) * 40 / 22)); }
-.districts li { display: grid; grid-template-columns: auto 1fr; align-items: baseline; gap: 0.1rem 0.5rem; min-width: 0; padding: 0.4rem 0.6rem; border-radius: 0.6rem; background: #1d2e3d; --tone: var(--faint); }
-.districts h2 { font-size: 1.05rem; font-weight: 400; }
-.districts p, .share { grid-column: 1 / -1; }
-.districts p, .doing { overflow: hidden; font-size: 0.75rem; line-height: 1.3; text-overflow: ellipsis; white-space: nowrap; }
-.doing { color: var(--tone); font-weight: 600; text-align: end; }
+.districts { container-type: inline-size; display: grid; grid-template-columns: 7.5fr 9fr 8fr 8fr 7.5fr; gap: 0.4rem; justify-self: center; width: min(100%, max(43rem, var(--land-width))); }
+.districts li { display: flex; flex-wrap: wrap; align-content: start; align-items: baseline; justify-content: space-between; gap: 0.1rem 0.4rem; min-width: 0; padding: 0.4rem 0.5rem; border-radius: 0.6rem; background: #1d2e3d; --tone: var(--faint); }
+.districts h2 { font-size: 1.05rem; font-weight: 400; line-height: 1.2; }
+.districts p, .share { width: 100%; }
+.districts p, .doing { font-size: 0.75rem; line-height: 1.3; }
+.doing { color: var(--tone); font-weight: 600; }
+.meadows { color: var(--water); }
 .silt { color: #d3b07a; }
 .share { display: flex; height: 0.3rem; margin-block: 0.1rem; overflow: hidden; border-radius: 1rem; background: #0d1720; }
 .share span { background: var(--color); }
 .districts .is-pumping, .districts .is-rationed { --tone: var(--fields); }
 .districts .is-saving_homes { --tone: var(--homes); }
 .districts .is-waits_for_homes, .districts .is-waits_for_tide, .districts .is-cut_off { --tone: var(--waiting); }
+
+/* A card's text wraps. It has room for the lines that it may need, or the map would jump about. */
+.districts li { min-height: 6rem; }
+@container (width < 1150px) { .districts li { min-height: 7rem; } }
+@container (width < 1050px) { .districts li { min-height: 8rem; } .doing { width: 100%; } }
+@container (width < 880px) { .districts li { min-height: 9.9rem; } }
 
 /* A trial */
 .in-trial .stage::after { content: ""; position: absolute; inset: 0; border: 3px solid var(--trial); pointer-events: none; }
@@ -95,7 +102,6 @@ hgroup p { color: #bcd3e2; font-size: 0.8rem; }
 
 @media (max-width: 1000px) {
   hgroup p, .tide svg { display: none; }
-  .districts { grid-template-columns: repeat(5, minmax(13rem, 1fr)); overflow-x: auto; }
   .dock { padding-inline: 0.8rem; }
   .toolbar { column-gap: 0.5rem; }
   .tools button { padding-inline: 0.4rem; }
@@ -103,6 +109,17 @@ hgroup p { color: #bcd3e2; font-size: 0.8rem; }
   .score { min-height: 4.1rem; }
   .footnotes { display: block; }
   .account { white-space: normal; }
+}
+
+/* The cards don't fit under their districts, so they scroll. */
+@media (width < 800px) {
+  .districts { container-type: normal; grid-template-columns: repeat(5, minmax(14.5rem, 1fr)); width: 100%; overflow-x: auto; }
+}
+
+/* In a low window the page scrolls, so that the map is no narrower than its cards. */
+@media (width >= 800px) {
+  main { overflow-y: auto; }
+  .stage { min-height: min(22rem, 70dvh); }
 }
 
 @media (max-width: 640px) {

@@ -29,6 +29,11 @@ pub fn Lens.point_at(self, x: F64, y: F64) -> Vec2 {
   whole.top_left + vec2(F32(across), F32(down)) * whole.size
 }
 
+// How many pixels wide the land is, when all of it is shown.
+pub fn Lens.land_width(self) -> F64 {
+  @width * F64(picture.width / picture.camera(vec2(F32(@width), F32(@height))).size.x)
+}
+
 pub fn Lens.camera(self) -> Camera2d {
   top_left = @point_at(0, 0)
   Camera2d { top_left, size: @point_at(@width, @height) - top_left }

@@ -14,6 +14,9 @@ var has_gpu: Bool? = none
 var viewing = Lens {}
 var pointers = gestures.Pointers.new()
 
+// The cards are laid out to this width.
+pub live land_width = @viewing.land_width()
+
 // A finger that lands may be the first of a pinch, so it does nothing until it moves or lifts. A
 // storm can also be held still, so it takes a finger that has rested for `resting_seconds`.
 data Touch { at: Vec2, seconds: F64 = 0 }

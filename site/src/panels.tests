@@ -24,6 +24,28 @@ test "the cards say who has the room and who waits, and the account adds up" {
   expect fallen == on_land + in_channels + in_sea and on_land > in_channels > in_sea > 0
 }
 
+test "from 800 pixels wide, each card stands whole under its district" {
+  set_time_limit(10m)
+  page = open_world()
+  hurry(page, 40s)
+  page.click("Pause")
+  for (width, height) in [(800, 600), (828, 800), (1001, 800), (1366, 650), (1920, 1080)] {
+    page.resize(width, height)
+    wait(600ms)
+    for name in page.texts(css(".districts h2")) {
+      card = css(".districts li", showing: name)
+      box = page.bounding_box(card)
+      expect 0 <= box.x and box.x + box.width <= F64(width) and box.y + box.height <= F64(height)
+      expect not page.overflows_horizontally(card)
+      for across in [0.3, 0.7] {
+        bottom = page.bounding_box(css("canvas")).height
+        page.point_at(css("canvas"), box.x + box.width * across, bottom - 100)
+        expect page.texts(css(".hint"))[0].starts_with(name)
+      }
+    }
+  }
+}
+
 test "the clock stops for Pause, and runs four times as fast for Faster" {
   set_time_limit(5m)
   page = open_world()
@@ -78,13 +100,13 @@ test "on a phone everything fits, a tap builds, and a pinch doesn't" {
   expect not page.bounding_box(css("hgroup")).overlaps(page.bounding_box(css(".tide")))
 
   page.click("Pump")
-  page.finger_down(css("canvas"), 100, 330)
-  page.finger_down(css("canvas"), 200, 330, finger: 2)
-  page.finger_move(css("canvas"), 210, 330, finger: 2)
+  page.finger_down(css("canvas"), 100, 290)
+  page.finger_down(css("canvas"), 200, 290, finger: 2)
+  page.finger_move(css("canvas"), 210, 290, finger: 2)
   page.finger_up(finger: 2)
   page.finger_up()
   expect page.count(css(".toast")) == 0
-  page.finger_down(css("canvas"), 100, 330)
+  page.finger_down(css("canvas"), 100, 290)
   page.finger_up()
   expect page.count(css(".toast")) == 1
 }

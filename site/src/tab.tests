@@ -5,7 +5,7 @@ import test_tabs { BrowserTab, TestColor, css, open_blank_tab, wait }
 pub fn open_world() -> BrowserTab {
   tab = open_blank_tab()
   tab.add_gpu()
-  tab.resize(828, 760)
+  tab.resize(828, 800)
   tab.set_frame_rate(5)
   tab.visit("/")
   tab.set_gpu_drawing(false)

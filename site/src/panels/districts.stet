@@ -1,9 +1,10 @@
 // A card under each district, with its share of the canal and what the floods have cost it.
 import ../game
+import ../map
 import ../report { DistrictReport }
 
 pub view Districts() {
-  <ul class="districts" aria-label="Districts">
+  <ul class="districts" aria-label="Districts" style.--land-width="{map.land_width.round()}px">
     for district in game.latest.districts key district.name { <Card district={district}/> }
   </ul>
 }
