@@ -96,6 +96,7 @@ hgroup p { color: #bcd3e2; font-size: 0.8rem; }
 /* The guide */
 .help { width: min(38rem, 92vw); max-width: none; line-height: 1.5; }
 .help > * + * { margin-top: 0.7rem; }
+.help h2 { outline: none; }
 .help p { color: var(--foreground); }
 .help ul { padding-inline-start: 1.2rem; list-style: disc; }
 .help .shortcuts { columns: 2; }

@@ -208,7 +208,8 @@ test "starting over takes away what was built, once it has been confirmed" {
 test "the guide opens and closes" {
   page = open_tab("/")
   page.click("How it works")
-  expect page.is_visible("Things to try")
+  expect page.is_visible("Things to try") and page.is_visible("Trying a storm again")
+  expect page.is_focused(css(".help h2"))
   page.click("Back to the polder")
   expect not page.is_visible("Things to try")
 }
