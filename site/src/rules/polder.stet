@@ -45,12 +45,24 @@ pub fn Polder.build(edit self, plot: Plot, work: Work) {
 
 // Puts these works in place of all that stand, as if they had just been built.
 pub fn Polder.rebuild(edit self, works: Works) {
+  claim @works == works and @differs_only_in_works(old self)
+
   @works = works
   @network = Network(works)
 }
 
+pub spec fn Polder.differs_only_in_works(self, other: Polder) -> Bool {
+  identical(@minute, other.minute)
+    and identical((@water, @silt, @weather), (other.water, other.silt, other.weather))
+    and identical((@forecast, @plan, @spare_room), (other.forecast, other.plan, other.spare_room))
+    and identical((@moved, @lifted, @released), (other.moved, other.lifted, other.released))
+}
+
 pub fn Polder.step(edit self) {
-  claim @minute == old @minute + 1
+  claim @minute == old @minute + 1 and @works == old @works
+
+  // The storm takes no notice of the works or the water.
+  claim identical(@weather.storm, (old @weather).next_storm())
 
   // The sluice runs in each minute of a low tide, and in no other.
   claim if tide.is_low(@minute) {

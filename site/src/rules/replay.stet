@@ -47,6 +47,9 @@ pub fn Recorder.watch(edit self, polder: Polder) -> Recording? {
 
 // The world in the minute before the storm, with these works on it and a clear sky.
 pub fn Recording.start_with(self, works: Works) -> Polder {
+  claim result.works == works and result.minute == @start.minute
+  claim identical(result.water, @start.water) and identical(result.silt, @start.silt)
+
   var polder = copy @start
   polder.rebuild(works)
   polder.weather = Weather.calm()
@@ -63,6 +66,18 @@ pub fn Run.is_over(self, storm: Recording) -> Bool { @polder.minute >= storm.end
 
 // A run that's over stands still.
 pub fn Run.step(edit self, storm: Recording) {
+  spec was = old @polder.minute
+  claim if was >= storm.end() { identical(self, old self) } else { @polder.minute == was + 1 }
+  claim @polder.works == old @polder.works
+
+  // Whatever the works, the sky has the storm that was recorded for this minute, and then no other.
+  claim if storm.start.minute <= was < storm.end() {
+    match storm.skies.get(was - storm.start.minute) {
+      some(sky) => identical(@polder.weather.storm, sky.next_storm())
+      none => @polder.weather.storm is none
+    }
+  }
+
   if @is_over(storm) { return }
   moved_before = copy @polder.moved
   @polder.weather = storm.sky_at(@polder.minute)

@@ -64,6 +64,15 @@ fn Score.rank(self) -> (Int, Int, Int) { (@tally.homes.sum(), @tally.crops.sum()
 
 // The best of two scores, either of which may be missing. Works over the budget don't count.
 pub fn best(earlier: Score?, later: Score?) -> Score? {
+  claim result is none or result == earlier or result == later
+  claim if result is some(found) { cost(found.works) <= 300 }
+  claim is_no_worse(result, earlier) and is_no_worse(result, later)
+
+  // The later has to be better, and not just as good.
+  claim if earlier is some(first) and cost(first.works) <= 300 and is_no_worse(earlier, later) {
+    result == earlier
+  }
+
   var found: Score? = none
   for candidate in [earlier, later] {
     score = candidate else continue
@@ -72,4 +81,17 @@ pub fn best(earlier: Score?, later: Score?) -> Score? {
   }
 
   found
+}
+
+// If `other` is within the budget, then `best` has no more flooded homes. With as many it has no
+// more flooded crops, and with as many of those too it costs no more.
+pub spec fn is_no_worse(best: Score?, other: Score?) -> Bool {
+  theirs = other else return true
+  if cost(theirs.works) > 300 { return true }
+  ours = best else return false
+  homes = ours.tally.homes.sum() - theirs.tally.homes.sum()
+  crops = ours.tally.crops.sum() - theirs.tally.crops.sum()
+  if homes != 0 { return homes < 0 }
+  if crops != 0 { return crops < 0 }
+  cost(ours.works) <= cost(theirs.works)
 }

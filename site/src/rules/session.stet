@@ -26,7 +26,15 @@ pub fn Session.polder(self) -> read Polder {
 pub fn Session.works(self) -> read Works { @polder().works }
 pub fn Session.is_time_passing(self) -> Bool { @trial is none or @trial?.stage == :running }
 
+// During a trial, the world stays as it was left, and so does the record of a storm in its sky.
+spec fn Session.spares_world(self, before: Session) -> Bool {
+  before.trial is none
+    or (@trial is not none and identical((@world, @recorder), (before.world, before.recorder)))
+}
+
 pub fn Session.step(edit self) {
+  claim @spares_world(old self)
+
   if edit @trial is some(open) { return open.step() }
   if @recorder.watch(@world) is some(ended) { @last = Trial(ended) }
   @world.step()
@@ -41,18 +49,26 @@ pub fn Session.refusal_to_use(self, work: Work?) -> Refusal? {
 }
 
 pub fn Session.build(edit self, plot: Plot, work: Work) {
+  claim @spares_world(old self)
+
   if edit @trial is some(open) { open.build(plot, work) } else { @world.build(plot, work) }
 }
 
 pub fn Session.hold_storm(edit self, at: Vec2, force: Force) {
+  claim @spares_world(old self)
+
   if @trial is none { @world.weather.hold(at, force) }
 }
 
 pub fn Session.release_storm(edit self) {
+  claim @spares_world(old self)
+
   if @trial is none { @world.weather.release() }
 }
 
 pub fn Session.set_wild(edit self, is_wild: Bool) {
+  claim @spares_world(old self)
+
   if @trial is none { @world.weather.is_wild = is_wild }
 }
 
@@ -64,6 +80,11 @@ pub fn Session.refusal_to_try(self) -> Refusal? {
 }
 
 pub fn Session.try_again(edit self) {
+  claim identical((@world, @recorder), (old @world, old @recorder))
+  claim if old @trial is none and succeeds {
+    @trial?.stage == :building and @works() == @world.works
+  }
+
   if @trial is not none { return }
   if @refusal_to_try() is some(why) { fail why }
   @trial = @last.take()
@@ -71,6 +92,13 @@ pub fn Session.try_again(edit self) {
 }
 
 pub fn Session.leave(edit self, brings_works: Bool) {
+  claim @trial is none and identical(@recorder, old @recorder)
+  claim if brings_works {
+    @world.works == (old self).works() and @world.differs_only_in_works(old @world)
+  } else {
+    identical(@world, old @world)
+  }
+
   left = @trial.take() else return
   if brings_works { @world.rebuild(left.run.polder.works) }
   @last = left
