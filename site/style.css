@@ -5,13 +5,14 @@
 :root { --water: #6fdcff; --homes: #ff8a78; --fields: #b4e86a; --rain: #c9cfe6; --waiting: #ffc247; --faint: #9db2c2; --trial: #d3b8ff; }
 html, body { margin: 0; height: 100%; overflow: hidden; background: var(--bedrock); }
 h1, h2, p, ul { margin: 0; padding: 0; list-style: none; }
-main { font-variant-numeric: tabular-nums; display: flex; flex-direction: column; height: 100dvh; }
+main { font-variant-numeric: tabular-nums; display: flex; flex-direction: column; height: 100dvh; overflow-y: auto; }
 
-/* The map */
-.stage { position: relative; flex: 1; min-height: 0; overflow: hidden; }
+/* The map. In a low window the page scrolls, so that the map stays about as wide as its cards. */
+.stage { position: relative; flex: 1; min-height: min(22rem, 70dvh); overflow: hidden; }
 canvas { position: absolute; inset: 0; width: 100%; height: 100%; touch-action: none; cursor: crosshair; }
 canvas.tool-storm { cursor: grab; }
 canvas.tool-storm:active { cursor: grabbing; }
+canvas.is-refused, canvas.is-refused:active { cursor: not-allowed; }
 .no-gpu { position: absolute; inset: 45% 0 auto; text-align: center; }
 
 /* A refusal lies over the map, so the pointer goes through it. It goes away by itself. */
@@ -114,13 +115,8 @@ hgroup p { color: #bcd3e2; font-size: 0.8rem; }
 
 /* The cards don't fit under their districts, so they scroll. */
 @media (width < 800px) {
+  .stage { min-height: min(16rem, 60dvh); }
   .districts { container-type: normal; grid-template-columns: repeat(5, minmax(14.5rem, 1fr)); width: 100%; overflow-x: auto; }
-}
-
-/* In a low window the page scrolls, so that the map is no narrower than its cards. */
-@media (width >= 800px) {
-  main { overflow-y: auto; }
-  .stage { min-height: min(22rem, 70dvh); }
 }
 
 @media (max-width: 640px) {

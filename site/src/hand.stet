@@ -23,10 +23,14 @@ type Drag = storm(to: Vec2, grip: Vec2) | works
 
 var drag: Drag? = none
 
-pub live pointing = @tool.work.map(work => Cursor { work, plot: @plot })
-
 // Why the tool can't be used just now.
-live refusal = game.session.refusal_to_use(@tool.work)
+pub live refusal = game.session.refusal_to_use(@tool.work)
+
+pub live pointing: Cursor? = if @refusal is none and @tool.work is some(work) {
+  Cursor { work, plot: @plot }
+} else {
+  none
+}
 
 // What there is to say about the plot under the pointer, or else about the tool.
 pub live hint: Text = if @plot is some(plot)

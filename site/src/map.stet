@@ -121,6 +121,7 @@ pub view MapCanvas() {
     role="img"
     aria-label="Five districts of low fields, in terraces below a canal and the sea"
     class="tool-{hand.tool.name}"
+    class.is-refused={hand.refusal is not none}
     on.mount={@screen = element}
     on.pointerdown={press(event)}
     on.pointermove={move(event)}

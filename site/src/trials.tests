@@ -83,8 +83,9 @@ test "a trial refuses the storm tool, and building during a run, and its works c
   page.click("Run")
   stroke(page, [(26.5, 8.1), (25.5, 8.1)])
   expect toasts(page).has("Nothing can be built during a run. Stop it first.")
+  expect page.count(css("canvas.is-refused")) == 1
   page.click("Stop")
-  expect heading(page) == "Trial: building"
+  expect heading(page) == "Trial: building" and page.count(css("canvas.is-refused")) == 0
   expect [26.5, 25.5].all(x => what_is_at(page, x, 8.1) == "Graswijk: meadow")
 
   page.click("Leave")
@@ -223,13 +224,21 @@ test "on a phone, a finger can build, run, read all three scores and leave" {
   page.tap("Run")
   page.tap("Skip")
   wait(400ms)
-  expect score_cards(page).map(card => card.words().list()[8][..]) == ["209", "210", "209"]
+  improved = "Homes 11 h 24 Crops 787 h 29 210 guilders"
+  expect score_cards(page) == [first_score, improved, improved]
   expect [".scoreboard", ".toolbar", ".account", "hgroup"].all(it => is_on_screen(page, it))
   expect ["html", "main", ".scoreboard"].all(it => not page.overflows_horizontally(css(it)))
 
   page.tap("By district")
   expect is_on_screen(page, ".score-table table")
   page.tap("Close")
+
+  // On its side, the phone still has room for the map.
+  page.resize(667, 375)
+  expect page.bounding_box(css("canvas")).height > 200
+  expect not page.overflows_horizontally(css("main"))
+  page.resize(390, 800)
+
   page.tap("Leave")
   expect is_on_screen(page, ".leaving")
   page.tap("Leave without them")
