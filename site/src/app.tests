@@ -100,7 +100,9 @@ test "the tools build where the pointer is, on the lowest terrace too, and clear
   stroke(page, [(25.5, 7.1), (26.5, 8.1)])
   look(page)
   expect is_blue(color(page, 36.5, 19.3)) and is_green(color(page, 36.05, 19.3))
-  expect count_in(page, (35.3, 14.8), (36.3, 16), is_white) > 0
+
+  // These are the mill's upper sails. A sheep grazes behind the lower ones.
+  expect count_in(page, (35.3, 14.8), (36.3, 15.4), is_white) > 0
   expect count_in(page, (25.07, 6.8), (25.07, 7.4), is_blue) > 0
 
   page.click("Clear")
@@ -108,7 +110,7 @@ test "the tools build where the pointer is, on the lowest terrace too, and clear
   point(page, 30, 1)
   look(page)
   expect is_green(color(page, 36.5, 19.3))
-  expect count_in(page, (35.3, 14.8), (36.3, 16), is_white) == 0
+  expect count_in(page, (35.3, 14.8), (36.3, 15.4), is_white) == 0
 }
 
 test "a tool says why it can't be used" {
