@@ -95,7 +95,7 @@ pub fn plan(
     <= range_list(0, land.district_count)
       .map(d => off_flood_meadows(d, water, works, network, forecast))
       .sum()
-  Plan(max(water.canal_room() - forecast.canal, 0), needs, ways: ways)
+  Plan(max(water.canal_room() - forecast.canal, 0), needs, ways: ways, favored: works.favored)
 }
 
 // No district asks for room for what's on a flood meadow. So nobody has to wait if there's room for

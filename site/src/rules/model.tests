@@ -123,6 +123,26 @@ pub fn needs(polder: Polder, water: Water) -> Portions {
   asked
 }
 
+// Everyone's share, with nothing rounded: the five districts' homes, and then their fields. They
+// queue in four groups, and a group that can't have all that it needs shares what's left.
+pub fn shares(room: Int, asked: Portions, favored: District?) -> List<F64> {
+  wanted = (asked.homes + asked.fields).map(need => F64(need))
+  var given = List.filled(10, 0.0), left = F64(room)
+  for (are_homes, is_favored) in [(true, true), (true, false), (false, true), (false, false)] {
+    group = List
+      .filled_by(10, k => k)
+      .filter(k => (k < 5) == are_homes and (favored == k % 5) == is_favored)
+    total = group.sum(k => wanted[k])
+    for k in group {
+      given[k] = if total <= left { wanted[k] } else { wanted[k] * left / total }
+    }
+
+    left = max(left - total, 0.0)
+  }
+
+  given
+}
+
 // What a district's homes and its fields have to lift, however long that would take. What's on a
 // flood meadow doesn't count until it's in a ditch.
 fn to_lift(district: District, polder: Polder, water: Water) -> (Int, Int) {

@@ -43,6 +43,9 @@ pub fn Polder.build(edit self, plot: Plot, work: Work) {
   @network = Network(@works)
 }
 
+// The plan is left alone, so the change takes effect in the next minute.
+pub fn Polder.toggle_favor(edit self, district: District) { @works.toggle_favor(district) }
+
 // Puts these works in place of all that stand, as if they had just been built.
 pub fn Polder.rebuild(edit self, works: Works) {
   claim @works == works and @differs_only_in_works(old self)

@@ -1,5 +1,5 @@
 import random
-import shading { vec2 }
+import shading { Vec2, vec2 }
 import ./helpers { at }
 import ./model
 import ./score { Tally }
@@ -267,7 +267,7 @@ test "every home's drain runs at its full pace while room is short" {
 
 // Ditches and mills are scattered so that they fork, join and come to dead ends, or else are few
 // and far between. Some meadows are marked, a few homes are damp or threatened, the canal is often
-// nearly full, and there may be a storm.
+// nearly full, and there may be a storm or a favored district.
 fn scattered_polder(seed: u32) -> Polder {
   var rng = random.new(seed)
   var works = if rng.chance(0.5) { Works.first() } else { Works() }
@@ -301,6 +301,7 @@ fn scattered_polder(seed: u32) -> Polder {
     polder.weather.hold(vec2(F32(rng.below(land.columns)), 12), :shower)
   }
 
+  if rng.chance(0.5) { polder.toggle_favor(rng.below(land.district_count)) }
   polder
 }
 
@@ -600,6 +601,69 @@ test "no share and no mill's work depends on what the flood meadows hold, whatev
   expect full.moved == low.moved
 }
 
+// ## Favoring a district
+
+// Minute 500 of a gale that's held at `first` from minute 200, and at `then` from minute 300.
+fn in_gale(favored: District?, first: Vec2 = vec2(7, 17), then: Vec2 = vec2(7, 17)) -> Polder {
+  var polder = calm_polder()
+  if favored is some(district) { polder.toggle_favor(district) }
+  run_until(edit polder, 200)
+  polder.weather.hold(first, :gale)
+  run_until(edit polder, 300)
+  polder.weather.hold(then, :gale)
+  run_until(edit polder, 500)
+  polder.weather.release()
+  polder
+}
+
+// A district's share, and its need.
+fn gets(polder: Polder, district: District) -> (Int, Int) {
+  (shares, needs) = (polder.plan.shares, polder.plan.needs)
+  (shares.homes[district] + shares.fields[district], needs.homes[district] + needs.fields[district])
+}
+
+test "with none favored, or one that needs no room, a gale's room is shared by need" {
+  polder = in_gale(each(none, some(District(4))))
+  expect polder.plan.room == 17_012
+  expect (gets(polder, 0), gets(polder, 1)) == ((6605, 14_640), (10_407, 23_066))
+}
+
+test "favored tulips get all that they need, and the village's fields are rationed on the rest" {
+  polder = in_gale(0)
+  expect polder.plan.room == 15_372 and polder.lifted == [60, 3, 0, 0, 0]
+  expect (gets(polder, 0), gets(polder, 1)) == ((14_640, 14_640), (732, 28_621))
+}
+
+test "a favor takes effect in the next minute, and so does its end" {
+  var polder = in_gale(none)
+  polder.toggle_favor(1)
+  expect gets(polder, 1) == (10_407, 23_066)
+  polder.step()
+  expect polder.plan.room == 16_944
+  expect (gets(polder, 0), gets(polder, 1)) == ((0, 14_580), (16_944, 23_032))
+  polder.toggle_favor(1)
+  polder.step()
+  expect (gets(polder, 0).0, gets(polder, 1).0) == (6542, 10_369)
+}
+
+test "the districts that aren't favored share what's left by need" {
+  (favored, room, given) = each(
+    (District(0), 17_133, [(14_640, 14_640), (2056, 17_752), (437, 3763)]),
+    (District(3), 14_298, [(6388, 14_640), (6918, 15_854), (992, 992)]),
+  )
+  polder = in_gale(favored, first: vec2(29, 18), then: vec2(6, 17))
+  expect polder.plan.room == room and [0, 1, 3].map(district => gets(polder, district)) == given
+}
+
+test "favored tulips still wait while another district's homes are short of room" {
+  var polder = in_gale(0, first: vec2(3, 12), then: vec2(12, 9))
+  for _ in 0..200 {
+    step_and_check(edit polder)
+    expect polder.plan.shares.homes[1] < polder.plan.needs.homes[1]
+    expect gets(polder, 0).1 > 0 and polder.lifted[0] == 0
+  }
+}
+
 // ## What a score counts
 
 fn tally_of(puddles: [(Int, Int, Volume)]) -> Tally {
@@ -631,7 +695,7 @@ test "a district waits if a mill on the canal lifts less than both 60 and what s
 
 // ## Whatever happens
 
-type Move = build(Plot, Work) | hold(Plot, Force) | release | wait(u8)
+type Move = build(Plot, Work) | favor(District) | hold(Plot, Force) | release | wait(u8)
 
 // This watches the water itself, and not the controller's own figures.
 fn step_and_check(edit polder: Polder) {
@@ -665,6 +729,14 @@ fn step_and_check(edit polder: Polder) {
   }
 
   expect_room_for_homes(polder, ways, moved_before)
+  expect_fair_shares(polder)
+}
+
+fn expect_fair_shares(polder: Polder) {
+  exact = model.shares(polder.plan.room, polder.plan.needs, polder.works.favored)
+  for k, share in polder.plan.shares.homes + polder.plan.shares.fields {
+    expect (F64(share) - exact[k]).abs() < 1
+  }
 }
 
 // Whenever a mill lifts fields' water into the canal, in any district, the canal can still take its
@@ -701,6 +773,7 @@ test "the rules hold whatever the player does" (moves: List<Move>) {
   for move in moves[..min(moves.size, 10)] {
     match move {
       :build(plot, work) => polder.build(plot, work) catch _ {}
+      :favor(district) => polder.toggle_favor(district)
       :hold(plot, force) =>
         polder.weather.hold(vec2(F32(land.column(plot)), F32(land.row(plot))), force)
       :release => polder.weather.release()

@@ -6,12 +6,17 @@ const field_pump = 6 * land.columns + 3
 const village_pump = 6 * land.columns + 12
 
 // Runs both pumps for a minute, with 100 minutes to go until low tide unless it says otherwise.
-fn lifted(room: Volume, needs: Portions, minute: Size = tide.period - 100) -> ByDistrict {
+fn lifted(
+  room: Volume,
+  needs: Portions,
+  minute: Size = tide.period - 100,
+  favored: District? = none,
+) -> ByDistrict {
   var water = Water(), moved: ByPlot = List.filled(land.plot_count, 0)
   water.rain_on_canal(at(0, 6), canal_brim - room)
   water.rain_on_land(field_pump, 400)
   water.rain_on_land(village_pump, 400)
-  plan = Plan(room, needs, ways: Set.of([village_pump]))
+  plan = Plan(room, needs, ways: Set.of([village_pump]), favored: favored)
   var spare_room: Volume = plan.spare_room()
   result = run_canal_pumps(
     edit water,
@@ -39,6 +44,12 @@ test "a field's pump waits while the homes need the room, even though it's first
 test "a short share is made to last until low tide, and is then used freely" {
   expect lifted(5000, after_storm) == [20, 60, 0, 0, 0]
   expect lifted(5000, after_storm, minute: tide.period) == [60, 60, 0, 0, 0]
+}
+
+test "a favored district's share is made to last too, if it's short" {
+  soaked = Portions { fields: [5000, 3000, 0, 0, 0] }
+  expect lifted(2000, soaked, favored: 0) == [20, 0, 0, 0, 0]
+  expect lifted(5500, soaked, favored: 0) == [60, 5, 0, 0, 0]
 }
 
 test "nothing is lifted into a full canal" { expect lifted(0, after_storm) == [0, 0, 0, 0, 0] }

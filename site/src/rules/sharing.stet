@@ -16,6 +16,7 @@ pub type Plan {
   pub readonly needs: Portions,
   pub readonly shares: Portions,
   pub readonly ways: Set<Plot>,
+  pub readonly favored: District?,
 }
   // Nobody is given more than they need.
   claim every d: District {
@@ -27,13 +28,20 @@ pub type Plan {
   // No field gets anything unless the homes of every district have all that they need.
   claim if @shares.fields.sum() > 0 { @shares.homes == @needs.homes }
 
-pub fn Plan.new(room: Volume, needs: Portions, ways: Set<Plot> = Set()) -> Plan {
+// A favored district comes first among the homes, and first among the fields. Its fields still
+// come after every district's homes.
+pub fn Plan.new(
+  room: Volume,
+  needs: Portions,
+  ways: Set<Plot> = Set(),
+  favored: District? = none,
+) -> Plan {
   claim result.room == room and result.needs == needs and identical(result.ways, ways)
   claim if room >= needs.homes.sum() + needs.fields.sum() { result.shares == needs }
 
-  homes = divide(room, needs.homes)
-  fields = divide(room - homes.sum(), needs.fields)
-  Plan { room, needs, shares: Portions { homes, fields }, ways }
+  homes = serve(room, needs.homes, favored)
+  fields = serve(room - homes.sum(), needs.fields, favored)
+  Plan { room, needs, shares: Portions { homes, fields }, ways, favored }
 }
 
 // The room that no home needs.
@@ -44,6 +52,17 @@ pub fn Plan.spare_room(self) -> Volume { max(@room - @needs.homes.sum(), 0) }
 pub fn Plan.holds_back(self, pump: Plot) -> Bool {
   district = land.district(pump)
   @shares.homes[district] < @needs.homes[district] and not @ways.has(pump)
+}
+
+// The favored district takes what it needs, and the others divide what's left.
+fn serve(room: Volume, needs: ByDistrict, favored: District?) -> ByDistrict {
+  first = favored else return divide(room, needs)
+  taken = min(room, needs[first])
+  var others = copy needs
+  others[first] = 0
+  var shares = divide(room - taken, others)
+  shares[first] = taken
+  shares
 }
 
 // Gives everyone what they need if there's enough, and otherwise the same fraction of it.

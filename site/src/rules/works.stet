@@ -1,5 +1,6 @@
-// What the player has built: ditches, pumps, and meadows that may be flooded on purpose.
-import ./land { Plot }
+// What the player has built: ditches, pumps, and meadows that may be flooded on purpose. The
+// district that they favor counts as one of the works too.
+import ./land { District, Plot }
 
 // A pump stands in a stretch of ditch, and lifts its water one step up, to the plot on its north.
 pub table Work | symbol: u8 {
@@ -27,7 +28,8 @@ pub fn refusal(plot: Plot, work: Work) -> Refusal? {
   none
 }
 
-pub type Works { plots: List<Work> } where plots.size == land.plot_count
+pub type Works { plots: List<Work>, pub readonly favored: District? = none }
+  where plots.size == land.plot_count
   claim every plot: Plot { refusal(plot, @plots[plot]) is none }
 
 pub fn Works.new() -> Works { Works { plots: List.filled(land.plot_count, :nothing) } }
@@ -47,6 +49,11 @@ pub fn Works.build(edit self, plot: Plot, work: Work) {
 
   if refusal(plot, work) is some(why) { fail why }
   @plots[plot] = work
+}
+
+// Moves the favor to this district, or ends it if it's there already.
+pub fn Works.toggle_favor(edit self, district: District) {
+  @favored = if @favored == district { none } else { district }
 }
 
 // Nieuwland's lower terraces are left for the player to drain.

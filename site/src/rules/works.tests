@@ -15,3 +15,15 @@ test "the first works are all allowed where they stand" {
   works = Works.first()
   expect land.lowland.count(plot => works.at(plot) == :pump) == 11
 }
+
+test "favoring another district moves the favor, and favoring it again ends it" {
+  var works = Works.first()
+  expect works.favored is none
+  works.toggle_favor(0)
+  works.build(at(0, 9), :ditch)
+  expect works.favored == 0
+  works.toggle_favor(3)
+  expect works.favored == 3
+  works.toggle_favor(3)
+  expect works.favored is none
+}
