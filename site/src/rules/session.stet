@@ -1,6 +1,6 @@
 // Everything that's being played: the world, its last storm, and any trial of that storm.
 import shading { Vec2 }
-import ./land { Plot }
+import ./land { District, Plot }
 import ./polder { Polder }
 import ./replay { Recorder }
 import ./trial { Refusal, Trial }
@@ -52,6 +52,16 @@ pub fn Session.build(edit self, plot: Plot, work: Work) {
   claim @spares_world(old self)
 
   if edit @trial is some(open) { open.build(plot, work) } else { @world.build(plot, work) }
+}
+
+pub fn Session.toggle_favor(edit self, district: District) {
+  claim @spares_world(old self)
+
+  if edit @trial is some(open) {
+    open.toggle_favor(district)
+  } else {
+    @world.toggle_favor(district)
+  }
 }
 
 pub fn Session.hold_storm(edit self, at: Vec2, force: Force) {

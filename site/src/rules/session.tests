@@ -154,8 +154,81 @@ test "a second storm waits in the sky during a trial of the first, and is tried 
   expect found[0] == found[1] and session.polder().minute == 2800 + 1440
 }
 
+// ## The favor
+
+// Oudedorp is favored in the middle of a gale, which is then tried again.
+fn trying_a_favor() -> Session {
+  var session = Session(Polder(Works.first()))
+  session.set_wild(false)
+  play_until(edit session, 200)
+  session.hold_storm(vec2(7, 17), :gale)
+  play_until(edit session, 500)
+  session.release_storm()
+  session.toggle_favor(1)
+  play_until(edit session, 800)
+  session.try_again()
+  session
+}
+
+fn put_back(edit session: Session, found: Score?) {
+  score = found else panic("there's no such score")
+  if edit session.trial is some(open) { open.put_back(score.works) }
+}
+
+test "a trial has today's favor, Before has the storm's, and a favor costs nothing" {
+  var session = trying_a_favor()
+  expect session.works().favored == 1
+  finish_run(edit session)
+  put_back(edit session, scores(edit session)[1])
+  first = scores(edit session)
+  session.toggle_favor(0)
+  finish_run(edit session)
+  second = scores(edit session)
+
+  found = [first[0], first[1], second[1]].filter_map(it => it)
+  expect found.map(it => it.works.favored) == [none, 1, 0]
+  expect found.map(it => totals(it)) == [(0, 10_000, 209), (0, 14_178, 209), (0, 5049, 209)]
+  expect found.map(it => (it.tally.waits[0], it.tally.waits[1])) == [(509, 251), (480, 0), (0, 490)]
+  expect first[2] == first[0] and second[2] == second[1]
+}
+
+test "the favor is put back and brought along with the works, and refused when building is" {
+  var session = trying_a_favor()
+  session.toggle_favor(0)
+  finish_run(edit session)
+  expect session.toggle_favor(3) fails Refusal.finished
+  found = scores(edit session)
+  put_back(edit session, found[0])
+  expect session.works().favored is none
+  put_back(edit session, found[2])
+  start_run(edit session)
+  expect session.toggle_favor(3) fails Refusal.running
+  expect session.works().favored == 0
+  session.leave(false)
+  expect session.works().favored == 1
+
+  session.try_again()
+  expect session.works().favored == 1
+  put_back(edit session, scores(edit session)[2])
+  session.leave(true)
+  expect session.works().favored == 0
+}
+
+test "Before keeps a favor that stood when the storm began, and was ended a minute later" {
+  var session = Session(Polder(Works.first()))
+  session.toggle_favor(2)
+  session.step()
+  session.toggle_favor(2)
+  play_until(edit session, 1101)
+  session.try_again()
+  expect session.works().favored is none and scores(edit session)[0]?.works.favored == 2
+}
+
+// ## Whatever happens
+
 type Move =
   | build(Plot, Work)
+  | favor(District)
   | hold(Plot, Force)
   | release
   | set_wild(Bool)
@@ -175,6 +248,7 @@ test "whatever is done in a trial, the world is left as it was" (moves: List<Mov
   for move in moves[..min(moves.size, 12)] {
     match move {
       :build(plot, work) => session.build(plot, work) catch _ {}
+      :favor(district) => session.toggle_favor(district) catch _ {}
       :hold(plot, force) => session.hold_storm(vec2(F32(land.column(plot)), 9), force)
       :release => session.release_storm()
       :set_wild(is_wild) => session.set_wild(is_wild)

@@ -1,5 +1,5 @@
 // A trial of one storm: building on the world as it was, running the storm, and the three scores.
-import ./land { Plot }
+import ./land { District, Plot }
 import ./replay { Recording, Run }
 import ./score { Score, Tally }
 import ./works { Work, Works }
@@ -69,6 +69,13 @@ pub fn Trial.build(edit self, plot: Plot, work: Work) {
   var built = copy @run.polder.works
   built.build(plot, work)
   @reset(built)
+}
+
+pub fn Trial.toggle_favor(edit self, district: District) {
+  if @refusal_to_build() is some(why) { fail why }
+  var changed = copy @run.polder.works
+  changed.toggle_favor(district)
+  @reset(changed)
 }
 
 pub fn Trial.put_back(edit self, works: Works) {
