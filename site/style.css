@@ -2,7 +2,7 @@
 @palette { color: #3fb6e8; gray: cool }
 
 :root { --font-size: 14px; --font-heading: Georgia, "Times New Roman", serif; --bedrock: #14202b; }
-:root { --water: #6fdcff; --homes: #ff8a78; --fields: #b4e86a; --rain: #c9cfe6; --waiting: #ffc247; --faint: #9db2c2; --trial: #d3b8ff; }
+:root { --water: #6fdcff; --homes: #ff8a78; --fields: #b4e86a; --rain: #c9cfe6; --waiting: #ffc247; --faint: #9db2c2; --trial: #d3b8ff; --favor: #ff8fd8; }
 html, body { margin: 0; height: 100%; overflow: hidden; background: var(--bedrock); }
 h1, h2, p, ul { margin: 0; padding: 0; list-style: none; }
 main { font-variant-numeric: tabular-nums; display: flex; flex-direction: column; height: 100dvh; overflow-y: auto; }
@@ -68,11 +68,18 @@ hgroup p { color: #bcd3e2; font-size: 0.8rem; }
 .districts .is-saving_homes { --tone: var(--homes); }
 .districts .is-waits_for_homes, .districts .is-waits_for_tide, .districts .is-cut_off { --tone: var(--waiting); }
 
+/* The switch keeps to the foot of its card, so that it doesn't move as the text above it wraps. */
+.districts li { position: relative; padding-bottom: 1.7rem; }
+.favor { position: absolute; inset: auto 0 0; display: flex; align-items: center; gap: 0.4rem; height: 1.7rem; padding-inline: 0.5rem; font-size: 0.75rem; cursor: pointer; }
+.favor input:checked { background-color: var(--favor); }
+.districts .is-favored { box-shadow: inset 0 0 0 2px var(--favor); }
+.is-favored .favor { color: var(--favor); }
+
 /* A card's text wraps. It has room for the lines that it may need, or the map would jump about. */
-.districts li { min-height: 6rem; }
-@container (width < 1150px) { .districts li { min-height: 7rem; } }
-@container (width < 1050px) { .districts li { min-height: 8rem; } .doing { width: 100%; } }
-@container (width < 880px) { .districts li { min-height: 9.9rem; } }
+.districts li { min-height: 7.3rem; }
+@container (width < 1150px) { .districts li { min-height: 8.3rem; } }
+@container (width < 1050px) { .districts li { min-height: 9.3rem; } .doing { width: 100%; } }
+@container (width < 880px) { .districts li { min-height: 11.2rem; } }
 
 /* A trial */
 .in-trial .stage::after { content: ""; position: absolute; inset: 0; border: 3px solid var(--trial); pointer-events: none; }

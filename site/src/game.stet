@@ -2,7 +2,7 @@
 import browser
 import shading { Camera2d, Vec2 }
 import ./report { Report, Scores }
-import ./rules/land { Plot }
+import ./rules/land { District, Plot }
 import ./rules/weather { Force }
 import ./rules/polder { Polder }
 import ./rules/session { Session }
@@ -31,6 +31,8 @@ var scene = Scene(@session.polder())
 
 // This is none outside a trial.
 pub live stage: Stage? = @session.trial?.stage
+
+pub live favored: District? = @session.works().favored
 
 // The panels are brought up to date a few times a second, which is slow enough to read.
 pub var latest = Report(@session.polder())
@@ -92,6 +94,7 @@ pub fn toggle_pace(chosen: Pace) {
 }
 
 pub fn set_wild(is_wild: Bool) { @session.set_wild(is_wild) }
+pub fn toggle_favor(district: District) { @session.toggle_favor(district) }
 pub fn hold_storm(at: Vec2, force: Force) { @session.hold_storm(at, force) }
 pub fn release_storm() { @session.release_storm() }
 pub fn press(work: Work, plot: Plot) { tools.press(edit @session, work, plot) }

@@ -1,7 +1,7 @@
-import test_tabs { BrowserTab, css, open_tab, wait }
+import test_tabs { BrowserTab, css, open_tab, role, wait }
 import ./app
 import ./tools { Tool }
-import ./tab { hurry, numbers, on_canvas, open_world, point, stroke, what_is_at }
+import ./tab { favored, hurry, numbers, on_canvas, open_world, point, stroke, what_is_at }
 
 with test_tabs
 
@@ -37,6 +37,9 @@ test "from 800 pixels wide, each card stands whole under its district" {
       box = page.bounding_box(card)
       expect 0 <= box.x and box.x + box.width <= F64(width) and box.y + box.height <= F64(height)
       expect not page.overflows_horizontally(card)
+      switch = page.bounding_box(role(:switch, "Favor {name}"))
+      expect box.x <= switch.x and switch.x + switch.width <= box.x + box.width
+      expect box.y <= switch.y and switch.y + switch.height <= box.y + box.height
       for across in [0.3, 0.7] {
         bottom = page.bounding_box(css("canvas")).height
         page.point_at(css("canvas"), box.x + box.width * across, bottom - 100)
@@ -44,6 +47,50 @@ test "from 800 pixels wide, each card stands whole under its district" {
       }
     }
   }
+}
+
+test "one district at most is favored, by pointer or by key, and none after starting over" {
+  set_time_limit(5m)
+  page = open_world()
+  expect favored(page).is_empty()
+  page.click("Favor Tulpwaard")
+  expect favored(page) == ["Tulpwaard"]
+  page.press("tab")
+  page.press("space")
+  expect favored(page) == ["Oudedorp"]
+  page.press("space")
+  expect favored(page).is_empty()
+
+  // The other keys still work while a switch has the focus.
+  page.click("Favor Graswijk")
+  page.press("3")
+  expect favored(page) == ["Graswijk"] and page.attribute("Pump", "aria-pressed") == "true"
+  page.click("Start over")
+  page.click("Yes, start over")
+  expect favored(page).is_empty()
+}
+
+test "the cards show the other fields waiting for a favored district, and threatened homes not" {
+  set_time_limit(5m)
+  page = open_world()
+  hurry(page, 40s)
+  expect page.texts(css(".doing"))
+    == ["Rationed", "Rationed", "Rationed", "Homes first", "Rationed"]
+  page.click("Favor Tulpwaard")
+  wait(400ms)
+  waits = "Waits for the tide"
+  expect page.texts(css(".doing")) == ["Rationed", waits, waits, "Homes first", waits]
+}
+
+test "on a phone, a finger can favor Nieuwland, and the page doesn't scroll sideways" {
+  set_time_limit(5m)
+  page = open_world()
+  page.resize(390, 800)
+  wait(400ms)
+  page.tap("Favor Nieuwland")
+  switch = page.bounding_box("Favor Nieuwland")
+  expect favored(page) == ["Nieuwland"] and 0 <= switch.x and switch.x + switch.width <= 390
+  expect ["html", "main", ".dock"].all(it => not page.overflows_horizontally(css(it)))
 }
 
 test "the clock stops for Pause, and runs four times as fast for Faster" {

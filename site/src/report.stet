@@ -21,6 +21,7 @@ pub table Status  | label: Str {
 // `stranded` is the water that has no way to the canal, and `in_flood_meadows` is none for a
 // district that has none. The last three count plots with silt.
 pub data DistrictReport {
+  id: District,
   name: Text,
   status: Status,
   need: Int,
@@ -73,6 +74,7 @@ fn on_district(district: District, polder: Polder, drained: Set<Plot>) -> Distri
   meadows = plots.filter(plot => polder.works.at(plot) == :flood_meadow)
   held = meadows.sum(plot => polder.water.plots[plot])
   DistrictReport {
+    id: district,
     name: land.district_names[district],
     status: status(district, polder, to_lift, stranded, meadows),
     need: plan.needs.homes[district] + plan.needs.fields[district],
@@ -111,6 +113,8 @@ fn status(
     return if tide.is_low(polder.minute) { :pumping } else { :rationed }
   }
 
+  // The homes aren't to blame if they left some room, and the favored district's fields took it.
+  if polder.plan.favored is some(first) and shares.fields[first] > 0 { return :waits_for_tide }
   if shares.homes.sum() > 0 { :waits_for_homes } else { :waits_for_tide }
 }
 

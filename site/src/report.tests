@@ -91,3 +91,27 @@ test "a share that's too small is rationed only while the sluice is shut" {
 
   expect seen == Set.of([(false, Status.rationed), (true, Status.pumping)])
 }
+
+test "favored tulips are pumping, while the village's fields are rationed" {
+  var polder = after_cloudbursts([])
+  polder.toggle_favor(0)
+  polder.weather.hold(vec2(7, 17), :gale)
+  while polder.minute < 500 { polder.step() }
+  cards = Report(polder).districts[..2]
+  expect cards.map(it => (it.status, it.fields_share, it.need))
+    == [(:pumping, 14_640, 14_640), (:rationed, 732, 28_621)]
+}
+
+test "a district doesn't wait for homes if it's the favored fields that have taken its room" {
+  var polder = Polder(Works.first()), seen = Set<(Bool, Status)>()
+  polder.toggle_favor(2)
+  while polder.minute < 2000 {
+    polder.step()
+    cards = Report(polder).districts
+    if cards[0].need > cards[0].fields_share == 0 and cards.any(it => it.homes_share > 0) {
+      seen.add((cards[2].fields_share > 0, cards[0].status))
+    }
+  }
+
+  expect seen == Set.of([(false, Status.waits_for_homes), (true, Status.waits_for_tide)])
+}

@@ -51,6 +51,13 @@ pub fn numbers(tab: BrowserTab, selector: Str) -> List<Int> {
     .map(text => text.replace(",", "").to_int() else panic("{text} isn't a number"))
 }
 
+// The districts whose switches are on. Their cards have to be marked too.
+pub fn favored(tab: BrowserTab) -> List<Text> {
+  names = tab.texts(css(".districts h2")).filter(name => tab.is_checked("Favor {name}"))
+  expect tab.texts(css(".is-favored h2")) == names
+  names
+}
+
 // What stands at a point of the picture, such as "Graswijk: ditch".
 pub fn what_is_at(tab: BrowserTab, x: F64, y: F64) -> Text {
   point(tab, x, y)

@@ -1,7 +1,8 @@
 import test_tabs { BrowserTab, css, open_tab, wait }
 import ./app
 import ./tab {
-  color, count_in, hurry, is_sandy, is_white, look, numbers, open_world, point, stroke, what_is_at,
+  color, count_in, favored, hurry, is_sandy, is_white, look, numbers, open_world, point, stroke,
+  what_is_at,
 }
 
 with test_tabs
@@ -190,6 +191,35 @@ test "three scores stand side by side, with their districts, and any one's works
   expect cost(page) == "234 of 300 guilders" and what_is_at(page, 35.5, 17.3) == "Nieuwland: pump"
 }
 
+test "the favor is put back, refused and brought along with the works" {
+  set_time_limit(10m)
+  page = after_first_storm()
+  page.click("Favor Oudedorp")
+  page.click("Try that storm again")
+  wait(400ms)
+  expect favored(page) == ["Oudedorp"] and cost(page) == "209 of 300 guilders"
+  page.click("Favor Tulpwaard")
+  page.click("Run")
+  page.click("Favor Graswijk")
+  expect toasts(page) == ["Nothing can be built during a run. Stop it first."]
+  skip(page)
+  page.click("Favor Tulpwaard")
+  expect toasts(page).has("This run has finished. Go back to building first.")
+  expect favored(page) == ["Tulpwaard"]
+
+  page.click("Put back Before's works")
+  expect favored(page).is_empty()
+  page.click("Leave")
+  page.click("Leave without them")
+  expect favored(page) == ["Oudedorp"]
+
+  page.click("Try that storm again")
+  page.click("Put back Latest's works")
+  page.click("Leave")
+  page.click("Bring them along")
+  expect favored(page) == ["Tulpwaard"]
+}
+
 test "works over the budget may run, but are marked, and aren't the best" {
   set_time_limit(10m)
   page = after_first_storm()
@@ -218,7 +248,7 @@ test "on a phone, a finger can build, run, read all three scores and leave" {
   page.tap("Try that storm again")
   wait(400ms)
   page.tap("Ditch")
-  page.finger_down(css("canvas"), 20, 330)
+  page.finger_down(css("canvas"), 20, 312)
   page.finger_up()
   expect cost(page) == "210 of 300 guilders"
   page.tap("Run")

@@ -1,5 +1,7 @@
-// A card under each district, with its share of the canal and what the floods have cost it.
+// A card under each district, with its share of the canal, what the floods have cost it, and the
+// switch that favors it.
 import ../game
+import ../hand
 import ../map
 import ../report { DistrictReport }
 
@@ -12,8 +14,9 @@ pub view Districts() {
 view Card(district: DistrictReport) {
   live given = district.homes_share + district.fields_share
   live whole = max(district.need, 1)
+  live is_favored = game.favored == district.id
 
-  <li class="is-{district.status.name}">
+  <li class="is-{district.status.name}" class.is-favored={@is_favored}>
     <h2>{district.name}</h2>
     <span class="doing">{district.status.label}</span>
     <div class="share" aria-hidden="true">
@@ -33,5 +36,15 @@ view Card(district: DistrictReport) {
       <p class="meadows">"Flood meadows: {held.with_commas()} m³"</p>
     }
     <p class="silt">{district.silt_text()}</p>
+    <label class="favor">
+      <input
+        type="checkbox"
+        role="switch"
+        aria-label="Favor {district.name}"
+        checked={@is_favored}
+        on.change={game.toggle_favor(district.id) catch why { hand.refuse(why.reason) }}
+      />
+      "Favor"
+    </label>
   </li>
 }

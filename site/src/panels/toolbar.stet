@@ -30,7 +30,7 @@ pub fn run(action: Action) {
 }
 
 fn start_over() {
-  detail = "Your ditches, pumps and meadows will go, and so will the silt and any trial."
+  detail = "Your ditches, pumps and meadows will go, and so will any favor, the silt and any trial."
   if await dialog.confirm("Start over?", detail: detail, accept: "Yes, start over") {
     game.start_over()
   }
