@@ -1,7 +1,7 @@
 import test_tabs { open_tab, wait }
 import ./tab {
   color, colors_in, count_in, hurry, is_alarm, is_amber, is_bead, is_white, is_blue, is_gray,
-  is_green, is_red, is_sandy, look, open_world, point, stroke,
+  is_green, is_pink, is_red, is_sandy, look, open_world, point, stroke,
 }
 
 with test_tabs
@@ -172,6 +172,24 @@ test "in the first storm, the mill below Oudedorp waits for the village, and Die
   wait(10600ms)
   look(page)
   expect is_amber(color(page, 11.06, 14.52)) and not is_amber(color(page, 20.06, 15.12))
+}
+
+test "a border marks the favored district, in the rain and at night, and moves and ends with it" {
+  set_time_limit(10m)
+  page = open_world()
+  page.click("Favor Tulpwaard")
+  look(page)
+
+  // These are on the north and south sides of Tulpwaard, and then of Nieuwland.
+  sides = [(5.5, 5.9), (5.5, 20.3), (38, 5.9), (38, 20.9)]
+  expect sides.map(((x, y)) => is_pink(color(page, x, y))) == [true, true, false, false]
+  page.click("Favor Nieuwland")
+  hurry(page, 48s)
+  look(page)
+  expect sides.map(((x, y)) => is_pink(color(page, x, y))) == [false, false, true, true]
+  page.click("Favor Nieuwland")
+  look(page)
+  expect sides.all(((x, y)) => not is_pink(color(page, x, y)))
 }
 
 test "rain falls in pale streaks under a storm" {

@@ -91,6 +91,7 @@ pub fn count_in(
 pub fn is_white(c: TestColor) -> Bool { min(c.r, min(c.g, c.b)) > 190 }
 pub fn is_amber(c: TestColor) -> Bool { c.r > 240 and 170 < c.g < 210 and c.b < 110 }
 pub fn is_alarm(c: TestColor) -> Bool { c.r > 240 and c.g < 170 and c.b < 170 }
+pub fn is_pink(c: TestColor) -> Bool { c.r > 240 and 130 < c.g < 160 and c.b > 200 }
 pub fn is_bead(c: TestColor) -> Bool { c.g > 170 and c.b > 200 }
 pub fn is_gray(c: TestColor) -> Bool { c.r <= c.g <= c.b < c.r + 60 and c.r > 70 }
 pub fn is_blue(c: TestColor) -> Bool { c.b > c.r + 30 and c.b > c.g - 10 }

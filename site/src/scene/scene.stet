@@ -9,6 +9,7 @@ import ../rules/trial { Stage }
 import ../rules/water
 import ./beads { Bead }
 import ./berths
+import ./border
 import ./cursor { Cursor }
 import ./daylight
 import ./ground
@@ -79,6 +80,7 @@ pub fn Scene.draw(
     pass.camera = camera
     pass.fill(pixel => ground.color_at(pixel.position_2d(), tiles, sky))
     if stage == :building and @track is some(way) { way.draw(edit pass, sky) }
+    if polder.works.favored is some(district) { border.draw(edit pass, district, sky) }
     draw_beads(edit pass, berths.as_beads(polder, sky), sky)
     draw_props(edit pass, standing + (pointing.map(it => it.marks(polder)) else []), sky)
     draw_beads(edit pass, @journeys.as_beads(since), sky)
