@@ -96,6 +96,7 @@ hgroup p { color: #bcd3e2; font-size: 0.8rem; }
 .score button { font-size: inherit; }
 .score p { display: flex; flex-wrap: wrap; grid-column: 1 / -1; column-gap: 0.75rem; }
 .scoreboard b { font-weight: 600; }
+.favored { color: var(--favor); }
 .over-budget { color: var(--waiting); }
 .score-table { width: min(32rem, 96vw); max-width: none; padding: 1rem; }
 .score-table :is(th, td) { height: auto; padding: 0.2rem 0.4rem; }
@@ -109,13 +110,16 @@ hgroup p { color: #bcd3e2; font-size: 0.8rem; }
 .help ul { padding-inline-start: 1.2rem; list-style: disc; }
 .help .shortcuts { columns: 2; }
 
+/* A score has room for the line that names its favor. */
+@media (max-width: 1550px) { .score { min-height: 4.1rem; } }
+
 @media (max-width: 1000px) {
   hgroup p, .tide svg { display: none; }
   .dock { padding-inline: 0.8rem; }
   .toolbar { column-gap: 0.5rem; }
   .tools button { padding-inline: 0.4rem; }
-  .scoreboard { grid-template-columns: 9.5rem repeat(3, minmax(0, 1fr)) auto; }
-  .score { min-height: 4.1rem; }
+  .scoreboard { grid-template-columns: 9.5rem repeat(3, minmax(0, 1fr)); }
+  .score { grid-row: span 2; }
   .footnotes { display: block; }
   .account { white-space: normal; }
 }
@@ -138,7 +142,7 @@ hgroup p { color: #bcd3e2; font-size: 0.8rem; }
   .scoreboard { grid-template-columns: repeat(3, minmax(0, 1fr)); column-gap: 0.3rem; }
   .progress { grid-area: 1 / 1 / 2 / 3; }
   .by-district { grid-area: 1 / 3; }
-  .score { min-height: 4.9rem; padding-inline: 0.4rem; }
+  .score { grid-row: auto; min-height: 5.9rem; padding-inline: 0.4rem; }
   .score p { flex-direction: column; }
   .score-table :is(th, td) { padding-inline: 0.25rem; font-size: 0.75rem; }
   .tools { width: 100%; }

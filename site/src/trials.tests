@@ -191,7 +191,7 @@ test "three scores stand side by side, with their districts, and any one's works
   expect cost(page) == "234 of 300 guilders" and what_is_at(page, 35.5, 17.3) == "Nieuwland: pump"
 }
 
-test "the favor is put back, refused and brought along with the works" {
+test "the favor is scored, put back, refused and brought along with the works" {
   set_time_limit(10m)
   page = after_first_storm()
   page.click("Favor Oudedorp")
@@ -206,15 +206,24 @@ test "the favor is put back, refused and brought along with the works" {
   page.click("Favor Tulpwaard")
   expect toasts(page).has("This run has finished. Go back to building first.")
   expect favored(page) == ["Tulpwaard"]
+  for_tulips = "Homes 13 h 27 Crops 830 h 19 209 guilders Favored Tulpwaard"
+  expect score_cards(page) == [first_score, for_tulips, first_score]
 
   page.click("Put back Before's works")
   expect favored(page).is_empty()
+  page.click("Put back Latest's works")
+  expect favored(page) == ["Tulpwaard"]
   page.click("Leave")
   page.click("Leave without them")
   expect favored(page) == ["Oudedorp"]
 
   page.click("Try that storm again")
-  page.click("Put back Latest's works")
+  page.click("Run")
+  skip(page)
+  for_village = "Homes 10 h 46 Crops 829 h 24 209 guilders Favored Oudedorp"
+  expect score_cards(page) == [first_score, for_village, for_village]
+  page.click("Build again")
+  page.click("Favor Tulpwaard")
   page.click("Leave")
   page.click("Bring them along")
   expect favored(page) == ["Tulpwaard"]
@@ -248,7 +257,7 @@ test "on a phone, a finger can build, run, read all three scores and leave" {
   page.tap("Try that storm again")
   wait(400ms)
   page.tap("Ditch")
-  page.finger_down(css("canvas"), 20, 312)
+  page.finger_down(css("canvas"), 20, 299)
   page.finger_up()
   expect cost(page) == "210 of 300 guilders"
   page.tap("Run")

@@ -4,6 +4,7 @@ import widgets/dialog
 import ../game
 import ../hand
 import ../report { hours }
+import ../rules/land
 import ../rules/score { Score, budget }
 import ../rules/trial { Stage }
 
@@ -60,6 +61,9 @@ view ScoreCard(name: Str, found: Score?, missing: Str) {
           <span><b>{cost}</b>" guilders"</span>
         } else {
           <span class="over-budget"><b>{cost}</b>", over budget"</span>
+        }
+        if scored.works.favored is some(district) {
+          <span class="favored">"Favored {land.district_names[district]}"</span>
         }
       </p>
     } else {
