@@ -15,6 +15,9 @@ import ./tools { Tool }
 pub var tool = Tool.storm
 pub var force = Force.gale
 
+// The storm tool is no use in a trial, so it's put aside if the player enters one with it.
+var is_storm_aside = false
+
 // The plot that the pointer is over.
 pub var plot: Plot? = none
 
@@ -49,6 +52,18 @@ pub fn choose(chosen: Tool) {
 pub fn choose_force(chosen: Force) {
   @force = chosen
   choose(:storm)
+}
+
+pub fn put_storm_aside() {
+  if @tool != :storm { return }
+  @is_storm_aside = true
+  choose(:ditch)
+}
+
+// Call this whenever a trial ends.
+pub fn take_storm_back() {
+  if @is_storm_aside { choose(:storm) }
+  @is_storm_aside = false
 }
 
 // `at` is a point of the picture.

@@ -21,6 +21,8 @@ fn heading(page: BrowserTab) -> Text { page.texts(css("h1"))[0] }
 
 fn toasts(page: BrowserTab) -> List<Text> { page.texts(css(".toast")) }
 
+fn in_hand(page: BrowserTab) -> Text { page.texts(css(`.tools [aria-pressed="true"]`))[0] }
+
 fn skip(page: BrowserTab) {
   page.click("Skip")
   wait(400ms)
@@ -30,7 +32,7 @@ test "the button says why there's nothing to try during the first storm" {
   page = open_tab("/")
   page.click("Try that storm again")
   expect toasts(page) == ["No storm has ended yet, so there's none to try."]
-  expect heading(page) == "Lifting Rain to the Sea"
+  expect heading(page) == "Lifting Rain to the Sea" and in_hand(page) == "Storm"
 }
 
 test "a run ends the same whether it's paused, hurried or skipped, and the world waits meanwhile" {
@@ -76,6 +78,7 @@ test "a trial refuses the storm tool, and building during a run, and its works c
   set_time_limit(10m)
   page = after_first_storm()
   page.click("Try that storm again")
+  page.click("Storm")
   stroke(page, [(26.5, 8.1)])
   expect toasts(page) == ["A trial has just its own storm. Leave it to bring another."]
 
@@ -97,11 +100,34 @@ test "a trial refuses the storm tool, and building during a run, and its works c
   expect what_is_at(page, 33.5, 17.3) == "Nieuwland: wheat"
 
   page.click("Try that storm again")
+  expect in_hand(page) == "Ditch"
   stroke(page, [(33.5, 17.3)])
   page.click("Leave")
   page.click("Bring them along")
   expect heading(page) == "Lifting Rain to the Sea"
   expect what_is_at(page, 33.5, 17.3) == "Nieuwland: ditch"
+}
+
+test "a trial swaps the storm tool for the ditch tool until it's left, and swaps no other" {
+  set_time_limit(10m)
+  page = after_first_storm()
+  page.click("Try that storm again")
+  expect in_hand(page) == "Ditch" and page.texts(css(".hint"))[0].starts_with("Drag to dig.")
+  page.click("Pump")
+  page.click("Leave")
+  page.click("Stay")
+  expect in_hand(page) == "Pump"
+  page.click("Leave")
+  page.click("Bring them along")
+  expect in_hand(page) == "Storm"
+
+  page.click("Meadow")
+  page.click("Try that storm again")
+  expect in_hand(page) == "Meadow"
+  page.click("Clear")
+  page.click("Leave")
+  page.click("Leave without them")
+  expect in_hand(page) == "Clear"
 }
 
 test "starting over ends a trial, even as it skips, and forgets its storm" {
@@ -113,7 +139,7 @@ test "starting over ends a trial, even as it skips, and forgets its storm" {
   page.click("Start over")
   page.click("Yes, start over")
   wait(400ms)
-  expect heading(page) == "Lifting Rain to the Sea"
+  expect heading(page) == "Lifting Rain to the Sea" and in_hand(page) == "Storm"
   expect page.texts(css(".tide strong"))[0].starts_with("Low tide in 7 h ")
   page.click("Try that storm again")
   expect page.is_visible("No storm has ended yet, so there's none to try.")

@@ -33,6 +33,7 @@ fn start_over() {
   detail = "Your ditches, pumps and meadows will go, and so will any favor, the silt and any trial."
   if await dialog.confirm("Start over?", detail: detail, accept: "Yes, start over") {
     game.start_over()
+    hand.take_storm_back()
   }
 }
 

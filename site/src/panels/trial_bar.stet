@@ -5,6 +5,17 @@ import ../game
 import ../hand
 import ../rules/trial { Stage }
 
+fn enter() {
+  hand.release()
+  game.try_again()
+  hand.put_storm_aside()
+}
+
+fn leave(brings_works: Bool) {
+  game.leave(brings_works)
+  hand.take_storm_back()
+}
+
 // It's never disabled, since a finger has to press it to learn why there's nothing to try.
 pub view TryAgain() {
   live refusal = game.session.refusal_to_try()
@@ -13,10 +24,7 @@ pub view TryAgain() {
     class="try-again"
     class.is-refused={@refusal is not none}
     data-tip={@refusal?.reason else "Go back to before the last storm, and try other works"}
-    on.click={
-      hand.release()
-      game.try_again() catch why { hand.refuse(why.reason) }
-    }
+    on.click={enter() catch why { hand.refuse(why.reason) }}
   >
     <Icon name={icons.history}/>"Try that storm again"
   </button>
@@ -53,8 +61,8 @@ view LeaveQuestion(on.close) {
     <p>"Your world is as you left it. The trial's works can take the place of its own."</p>
     <footer>
       <button class="ghost" on.click={on.close()}>"Stay"</button>
-      <button on.click={game.leave(false)}>"Leave without them"</button>
-      <button class="primary" on.click={game.leave(true)}>"Bring them along"</button>
+      <button on.click={leave(false)}>"Leave without them"</button>
+      <button class="primary" on.click={leave(true)}>"Bring them along"</button>
     </footer>
   </dialog.Dialog>
 }
