@@ -256,7 +256,7 @@ test "the guide opens and closes" {
   page = open_tab("/")
   page.click("How it works")
   expect page.is_visible("Things to try") and page.is_visible("Trying a storm again")
-  expect page.is_focused(css(".help h2"))
+  expect page.is_visible("Favoring a district") and page.is_focused(css(".help h2"))
   page.click("Back to the polder")
   expect not page.is_visible("Things to try")
 }

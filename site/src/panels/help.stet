@@ -13,6 +13,14 @@ pub view Help(on.close) {
     <p>
       "A bead is 150 m³ of water. The rings in the canal are its remaining room, which the controller shares out until the next low tide. Threatened homes, which have a red sign, get theirs first, and their districts' beads turn red. A mill with a yellow sign is waiting. Brown silt shows where a flood has stood."
     </p>
+    <h3>"Favoring a district"</h3>
+    <p>
+      "The "<b>"Favor"</b>
+      " switch on a district's card gives it a pink border, and serves it first when room is short, up to all that it needs. The others share what's left. Threatened homes still come before any field, so its homes go ahead of the other homes, and its fields go ahead of the other fields."
+    </p>
+    <p>
+      "One district at most is favored. Favor another to move the favor, or press the switch again to end it. In a trial, the favor counts as one of the works, and costs nothing."
+    </p>
     <h3>"Trying a storm again"</h3>
     <p>
       "Once a storm has ended, "<b>"Try that storm again"</b>
