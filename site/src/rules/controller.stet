@@ -23,6 +23,7 @@ pub fn plan(
   minute: Size,
 ) -> Plan {
   claim result.room == max(water.canal_room() - forecast.canal, 0)
+  claim result.favored == works.favored
 
   // No threatened home is overlooked, as long as it has a way to the canal.
   claim every d: District {

@@ -44,7 +44,11 @@ pub fn Polder.build(edit self, plot: Plot, work: Work) {
 }
 
 // The plan is left alone, so the change takes effect in the next minute.
-pub fn Polder.toggle_favor(edit self, district: District) { @works.toggle_favor(district) }
+pub fn Polder.toggle_favor(edit self, district: District) {
+  claim @works.has_toggled_favor(old @works, district) and @differs_only_in_works(old self)
+
+  @works.toggle_favor(district)
+}
 
 // Puts these works in place of all that stand, as if they had just been built.
 pub fn Polder.rebuild(edit self, works: Works) {
@@ -63,6 +67,7 @@ pub spec fn Polder.differs_only_in_works(self, other: Polder) -> Bool {
 
 pub fn Polder.step(edit self) {
   claim @minute == old @minute + 1 and @works == old @works
+  claim @plan.favored == @works.favored
 
   // The storm takes no notice of the works or the water.
   claim identical(@weather.storm, (old @weather).next_storm())
@@ -121,6 +126,7 @@ pub fn Polder.step(edit self) {
 
 // The controller makes its plan for the water as it stands, and the mills follow it for a minute.
 fn Polder.run_mills(edit self) {
+  claim @plan.favored == @works.favored
   claim @plans_for_real_water()
   claim @costs_homes_no_room()
   claim pumping.keeps_room_for_homes(@plan.needs.homes, @lifted, @room_left())

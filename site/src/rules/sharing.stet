@@ -27,6 +27,11 @@ pub type Plan {
     == min(@room, @needs.homes.sum() + @needs.fields.sum())
   // No field gets anything unless the homes of every district have all that they need.
   claim if @shares.fields.sum() > 0 { @shares.homes == @needs.homes }
+  // A favored district's homes have first call on the room, and its fields on what no home needs.
+  claim if @favored is some(d) {
+    @shares.homes[d] == min(@room, @needs.homes[d])
+      and @shares.fields[d] == min(max(@room - @needs.homes.sum(), 0), @needs.fields[d])
+  }
 
 // A favored district comes first among the homes, and first among the fields. Its fields still
 // come after every district's homes.
@@ -38,6 +43,15 @@ pub fn Plan.new(
 ) -> Plan {
   claim result.room == room and result.needs == needs and identical(result.ways, ways)
   claim if room >= needs.homes.sum() + needs.fields.sum() { result.shares == needs }
+  claim result.favored == favored
+  claim is_in_proportion(result.shares.homes, needs.homes, favored)
+  claim is_in_proportion(result.shares.fields, needs.fields, favored)
+
+  // With none favored, all five divide the room: their homes first, and then their fields.
+  claim if favored is none {
+    result.shares.homes == divide(room, needs.homes)
+      and result.shares.fields == divide(max(room - needs.homes.sum(), 0), needs.fields)
+  }
 
   homes = serve(room, needs.homes, favored)
   fields = serve(room - homes.sum(), needs.fields, favored)
@@ -54,8 +68,19 @@ pub fn Plan.holds_back(self, pump: Plot) -> Bool {
   @shares.homes[district] < @needs.homes[district] and not @ways.has(pump)
 }
 
+// The districts that aren't favored have the same fraction of their needs, to within a unit.
+spec fn is_in_proportion(shares: ByDistrict, needs: ByDistrict, favored: District?) -> Bool {
+  given = shares.sum() - if favored is some(first) { shares[first] } else { 0 }
+  needed = needs.sum() - if favored is some(first) { needs[first] } else { 0 }
+  every d: District {
+    favored == d or needed == 0 or (shares[d] * needed - given * needs[d]).abs() < needed
+  }
+}
+
 // The favored district takes what it needs, and the others divide what's left.
 fn serve(room: Volume, needs: ByDistrict, favored: District?) -> ByDistrict {
+  claim is_in_proportion(result, needs, favored)
+
   first = favored else return divide(room, needs)
   taken = min(room, needs[first])
   var others = copy needs

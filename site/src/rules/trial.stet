@@ -72,6 +72,15 @@ pub fn Trial.build(edit self, plot: Plot, work: Work) {
 }
 
 pub fn Trial.toggle_favor(edit self, district: District) {
+  claim succeeds == (old @stage == :building)
+  claim if fails {
+    identical(self, old self)
+  } else {
+    @run.polder.works.has_toggled_favor(old @run.polder.works, district)
+  }
+
+  claim score.cost(@run.polder.works) == score.cost(old @run.polder.works)
+
   if @refusal_to_build() is some(why) { fail why }
   var changed = copy @run.polder.works
   changed.toggle_favor(district)

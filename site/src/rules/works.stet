@@ -46,6 +46,7 @@ pub fn Works.at(self, plot: Plot) -> Work {
 pub fn Works.build(edit self, plot: Plot, work: Work) {
   claim succeeds == (refusal(plot, work) is none)
   claim if succeeds { @plots[plot] == work } else { identical(self, old self) }
+  claim @favored == old @favored
 
   if refusal(plot, work) is some(why) { fail why }
   @plots[plot] = work
@@ -53,7 +54,15 @@ pub fn Works.build(edit self, plot: Plot, work: Work) {
 
 // Moves the favor to this district, or ends it if it's there already.
 pub fn Works.toggle_favor(edit self, district: District) {
+  claim @has_toggled_favor(old self, district)
+
   @favored = if @favored == district { none } else { district }
+}
+
+// Nothing has been built or cleared, no other district is favored, and this one is if it wasn't.
+pub spec fn Works.has_toggled_favor(self, before: Works, district: District) -> Bool {
+  @plots == before.plots
+    and every d: District { (@favored == d) == (d == district and before.favored != d) }
 }
 
 // Nieuwland's lower terraces are left for the player to drain.
