@@ -50,12 +50,15 @@ pub fn Session.refusal_to_use(self, work: Work?) -> Refusal? {
 
 pub fn Session.build(edit self, plot: Plot, work: Work) {
   claim @spares_world(old self)
+  claim @works().favored == (old self).works().favored
 
   if edit @trial is some(open) { open.build(plot, work) } else { @world.build(plot, work) }
 }
 
 pub fn Session.toggle_favor(edit self, district: District) {
-  claim @spares_world(old self)
+  claim @spares_world(old self) and @world.differs_only_in_works(old @world)
+  claim succeeds == (old @trial is none or (old @trial)?.stage == :building)
+  claim fails or @works().has_toggled_favor((old self).works(), district)
 
   if edit @trial is some(open) {
     open.toggle_favor(district)
