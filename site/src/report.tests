@@ -115,3 +115,23 @@ test "a district doesn't wait for homes if it's the favored fields that have tak
 
   expect seen == Set.of([(false, Status.waits_for_homes), (true, Status.waits_for_tide)])
 }
+
+test "a card doesn't say that its district waits while it tops up the canal" {
+  var village = after_cloudbursts([])
+  village.toggle_favor(2)
+  while village.minute < 943 {
+    if village.minute == 500 { village.weather.hold(vec2(17, 8), :cloudburst) }
+    if village.minute == 900 { village.weather.release() }
+    village.step()
+    if 869 <= village.minute < 943 { expect Report(village).districts[1].status == :saving_homes }
+  }
+
+  expect Report(village).districts[1].status == :waits_for_tide
+
+  var tulips = Polder(Works.first())
+  tulips.weather.hold(vec2(9, 6), :cloudburst)
+  for (minute, doing) in [(50, Status.pumping), (198, :pumping), (199, :waits_for_homes)] {
+    while tulips.minute < minute { tulips.step() }
+    expect Report(tulips).districts[0].status == doing
+  }
+}

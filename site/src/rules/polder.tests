@@ -664,6 +664,37 @@ test "favored tulips still wait while another district's homes are short of room
   }
 }
 
+// ## Topping up the canal
+
+test "flooded homes with no share go on lifting while the sluice will let it out" {
+  var polder = calm_polder()
+  polder.toggle_favor(2)
+  run_until(edit polder, 500)
+  polder.weather.hold(vec2(17, 8), :cloudburst)
+  run_until(edit polder, 869)
+  expect (polder.lifted, polder.water.canal) == ([0, 52, 60, 0, 0], 200)
+  for minute in 870..=943 {
+    expect gets(polder, 1).0 == 0
+    polder.step()
+    expect polder.lifted == [0, if minute < 943 { 120 } else { 0 }, 60, 0, 0]
+    if minute == 900 {
+      expect (polder.plan.room, gets(polder, 2).0) == (14_695, 14_695)
+      polder.weather.release()
+    }
+  }
+
+  expect gets(polder, 1).0 == 0
+}
+
+test "fields with no share top up the canal after the homes, until the sluice's last minute" {
+  var polder = calm_polder()
+  polder.weather.hold(vec2(9, 6), :cloudburst)
+  for (minute, from_tulips) in [(50, 29), (100, 50), (198, 60), (199, 0)] {
+    run_until(edit polder, minute)
+    expect polder.lifted == [from_tulips, 120, 0, 0, 0]
+  }
+}
+
 // ## What a score counts
 
 fn tally_of(puddles: [(Int, Int, Volume)]) -> Tally {

@@ -1,4 +1,4 @@
-import shading { vec2 }
+import shading { Vec2, vec2 }
 import ./land { Plot }
 import ./weather { Force }
 import ./works { Work }
@@ -53,6 +53,27 @@ test "a held gale is run from the minute before it, and the run then stands stil
   expect (storm.start.minute, run.polder.minute) == (200, 2049)
   expect run.tally
     == Tally { homes: [0, 0, 2705, 0, 0], crops: [0, 0, 12_425, 0, 0], waits: [0, 550, 0, 313, 0] }
+}
+
+// The score of a storm that's held from one minute to another, over these works.
+fn tally_of(works: Works, heart: Vec2, force: Force, from: Size, to: Size) -> Tally {
+  var first = calm_polder()
+  first.rebuild(works)
+  storm = record(first, (edit polder) => {
+    if polder.minute == from { polder.weather.hold(heart, force) }
+    if polder.minute == to { polder.weather.release() }
+  })
+
+  run_through(storm, works).tally
+}
+
+test "topping up the canal spares homes and crops that have no share, and costs other homes nothing" {
+  var favoring = Works.first()
+  favoring.toggle_favor(2)
+  expect tally_of(favoring, vec2(17, 8), :cloudburst, 500, 900).homes[1] == 31_064
+  expect tally_of(Works.first(), vec2(17, 8), :cloudburst, 500, 900).homes[1] == 20_545
+  tally = tally_of(Works.first(), vec2(9, 6), :cloudburst, 0, 199)
+  expect (tally.crops[0], tally.homes[1]) == (17_335, 16_053)
 }
 
 // A storm goes on for 259 minutes after it's let go.
