@@ -137,6 +137,13 @@ fn Polder.run_mills(edit self) {
   claim every d: District { @lifted[d] <= @plan.shares.homes[d] + @plan.shares.fields[d] }
   claim @counts_canal_mills(old @moved)
 
+  // Nobody waits beside an empty canal that's about to drain, unless it's for their own homes.
+  claim if (@minute + 1) % tide.period < tide.low_minutes and @water.canal < 200 {
+    every mill in @network.canal_pumps {
+      @plan.holds_back(mill) or @moved[mill] - (old @moved)[mill] >= pumping.load(mill, old @water)
+    }
+  }
+
   // The mills raise no ditch above its brim, and move no water that isn't in a ditch.
   claim every plot: Plot {
     (was, now) = ((old @water.plots)[plot], @water.plots[plot])

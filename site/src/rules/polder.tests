@@ -695,6 +695,68 @@ test "fields with no share top up the canal after the homes, until the sluice's 
   }
 }
 
+// The canal is nearly empty, it's close to a turn of the sluice, and some districts are so deep in
+// water that the others often get no share.
+fn beside_empty_canal(seed: u32) -> Polder {
+  var polder = scattered_polder(seed), rng = random.new(seed +% 1)
+  while polder.water.canal > 0 { polder.water.work_sluice(0) }
+  polder.water.rain_on_canal(at(0, 6), if rng.chance(0.7) { 0 } else { rng.below(250) })
+  polder.minute = [190, 197, 198, 199, 742, 743][rng.below(6)]
+  for district in 0..land.district_count {
+    if rng.chance(0.6) { continue }
+    for home in land.homes.filter(home => land.district(home) == district) {
+      polder.water.rain_on_land(home, 40_000)
+    }
+
+    // With little in its mills' plots, it leaves the canal nearly empty.
+    for mill in polder.network.canal_pumps.filter(mill => land.district(mill) == district) {
+      polder.water.flow(mill, at(0, 18), polder.water.plots[mill] - rng.below(40))
+    }
+  }
+
+  polder
+}
+
+// What each plot's mill would lift into the canal on the shares of this plan alone.
+fn on_shares(before: Polder, plan: Plan) -> ByPlot {
+  var water = copy before.water, moved: ByPlot = copy before.moved
+  var spare_room: Volume = plan.spare_room()
+  mills = model.canal_mills(before.works)
+  _ = pumping.run_canal_pumps(edit water, mills, plan, before.minute, edit moved, edit spare_room)
+  moved
+}
+
+test "mills go beyond their shares just until the canal holds 200, homes first and then the favored" (
+  seed: u32,
+) {
+  set_time_limit(120s)
+  var polder = beside_empty_canal(seed)
+  before = copy polder
+  polder.run_mills()
+  (mills, ways) = (model.canal_mills(polder.works), model.ways(polder, before.water))
+  var canal = before.water.canal
+  shared = on_shares(before, polder.plan)
+  for mill in mills { canal += shared[mill] }
+  for (is_on_way, is_favored) in [(true, true), (true, false), (false, true), (false, false)] {
+    var could = 0, did = 0
+    for mill in mills {
+      d = land.district(mill)
+      if ways.has(mill) != is_on_way or (polder.works.favored == d) != is_favored { continue }
+      is_held_back = not is_on_way and polder.plan.shares.homes[d] < polder.plan.needs.homes[d]
+      most = if is_held_back { 0 } else { min(before.water.plots[mill], 60) }
+      expect shared[mill] <= polder.moved[mill] <= most
+      could += most - shared[mill]
+      did += polder.moved[mill] - shared[mill]
+    }
+
+    will_be_open = (polder.minute + 1) % 744 < 200
+    expect did == if will_be_open { min(could, max(200 - canal, 0)) } else { 0 }
+    canal += did
+  }
+
+  expect polder.water.canal == canal
+}
+
 // ## What a score counts
 
 fn tally_of(puddles: [(Int, Int, Volume)]) -> Tally {
