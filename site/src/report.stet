@@ -104,6 +104,10 @@ fn status(
     return if meadows.any(plot => polder.forecast.plots[plot] > 0) { :expecting } else { :dry }
   }
 
+  if polder.lifted[district] > polder.on_shares[district] {
+    return if needs.homes[district] > 0 { :saving_homes } else { :pumping }
+  }
+
   if shares.homes[district] > 0 { return :saving_homes }
   if needs.homes[district] > 0 { return :waits_for_tide }
   if shares.fields[district] == needs.fields[district] { return :pumping }

@@ -12,8 +12,9 @@ import ./weather { Forecast, Weather }
 import ./works { Work, Works }
 
 // `moved` is all that has ever passed through each plot's pump or drain, and `lifted` is what each
-// district lifted into the canal in the last minute. `spare_room` is the room that no home needed
-// when the plan was made, less what the fields have taken since.
+// district lifted into the canal in the last minute. Of that, `on_shares` came before the canal was
+// topped up. `spare_room` is the room that no home needed when the plan was made, less what the
+// fields have taken since.
 pub type Polder {
   pub readonly minute: Size = 0,
   pub readonly water: Water = Water(),
@@ -25,6 +26,7 @@ pub type Polder {
   pub readonly silt: Silt = Silt(),
   pub readonly moved: ByPlot = List.filled(land.plot_count, 0),
   pub readonly lifted: ByDistrict = sharing.zeros(),
+  pub readonly on_shares: ByDistrict = sharing.zeros(),
   pub readonly released: Volume = 0,
   spare_room: Volume = 0,
 }
@@ -63,6 +65,7 @@ pub spec fn Polder.differs_only_in_works(self, other: Polder) -> Bool {
     and identical((@water, @silt, @weather), (other.water, other.silt, other.weather))
     and identical((@forecast, @plan, @spare_room), (other.forecast, other.plan, other.spare_room))
     and identical((@moved, @lifted, @released), (other.moved, other.lifted, other.released))
+    and identical(@on_shares, other.on_shares)
 }
 
 pub fn Polder.step(edit self) {
@@ -94,11 +97,16 @@ pub fn Polder.step(edit self) {
 
   // Whenever a district has lifted more than its homes need, the canal is left with room for all
   // that every home has still to lift.
-  claim pumping.keeps_room_for_homes(@plan.needs.homes, @lifted, @room_left())
+  claim pumping.keeps_room_for_homes(@plan.needs.homes, @on_shares, @room_left())
 
-  // No district lifts more than its share.
-  claim every d: District { @lifted[d] <= @plan.shares.homes[d] + @plan.shares.fields[d] }
+  // No district lifts more than its share, but to top up a canal that's about to drain.
+  claim @keeps_to_shares()
   claim @counts_canal_mills(old @moved)
+
+  // All that was in such a canal goes out by the sluice.
+  claim if tide.is_low_after(old @minute) and old @water.canal <= 200 {
+    @released >= old @water.canal
+  }
 
   // While a district's homes are short, its mills that are on none of their ways lift nothing. Its
   // fields' drains are shut a minute later.
@@ -129,16 +137,19 @@ fn Polder.run_mills(edit self) {
   claim @plan.favored == @works.favored
   claim @plans_for_real_water()
   claim @costs_homes_no_room()
-  claim pumping.keeps_room_for_homes(@plan.needs.homes, @lifted, @room_left())
+  claim pumping.keeps_room_for_homes(@plan.needs.homes, @on_shares, @room_left())
   claim controller.keeps_no_room_for_meadows(@plan, old @water, @works, @network, @forecast)
   claim pumping.holds_back_fields(@plan, old @moved, @moved)
   claim @takes_only_spare_room(old @moved)
   claim @water.canal == old @water.canal + @lifted.sum()
-  claim every d: District { @lifted[d] <= @plan.shares.homes[d] + @plan.shares.fields[d] }
+  claim @keeps_to_shares()
   claim @counts_canal_mills(old @moved)
+  claim every plot: Plot {
+    @works.at(plot) == :pump or @moved[plot] == (old @moved)[plot]
+  }
 
   // Nobody waits beside an empty canal that's about to drain, unless it's for their own homes.
-  claim if (@minute + 1) % tide.period < tide.low_minutes and @water.canal < 200 {
+  claim if tide.is_low_after(@minute) and @water.canal < 200 {
     every mill in @network.canal_pumps {
       @plan.holds_back(mill) or @moved[mill] - (old @moved)[mill] >= pumping.load(mill, old @water)
     }
@@ -166,13 +177,24 @@ fn Polder.run_mills(edit self) {
   @forecast = @weather.forecast(tide.minutes_to_next_low(@minute))
   @plan = controller.plan(@water, @works, @network, @forecast, @minute)
   @spare_room = @plan.spare_room()
-  @lifted = pumping.run_canal_pumps(
+  moved_before = copy @moved
+  @on_shares = pumping.run_canal_pumps(
     edit @water,
     @network.canal_pumps,
     @plan,
     @minute,
     edit @moved,
     edit @spare_room,
+  )
+  @lifted = @on_shares
+  pumping.top_up_canal(
+    edit @water,
+    @network.canal_pumps,
+    @plan,
+    @minute,
+    moved_before,
+    edit @moved,
+    edit @lifted,
   )
   pumping.run_stage_pumps(
     edit @water,
@@ -185,7 +207,7 @@ fn Polder.run_mills(edit self) {
   proof controller.only_homes_count(before, @water, @network, @forecast)
   prove every d: District { @plan.needs.homes[d] >= @owed_to_homes(d) }
   prove @still_owed()
-    <= range_list(0, land.district_count).sum(d => max(@plan.needs.homes[d] - @lifted[d], 0))
+    <= range_list(0, land.district_count).sum(d => max(@plan.needs.homes[d] - @on_shares[d], 0))
   prove every d: District {
     controller.has_threat(d, @water, @network, @forecast) or @plan.needs.homes[d] == 0
   }
@@ -245,6 +267,15 @@ spec fn Polder.owed_to_homes(self, district: District) -> Int {
   controller.owed_to_homes(district, canal, @water, @network, @forecast, @minute)
 }
 
+// What was lifted into the canal after the shares.
+spec fn Polder.topped_up(self) -> Int { @lifted.sum() - @on_shares.sum() }
+
+spec fn Polder.keeps_to_shares(self) -> Bool {
+  every d: District {
+    @on_shares[d] <= min(@lifted[d], @plan.shares.homes[d] + @plan.shares.fields[d])
+  } and (@topped_up() == 0 or (tide.is_low_after(@minute) and @water.canal <= 200))
+}
+
 // Whatever a mill has lifted into the canal is counted in its own district's `lifted`.
 spec fn Polder.counts_canal_mills(self, moved_before: ByPlot) -> Bool {
   every mill in @network.canal_pumps {
@@ -252,28 +283,32 @@ spec fn Polder.counts_canal_mills(self, moved_before: ByPlot) -> Bool {
   }
 }
 
-// The fields' mills together take no more than the room that no home needs.
+// The fields' mills together take no more than the room that no home needs. Only those on the canal
+// may lift more, and only to top it up.
 spec fn Polder.takes_only_spare_room(self, moved_before: ByPlot) -> Bool {
-  pumping.lifted_from_fields(@plan, @network.drained_ditches, @moved)
-      - pumping.lifted_from_fields(@plan, @network.drained_ditches, moved_before)
-    <= max(@plan.room - @plan.needs.homes.sum(), 0)
+  spare = max(@plan.room - @plan.needs.homes.sum(), 0)
+  in_all = pumping.lifted_from_fields(@plan, @network.drained_ditches, @moved)
+    - pumping.lifted_from_fields(@plan, @network.drained_ditches, moved_before)
+  into_canal = pumping.lifted_from_fields(@plan, Set(), @moved)
+    - pumping.lifted_from_fields(@plan, Set(), moved_before)
+  in_all <= spare + min(into_canal, @topped_up())
 }
 
-// The room in the canal, less what its own rain is expected to take.
-spec fn Polder.room_left(self) -> Int { @water.canal_room() - @forecast.canal }
+// The room in the canal before it was topped up, less what its own rain is expected to take.
+spec fn Polder.room_left(self) -> Int { @water.canal_room() + @topped_up() - @forecast.canal }
 
 // This doesn't mention the plan. If a district with no threatened home has lifted anything, the
 // canal still has room for all that's owed to every district's homes.
 spec fn Polder.costs_homes_no_room(self) -> Bool {
   every d: District {
     controller.has_threat(d, @water, @network, @forecast)
-      or @lifted[d] == 0
+      or @on_shares[d] == 0
       or @room_left() >= @still_owed()
   }
 }
 
 spec fn Polder.still_owed(self) -> Int {
-  range_list(0, land.district_count).sum(d => max(@owed_to_homes(d) - @lifted[d], 0))
+  range_list(0, land.district_count).sum(d => max(@owed_to_homes(d) - @on_shares[d], 0))
 }
 
 // Whether this is a field, in a district whose homes are short of room. A flood meadow is shut

@@ -458,13 +458,25 @@ fn takes_room(mill: Plot, ways: Set<Plot>, works: Works) -> Bool {
     and (land.depth(mill) == 1 or (ways.has(above) and model.leads_to_canal(above, works)))
 }
 
+// Whether the canal holds so little that the sluice will let it all out in the next minute.
+fn is_about_to_empty(polder: Polder) -> Bool {
+  (polder.minute + 1) % 744 < 200 and polder.water.canal <= 200
+}
+
 test "a mill waits just when it's on no home's way, and the homes are short or can spare no more" (
   seed: u32,
 ) {
   set_time_limit(120s)
   var polder = scattered_polder(seed)
-  before = copy polder.water
+  (start, before) = (copy polder, copy polder.water)
   polder.run_mills()
+
+  // What tops up the canal has a test of its own, and is taken off here.
+  if is_about_to_empty(polder) {
+    shared = on_shares(start, polder.plan)
+    for mill in model.canal_mills(polder.works) { polder.moved[mill] = shared[mill] }
+  }
+
   (needs, shares, ways) = (polder.plan.needs, polder.plan.shares, model.ways(polder, before))
   takers = polder.network.pumps().filter(mill => takes_room(mill, ways, polder.works))
   left = max(polder.plan.room - needs.homes.sum(), 0) - takers.sum(mill => polder.moved[mill])
@@ -757,6 +769,22 @@ test "mills go beyond their shares just until the canal holds 200, homes first a
   expect polder.water.canal == canal
 }
 
+// Rain comes in whole units by chance, so each plot is given one more than its rate.
+test "the sluice lets out a canal that has been topped up, along with any storm's rain on it" {
+  for force in Force.all {
+    for k in 0..400 {
+      var weather = Weather(), rain = 0
+      weather.hold(vec2(20 + F32(k % 10) / 10, 3 + F32(k / 10) / 10), force)
+      storm = weather.storm else panic("there's no storm")
+      storm.each_wet_plot(1, (plot, rate) => {
+        if land.cover(plot) == :canal { rain += (rate + 1).to_int_clamped() }
+      })
+
+      expect 200 + rain <= water.sluice_per_minute
+    }
+  }
+}
+
 // ## What a score counts
 
 fn tally_of(puddles: [(Int, Int, Volume)]) -> Tally {
@@ -793,9 +821,10 @@ type Move = build(Plot, Work) | favor(District) | hold(Plot, Force) | release | 
 // This watches the water itself, and not the controller's own figures.
 fn step_and_check(edit polder: Polder) {
   (water_before, moved_before) = (copy polder.water, copy polder.moved)
-  last_plan = copy polder.plan
+  (last_plan, will_empty) = (copy polder.plan, is_about_to_empty(polder))
   polder.step()
   after = polder.water
+  expect not will_empty or after.canal == polder.lifted.sum()
   expect after.fallen == after.plots.sum() + after.canal + after.sea and after.canal <= canal_brim
   expect tide.is_low(polder.minute) or after.canal >= water_before.canal
 
@@ -823,6 +852,9 @@ fn step_and_check(edit polder: Polder) {
 
   expect_room_for_homes(polder, ways, moved_before)
   expect_fair_shares(polder)
+  for district, amount in polder.lifted {
+    expect amount <= gets(polder, district).0 or is_about_to_empty(polder)
+  }
 }
 
 fn expect_fair_shares(polder: Polder) {
@@ -833,12 +865,13 @@ fn expect_fair_shares(polder: Polder) {
 }
 
 // Whenever a mill lifts fields' water into the canal, in any district, the canal can still take its
-// own rain and the water on the threatened homes. This reads nothing from the plan.
+// own rain and the water on the threatened homes, unless it's about to be emptied. This reads
+// nothing from the plan.
 fn expect_room_for_homes(polder: Polder, ways: Set<Plot>, moved_before: ByPlot) {
   from_fields = model.canal_mills(polder.works)
     .filter(mill => not ways.has(mill))
     .sum(mill => polder.moved[mill] - moved_before[mill])
-  if from_fields == 0 { return }
+  if from_fields == 0 or is_about_to_empty(polder) { return }
 
   (to_next_low, open_for) = (744 - polder.minute % 744, 199 - polder.minute % 744)
   rain = polder.weather.forecast(to_next_low)
@@ -858,6 +891,12 @@ test "the rules hold on scattered works, as the canal fills or empties" (seed: u
   set_time_limit(120s)
   var polder = scattered_polder(seed)
   for _ in 0..20 { step_and_check(edit polder) }
+}
+
+test "the rules hold beside an empty canal, as the sluice shuts or opens" (seed: u32) {
+  set_time_limit(120s)
+  var polder = beside_empty_canal(seed)
+  for _ in 0..5 { step_and_check(edit polder) }
 }
 
 test "the rules hold whatever the player does" (moves: List<Move>) {

@@ -9,6 +9,9 @@ import ./water { Volume, Water, ditch_brim }
 
 pub const pump_per_minute = 60
 
+// The sluice can let out this much in a minute, along with the heaviest rain on the canal.
+const top_up_level = 200
+
 pub type ByPlot = List<Volume> where it.size == land.plot_count
 
 // How much a district may lift into the canal this minute. Homes take their share at once. While
@@ -81,6 +84,7 @@ pub fn run_canal_pumps(
   }
 
   claim keeps_room_for_homes(plan.needs.homes, result, plan.room - result.sum())
+  claim spare_room <= old spare_room
   claim holds_back_fields(plan, old moved, moved)
   claim every ditches: Set<Plot> {
     lifted_from_fields(plan, ditches, moved) + spare_room
@@ -143,6 +147,90 @@ pub fn run_canal_pumps(
   lifted
 }
 
+// The lowest turn tops up the canal first.
+fn turn(plan: Plan, pump: Plot) -> Int {
+  (if plan.ways.has(pump) { 0 } else { 2 })
+    + if plan.favored == land.district(pump) { 0 } else { 1 }
+}
+
+// Once the shares have been lifted, the pumps go on until the canal holds what the sluice will let
+// out in the next minute. That takes nobody's room. `moved_before` is `moved` as this minute began,
+// and `lifted` is what each district has lifted since.
+pub fn top_up_canal(
+  edit water: Water,
+  pumps: [Plot],
+  plan: Plan,
+  minute: Size,
+  moved_before: ByPlot,
+  edit moved: ByPlot,
+  edit lifted: ByDistrict,
+) {
+  proved require every pump in pumps { land.depth(pump) == 1 }
+  claim water.canal - old water.canal == lifted.sum() - old lifted.sum()
+  claim water.fallen == old water.fallen and water.sea == old water.sea
+  claim every d: District { lifted[d] >= (old lifted)[d] }
+  claim water.canal == old water.canal or (tide.is_low_after(minute) and water.canal <= 200)
+  claim holds_back_fields(plan, old moved, moved)
+
+  // Only the pumps' plots lose water, and it's all counted against their own districts.
+  claim every plot: Plot {
+    (lost, d) = ((old water.plots)[plot] - water.plots[plot], land.district(plot))
+    moved[plot] == (old moved)[plot] + lost
+      and 0 <= lost <= if pumps.has(plot) { lifted[d] - (old lifted)[d] } else { 0 }
+  }
+
+  // It takes no pump over a minute's work.
+  claim every plot: Plot {
+    moved[plot] <= max((old moved)[plot], moved_before[plot] + 60)
+  }
+
+  claim if tide.is_low_after(minute) and water.canal < 200 {
+    every pump in pumps { is_spent(pump, plan, water, moved_before, moved) }
+  }
+
+  // A pump gets a turn only when those on a threatened home's way are spent, if it isn't on one,
+  // and when the favored district's are, among its own kind.
+  claim every later in pumps {
+    moved[later] == (old moved)[later] or every pump in pumps {
+      not goes_before(pump, later, plan) or is_spent(pump, plan, water, moved_before, moved)
+    }
+  }
+
+  claim every ditches: Set<Plot> {
+    lifted_from_fields(plan, ditches, moved) - lifted_from_fields(plan, ditches, old moved)
+      == lifted_from_fields(plan, Set(), moved) - lifted_from_fields(plan, Set(), old moved)
+      <= water.canal - old water.canal
+  }
+
+  if not tide.is_low_after(minute) { return }
+  for pump in pumps.sorted_by(pump => turn(plan, pump)) {
+    most = min(pump_per_minute - (moved[pump] - moved_before[pump]), top_up_level - water.canal)
+    if most <= 0 or plan.holds_back(pump) { continue }
+    amount = water.lift_to_canal(pump, most)
+    lifted[land.district(pump)] += amount
+    moved[pump] += amount
+  }
+}
+
+// Whether a pump can lift no more this minute, however much room there is.
+spec fn is_spent(
+  pump: Plot,
+  plan: Plan,
+  water: Water,
+  moved_before: ByPlot,
+  moved: ByPlot,
+) -> Bool {
+  plan.holds_back(pump) or water.plots[pump] == 0 or moved[pump] - moved_before[pump] >= 60
+}
+
+spec fn goes_before(pump: Plot, other: Plot, plan: Plan) -> Bool {
+  if plan.ways.has(pump) != plan.ways.has(other) {
+    plan.ways.has(pump)
+  } else {
+    plan.favored == land.district(pump) and plan.favored != land.district(other)
+  }
+}
+
 pub spec fn lifts_what_fits(pump: Plot, water: Water, amount: Int) -> Bool {
   pump >= land.columns
     and amount >= min(load(pump, water), ditch_brim - water.plots[pump - land.columns])
@@ -172,6 +260,7 @@ pub fn run_stage_pumps(
   claim holds_back_fields(plan, old moved, moved)
   claim lifted_from_fields(plan, drained_ditches, moved) + spare_room
     == lifted_from_fields(plan, drained_ditches, old moved) + old spare_room
+  claim lifted_from_fields(plan, Set(), moved) == lifted_from_fields(plan, Set(), old moved)
 
   // A pump on a threatened home's way lifts as much of its load as the ditch above has room for.
   claim every pump in pumps {
