@@ -613,6 +613,41 @@ test "no share and no mill's work depends on what the flood meadows hold, whatev
   expect full.moved == low.moved
 }
 
+// Diepmeer's lowest terrace has lost its mill, and a gale is held there from minute 200 to 350.
+// This returns minute 2,049, and the score from minute 200.
+fn cut_off_in_gale(meadows: [Plot]) -> (Polder, Tally) {
+  var polder = calm_polder(), tally = Tally {}
+  polder.build(at(20, 13), :nothing)
+  for meadow in meadows { polder.build(meadow, :flood_meadow) }
+  run_until(edit polder, 200)
+  polder.weather.hold(vec2(20, 14), :gale)
+  while polder.minute < 2049 {
+    if polder.minute == 350 { polder.weather.release() }
+    before = copy polder.moved
+    polder.step()
+    tally.count(polder, before)
+    expect polder.plan.needs.homes[2] == 0
+  }
+
+  (polder, tally)
+}
+
+test "flood meadows save the homes that are cut off with them, which still need no room" {
+  meadows = land.lowland.filter(plot => {
+    is_free = land.cover(plot) == :meadow and plot != at(20, 13) and is_field(plot, Works.first())
+    is_free and land.district(plot) == 2 and land.depth(plot) == 3
+  })
+
+  (polder, tally) = cut_off_in_gale(meadows)
+  expect (meadows.size, tally.homes.sum(), on_flood_meadows(polder, 2)) == (14, 78, 39_185)
+}
+
+test "a flood meadow on the terrace above isn't flooded for homes that are cut off from it" {
+  (polder, tally) = cut_off_in_gale([at(19, 11)])
+  expect (tally.homes.sum(), on_flood_meadows(polder, 2)) == (10_405, 0)
+  expect land.homes.all(home => land.district(home) != 2 or polder.water.plots[home] >= 350)
+}
+
 // ## Favoring a district
 
 // Minute 500 of a gale that's held at `first` from minute 200, and at `then` from minute 300.
