@@ -82,6 +82,22 @@ pub fn ways(polder: Polder, water: Water) -> Set<Plot> {
   reached_from(threatened.filter_map(home => ditch_of(home, polder)), polder.works)
 }
 
+// Whether a flood meadow has to take water and hold it, with this water and the polder's plan. It
+// does for its district's threatened homes or short share, and for any threatened home that drains
+// to a ditch that's joined to its own on that terrace.
+pub fn is_called_on(meadow: Plot, polder: Polder, water: Water) -> Bool {
+  d = land.district(meadow)
+  if on_threatened_homes(polder.works, water, polder.forecast)[d] > 0 { return true }
+  if polder.plan.shares.fields[d] < polder.plan.needs.fields[d] { return true }
+  ditch = ditch_of(meadow, polder) else return false
+  joined = reached_from([ditch], polder.works).filter(plot => land.depth(plot) == land.depth(ditch))
+  land.homes.any(home => {
+    water.plots[home] + polder.forecast.plots[home] >= 250
+      and ditch_of(home, polder) is some(theirs)
+      and joined.has(theirs)
+  })
+}
+
 // The water and the rain on each district's threatened homes, if they have a way to the canal.
 pub fn on_threatened_homes(works: Works, water: Water, rain: Forecast) -> List<Int> {
   var loads = List.filled(5, 0)

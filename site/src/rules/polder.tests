@@ -613,6 +613,37 @@ test "no share and no mill's work depends on what the flood meadows hold, whatev
   expect full.moved == low.moved
 }
 
+// The drains and inlets have a minute by the polder's plan, with no water but this much in each
+// ditch, and 1,000 on each flood meadow.
+fn after_drains(planned: Polder, in_ditch: Volume, minute: Size) -> Polder {
+  var polder = copy planned
+  (polder.water, polder.minute) = (Water(), minute)
+  for plot in land.lowland {
+    if polder.works.at(plot).is_channel() { polder.water.rain_on_land(plot, in_ditch) }
+    if polder.works.at(plot) == :flood_meadow { polder.water.rain_on_land(plot, 1000) }
+  }
+
+  polder.run_drains()
+  polder
+}
+
+// The slowest drain lets out a unit every three minutes.
+test "a flood meadow takes water and holds it just when it's called on, whatever is built" (
+  seed: u32,
+) {
+  set_time_limit(120s)
+  var polder = scattered_polder(seed)
+  before = copy polder.water
+  polder.run_mills()
+  beside_full = after_drains(polder, 10_000, 0)
+  beside_empty = [0, 1, 2].map(minute => after_drains(polder, 0, minute))
+  for drain in polder.network.drains.filter(drain => polder.works.at(drain.plot) == :flood_meadow) {
+    is_called_on = model.is_called_on(drain.plot, polder, before)
+    expect (beside_full.water.plots[drain.plot] > 1000) == is_called_on
+    expect beside_empty.all(it => it.water.plots[drain.plot] == 1000) == is_called_on
+  }
+}
+
 // Diepmeer's lowest terrace has lost its mill, and a gale is held there from minute 200 to 350.
 // This returns minute 2,049, and the score from minute 200.
 fn cut_off_in_gale(meadows: [Plot]) -> (Polder, Tally) {
