@@ -44,6 +44,11 @@ pub fn plan(
 
   claim keeps_no_room_for_meadows(result, water, works, network, forecast)
 
+  // No threatened home that's cut off is overlooked either, and no other ditch is taken for one's.
+  claim every ditch: Plot {
+    result.cut_off.has(ditch) == drains_cut_off_home(ditch, water, network, forecast)
+  }
+
   ways = threatened_ways(water, network, forecast)
   var needs = Portions {}
   for district in 0..land.district_count {
@@ -96,7 +101,29 @@ pub fn plan(
     <= range_list(0, land.district_count)
       .map(d => off_flood_meadows(d, water, works, network, forecast))
       .sum()
-  Plan(max(water.canal_room() - forecast.canal, 0), needs, ways: ways, favored: works.favored)
+  Plan(
+    max(water.canal_room() - forecast.canal, 0),
+    needs,
+    ways: ways,
+    cut_off: cut_off_reaches(water, network, forecast),
+    favored: works.favored,
+  )
+}
+
+// Whether a threatened home with no way to the canal drains to this ditch, or to one that's joined
+// to it on its terrace.
+spec fn drains_cut_off_home(
+  ditch: Plot,
+  water: Water,
+  network: Network,
+  forecast: Forecast,
+) -> Bool {
+  any drain in network.drains {
+    land.cover(drain.plot) == :home
+      and water.plots[drain.plot] + forecast.plots[drain.plot] >= 250
+      and not drain.is_drained
+      and any reach in network.reaches { reach.plots.has(drain.ditch) and reach.plots.has(ditch) }
+  }
 }
 
 // No district asks for room for what's on a flood meadow. So nobody has to wait if there's room for
@@ -269,6 +296,16 @@ fn threatened_ways(water: Water, network: Network, forecast: Forecast) -> Set<Pl
   network.ways_from(drains.map(drain => drain.ditch))
 }
 
+fn cut_off_reaches(water: Water, network: Network, forecast: Forecast) -> Set<Plot> {
+  claim every ditch: Plot {
+    result.has(ditch) == drains_cut_off_home(ditch, water, network, forecast)
+  }
+
+  drains =
+    network.drains.filter(it => not it.is_drained and is_threatened(it.plot, water, forecast))
+  network.joined_to(drains.map(drain => drain.ditch))
+}
+
 // How much a district can lift into the canal in a minute.
 fn pump_rate(network: Network, district: District) -> Volume {
   network.canal_pumps.count(pump => land.district(pump) == district) * pump_per_minute
@@ -354,9 +391,12 @@ fn expected(plot: Plot, water: Water, forecast: Forecast) -> Volume {
   water.plots[plot] + forecast.plots[plot]
 }
 
-// Whether a district's flood meadows take water in. They're kept for when they do some good.
-pub fn opens_inlets(plan: Plan, district: District) -> Bool {
-  plan.needs.homes[district] > 0 or plan.shares.fields[district] < plan.needs.fields[district]
+// Whether the flood meadow with this drain takes water in. It's kept for when it does some good.
+pub fn opens_inlet(plan: Plan, drain: Drain) -> Bool {
+  district = land.district(drain.plot)
+  plan.needs.homes[district] > 0
+    or plan.shares.fields[district] < plan.needs.fields[district]
+    or plan.cut_off.has(drain.ditch)
 }
 
 // How full a plot's drain may fill its ditch. This puts homes first within a district too, since
@@ -373,7 +413,7 @@ pub fn ditch_limit(plan: Plan, drain: Drain, is_flood_meadow: Bool) -> Volume {
   district = land.district(drain.plot)
   if land.cover(drain.plot) == :home { return ditch_brim }
   if is_flood_meadow {
-    return if opens_inlets(plan, district) { 0 } else { ditch_brim / 4 }
+    return if opens_inlet(plan, drain) { 0 } else { ditch_brim / 4 }
   }
 
   if plan.needs.homes[district] == 0 { return ditch_brim }

@@ -61,9 +61,10 @@ test "a flood meadow fills its ditch a quarter full, unless a home is threatened
 }
 
 test "inlets open for a threatened home or a short share, and not otherwise" {
-  expect opens_inlets(plan_for(village(250)), 1)
-  expect opens_inlets(Plan(729, plan_for(village(0)).needs), 1)
-  expect not opens_inlets(Plan(730, plan_for(village(0)).needs), 1)
+  meadow = Drain { plot: at(10, 16), ditch: at(11, 16), distance: 1, is_drained: true }
+  expect opens_inlet(plan_for(village(250)), meadow)
+  expect opens_inlet(Plan(729, plan_for(village(0)).needs), meadow)
+  expect not opens_inlet(Plan(730, plan_for(village(0)).needs), meadow)
 }
 
 test "fields pump while the open sluice has time to spare, and then make way for the homes" {

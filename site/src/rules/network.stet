@@ -80,6 +80,22 @@ pub fn Network.ways_from(self, ditches: [Plot]) -> Set<Plot> {
   ways
 }
 
+// Every plot of the reaches that these ditches are in.
+pub fn Network.joined_to(self, ditches: [Plot]) -> Set<Plot> {
+  claim every plot: Plot {
+    result.has(plot) == any reach in @reaches {
+      reach.plots.has(plot) and any ditch in ditches { reach.plots.has(ditch) }
+    }
+  }
+
+  var joined = Set<Plot>()
+  for reach in @reaches {
+    if ditches.any(ditch => reach.plots.has(ditch)) { joined.extend(reach.plots) }
+  }
+
+  joined
+}
+
 // The plot that a pump lifts its water to.
 pub fn outfall(pump: Plot) -> Plot { pump - land.columns }
 

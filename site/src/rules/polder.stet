@@ -119,7 +119,7 @@ pub fn Polder.step(edit self) {
   }
 
   // This also covers the flood meadows that have to hold their water.
-  claim shuts_drains(old @plan, @works, old @moved, @moved)
+  claim shuts_drains(old @plan, @works, @network, old @moved, @moved)
 
   @minute += 1
   @weather.step()
@@ -220,21 +220,23 @@ fn Polder.run_drains(edit self) {
     not @works.at(plot).is_channel() or @moved[plot] == (old @moved)[plot]
   }
 
-  claim shuts_drains(@plan, @works, old @moved, @moved)
+  claim shuts_drains(@plan, @works, @network, old @moved, @moved)
 
   // No water leaves such a field by another way, either.
   claim every plot: Plot {
-    not is_shut(plot, @plan, @works) or @water.plots[plot] >= (old @water.plots)[plot]
+    not is_shut(plot, @plan, @works, @network) or @water.plots[plot] >= (old @water.plots)[plot]
   }
 
   // The only land that's flooded on purpose is a marked meadow, up to its banks, and only when its
-  // own district has a threatened home or is short of room.
+  // own district has a threatened home or is short of room, or a cut-off home needs its ditch.
   claim every plot: Plot {
     d = land.district(plot)
     if not @works.at(plot).is_channel() and @water.plots[plot] > (old @water.plots)[plot] {
       @works.at(plot) == :flood_meadow
         and @water.plots[plot] <= flow.meadow_brim
-        and (@plan.needs.homes[d] > 0 or @plan.shares.fields[d] < @plan.needs.fields[d])
+        and (@plan.needs.homes[d] > 0
+          or @plan.shares.fields[d] < @plan.needs.fields[d]
+          or any drain in @network.drains { drain.plot == plot and @plan.cut_off.has(drain.ditch) })
     }
   }
 
@@ -248,9 +250,7 @@ fn Polder.run_drains(edit self) {
     amount = flow.run_drain(edit @water, drain, limit, @minute)
     if takes_room { @spare_room -= amount }
     @moved[drain.plot] += amount
-    if controller.opens_inlets(@plan, land.district(drain.plot)) {
-      _ = flow.run_inlet(edit @water, @works, drain)
-    }
+    if controller.opens_inlet(@plan, drain) { _ = flow.run_inlet(edit @water, @works, drain) }
   }
 }
 
@@ -312,11 +312,14 @@ spec fn Polder.still_owed(self) -> Int {
 }
 
 // Whether this is a field, in a district whose homes are short of room. A flood meadow is shut
-// sooner: as soon as its district has a threatened home, or less room than it needs.
-spec fn is_shut(plot: Plot, plan: Plan, works: Works) -> Bool {
+// sooner: as soon as its district has a threatened home, or less room than it needs, or a cut-off
+// home needs its ditch.
+spec fn is_shut(plot: Plot, plan: Plan, works: Works, network: Network) -> Bool {
   d = land.district(plot)
   if works.at(plot) == :flood_meadow {
-    plan.needs.homes[d] > 0 or plan.shares.fields[d] < plan.needs.fields[d]
+    plan.needs.homes[d] > 0
+      or plan.shares.fields[d] < plan.needs.fields[d]
+      or every drain in network.drains { drain.plot != plot or plan.cut_off.has(drain.ditch) }
   } else {
     land.cover(plot) != :home
       and not works.at(plot).is_channel()
@@ -324,8 +327,14 @@ spec fn is_shut(plot: Plot, plan: Plan, works: Works) -> Bool {
   }
 }
 
-spec fn shuts_drains(plan: Plan, works: Works, moved_before: ByPlot, moved: ByPlot) -> Bool {
+spec fn shuts_drains(
+  plan: Plan,
+  works: Works,
+  network: Network,
+  moved_before: ByPlot,
+  moved: ByPlot,
+) -> Bool {
   every plot: Plot {
-    not is_shut(plot, plan, works) or moved[plot] == moved_before[plot]
+    not is_shut(plot, plan, works, network) or moved[plot] == moved_before[plot]
   }
 }

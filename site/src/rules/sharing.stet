@@ -10,12 +10,14 @@ pub fn zeros() -> ByDistrict { List.filled(land.district_count, 0) }
 pub data Portions { homes: ByDistrict = zeros(), fields: ByDistrict = zeros() }
 
 // Who may use the canal's `room` between now and the next low tide. `ways` has the ditches and
-// mills that the threatened homes' water goes through.
+// mills that the threatened homes' water goes through. `cut_off` has the reaches that such homes
+// drain to, if those have no way to the canal.
 pub type Plan {
   pub readonly room: Volume,
   pub readonly needs: Portions,
   pub readonly shares: Portions,
   pub readonly ways: Set<Plot>,
+  pub readonly cut_off: Set<Plot>,
   pub readonly favored: District?,
 }
   // Nobody is given more than they need.
@@ -39,11 +41,12 @@ pub fn Plan.new(
   room: Volume,
   needs: Portions,
   ways: Set<Plot> = Set(),
+  cut_off: Set<Plot> = Set(),
   favored: District? = none,
 ) -> Plan {
   claim result.room == room and result.needs == needs and identical(result.ways, ways)
   claim if room >= needs.homes.sum() + needs.fields.sum() { result.shares == needs }
-  claim result.favored == favored
+  claim result.favored == favored and identical(result.cut_off, cut_off)
   claim is_in_proportion(result.shares.homes, needs.homes, favored)
   claim is_in_proportion(result.shares.fields, needs.fields, favored)
 
@@ -55,7 +58,7 @@ pub fn Plan.new(
 
   homes = serve(room, needs.homes, favored)
   fields = serve(room - homes.sum(), needs.fields, favored)
-  Plan { room, needs, shares: Portions { homes, fields }, ways, favored }
+  Plan { room, needs, shares: Portions { homes, fields }, ways, cut_off, favored }
 }
 
 // The room that no home needs.
