@@ -26,9 +26,12 @@ pub fn look(tab: BrowserTab) {
   tab.set_gpu_drawing(false)
 }
 
-// In that window a plot is 20 pixels wide, and the picture ends 21.5 plots down.
+// The picture is 41.4 plots by 22, and ends 21.5 plots down. In the window that the page opens in, a
+// plot is 20 pixels wide.
 pub fn on_canvas(tab: BrowserTab, x: F64, y: F64) -> (F64, F64) {
-  ((x + 0.7) * 20, tab.bounding_box(css("canvas")).height - (21.5 - y) * 20)
+  box = tab.bounding_box(css("canvas"))
+  plot = min(box.width / 41.4, box.height / 22)
+  (box.width / 2 + (x - 20) * plot, box.height - (21.5 - y) * plot)
 }
 
 pub fn point(tab: BrowserTab, x: F64, y: F64) {
@@ -44,6 +47,29 @@ pub fn stroke(tab: BrowserTab, points: [(F64, F64)]) {
   }
 
   tab.pointer_up()
+}
+
+// Clicks or taps a point of the window as a hand does, which takes 70 ms.
+pub fn press_at(tab: BrowserTab, x: F64, y: F64, is_finger: Bool = false) {
+  front = css(if tab.count(css("dialog")) > 0 { "dialog" } else { "main" })
+  box = tab.bounding_box(front)
+  if is_finger {
+    tab.finger_down(front, x - box.x, y - box.y)
+    wait(70ms)
+    tab.finger_up()
+  } else {
+    tab.point_at(front, x - box.x, y - box.y)
+    tab.pointer_down()
+    wait(70ms)
+    tab.pointer_up()
+  }
+}
+
+// The middle of a control, once it has been scrolled into view.
+pub fn middle_of(tab: BrowserTab, target: Str) -> (F64, F64) {
+  tab.hover(target)
+  box = tab.bounding_box(target)
+  (box.x + box.width / 2, box.y + box.height / 2)
 }
 
 pub fn numbers(tab: BrowserTab, selector: Str) -> List<Int> {

@@ -1,8 +1,8 @@
 import test_tabs { BrowserTab, css, open_tab, wait }
 import ./app
 import ./tab {
-  color, count_in, favored, hurry, is_sandy, is_white, look, numbers, open_world, point, stroke,
-  what_is_at,
+  color, count_in, favored, hurry, is_sandy, is_white, look, middle_of, numbers, open_world, point,
+  press_at, stroke, what_is_at,
 }
 
 with test_tabs
@@ -269,6 +269,49 @@ test "works over the budget may run, but are marked, and aren't the best" {
   skip(page)
   expect score_cards(page)
     == [first_score, "Homes 0 h 00 Crops 0 h 00 545, over budget", first_score]
+}
+
+// Returns where it clicked.
+fn double_click(page: BrowserTab, target: Str) -> (F64, F64) {
+  (x, y) = middle_of(page, target)
+  press_at(page, x, y)
+  wait(70ms)
+  press_at(page, x, y)
+  (x, y)
+}
+
+test "a double click on a dialog's button brings no storm, loses no score and digs nothing" {
+  set_time_limit(10m)
+  page = after_first_storm()
+  page.resize(1280, 800)
+  page.click("Wild weather")
+  page.click("Pause")
+  page.click("Try that storm again")
+  page.set_frame_rate(20)
+  wait(400ms)
+  stroke(page, [(9.5, 13.7)])
+  page.click("Run")
+  skip(page)
+  earned = score_cards(page)
+  expect earned[2].ends_with(" 210 guilders") and earned[0] == first_score
+
+  page.click("Leave")
+  _ = double_click(page, "Leave without them")
+  page.set_frame_rate(5)
+  hurry(page, 16s)
+  expect account(page)[0] == 189_812
+  page.click("Try that storm again")
+  wait(400ms)
+  expect score_cards(page) == earned and in_hand(page) == "Ditch"
+
+  page.click("How it works")
+  _ = double_click(page, "Back to the polder")
+  page.click("Leave")
+  (x, y) = double_click(page, "Stay")
+  expect cost(page) == "209 of 300 guilders"
+  wait(1s)
+  press_at(page, x, y)
+  expect cost(page) == "210 of 300 guilders"
 }
 
 fn is_on_screen(page: BrowserTab, selector: Str) -> Bool {
