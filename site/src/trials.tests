@@ -314,6 +314,54 @@ test "a double click on a dialog's button brings no storm, loses no score and di
   expect cost(page) == "210 of 300 guilders"
 }
 
+// Opens a dialog in a trial, with the ditch tool in hand.
+fn open_dialog(page: BrowserTab, opener: Str) {
+  if opener != "Start over" and heading(page) != "Trial: building" {
+    page.click("Try that storm again")
+  }
+
+  page.click("Ditch")
+  wait(600ms)
+  page.click(opener)
+  wait(600ms)
+}
+
+// All that the page says a while later, along with what it says of any plot that's at that point.
+fn after_presses(page: BrowserTab, x: F64, y: F64, count: Int, is_finger: Bool) -> Text {
+  for _ in 0..count {
+    press_at(page, x, y, is_finger: is_finger)
+    wait(150ms)
+  }
+
+  wait(600ms)
+  page.point_at(css("main"), x, y)
+  page.screen()
+}
+
+// The windows put the map or different controls behind the buttons. Starting over forgets the
+// storm, so it comes last.
+test "two quick presses on any button of any dialog do just what one does, by mouse or by finger" {
+  set_time_limit(10m)
+  page = after_first_storm()
+  for opener in ["Leave", "By district", "How it works", "Start over"] {
+    for (width, height) in [(1280, 800), (390, 800), (700, 500)] {
+      page.resize(width, height)
+      open_dialog(page, opener)
+      buttons = page.texts(css("dialog button"))
+      page.press("escape")
+      for button in buttons {
+        seen = [(1, false), (2, false), (2, true)].map(((count, is_finger)) => {
+          open_dialog(page, opener)
+          (x, y) = middle_of(page, css("dialog button", text: button))
+          after_presses(page, x, y, count, is_finger)
+        })
+
+        expect seen[1] == seen[0] and seen[2] == seen[0]
+      }
+    }
+  }
+}
+
 fn is_on_screen(page: BrowserTab, selector: Str) -> Bool {
   box = page.bounding_box(css(selector))
   box.x >= 0 and box.y >= 0 and box.x + box.width <= 390 and box.y + box.height <= 800
