@@ -21,6 +21,9 @@ canvas.is-refused, canvas.is-refused:active { cursor: not-allowed; }
 .toast[data-kind="warning"] { pointer-events: none; }
 .toast[data-kind="warning"] button { display: none; }
 
+/* It's wide enough for a finger that doesn't land twice on the same spot. */
+.shield { position: fixed; z-index: 1; width: 5rem; height: 5rem; translate: -50% -50%; touch-action: none; }
+
 /* What floats over the sea */
 hgroup, .tide { position: absolute; top: 0.6rem; padding: 0.45rem 0.9rem; border-radius: 0.7rem; background: #0c2236cc; pointer-events: none; }
 hgroup { left: 0.75rem; }

@@ -2,6 +2,7 @@
 import widgets/shortcuts
 import widgets/toasts
 import widgets/tooltips
+import ./double_press
 import ./game
 import ./hand
 import ./map
@@ -17,6 +18,7 @@ view Page() {
     class="dark"
     class.in-trial={game.stage is not none}
     on.keydown={if @keys.press(event, toolbar.commands) is some(chosen) { toolbar.run(chosen) }}
+    on.pointerup={double_press.watch(event)}
   >
     <div class="stage">
       <map.MapCanvas/>
@@ -37,6 +39,7 @@ view Page() {
       <toolbar.Toolbar/>
       <div class="footnotes"><p class="hint">{hand.hint}</p><gauges.Account/></div>
     </div>
+    <double_press.Shield/>
     <toasts.ToastList/>
     <tooltips.Tooltips/>
   </main>

@@ -314,14 +314,18 @@ test "a double click on a dialog's button brings no storm, loses no score and di
   expect cost(page) == "210 of 300 guilders"
 }
 
-// Opens a dialog in a trial, with the ditch tool in hand.
+// Opens a dialog with the ditch tool in hand. That's in a trial, or in the paused world for
+// starting over, so that time stands still afterward.
 fn open_dialog(page: BrowserTab, opener: Str) {
-  if opener != "Start over" and heading(page) != "Trial: building" {
-    page.click("Try that storm again")
+  is_in_trial = heading(page) == "Trial: building"
+  if opener != "Start over" and not is_in_trial { page.click("Try that storm again") }
+  if opener == "Start over" and is_in_trial {
+    page.click("Leave")
+    page.click("Leave without them")
   }
 
-  page.click("Ditch")
   wait(600ms)
+  page.click("Ditch")
   page.click(opener)
   wait(600ms)
 }
