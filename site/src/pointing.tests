@@ -1,9 +1,17 @@
+import random
+import shading { vec2 }
 import test_tabs { BrowserTab, css, wait }
 import ./app
+import ./report
 import ./rules/helpers { at }
 import ./rules/land { Plot }
+import ./rules/polder { Polder }
+import ./rules/score
+import ./rules/session { Session }
 import ./rules/works { Works }
-import ./tab { hurry, on_canvas, open_world, press_at, what_is_at }
+import ./scene/picture
+import ./tab { hurry, on_canvas, open_world, point, press_at, what_is_at }
+import ./tools { Tool }
 
 with test_tabs
 
@@ -70,5 +78,46 @@ test "a click or a tap on any mill's door or tower clears that mill and nothing 
     }
 
     page.click("Put back Before's works")
+  }
+}
+
+// What the player sees at a point: a mill's tower, or else the ground. A tower stands one plot
+// high, and narrows from 0.64 to 0.34. This is none for a point that's too near its outline or its
+// cap.
+fn seen_at(x: F64, y: F64, works: Works) -> Plot? {
+  for mill in land.lowland.filter(plot => works.at(plot) == :pump) {
+    foot = from_middle(mill, east: -0.6, south: 0.2)
+    (off, up) = ((x - foot.0).abs(), foot.1 - y)
+    if 0.03 < up < 0.97 and off < 0.29 - up * 0.15 { return mill }
+    if -0.03 < up < 1.25 and off < 0.35 - min(up, 0.7) * 0.15 { return none }
+  }
+
+  picture.plot_under(vec2(F32(x), F32(y)))
+}
+
+test "a click near a mill changes only what's seen there, with any tool, even if it slips" {
+  set_time_limit(10m)
+  page = open_trial()
+  var rng = random.new(29)
+  for tool in [Tool.clear, Tool.ditch, Tool.meadow, Tool.pump] {
+    work = tool.work else panic("that tool builds nothing")
+    var session = Session(Polder(Works.first()))
+    page.click("Put back Before's works")
+    page.click(tool.label)
+    for _ in 0..50 {
+      mill = first_mills[rng.below(first_mills.size)]
+      (x, y) = from_middle(mill, east: rng.float() * 1.1 - 1.1, south: rng.float() * 1.8 - 1.2)
+      seen = seen_at(x, y, session.works()) else continue
+      expect what_is_at(page, x, y)
+        == (report.describe(seen, session.world) else tool.hint).cut(',').0
+      page.pointer_down()
+      for _ in 0..2 {
+        point(page, x + rng.float() * 0.2 - 0.1, y + rng.float() * 0.2 - 0.1)
+      }
+
+      page.pointer_up()
+      tools.press(edit session, work, seen) catch _ {}
+      expect cost(page) == score.cost(session.works())
+    }
   }
 }
