@@ -6,7 +6,8 @@ import ./report
 import ./rules/land { Plot }
 import ./rules/trial
 import ./rules/weather { Force }
-import ./rules/works
+import ./rules/works { Work, Works }
+import ./scene/machines
 import ./scene/picture
 import ./scene/cursor { Cursor }
 import ./scene/storm
@@ -18,11 +19,13 @@ pub var force = Force.gale
 // The storm tool is no use in a trial, so it's put aside if the player enters one with it.
 var is_storm_aside = false
 
-// The plot that the pointer is over.
+// The plot that the pointer is over, or the mill if it's on one's tower.
 pub var plot: Plot? = none
 
 // A storm is held by the point that's `grip` away from the heart of its rain.
-type Drag = storm(to: Vec2, grip: Vec2) | works
+// A stroke has reached the plot `end`. It goes by the towers that stood `before` it, so that
+// clearing one doesn't leave the pointer on the plot behind.
+type Drag = storm(to: Vec2, grip: Vec2) | works(end: Plot?, before: Works)
 
 var drag: Drag? = none
 
@@ -66,9 +69,13 @@ pub fn take_storm_back() {
   @is_storm_aside = false
 }
 
+fn pointed_at(at: Vec2, standing: Works) -> Plot? {
+  if machines.mill_at(at, standing) is some(mill) { mill } else { picture.plot_under(at) }
+}
+
 // `at` is a point of the picture.
 pub fn press(at: Vec2) {
-  @plot = picture.plot_under(at)
+  @plot = pointed_at(at, game.session.works())
   if @refusal is some(why) { return refuse(why.reason) }
   work = @tool.work else {
     @drag =
@@ -77,7 +84,7 @@ pub fn press(at: Vec2) {
   }
 
   pressed = @plot else return
-  if work != :pump { @drag = :works }
+  if work != :pump { @drag = :works(pressed, game.session.works()) }
   game.press(work, pressed) catch why {
     match why {
       works.Refusal(refusal) => refuse(refusal.reason)
@@ -89,14 +96,31 @@ pub fn press(at: Vec2) {
 pub fn refuse(reason: Str) { toasts.show(reason, kind: :warning) }
 
 pub fn move(at: Vec2) {
-  last = replace(edit @plot, picture.plot_under(at))
+  @plot = pointed_at(at, game.session.works())
   match @drag {
     some(:storm(_, grip)) => @drag = :storm(at, grip)
-    some(:works) => if @tool.work is some(work) and @plot is some(now) {
-      game.drag(work, last else now, now)
+    some(:works(end, before)) => if @tool.work is some(work) {
+      @plot = pointed_at(at, before)
+      @drag = :works(extend_stroke(work, end, at, before), before)
     }
     none => {}
   }
+}
+
+// Returns the stroke's new end. On a tower, it takes in the mill but stops short of the ground
+// behind, and it goes on from there if the pointer does.
+fn extend_stroke(work: Work, end: Plot?, at: Vec2, before: Works) -> Plot? {
+  ground = picture.plot_under(at)
+  mill = machines.mill_at(at, before) else {
+    if ground is some(now) { game.drag(work, end else now, now) }
+    return ground
+  }
+
+  from = end else mill
+  beside = tools.first_beside(mill, from, ground else mill)
+  game.drag(work, from, beside)
+  game.drag(work, mill, mill)
+  beside
 }
 
 pub fn release() {

@@ -83,6 +83,9 @@ fn move(event: PointerEvent) {
   if @pointers.move(event) is some(motion) {
     if @is_panning { return @viewing.follow(motion) }
     press_pending()
+  } else if @pointers.count() > 0 and hand.tool != :storm {
+    // A click that slips a little isn't a stroke.
+    return
   }
 
   if @pending_touch is none { hand.move(@viewing.point_at(event.x, event.y)) }
@@ -91,6 +94,9 @@ fn move(event: PointerEvent) {
 fn lift(event: PointerEvent) {
   if @pointers.lift(event) { press_pending() }
   let_go()
+
+  // The tower that was under the pointer may have gone.
+  hand.move(@viewing.point_at(event.x, event.y))
 }
 
 fn rest_finger(seconds: F64) {

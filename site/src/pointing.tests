@@ -10,7 +10,7 @@ import ./rules/score
 import ./rules/session { Session }
 import ./rules/works { Works }
 import ./scene/picture
-import ./tab { hurry, on_canvas, open_world, point, press_at, what_is_at }
+import ./tab { hurry, on_canvas, open_world, point, press_at, stroke, what_is_at }
 import ./tools { Tool }
 
 with test_tabs
@@ -120,4 +120,33 @@ test "a click near a mill changes only what's seen there, with any tool, even if
       expect cost(page) == score.cost(session.works())
     }
   }
+}
+
+test "a stroke takes in a tower's mill, and the ground behind it only if it goes on over that" {
+  set_time_limit(10m)
+  page = open_trial()
+  (east_mill, low_mill) = (at(12, 6), at(11, 13))
+  top = from_middle(low_mill, east: -0.6, south: -0.8)
+  strokes: List<(Text, List<(F64, F64)>, Int)> = [
+    // It stays on a tower that has gone, or comes to one from the mill's own side.
+    ("Clear", [door(east_mill), from_middle(east_mill, east: -0.6, south: -0.8)], -10),
+    ("Clear", [from_middle(at(14, 6)), door(east_mill)], -10),
+    // It goes on from the tower to the ditch.
+    ("Clear", [door(east_mill), from_middle(at(11, 6), east: -0.2)], -11),
+    // It digs (10, 12) to (10, 14), down through a tower, and (8, 12) to (10, 12), up to one.
+    ("Ditch", [from_middle(at(10, 12)), top, door(low_mill), from_middle(at(10, 14))], 3),
+    ("Ditch", [from_middle(at(8, 12)), top], 3),
+  ]
+
+  for (tool, points, change) in strokes {
+    page.click(tool)
+    stroke(page, points)
+    expect cost(page) == 209 + change
+    page.click("Put back Before's works")
+  }
+
+  // Once the tower has gone, the hint is about what a second click would clear.
+  page.click("Clear")
+  press(page, door(east_mill))
+  expect page.texts(css(".hint"))[0].starts_with("Oudedorp: ditch")
 }

@@ -26,8 +26,8 @@ pub fn look(tab: BrowserTab) {
   tab.set_gpu_drawing(false)
 }
 
-// The picture is 41.4 plots by 22, and ends 21.5 plots down. In the window that the page opens in, a
-// plot is 20 pixels wide.
+// The picture is 41.4 plots by 22, and ends 21.5 plots down. In the window that the page opens in,
+// a plot is 20 pixels wide.
 pub fn on_canvas(tab: BrowserTab, x: F64, y: F64) -> (F64, F64) {
   box = tab.bounding_box(css("canvas"))
   plot = min(box.width / 41.4, box.height / 22)

@@ -43,6 +43,14 @@ pub fn drag(edit session: Session, work: Work, from: Plot, to: Plot) {
   }
 }
 
+// Where a line first touches a mill's plot, if only by a corner. If it never does, that's its end.
+pub fn first_beside(mill: Plot, from: Plot, to: Plot) -> Plot {
+  line(from, to).first_where(plot => {
+    (land.column(plot) - land.column(mill)).abs() <= 1
+      and (land.row(plot) - land.row(mill)).abs() <= 1
+  }) else to
+}
+
 // The plots from one to another. Each shares a side with the last, so a ditch along them is
 // unbroken.
 fn line(from: Plot, to: Plot) -> List<Plot> {

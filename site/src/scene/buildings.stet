@@ -64,10 +64,21 @@ fn warning(edit ink: Ink, at: Vec2) {
   )
 }
 
+// A mill's tower narrows from its foot to its cap. Each of these shapes is negative inside.
+fn tower_half_width(at: Vec2) -> F32 { mix(0.32, 0.17, -at.y) }
+
+fn tower(at: Vec2) -> F32 {
+  max(at.x.abs() - tower_half_width(at), (at.y + 0.5).abs() - 0.5)
+}
+
+fn cap(at: Vec2) -> F32 { max(disc(at, vec2(0, -0.98), 0.22), at.y + 0.94) }
+
+pub fn is_on_tower(at: Vec2) -> Bool { min(tower(at), cap(at)) <= 0 }
+
 // A windmill, whose sails have turned through `turn`. A sign shows while it has to wait.
 pub fn mill(edit ink: Ink, at: Vec2, turn: F32, waiting: F32, sky: Sky) {
   ink.shadow(at, 0.55)
-  half_width = mix(0.32, 0.17, -at.y)
+  half_width = tower_half_width(at)
   side: F32 = if at.x > half_width * 0.35 {
     0.55
   } else if at.x < -half_width * 0.4 {
@@ -76,14 +87,11 @@ pub fn mill(edit ink: Ink, at: Vec2, turn: F32, waiting: F32, sky: Sky) {
     0.9
   }
 
-  ink.outline(
-    (if at.y > -0.2 { brick } else { thatch }) * side,
-    max(at.x.abs() - half_width, (at.y + 0.5).abs() - 0.5),
-  )
+  ink.outline((if at.y > -0.2 { brick } else { thatch }) * side, tower(at))
   ink.paint(trim, box(at, vec2(0, -0.12), vec2(0.075, 0.12)))
   ink.paint(timber, box(at, vec2(0, -0.1), vec2(0.05, 0.1)))
   lamps(edit ink, at, box(at, vec2(0, -0.1), vec2(0.05, 0.1)), sky)
-  ink.outline(slate * side, max(disc(at, vec2(0, -0.98), 0.22), at.y + 0.94))
+  ink.outline(slate * side, cap(at))
   sails(edit ink, (at - vec2(0, -1.02)).rotate(direction(turn)))
 
   if waiting > 0.5 {

@@ -1,10 +1,12 @@
 // The moving parts of the mills and the sluice, which follow what the water really does.
 import math { tau }
-import shading { mix, modulo, random, vec2 }
+import shading { Vec2, mix, modulo, random, vec2 }
 import ../rules/land { Plot }
 import ../rules/polder { Polder }
 import ../rules/pumping { pump_per_minute }
 import ../rules/tide
+import ../rules/works { Works }
+import ./buildings
 import ./picture
 import ./props { Prop }
 
@@ -45,6 +47,16 @@ fn pumps(polder: Polder) -> List<Plot> {
   land.lowland.filter(plot => polder.works.at(plot) == :pump)
 }
 
+// A tower stands beside its screw, so it's drawn mostly over the plots to the west.
+fn tower_foot(mill: Plot) -> Vec2 { picture.middle_of(mill) + vec2(-0.6, 0.2) }
+
+// The mill whose tower is drawn at a point of the picture.
+pub fn mill_at(at: Vec2, works: Works) -> Plot? {
+  land.lowland.first_where(plot => {
+    works.at(plot) == :pump and buildings.is_on_tower(at - tower_foot(plot))
+  })
+}
+
 pub fn Machines.add_props(self, edit props: List<Prop>, polder: Polder) {
   props.push(Prop { kind: :sluice, foot: vec2(picture.sluice_x, 4.3), amount: @gates_open })
   for plot in pumps(polder) {
@@ -54,7 +66,7 @@ pub fn Machines.add_props(self, edit props: List<Prop>, polder: Polder) {
     props.push(Prop { kind: :screw, foot: middle - vec2(0, 0.25), amount: mill.turn })
     props.push(Prop {
       kind: :mill,
-      foot: middle + vec2(-0.6, 0.2),
+      foot: tower_foot(plot),
       amount: mill.turn,
       sign: if is_waiting { 1 } else { 0 },
     })

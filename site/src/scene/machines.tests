@@ -1,6 +1,5 @@
 import ../rules/helpers { at }
 import ../rules/weather { Force }
-import ../rules/works { Works }
 
 fn has_sign(mill: Plot, machines: Machines, polder: Polder) -> Bool {
   var props = List<Prop>()
@@ -71,6 +70,21 @@ test "a mill shows the sign if it has water and stands still, and not if it's dr
       } else if minute - last_ran[mill] > 35 {
         expect has_sign(mill, machines, polder)
       }
+    }
+  }
+}
+
+test "every plot's middle can be pointed at, with a mill wherever one can stand" {
+  var built = Works()
+  for plot in land.lowland {
+    built.build(plot, :pump) catch _ {}
+  }
+
+  for plot in land.all_plots() {
+    expect mill_at(picture.middle_of(plot), built) is none
+    if built.at(plot) != :pump { continue }
+    for up in [0.1, 0.5, 1.1] {
+      expect mill_at(tower_foot(plot) - vec2(0, F32(up)), built) == plot
     }
   }
 }
