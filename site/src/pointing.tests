@@ -1,6 +1,6 @@
 import random
 import shading { vec2 }
-import test_tabs { BrowserTab, css, wait }
+import test_tabs { BoundingBox, BrowserTab, css, wait }
 import ./app
 import ./report
 import ./rules/helpers { at }
@@ -149,4 +149,58 @@ test "a stroke takes in a tower's mill, and the ground behind it only if it goes
   page.click("Clear")
   press(page, door(east_mill))
   expect page.texts(css(".hint"))[0].starts_with("Oudedorp: ditch")
+}
+
+// ## A map that keeps still
+
+// The first storm has ended, and has left a lake in Nieuwland.
+fn open_paused() -> BrowserTab {
+  page = open_world()
+  hurry(page, 42s)
+  page.press("p")
+  page
+}
+
+// The cards and the map take a few frames to settle on their sizes.
+fn resize(page: BrowserTab, width: Int, height: Int) {
+  page.resize(width, height)
+  wait(1s)
+}
+
+fn map_box(page: BrowserTab) -> BoundingBox { page.bounding_box(css("canvas")) }
+
+fn is_hint_whole(page: BrowserTab, window_height: Int) -> Bool {
+  (hint, account) = (page.bounding_box(css(".hint")), page.bounding_box(css(".account")))
+  not page.overflows_horizontally(css(".hint"))
+    and not hint.overlaps(account)
+    and hint.y + hint.height <= F64(window_height)
+}
+
+test "the map keeps still as Nieuwland's lake is pointed at and dug, and one click digs one plot" {
+  set_time_limit(10m)
+  page = open_paused()
+  lake = at(38, 12)
+  for width in [1024, 1001, 1060, 828, 1280] {
+    resize(page, width, 768)
+    page.click("Ditch")
+    before = map_box(page)
+    (x, y) = from_middle(lake)
+    (left, top) = on_canvas(page, x, y)
+    page.point_at(css("canvas"), left, top)
+    wait(200ms)
+    expect page.texts(css(".hint"))[0].ends_with(" mm of water. It has no way to the canal.")
+    expect map_box(page) == before and is_hint_whole(page, 768)
+    page.pointer_down()
+    wait(200ms)
+    page.point_at(css("canvas"), left + 1, top)
+    expect map_box(page) == before
+    page.pointer_up()
+    wait(200ms)
+    expect map_box(page) == before
+
+    around = [lake] + land.neighbors(lake)
+    expect around.filter(plot => what_is_on(page, plot) == "Nieuwland: ditch") == [lake]
+    page.click("Clear")
+    press(page, from_middle(lake))
+  }
 }
