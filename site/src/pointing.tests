@@ -204,3 +204,43 @@ test "the map keeps still as Nieuwland's lake is pointed at and dug, and one cli
     press(page, from_middle(lake))
   }
 }
+
+const windows: List<(Int, Int)> = [
+  (320, 700), (360, 740), (390, 800), (641, 700), (667, 375), (760, 900), (828, 800), (950, 1000),
+  (1001, 768), (1100, 1000), (1200, 1000), (1280, 800), (1366, 650), (1920, 1080),
+]
+
+// The map's box in each window, which pointing at the lake mustn't change.
+fn map_boxes(page: BrowserTab) -> List<BoundingBox> {
+  var boxes = List<BoundingBox>()
+  for (width, height) in windows {
+    resize(page, width, height)
+    if not page.is_disabled("Show all") { page.click("Show all") }
+    page.point_at(css("canvas"), 1, 1)
+    boxes.push(map_box(page))
+    expect what_is_on(page, at(38, 12)).starts_with("Nieuwland") and map_box(page) == boxes.last()
+    expect height < 400 or is_hint_whole(page, height)
+  }
+
+  resize(page, 828, 800)
+  boxes
+}
+
+// The works add a line to each card, make others longer, and go over a trial's budget.
+test "in any window, nothing that's pointed at or built changes the map's size or place" {
+  set_time_limit(10m)
+  is_in_trial = each(false, true)
+  page = open_paused()
+  if is_in_trial { page.click("Try that storm again") }
+  before = map_boxes(page)
+  for (tool, rows) in [("Meadow", [9, 12, 13]), ("Ditch", [16, 17, 18]), ("Clear", [6, 6, 6])] {
+    page.click(tool)
+    for row in rows {
+      stroke(page, [from_middle(at(0, row)), from_middle(at(39, row))])
+    }
+  }
+
+  wait(400ms)
+  expect page.count(css(".meadows")) == 5 and (not is_in_trial or cost(page) > 300)
+  expect map_boxes(page) == before
+}
