@@ -52,16 +52,19 @@ hgroup p { color: #bcd3e2; font-size: 0.8rem; }
 .weather label { white-space: nowrap; }
 .controls { gap: 0.15rem; margin-inline-start: auto; }
 .toolbar button[aria-pressed="true"] { background: var(--water); color: #0b1c28; }
-.footnotes { display: flex; justify-content: space-between; gap: 2rem; color: var(--faint); font-size: 0.8rem; white-space: nowrap; }
-.hint { overflow: hidden; text-overflow: ellipsis; color: var(--foreground); }
+.steady { display: grid; }
+.steady::before { content: attr(data-longest); white-space: pre-line; visibility: hidden; }
+.steady::before, .steady > div { grid-area: 1 / 1; }
+.footnotes { display: grid; color: var(--faint); font-size: 0.8rem; }
+.hint { color: var(--foreground); }
 .account b { color: var(--water); font-weight: 600; }
 
 /* Each card is as wide as its district, so that it stands under it. */
 .districts { container-type: inline-size; display: grid; grid-template-columns: 7.5fr 9fr 8fr 8fr 7.5fr; gap: 0.4rem; justify-self: center; width: min(100%, max(43rem, var(--land-width))); }
 .districts li { display: flex; flex-wrap: wrap; align-content: start; align-items: baseline; justify-content: space-between; gap: 0.1rem 0.4rem; min-width: 0; padding: 0.4rem 0.5rem; border-radius: 0.6rem; background: #1d2e3d; --tone: var(--faint); }
 .districts h2 { font-size: 1.05rem; font-weight: 400; line-height: 1.2; }
-.districts p, .share { width: 100%; }
-.districts p, .doing { font-size: 0.75rem; line-height: 1.3; }
+.districts .steady, .share { width: 100%; }
+.districts .steady, .doing { font-size: 0.75rem; line-height: 1.35; }
 .doing { color: var(--tone); font-weight: 600; }
 .meadows { color: var(--water); }
 .silt { color: #d3b07a; }
@@ -78,11 +81,9 @@ hgroup p { color: #bcd3e2; font-size: 0.8rem; }
 .districts .is-favored { box-shadow: inset 0 0 0 2px var(--favor); }
 .is-favored .favor { color: var(--favor); }
 
-/* A card's text wraps. It has room for the lines that it may need, or the map would jump about. */
+/* A status has a line to itself wherever a long one might not fit beside the name. */
 .districts li { min-height: 7.3rem; }
-@container (width < 1150px) { .districts li { min-height: 8.3rem; } }
-@container (width < 1050px) { .districts li { min-height: 9.3rem; } .doing { width: 100%; } }
-@container (width < 880px) { .districts li { min-height: 11.2rem; } }
+@container (width < 1200px) { .doing { width: 100%; } }
 
 /* A trial */
 .in-trial .stage::after { content: ""; position: absolute; inset: 0; border: 3px solid var(--trial); pointer-events: none; }
@@ -90,7 +91,7 @@ hgroup p { color: #bcd3e2; font-size: 0.8rem; }
 .in-trial hgroup :is(h1, p) { color: inherit; }
 .try-again.is-refused { color: var(--faint); }
 .trial-controls { display: flex; gap: 0.4rem; }
-.trial-controls .primary { min-width: 5.5em; background: var(--trial); color: #1d1433; }
+.trial-controls .primary { min-width: 6.25em; padding-inline: 0; background: var(--trial); color: #1d1433; }
 .scoreboard { display: grid; grid-template-columns: 11rem repeat(3, minmax(0, 1fr)) auto; align-items: center; gap: 0.3rem 0.6rem; font-size: 0.75rem; line-height: 1.3; }
 .progress { display: grid; gap: 0.2rem; }
 .progress progress { width: 100%; }
@@ -113,18 +114,24 @@ hgroup p { color: #bcd3e2; font-size: 0.8rem; }
 .help ul { padding-inline-start: 1.2rem; list-style: disc; }
 .help .shortcuts { columns: 2; }
 
-/* A score has room for the line that names its favor. */
-@media (max-width: 1550px) { .score { min-height: 4.1rem; } }
+/* A score has room for the line that names its favor. One that's longer still scrolls, and doesn't move the map. */
+.score { contain: size; overflow-y: auto; }
+@media (max-width: 1600px) { .score { min-height: 4.1rem; } }
+@media (max-width: 900px) { .score { min-height: 4.65rem; } }
+@media (width < 800px) { .score { min-height: 5.6rem; } }
+
+@media (width >= 1280px) {
+  .footnotes { grid-template-columns: 1fr auto; column-gap: 1rem; }
+  .account { text-align: end; }
+}
 
 @media (max-width: 1000px) {
   hgroup p, .tide svg { display: none; }
   .dock { padding-inline: 0.8rem; }
   .toolbar { column-gap: 0.5rem; }
-  .tools button { padding-inline: 0.4rem; }
+  .tools button, .trial-controls button { padding-inline: 0.4rem; }
   .scoreboard { grid-template-columns: 9.5rem repeat(3, minmax(0, 1fr)); }
   .score { grid-row: span 2; }
-  .footnotes { display: block; }
-  .account { white-space: normal; }
 }
 
 /* The cards don't fit under their districts, so they scroll. */
@@ -150,5 +157,6 @@ hgroup p { color: #bcd3e2; font-size: 0.8rem; }
   .score-table :is(th, td) { padding-inline: 0.25rem; font-size: 0.75rem; }
   .tools { width: 100%; }
   .tools button { flex: 1; flex-direction: column; gap: 0; height: auto; padding: 0.25rem 0; font-size: 0.75rem; }
-  .hint, .account { min-height: 2lh; white-space: normal; }
 }
+
+@media (max-width: 375px) { .score { min-height: 6.6rem; } }

@@ -9,7 +9,9 @@ import ./map
 import ./panels/districts
 import ./panels/gauges
 import ./panels/scores
+import ./panels/steady { Steady }
 import ./panels/toolbar
+import ./report
 
 view Page() {
   var keys = shortcuts.Listener()
@@ -37,7 +39,10 @@ view Page() {
       <districts.Districts/>
       if game.stage is some(stage) { <scores.Scoreboard stage={stage}/> }
       <toolbar.Toolbar/>
-      <div class="footnotes"><p class="hint">{hand.hint}</p><gauges.Account/></div>
+      <div class="footnotes">
+        <Steady longest={report.longest_description}><p class="hint">{hand.hint}</p></Steady>
+        <gauges.Account/>
+      </div>
     </div>
     <double_press.Shield/>
     <toasts.ToastList/>

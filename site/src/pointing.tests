@@ -169,11 +169,12 @@ fn resize(page: BrowserTab, width: Int, height: Int) {
 
 fn map_box(page: BrowserTab) -> BoundingBox { page.bounding_box(css("canvas")) }
 
+// In a low window, the page scrolls down to it.
 fn is_hint_whole(page: BrowserTab, window_height: Int) -> Bool {
   (hint, account) = (page.bounding_box(css(".hint")), page.bounding_box(css(".account")))
   not page.overflows_horizontally(css(".hint"))
     and not hint.overlaps(account)
-    and hint.y + hint.height <= F64(window_height)
+    and (window_height < 700 or hint.y + hint.height <= F64(window_height))
 }
 
 test "the map keeps still as Nieuwland's lake is pointed at and dug, and one click digs one plot" {
@@ -219,7 +220,7 @@ fn map_boxes(page: BrowserTab) -> List<BoundingBox> {
     page.point_at(css("canvas"), 1, 1)
     boxes.push(map_box(page))
     expect what_is_on(page, at(38, 12)).starts_with("Nieuwland") and map_box(page) == boxes.last()
-    expect height < 400 or is_hint_whole(page, height)
+    expect is_hint_whole(page, height)
   }
 
   resize(page, 828, 800)
@@ -243,4 +244,10 @@ test "in any window, nothing that's pointed at or built changes the map's size o
   wait(400ms)
   expect page.count(css(".meadows")) == 5 and (not is_in_trial or cost(page) > 300)
   expect map_boxes(page) == before
+  if not is_in_trial { return }
+
+  // Nor does a long score, or the wider button that comes with it.
+  for step in ["Favor Nieuwland", "Run", "Skip"] { page.click(step) }
+  wait(1s)
+  expect page.is_visible("Build again") and map_boxes(page) == before
 }

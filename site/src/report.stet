@@ -142,6 +142,9 @@ pub fn hours(minutes: Int) -> Text {
   "{(minutes / 60).with_commas()} h {(minutes % 60).zero_pad(2)}"
 }
 
+// The page keeps room for this, and no other hint is longer.
+pub const longest_description = "Nieuwland: flood meadow, 3 steps below the canal, under 99999 mm of water. It has no way to the canal."
+
 // What there is to know about a plot, which is nothing for one that isn't low land.
 pub fn describe(plot: Plot, polder: Polder) -> Text? {
   if land.depth(plot) == 0 { return none }

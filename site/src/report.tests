@@ -1,6 +1,8 @@
 import shading { vec2 }
 import ./rules/helpers { at }
-import ./rules/works { Works }
+import ./rules/trial
+import ./rules/works { Work, Works }
+import ./tools { Tool }
 
 fn after_cloudbursts(places: [(F32, F32)]) -> Polder {
   var polder = Polder(Works.first())
@@ -43,6 +45,20 @@ test "a plot's description says what keeps it from draining" {
   expect describe(at(36, 14), polder)
     == "Nieuwland: pump, 3 steps below the canal. It needs a ditch above the wall."
   expect describe(at(7, 9), polder) is none
+}
+
+test "no hint is longer than the one that the page keeps room for" {
+  work = each(Work.all)
+  var built = Works()
+  for plot in land.lowland {
+    built.build(plot, work) catch _ {}
+  }
+
+  dry = Polder(built)
+  hints = land.lowland.map(plot => "{describe(plot, dry) else ""}, under 99999 mm of water")
+    + Tool.all.map(tool => "{tool.hint}")
+    + trial.Refusal.all.map(refusal => "{refusal.reason}")
+  expect hints.all(hint => hint.size <= longest_description.size)
 }
 
 test "a district whose flood meadows hold more than the canal could is shown pumping" {

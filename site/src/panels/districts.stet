@@ -4,6 +4,13 @@ import ../game
 import ../hand
 import ../map
 import ../report { DistrictReport }
+import ./steady { Steady }
+
+const longest_facts = """
+  9,999,999 m³ needs ditches and pumps
+  Flood meadows: 999,999 m³
+  Silt: 20 homes, 99 fields, 99 meadows
+  """
 
 pub view Districts() {
   <ul class="districts" aria-label="Districts" style.--land-width="{map.land_width.round()}px">
@@ -23,19 +30,21 @@ view Card(district: DistrictReport) {
       <span class="for-homes" style.width="{district.homes_share * 100 / @whole}%"></span>
       <span class="for-fields" style.width="{district.fields_share * 100 / @whole}%"></span>
     </div>
-    <p class="room">
-      if district.need > 0 {
-        "Room for {@given.with_commas()} of {district.need.with_commas()} m³"
-      } else if district.stranded > 0 {
-        "{district.stranded.with_commas()} m³ needs ditches and pumps"
-      } else {
-        "Needs no room"
+    <Steady longest={longest_facts}>
+      <p class="room">
+        if district.need > 0 {
+          "Room for {@given.with_commas()} of {district.need.with_commas()} m³"
+        } else if district.stranded > 0 {
+          "{district.stranded.with_commas()} m³ needs ditches and pumps"
+        } else {
+          "Needs no room"
+        }
+      </p>
+      if district.in_flood_meadows is some(held) {
+        <p class="meadows">"Flood meadows: {held.with_commas()} m³"</p>
       }
-    </p>
-    if district.in_flood_meadows is some(held) {
-      <p class="meadows">"Flood meadows: {held.with_commas()} m³"</p>
-    }
-    <p class="silt">{district.silt_text()}</p>
+      <p class="silt">{district.silt_text()}</p>
+    </Steady>
     <label class="favor">
       <input
         type="checkbox"

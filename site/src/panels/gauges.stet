@@ -2,6 +2,7 @@
 import ../game
 import ../report
 import ../rules/tide
+import ./steady { Steady }
 
 const chart_width = 120.0
 
@@ -38,13 +39,18 @@ pub view Tide() {
   </section>
 }
 
+const longest_account =
+  "99,999,999 m³ of rain = 9,999,999 on the land + 999,999 in channels + 99,999,999 in the sea"
+
 pub view Account() {
   live figures = game.latest
 
-  <p class="account">
-    <b>{@figures.fallen.with_commas()}</b>" m³ of rain = "
-    <b>{@figures.on_land.with_commas()}</b>" on the land + "
-    <b>{@figures.in_channels.with_commas()}</b>" in channels + "
-    <b>{@figures.in_sea.with_commas()}</b>" in the sea"
-  </p>
+  <Steady longest={longest_account}>
+    <p class="account">
+      <b>{@figures.fallen.with_commas()}</b>" m³ of rain = "
+      <b>{@figures.on_land.with_commas()}</b>" on the land + "
+      <b>{@figures.in_channels.with_commas()}</b>" in channels + "
+      <b>{@figures.in_sea.with_commas()}</b>" in the sea"
+    </p>
+  </Steady>
 }

@@ -7,6 +7,7 @@ import ../report { hours }
 import ../rules/land
 import ../rules/score { Score, budget }
 import ../rules/trial { Stage }
+import ./steady { Steady }
 
 pub view Scoreboard(stage: Stage) {
   var shows_table = false
@@ -23,13 +24,17 @@ pub view Scoreboard(stage: Stage) {
   if @shows_table { <ByDistrict on.close={@shows_table = false}/> }
 }
 
+const longest_progress = "9,999 of {budget} guilders, over budget"
+
 view Cost() {
   live cost = score.cost(game.session.works())
 
-  <p class.over-budget={@cost > budget}>
-    <b>{@cost.with_commas()}</b>" of {budget} guilders"
-    if @cost > budget { ", over budget" }
-  </p>
+  <Steady longest={longest_progress}>
+    <p class.over-budget={@cost > budget}>
+      <b>{@cost.with_commas()}</b>" of {budget} guilders"
+      if @cost > budget { ", over budget" }
+    </p>
+  </Steady>
   <progress aria-label="Cost" value={@cost} max={budget}></progress>
 }
 
@@ -38,7 +43,9 @@ view TimeLeft() {
 
   (start, end) = @span else return
 
-  <p><b>{hours(end - game.latest.minute)}</b>" left to run"</p>
+  <Steady longest={longest_progress}>
+    <p><b>{hours(end - game.latest.minute)}</b>" left to run"</p>
+  </Steady>
   <progress aria-label="Run" value={game.latest.minute - start} max={end - start}></progress>
 }
 
