@@ -246,7 +246,7 @@ test "the favor is scored, put back, refused and brought along with the works" {
   page.click("Try that storm again")
   page.click("Run")
   skip(page)
-  for_village = "Homes 10 h 46 Crops 829 h 24 209 guilders Favored Oudedorp"
+  for_village = "Homes 10 h 46 Crops 828 h 38 209 guilders Favored Oudedorp"
   expect score_cards(page) == [first_score, for_village, for_village]
   page.click("Build again")
   page.click("Favor Tulpwaard")
@@ -271,9 +271,10 @@ test "works over the budget may run, but are marked, and aren't the best" {
     == [first_score, "Homes 0 h 00 Crops 0 h 00 545, over budget", first_score]
 }
 
-// Returns where it clicked.
+// It clicks near the top of the button, which has land behind it, and returns where.
 fn double_click(page: BrowserTab, target: Str) -> (F64, F64) {
-  (x, y) = middle_of(page, target)
+  (x, middle) = middle_of(page, target)
+  y = middle - 12
   press_at(page, x, y)
   wait(70ms)
   press_at(page, x, y)
