@@ -773,6 +773,19 @@ test "fields with no share top up the canal after the homes, until the sluice's 
   }
 }
 
+test "equals top up the canal from west to east, and the favored district before them" {
+  (favored, lifted) = each((none, [60, 120, 20, 0, 0]), (some(District(2)), [20, 120, 60, 0, 0]))
+  var polder = calm_polder()
+  if favored is some(district) { polder.toggle_favor(district) }
+  for (heart, until) in [(vec2(2, 9), 40), (vec2(22, 7), 80), (vec2(12, 6), 150)] {
+    polder.weather.hold(heart, :cloudburst)
+    run_until(edit polder, until)
+  }
+
+  expect List.filled_by(5, d => gets(polder, d).0 > 0) == [false, true, false, false, false]
+  expect polder.lifted == lifted and polder.water.canal == 200
+}
+
 // The canal is nearly empty, it's close to a turn of the sluice, and some districts are so deep in
 // water that the others often get no share.
 fn beside_empty_canal(seed: u32) -> Polder {
