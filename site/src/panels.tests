@@ -1,7 +1,10 @@
 import test_tabs { BrowserTab, css, open_tab, role, wait }
 import ./app
 import ./tools { Tool }
-import ./tab { favored, hurry, numbers, on_canvas, open_world, point, stroke, what_is_at }
+import ./tab {
+  Spot, favored, hurry, numbers, on_canvas, open_calm_world, open_world, point, spot, stroke,
+  what_is_at,
+}
 
 with test_tabs
 
@@ -112,7 +115,7 @@ test "the hint is about the plot under the pointer, or else about the tool" {
   page.click("Ditch")
   expect page.texts(css(".hint"))
     == ["Drag to dig. Land drains to the nearest ditch on its terrace."]
-  point(page, 33.5, 17.3)
+  point(page, spot(33, 15))
   expect page.texts(css(".hint"))
     == ["Nieuwland: wheat, 3 steps below the canal. It has no way to the canal."]
 }
@@ -131,10 +134,10 @@ test "the wheel zooms in, and the pointer still finds the right plot" {
   set_time_limit(5m)
   page = open_world()
   page.scroll_by(css("canvas"), 0, -400)
-  point(page, 34.5, 17.3)
+  point(page, spot(34, 15))
   expect page.texts(css(".hint"))[0].starts_with("Graswijk")
   page.click("Show all")
-  point(page, 34.5, 17.3)
+  point(page, spot(34, 15))
   expect page.texts(css(".hint"))[0].starts_with("Nieuwland")
 }
 
@@ -162,22 +165,14 @@ test "the pointer builds through a refusal's message" {
   set_time_limit(5m)
   page = open_world()
   page.click("Pump")
-  for _ in 0..3 { stroke(page, [(26.5, 9.1)]) }
+  for _ in 0..3 { stroke(page, [spot(26, 8)]) }
   page.click("Ditch")
-  (left, top) = on_canvas(page, 36.5, 7.1)
+  (left, top) = on_canvas(page, spot(36, 6))
   messages = page.bounding_box(css(".toasts"))
   expect messages.x < left < messages.x + messages.width
   expect messages.y < top < messages.y + messages.height
-  stroke(page, [(36.5, 7.1)])
-  expect what_is_at(page, 36.5, 7.1) == "Nieuwland: ditch"
-}
-
-// The first storm has gone, and no other will blow in.
-fn open_calm_world() -> BrowserTab {
-  page = open_world()
-  page.click("Wild weather")
-  hurry(page, 44s)
-  page
+  stroke(page, [spot(36, 6)])
+  expect what_is_at(page, spot(36, 6)) == "Nieuwland: ditch"
 }
 
 fn rain_so_far(page: BrowserTab) -> Int {
@@ -185,9 +180,9 @@ fn rain_so_far(page: BrowserTab) -> Int {
   numbers(page, ".account b")[0]
 }
 
-// The first finger lands on this point of the picture, and the second a little later.
-fn pinch(page: BrowserTab, x: F64, y: F64, lag: Duration) {
-  (left, top) = on_canvas(page, x, y)
+// The first finger lands on this spot, and the second a little later.
+fn pinch(page: BrowserTab, place: Spot, lag: Duration) {
+  (left, top) = on_canvas(page, place)
   page.set_frame_rate(60)
   wait(200ms)
   page.finger_down(css("canvas"), left, top)
@@ -203,7 +198,7 @@ test "a pinch with the storm in hand zooms, and brings no rain" {
   set_time_limit(5m)
   page = open_calm_world()
   before = rain_so_far(page)
-  pinch(page, 12, 9, 50ms)
+  pinch(page, spot(12, 8, east: -0.5, south: -0.1), 50ms)
   expect not page.is_disabled("Show all")
   expect rain_so_far(page) == before
 }
@@ -214,10 +209,10 @@ test "a pinch only zooms, whichever tool is in hand and however late the second 
   before = rain_so_far(page)
   for tool in Tool.all {
     page.click(tool.label)
-    for (x, what, lag) in [(26.5, "meadow", 0ms), (26.5, "meadow", 200ms), (27.5, "ditch", 100ms)] {
-      pinch(page, x, 8.1, lag)
+    for (x, what, lag) in [(26, "meadow", 0ms), (26, "meadow", 200ms), (27, "ditch", 100ms)] {
+      pinch(page, spot(x, 7), lag)
       page.click("Show all")
-      expect what_is_at(page, x, 8.1) == "Graswijk: {what}"
+      expect what_is_at(page, spot(x, 7)) == "Graswijk: {what}"
     }
 
     expect page.count(css(".toast")) == 0 and rain_so_far(page) == before
@@ -244,11 +239,11 @@ test "starting over takes away what was built, once it has been confirmed" {
   set_time_limit(5m)
   page = open_world()
   page.click("Ditch")
-  stroke(page, [(33.5, 17.3)])
+  stroke(page, [spot(33, 15)])
   expect page.texts(css(".hint"))[0].starts_with("Nieuwland: ditch")
   page.click("Start over")
   page.click("Yes, start over")
-  point(page, 33.5, 17.3)
+  point(page, spot(33, 15))
   expect page.texts(css(".hint"))[0].starts_with("Nieuwland: wheat")
 }
 

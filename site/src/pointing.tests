@@ -10,45 +10,26 @@ import ./rules/score
 import ./rules/session { Session }
 import ./rules/works { Works }
 import ./scene/picture
-import ./tab { hurry, on_canvas, open_world, point, press_at, stroke, what_is_at }
+import ./tab {
+  Spot, after_first_storm, cost, on_canvas, open_trial, open_world, point, press_at, spot, stroke,
+  what_is_at,
+}
 import ./tools { Tool }
 
 with test_tabs
 
 const first_mills: List<Plot> = land.lowland.filter(plot => Works.first().at(plot) == :pump)
 
-// The point of the picture that's this far from the middle of a plot.
-fn from_middle(plot: Plot, east: F64 = 0, south: F64 = 0) -> (F64, F64) {
-  (
-    F64(land.column(plot)) + 0.5 + east,
-    F64(land.row(plot)) + 0.5 + F64(land.depth(plot)) * 0.6 + south,
-  )
+fn spot_on(plot: Plot, east: F64 = 0, south: F64 = 0) -> Spot {
+  spot(land.column(plot), land.row(plot), east: east, south: south)
 }
 
-fn door(mill: Plot) -> (F64, F64) { from_middle(mill, east: -0.6, south: 0.1) }
-fn mid_tower(mill: Plot) -> (F64, F64) { from_middle(mill, east: -0.6, south: -0.3) }
+fn door(mill: Plot) -> Spot { spot_on(mill, east: -0.6, south: 0.1) }
+fn mid_tower(mill: Plot) -> Spot { spot_on(mill, east: -0.6, south: -0.3) }
 
-fn press(page: BrowserTab, place: (F64, F64), is_finger: Bool = false) {
-  (left, top) = on_canvas(page, place.0, place.1)
+fn press(page: BrowserTab, place: Spot, is_finger: Bool = false) {
+  (left, top) = on_canvas(page, place)
   press_at(page, left, top, is_finger: is_finger)
-}
-
-fn what_is_on(page: BrowserTab, plot: Plot) -> Text {
-  (x, y) = from_middle(plot)
-  what_is_at(page, x, y)
-}
-
-// A trial says what the works cost, which shows any change to them.
-fn open_trial() -> BrowserTab {
-  page = open_world()
-  hurry(page, 42s)
-  page.click("Try that storm again")
-  wait(400ms)
-  page
-}
-
-fn cost(page: BrowserTab) -> Int {
-  page.texts(css(".progress b"))[0].to_int() else panic("there's no cost")
 }
 
 test "Clear on the door of Oudedorp's eastern mill spares the ditch, and on the ditch spares the mill" {
@@ -56,13 +37,13 @@ test "Clear on the door of Oudedorp's eastern mill spares the ditch, and on the 
   page = open_world()
   page.click("Clear")
   press(page, door(at(12, 6)))
-  expect [11, 12].map(x => what_is_on(page, at(x, 6))) == ["Oudedorp: ditch", "Oudedorp: meadow"]
+  expect [11, 12].map(x => what_is_at(page, spot(x, 6))) == ["Oudedorp: ditch", "Oudedorp: meadow"]
 
   page.click("Start over")
   page.click("Yes, start over")
   wait(1s)
-  press(page, from_middle(at(11, 6)))
-  expect [10, 11, 12].map(x => what_is_on(page, at(x, 6)))
+  press(page, spot(11, 6))
+  expect [10, 11, 12].map(x => what_is_at(page, spot(x, 6)))
     == ["Oudedorp: pump", "Oudedorp: meadow", "Oudedorp: pump"]
 }
 
@@ -74,7 +55,7 @@ test "a click or a tap on any mill's door or tower clears that mill and nothing 
   for (is_door, is_finger) in [(true, false), (false, false), (true, true), (false, true)] {
     for k, mill in first_mills {
       press(page, if is_door { door(mill) } else { mid_tower(mill) }, is_finger: is_finger)
-      expect cost(page) == 199 - 10 * k and not what_is_on(page, mill).ends_with("pump")
+      expect cost(page) == 199 - 10 * k and not what_is_at(page, spot_on(mill)).ends_with("pump")
     }
 
     page.click("Put back Before's works")
@@ -84,15 +65,15 @@ test "a click or a tap on any mill's door or tower clears that mill and nothing 
 // What the player sees at a point: a mill's tower, or else the ground. A tower stands one plot
 // high, and narrows from 0.64 to 0.34. This is none for a point that's too near its outline or its
 // cap.
-fn seen_at(x: F64, y: F64, works: Works) -> Plot? {
+fn seen_at(place: Spot, works: Works) -> Plot? {
   for mill in land.lowland.filter(plot => works.at(plot) == :pump) {
-    foot = from_middle(mill, east: -0.6, south: 0.2)
-    (off, up) = ((x - foot.0).abs(), foot.1 - y)
+    foot = spot_on(mill, east: -0.6, south: 0.2)
+    (off, up) = ((place.x - foot.x).abs(), foot.y - place.y)
     if 0.03 < up < 0.97 and off < 0.29 - up * 0.15 { return mill }
     if -0.03 < up < 1.25 and off < 0.35 - min(up, 0.7) * 0.15 { return none }
   }
 
-  picture.plot_under(vec2(F32(x), F32(y)))
+  picture.plot_under(vec2(F32(place.x), F32(place.y)))
 }
 
 test "a click near a mill changes only what's seen there, with any tool, even if it slips" {
@@ -106,13 +87,14 @@ test "a click near a mill changes only what's seen there, with any tool, even if
     page.click(tool.label)
     for _ in 0..50 {
       mill = first_mills[rng.below(first_mills.size)]
-      (x, y) = from_middle(mill, east: rng.float() * 1.1 - 1.1, south: rng.float() * 1.8 - 1.2)
-      seen = seen_at(x, y, session.works()) else continue
-      expect what_is_at(page, x, y)
+      place = spot_on(mill, east: rng.float() * 1.1 - 1.1, south: rng.float() * 1.8 - 1.2)
+      seen = seen_at(place, session.works()) else continue
+      expect what_is_at(page, place)
         == (report.describe(seen, session.world) else tool.hint).cut(',').0
       page.pointer_down()
       for _ in 0..2 {
-        point(page, x + rng.float() * 0.2 - 0.1, y + rng.float() * 0.2 - 0.1)
+        (east, south) = (rng.float() * 0.2 - 0.1, rng.float() * 0.2 - 0.1)
+        point(page, Spot { x: place.x + east, y: place.y + south })
       }
 
       page.pointer_up()
@@ -126,16 +108,16 @@ test "a stroke takes in a tower's mill, and the ground behind it only if it goes
   set_time_limit(10m)
   page = open_trial()
   (east_mill, low_mill) = (at(12, 6), at(11, 13))
-  top = from_middle(low_mill, east: -0.6, south: -0.8)
-  strokes: List<(Text, List<(F64, F64)>, Int)> = [
+  top = spot_on(low_mill, east: -0.6, south: -0.8)
+  strokes: List<(Text, List<Spot>, Int)> = [
     // It stays on a tower that has gone, or comes to one from the mill's own side.
-    ("Clear", [door(east_mill), from_middle(east_mill, east: -0.6, south: -0.8)], -10),
-    ("Clear", [from_middle(at(14, 6)), door(east_mill)], -10),
+    ("Clear", [door(east_mill), spot_on(east_mill, east: -0.6, south: -0.8)], -10),
+    ("Clear", [spot(14, 6), door(east_mill)], -10),
     // It goes on from the tower to the ditch.
-    ("Clear", [door(east_mill), from_middle(at(11, 6), east: -0.2)], -11),
+    ("Clear", [door(east_mill), spot(11, 6, east: -0.2)], -11),
     // It digs (10, 12) to (10, 14), down through a tower, and (8, 12) to (10, 12), up to one.
-    ("Ditch", [from_middle(at(10, 12)), top, door(low_mill), from_middle(at(10, 14))], 3),
-    ("Ditch", [from_middle(at(8, 12)), top], 3),
+    ("Ditch", [spot(10, 12), top, door(low_mill), spot(10, 14)], 3),
+    ("Ditch", [spot(8, 12), top], 3),
   ]
 
   for (tool, points, change) in strokes {
@@ -152,14 +134,6 @@ test "a stroke takes in a tower's mill, and the ground behind it only if it goes
 }
 
 // ## A map that keeps still
-
-// The first storm has ended, and has left a lake in Nieuwland.
-fn open_paused() -> BrowserTab {
-  page = open_world()
-  hurry(page, 42s)
-  page.press("p")
-  page
-}
 
 // The cards and the map take a few frames to settle on their sizes.
 fn resize(page: BrowserTab, width: Int, height: Int) {
@@ -179,14 +153,13 @@ fn is_hint_whole(page: BrowserTab, window_height: Int) -> Bool {
 
 test "the map keeps still as Nieuwland's lake is pointed at and dug, and one click digs one plot" {
   set_time_limit(10m)
-  page = open_paused()
+  page = after_first_storm()
   lake = at(38, 12)
   for width in [1024, 1001, 1060, 828, 1280] {
     resize(page, width, 768)
     page.click("Ditch")
     before = map_box(page)
-    (x, y) = from_middle(lake)
-    (left, top) = on_canvas(page, x, y)
+    (left, top) = on_canvas(page, spot_on(lake))
     page.point_at(css("canvas"), left, top)
     wait(200ms)
     expect page.texts(css(".hint"))[0].ends_with(" mm of water. It has no way to the canal.")
@@ -200,9 +173,9 @@ test "the map keeps still as Nieuwland's lake is pointed at and dug, and one cli
     expect map_box(page) == before
 
     around = [lake] + land.neighbors(lake)
-    expect around.filter(plot => what_is_on(page, plot) == "Nieuwland: ditch") == [lake]
+    expect around.filter(plot => what_is_at(page, spot_on(plot)) == "Nieuwland: ditch") == [lake]
     page.click("Clear")
-    press(page, from_middle(lake))
+    press(page, spot_on(lake))
   }
 }
 
@@ -219,7 +192,7 @@ fn map_boxes(page: BrowserTab) -> List<BoundingBox> {
     if not page.is_disabled("Show all") { page.click("Show all") }
     page.point_at(css("canvas"), 1, 1)
     boxes.push(map_box(page))
-    expect what_is_on(page, at(38, 12)).starts_with("Nieuwland") and map_box(page) == boxes.last()
+    expect what_is_at(page, spot(38, 12)).starts_with("Nieuwland") and map_box(page) == boxes.last()
     expect is_hint_whole(page, height)
   }
 
@@ -231,14 +204,12 @@ fn map_boxes(page: BrowserTab) -> List<BoundingBox> {
 test "in any window, nothing that's pointed at or built changes the map's size or place" {
   set_time_limit(10m)
   is_in_trial = each(false, true)
-  page = open_paused()
+  page = after_first_storm()
   if is_in_trial { page.click("Try that storm again") }
   before = map_boxes(page)
   for (tool, rows) in [("Meadow", [9, 12, 13]), ("Ditch", [16, 17, 18]), ("Clear", [6, 6, 6])] {
     page.click(tool)
-    for row in rows {
-      stroke(page, [from_middle(at(0, row)), from_middle(at(39, row))])
-    }
+    for row in rows { stroke(page, [spot(0, row), spot(39, row)]) }
   }
 
   wait(400ms)

@@ -1,5 +1,9 @@
-// Helpers for the page's tests, which find things by their place in the picture.
+// Helpers for the page's tests, which find things by the plot that they're on.
 import test_tabs { BrowserTab, TestColor, css, open_blank_tab, wait }
+import ./rules/helpers { at }
+import ./rules/land
+
+// ## Opening the page
 
 // Opens the page with a GPU that draws nothing until `look` is called, which is much quicker.
 pub fn open_world() -> BrowserTab {
@@ -10,6 +14,31 @@ pub fn open_world() -> BrowserTab {
   tab.visit("/")
   tab.set_gpu_drawing(false)
   wait(200ms)
+  tab
+}
+
+// The world is paused soon after its first storm has ended, which has left a lake in Nieuwland.
+pub fn after_first_storm() -> BrowserTab {
+  tab = open_world()
+  hurry(tab, 42s)
+  tab.click("Pause")
+  wait(200ms)
+  tab
+}
+
+// The first storm has gone, and no other will blow in.
+pub fn open_calm_world() -> BrowserTab {
+  tab = open_world()
+  tab.click("Wild weather")
+  hurry(tab, 44s)
+  tab
+}
+
+// The first storm's trial, with the first works and the ditch tool.
+pub fn open_trial() -> BrowserTab {
+  tab = open_calm_world()
+  tab.click("Try that storm again")
+  wait(400ms)
   tab
 }
 
@@ -26,23 +55,42 @@ pub fn look(tab: BrowserTab) {
   tab.set_gpu_drawing(false)
 }
 
-// The picture is 41.4 plots by 22, and ends 21.5 plots down. In the window that the page opens in,
-// a plot is 20 pixels wide.
-pub fn on_canvas(tab: BrowserTab, x: F64, y: F64) -> (F64, F64) {
-  box = tab.bounding_box(css("canvas"))
-  plot = min(box.width / 41.4, box.height / 22)
-  (box.width / 2 + (x - 20) * plot, box.height - (21.5 - y) * plot)
+// ## Places
+
+// A point of the picture, in plots from its northwest corner.
+pub data Spot { x: F64, y: F64 }
+
+// The middle of a plot, or a point that's this many plots away from it. Each terrace is drawn 0.6
+// lower than the last.
+pub fn spot(column: Int, row: Int, east: F64 = 0, south: F64 = 0) -> Spot {
+  depth = land.depth(at(column, row))
+  Spot { x: F64(column) + 0.5 + east, y: F64(row) + 0.5 + F64(depth) * 0.6 + south }
 }
 
-pub fn point(tab: BrowserTab, x: F64, y: F64) {
-  (left, top) = on_canvas(tab, x, y)
+pub data Patch { middle: Spot, width: F64, height: F64 }
+
+// The rectangle around a spot that's this many plots wide and high.
+pub fn Spot.patch(self, width: F64, height: F64) -> Patch { Patch { middle: self, width, height } }
+
+// The pixel at which a spot is drawn. The picture is 41.4 plots by 22, and ends 21.5 plots down. In
+// the window that the page opens in, a plot is 20 pixels wide.
+pub fn on_canvas(tab: BrowserTab, place: Spot) -> (F64, F64) {
+  box = tab.bounding_box(css("canvas"))
+  plot = min(box.width / 41.4, box.height / 22)
+  (box.width / 2 + (place.x - 20) * plot, box.height - (21.5 - place.y) * plot)
+}
+
+// ## The pointer
+
+pub fn point(tab: BrowserTab, place: Spot) {
+  (left, top) = on_canvas(tab, place)
   tab.point_at(css("canvas"), left, top)
 }
 
-// Presses at the first point, moves through the others and lets go.
-pub fn stroke(tab: BrowserTab, points: [(F64, F64)]) {
-  for k, (x, y) in points {
-    point(tab, x, y)
+// Presses at the first spot, moves through the others and lets go.
+pub fn stroke(tab: BrowserTab, places: [Spot]) {
+  for k, place in places {
+    point(tab, place)
     if k == 0 { tab.pointer_down() }
   }
 
@@ -72,6 +120,8 @@ pub fn middle_of(tab: BrowserTab, target: Str) -> (F64, F64) {
   (box.x + box.width / 2, box.y + box.height / 2)
 }
 
+// ## Reading the panels
+
 pub fn numbers(tab: BrowserTab, selector: Str) -> List<Int> {
   tab.texts(css(selector))
     .map(text => text.replace(",", "").to_int() else panic("{text} isn't a number"))
@@ -84,34 +134,34 @@ pub fn favored(tab: BrowserTab) -> List<Text> {
   names
 }
 
-// What stands at a point of the picture, such as "Graswijk: ditch".
-pub fn what_is_at(tab: BrowserTab, x: F64, y: F64) -> Text {
-  point(tab, x, y)
+// A trial says what the works cost, which shows any change to them.
+pub fn cost(tab: BrowserTab) -> Int { numbers(tab, ".progress b")[0] }
+
+// What stands at a spot, such as "Graswijk: ditch".
+pub fn what_is_at(tab: BrowserTab, place: Spot) -> Text {
+  point(tab, place)
   tab.texts(css(".hint"))[0].cut(',').0
 }
 
-pub fn color(tab: BrowserTab, x: F64, y: F64) -> TestColor {
-  (left, top) = on_canvas(tab, x, y)
+// ## Reading the picture
+
+pub fn color(tab: BrowserTab, place: Spot) -> TestColor {
+  (left, top) = on_canvas(tab, place)
   tab.color_at(css("canvas"), left, top)
 }
 
-// A grid of 25 colors, from one corner of a rectangle to the other.
-pub fn colors_in(tab: BrowserTab, from: (F64, F64), to: (F64, F64)) -> List<TestColor> {
-  (left, top) = on_canvas(tab, from.0, from.1)
-  (across, down) = ((to.0 - from.0) * 5, (to.1 - from.1) * 5)
+// A grid of 25 colors, from one corner of a patch to the other.
+pub fn colors_in(tab: BrowserTab, patch: Patch) -> List<TestColor> {
+  (x, y) = on_canvas(tab, patch.middle)
+  (across, down) = (patch.width * 5, patch.height * 5)
   List.filled_by(
     25,
-    k => tab.color_at(css("canvas"), left + F64(k % 5) * across, top + F64(k / 5) * down),
+    k => tab.color_at(css("canvas"), x + F64(k % 5 - 2) * across, y + F64(k / 5 - 2) * down),
   )
 }
 
-pub fn count_in(
-  tab: BrowserTab,
-  from: (F64, F64),
-  to: (F64, F64),
-  matches: fn(TestColor) -> Bool,
-) -> Int {
-  colors_in(tab, from, to).count(matches)
+pub fn count_in(tab: BrowserTab, patch: Patch, matches: fn(TestColor) -> Bool) -> Int {
+  colors_in(tab, patch).count(matches)
 }
 
 pub fn is_white(c: TestColor) -> Bool { min(c.r, min(c.g, c.b)) > 190 }

@@ -1,20 +1,11 @@
 import test_tabs { BrowserTab, css, open_tab, wait }
 import ./app
 import ./tab {
-  color, count_in, favored, hurry, is_sandy, is_white, look, middle_of, numbers, open_world, point,
-  press_at, stroke, what_is_at,
+  after_first_storm, color, count_in, favored, hurry, is_sandy, is_white, look, middle_of, numbers,
+  press_at, spot, stroke, what_is_at,
 }
 
 with test_tabs
-
-// The world is paused soon after its first storm has ended.
-fn after_first_storm() -> BrowserTab {
-  page = open_world()
-  hurry(page, 42s)
-  page.click("Pause")
-  wait(200ms)
-  page
-}
 
 fn account(page: BrowserTab) -> List<Int> { numbers(page, ".account b") }
 fn heading(page: BrowserTab) -> Text { page.texts(css("h1"))[0] }
@@ -79,33 +70,33 @@ test "a trial refuses the storm tool, and building during a run, and its works c
   page = after_first_storm()
   page.click("Try that storm again")
   page.click("Storm")
-  stroke(page, [(26.5, 8.1)])
+  stroke(page, [spot(26, 7)])
   expect toasts(page) == ["A trial has just its own storm. Leave it to bring another."]
 
   page.click("Ditch")
-  stroke(page, [(33.5, 17.3)])
+  stroke(page, [spot(33, 15)])
   page.click("Run")
-  stroke(page, [(26.5, 8.1), (25.5, 8.1)])
+  stroke(page, [spot(26, 7), spot(25, 7)])
   expect toasts(page).has("Nothing can be built during a run. Stop it first.")
   expect page.count(css("canvas.is-refused")) == 1
   page.click("Stop")
   expect heading(page) == "Trial: building" and page.count(css("canvas.is-refused")) == 0
-  expect [26.5, 25.5].all(x => what_is_at(page, x, 8.1) == "Graswijk: meadow")
+  expect [26, 25].all(x => what_is_at(page, spot(x, 7)) == "Graswijk: meadow")
 
   page.click("Leave")
   page.press("escape")
-  expect heading(page) == "Trial: building" and what_is_at(page, 33.5, 17.3) == "Nieuwland: ditch"
+  expect heading(page) == "Trial: building" and what_is_at(page, spot(33, 15)) == "Nieuwland: ditch"
   page.click("Leave")
   page.click("Leave without them")
-  expect what_is_at(page, 33.5, 17.3) == "Nieuwland: wheat"
+  expect what_is_at(page, spot(33, 15)) == "Nieuwland: wheat"
 
   page.click("Try that storm again")
   expect in_hand(page) == "Ditch"
-  stroke(page, [(33.5, 17.3)])
+  stroke(page, [spot(33, 15)])
   page.click("Leave")
   page.click("Bring them along")
   expect heading(page) == "Lifting Rain to the Sea"
-  expect what_is_at(page, 33.5, 17.3) == "Nieuwland: ditch"
+  expect what_is_at(page, spot(33, 15)) == "Nieuwland: ditch"
 }
 
 test "a trial swaps the storm tool for the ditch tool until it's left, and swaps no other" {
@@ -152,23 +143,25 @@ test "the storm's way is drawn while the player builds, and a finished run shows
   look(page)
 
   // The first is a meadow that the storm will cross, and the second one that it won't.
-  meadows = [(28.1, 10.7), (25.1, 6.7)]
-  hatched = meadows.map(((x, y)) => count_in(page, (x, y), (x + 0.7, y + 0.7), c => c.b > c.g))
-  expect hatched[0] > 2 and hatched[1] == 0 and not is_sandy(color(page, 13.5, 13.1))
-  expect count_in(page, (14, 13.7), (15.6, 14.5), is_white) > 0
+  meadows =
+    [(28, 10), (25, 6)].map(((x, y)) => spot(x, y, east: -0.05, south: -0.05).patch(0.7, 0.7))
+  hatched = meadows.map(meadow => count_in(page, meadow, c => c.b > c.g))
+  arrow = spot(14, 13, east: 0.3, south: -0.6).patch(1.6, 0.8)
+  expect hatched[0] > 2 and hatched[1] == 0 and not is_sandy(color(page, spot(13, 12)))
+  expect count_in(page, arrow, is_white) > 0
 
   page.click("Run")
   skip(page)
   look(page)
-  expect count_in(page, (28.1, 10.7), (28.8, 11.4), c => c.b > c.g) == 0
-  expect count_in(page, (14, 13.7), (15.6, 14.5), is_white) == 0
-  expect is_sandy(color(page, 13.5, 13.1))
+  expect count_in(page, meadows[0], c => c.b > c.g) == 0
+  expect count_in(page, arrow, is_white) == 0
+  expect is_sandy(color(page, spot(13, 12)))
 }
 
 // ## The scores
 
 fn score_cards(page: BrowserTab) -> List<Text> { page.texts(css(".score p")) }
-fn cost(page: BrowserTab) -> Text { page.texts(css(".progress p"))[0] }
+fn progress(page: BrowserTab) -> Text { page.texts(css(".progress p"))[0] }
 
 const first_score = "Homes 11 h 24 Crops 798 h 34 209 guilders"
 
@@ -178,16 +171,15 @@ test "three scores stand side by side, with their districts, and any one's works
   page.click("Try that storm again")
   wait(400ms)
   expect score_cards(page) == [first_score, "No run yet", first_score]
-  expect cost(page) == "209 of 300 guilders"
+  expect progress(page) == "209 of 300 guilders"
 
-  // These are the plots (35, 10) to (35, 16).
   page.click("Ditch")
-  stroke(page, [(35.5, 11.7), (35.5, 18.3)])
+  stroke(page, [spot(35, 10), spot(35, 16)])
   page.click("Pump")
-  for y in [11.7, 17.3] { stroke(page, [(35.5, y)]) }
-  expect cost(page) == "234 of 300 guilders"
+  for y in [10, 15] { stroke(page, [spot(35, y)]) }
+  expect progress(page) == "234 of 300 guilders"
   page.click("Run")
-  expect cost(page) == "42 h 20 left to run"
+  expect progress(page) == "42 h 20 left to run"
   page.click("Put back Before's works")
   expect toasts(page) == ["Nothing can be built during a run. Stop it first."]
   skip(page)
@@ -206,7 +198,7 @@ test "three scores stand side by side, with their districts, and any one's works
   page.click("Close")
 
   page.click("Put back Best's works")
-  expect heading(page) == "Trial: building" and cost(page) == "209 of 300 guilders"
+  expect heading(page) == "Trial: building" and progress(page) == "209 of 300 guilders"
   page.click("Run")
   page.click("Stop")
   page.click("Leave")
@@ -214,7 +206,8 @@ test "three scores stand side by side, with their districts, and any one's works
   page.click("Try that storm again")
   expect score_cards(page) == [first_score, drained, first_score]
   page.click("Put back Latest's works")
-  expect cost(page) == "234 of 300 guilders" and what_is_at(page, 35.5, 17.3) == "Nieuwland: pump"
+  expect progress(page) == "234 of 300 guilders"
+    and what_is_at(page, spot(35, 15)) == "Nieuwland: pump"
 }
 
 test "the favor is scored, put back, refused and brought along with the works" {
@@ -223,7 +216,7 @@ test "the favor is scored, put back, refused and brought along with the works" {
   page.click("Favor Oudedorp")
   page.click("Try that storm again")
   wait(400ms)
-  expect favored(page) == ["Oudedorp"] and cost(page) == "209 of 300 guilders"
+  expect favored(page) == ["Oudedorp"] and progress(page) == "209 of 300 guilders"
   page.click("Favor Tulpwaard")
   page.click("Run")
   page.click("Favor Graswijk")
@@ -260,11 +253,9 @@ test "works over the budget may run, but are marked, and aren't the best" {
   page = after_first_storm()
   page.click("Try that storm again")
   page.click("Ditch")
-  for x in 0..40 {
-    stroke(page, [(F64(x) + 0.5, 7.1), (F64(x) + 0.5, 19.5), (F64(x) + 0.5, 20.2)])
-  }
+  for x in 0..40 { stroke(page, [spot(x, 6), spot(x, 17), spot(x, 18)]) }
 
-  expect cost(page) == "545 of 300 guilders, over budget"
+  expect progress(page) == "545 of 300 guilders, over budget"
   page.click("Run")
   skip(page)
   expect score_cards(page)
@@ -290,7 +281,7 @@ test "a double click on a dialog's button brings no storm, loses no score and di
   page.click("Try that storm again")
   page.set_frame_rate(20)
   wait(400ms)
-  stroke(page, [(9.5, 13.7)])
+  stroke(page, [spot(9, 12)])
   page.click("Run")
   skip(page)
   earned = score_cards(page)
@@ -309,10 +300,10 @@ test "a double click on a dialog's button brings no storm, loses no score and di
   _ = double_click(page, "Back to the polder")
   page.click("Leave")
   (x, y) = double_click(page, "Stay")
-  expect cost(page) == "209 of 300 guilders"
+  expect progress(page) == "209 of 300 guilders"
   wait(1s)
   press_at(page, x, y)
-  expect cost(page) == "210 of 300 guilders"
+  expect progress(page) == "210 of 300 guilders"
 }
 
 // Opens a dialog with the ditch tool in hand. That's in a trial, or in the paused world for
@@ -381,7 +372,7 @@ test "on a phone, a finger can build, run, read all three scores and leave" {
   page.tap("Ditch")
   page.finger_down(css("canvas"), 20, 299)
   page.finger_up()
-  expect cost(page) == "210 of 300 guilders"
+  expect progress(page) == "210 of 300 guilders"
   page.tap("Run")
   page.tap("Skip")
   wait(400ms)
