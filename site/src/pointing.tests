@@ -11,8 +11,8 @@ import ./rules/session { Session }
 import ./rules/works { Works }
 import ./scene/picture
 import ./tab {
-  Spot, after_first_storm, cost, on_canvas, open_trial, open_world, point, press_at, spot, stroke,
-  what_is_at,
+  Spot, after_first_storm, cost, on_canvas, open_calm_world, open_trial, open_world, point,
+  press_at, spot, stroke, what_is_at,
 }
 import ./tools { Tool }
 
@@ -30,6 +30,44 @@ fn mid_tower(mill: Plot) -> Spot { spot_on(mill, east: -0.6, south: -0.3) }
 fn press(page: BrowserTab, place: Spot, is_finger: Bool = false) {
   (left, top) = on_canvas(page, place)
   press_at(page, left, top, is_finger: is_finger)
+}
+
+test "a stroke of ditch passes over flood meadows, and a click digs one up" {
+  set_time_limit(10m)
+  page = open_trial()
+  page.click("Ditch")
+  stroke(page, [spot(8, 17), spot(10, 17)])
+  expect [8, 9, 10].map(x => what_is_at(page, spot(x, 17)))
+    == ["Oudedorp: ditch", "Oudedorp: flood meadow", "Oudedorp: flood meadow"]
+  expect cost(page) == 210
+  press(page, spot(9, 16))
+  expect what_is_at(page, spot(9, 16)) == "Oudedorp: ditch" and cost(page) == 209
+}
+
+test "a drag with Pump builds only where it was pressed, and a click builds on a ditch" {
+  set_time_limit(10m)
+  page = open_trial()
+  page.click("Pump")
+  stroke(page, [spot(0, 6), spot(2, 6)])
+  expect [0, 1, 2].map(x => what_is_at(page, spot(x, 6)))
+    == ["Tulpwaard: pump", "Tulpwaard: tulips", "Tulpwaard: tulips"]
+  expect cost(page) == 219
+  press(page, spot(11, 6))
+  expect what_is_at(page, spot(11, 6)) == "Oudedorp: pump" and cost(page) == 228
+}
+
+test "a finger that rests on a plot digs it as it lifts, and not if it's interrupted" {
+  set_time_limit(10m)
+  page = open_trial()
+  page.click("Ditch")
+  (left, top) = on_canvas(page, spot(26, 7))
+  for (is_interrupted, guilders) in [(true, 209), (false, 210)] {
+    page.finger_down(css("canvas"), left, top)
+    wait(600ms)
+    expect cost(page) == 209
+    if is_interrupted { page.cancel_touch() } else { page.finger_up() }
+    expect cost(page) == guilders
+  }
 }
 
 test "Clear on the door of Oudedorp's eastern mill spares the ditch, and on the ditch spares the mill" {
@@ -176,6 +214,22 @@ test "the map keeps still as Nieuwland's lake is pointed at and dug, and one cli
     expect around.filter(plot => what_is_at(page, spot_on(plot)) == "Nieuwland: ditch") == [lake]
     page.click("Clear")
     press(page, spot_on(lake))
+  }
+}
+
+// Each window's width and height, and the map's height there in free play and in a trial.
+const map_heights: List<(Int, Int, F64, F64)> = [
+  (360, 740, 399, 293), (390, 800, 459, 364), (700, 900, 647, 549), (828, 800, 484, 440),
+  (950, 1000, 684, 645), (1024, 768, 452, 416), (1280, 800, 556, 467), (1920, 1080, 883, 826),
+]
+
+test "the map has the height that the panels leave it, in free play and in a trial" {
+  set_time_limit(10m)
+  is_in_trial = each(false, true)
+  page = if is_in_trial { open_trial() } else { open_calm_world() }
+  for (width, height, in_play, in_trial) in map_heights {
+    resize(page, width, height)
+    expect (map_box(page).height - if is_in_trial { in_trial } else { in_play }).abs() <= 1
   }
 }
 

@@ -2,7 +2,7 @@ import test_tabs { BrowserTab, css, open_tab, wait }
 import ./app
 import ./tab {
   after_first_storm, color, count_in, favored, hurry, is_sandy, is_white, look, middle_of, numbers,
-  press_at, spot, stroke, what_is_at,
+  open_calm_world, open_trial, press_at, spot, stroke, what_is_at,
 }
 
 with test_tabs
@@ -13,6 +13,14 @@ fn heading(page: BrowserTab) -> Text { page.texts(css("h1"))[0] }
 fn toasts(page: BrowserTab) -> List<Text> { page.texts(css(".toast")) }
 
 fn in_hand(page: BrowserTab) -> Text { page.texts(css(`.tools [aria-pressed="true"]`))[0] }
+
+fn paces_on(page: BrowserTab) -> List<Text> {
+  paces: List<Text> = ["Pause", "Faster"]
+  paces.filter(pace => page.attribute(pace, "aria-pressed") == "true")
+}
+
+fn score_cards(page: BrowserTab) -> List<Text> { page.texts(css(".score p")) }
+fn progress(page: BrowserTab) -> Text { page.texts(css(".progress p"))[0] }
 
 fn skip(page: BrowserTab) {
   page.click("Skip")
@@ -63,6 +71,41 @@ test "a run ends the same whether it's paused, hurried or skipped, and the world
   page.click("Leave without them")
   wait(600ms)
   expect (account(page), page.texts(css(".tide p"))) == left and page.is_visible("Wild weather")
+}
+
+test "at the end of the first storm's run, the cards say who is dry, pumping or cut off" {
+  set_time_limit(10m)
+  page = open_trial()
+  page.click("Run")
+  skip(page)
+  expect page.texts(css(".doing")) == ["Dry", "Dry", "Dry", "Pumping", "Cut off"]
+  expect page.texts(css(".room")) == [
+    "Needs no room",
+    "Needs no room",
+    "Needs no room",
+    "Room for 23 of 23 m³",
+    "21,374 m³ needs ditches and pumps",
+  ]
+}
+
+test "a trial has a pace of its own, Run lifts a pause, and a run that's left gets no score" {
+  set_time_limit(10m)
+  page = open_calm_world()
+  page.click("Faster")
+  page.click("Try that storm again")
+  expect paces_on(page).is_empty()
+  page.click("Pause")
+  expect paces_on(page) == ["Pause"]
+  page.click("Run")
+  expect paces_on(page).is_empty()
+  wait(1s)
+  expect heading(page) == "Trial: running"
+  page.click("Leave")
+  page.click("Leave without them")
+  expect paces_on(page) == ["Faster"]
+  page.click("Try that storm again")
+  wait(400ms)
+  expect score_cards(page)[1] == "No run yet"
 }
 
 test "a trial refuses the storm tool, and building during a run, and its works can come along" {
@@ -159,9 +202,6 @@ test "the storm's way is drawn while the player builds, and a finished run shows
 }
 
 // ## The scores
-
-fn score_cards(page: BrowserTab) -> List<Text> { page.texts(css(".score p")) }
-fn progress(page: BrowserTab) -> Text { page.texts(css(".progress p"))[0] }
 
 const first_score = "Homes 11 h 24 Crops 798 h 34 209 guilders"
 
