@@ -63,7 +63,7 @@ test "a threatened home is marked, and the sluice shows red until the tide is lo
   expect is_sandy(color(page, spot(10, 2, east: -0.5, south: 0.1)))
 }
 
-test "a mill's sails turn while it has water to lift, and stand still while it has none" {
+test "a windmill's sails turn while it has water to lift, and stand still while it has none" {
   set_time_limit(10m)
   page = open_world()
   sails = [(3, 13), (35, 6)].map(((x, y)) => spot(x, y, east: -1.05, south: -0.85).patch(0.5, 0.5))
@@ -115,7 +115,7 @@ test "the tools build where the pointer is, on the lowest terrace too, and clear
   look(page)
   expect is_blue(color(page, spot(36, 17))) and is_green(color(page, spot(36, 17, east: -0.45)))
 
-  // These are the mill's upper sails. A sheep grazes behind the lower ones.
+  // These are the windmill's upper sails. A sheep grazes behind the lower ones.
   sails = spot(36, 14, east: -0.7, south: -1.2).patch(1, 0.6)
   expect count_in(page, sails, is_white) > 0
   expect count_in(page, spot(25, 6, east: -0.43).patch(0, 0.6), is_blue) > 0
@@ -172,7 +172,7 @@ test "at night the land is dark and blue, and the windows are lit" {
   expect window.r > 240 and window.g > 180 and window.b < 150
 }
 
-test "red rings keep the canal's room for homes, and the tulips' mill shows that it's waiting" {
+test "red rings keep the canal's room for homes, and the tulips' pump shows that it's waiting" {
   set_time_limit(10m)
   page = open_world()
   look(page)
@@ -183,7 +183,7 @@ test "red rings keep the canal's room for homes, and the tulips' mill shows that
   expect count_in(page, spot(38, 5, east: -0.13, south: -0.5).patch(0.3, 0.3), is_red) > 2
 }
 
-test "in the first storm, the mill below Oudedorp waits for the village, and Diepmeer's runs on" {
+test "in the first storm, the pump below Oudedorp waits for the village, and Diepmeer's runs on" {
   set_time_limit(10m)
   page = open_world()
   wait(10600ms)
@@ -228,7 +228,7 @@ test "rain falls in pale streaks under a storm" {
   expect meadow.sum(it => count_in(page, it.patch(0.8, 0.7), c => c.r > 110 and c.b > 130)) > 2
 }
 
-test "homes, mills and their signs show through the cloud, and the fields don't" {
+test "homes, windmills and their signs show through the cloud, and the fields don't" {
   set_time_limit(10m)
   page = open_world()
   page.type("Your storm", "Cloudburst")
@@ -241,7 +241,7 @@ test "homes, mills and their signs show through the cloud, and the fields don't"
   expect count_in(page, spot(9, 7, south: -0.5).patch(0.4, 0.6), is_red) > 2
   expect count_in(page, spot(9, 7, south: 0.25).patch(0.3, 0.5), c => c.r > 220 and c.g < 170) > 0
 
-  // Tulpwaard's mill is waiting for the village, and the pause keeps it so as the storm is moved.
+  // Tulpwaard's pump is waiting for the village, and the pause keeps it so as the storm is moved.
   page.press("p")
   point(page, spot(4, 11, east: -0.5, south: -0.2))
   wait(400ms)

@@ -19,7 +19,7 @@ pub var force = Force.gale
 // The storm tool is no use in a trial, so it's put aside if the player enters one with it.
 var is_storm_aside = false
 
-// The plot that the pointer is over, or the mill if it's on one's tower.
+// The plot that the pointer is over, or the pump if it's on one's tower.
 pub var plot: Plot? = none
 
 // A storm is held by the point that's `grip` away from the heart of its rain.
@@ -70,7 +70,7 @@ pub fn take_storm_back() {
 }
 
 fn pointed_at(at: Vec2, standing: Works) -> Plot? {
-  if machines.mill_at(at, standing) is some(mill) { mill } else { picture.plot_under(at) }
+  if machines.tower_at(at, standing) is some(pump) { pump } else { picture.plot_under(at) }
 }
 
 // `at` is a point of the picture.
@@ -107,19 +107,19 @@ pub fn move(at: Vec2) {
   }
 }
 
-// Returns the stroke's new end. On a tower, it takes in the mill but stops short of the ground
+// Returns the stroke's new end. On a tower, it takes in the pump but stops short of the ground
 // behind, and it goes on from there if the pointer does.
 fn extend_stroke(work: Work, end: Plot?, at: Vec2, before: Works) -> Plot? {
   ground = picture.plot_under(at)
-  mill = machines.mill_at(at, before) else {
+  pump = machines.tower_at(at, before) else {
     if ground is some(now) { game.drag(work, end else now, now) }
     return ground
   }
 
-  from = end else mill
-  beside = tools.first_beside(mill, from, ground else mill)
+  from = end else pump
+  beside = tools.first_beside(pump, from, ground else pump)
   game.drag(work, from, beside)
-  game.drag(work, mill, mill)
+  game.drag(work, pump, pump)
   beside
 }
 

@@ -18,14 +18,14 @@ import ./tools { Tool }
 
 with test_tabs
 
-const first_mills: List<Plot> = land.lowland.filter(plot => Works.first().at(plot) == :pump)
+const first_pumps: List<Plot> = land.lowland.filter(plot => Works.first().at(plot) == :pump)
 
 fn spot_on(plot: Plot, east: F64 = 0, south: F64 = 0) -> Spot {
   spot(land.column(plot), land.row(plot), east: east, south: south)
 }
 
-fn door(mill: Plot) -> Spot { spot_on(mill, east: -0.6, south: 0.1) }
-fn mid_tower(mill: Plot) -> Spot { spot_on(mill, east: -0.6, south: -0.3) }
+fn door(pump: Plot) -> Spot { spot_on(pump, east: -0.6, south: 0.1) }
+fn mid_tower(pump: Plot) -> Spot { spot_on(pump, east: -0.6, south: -0.3) }
 
 fn press(page: BrowserTab, place: Spot, is_finger: Bool = false) {
   (left, top) = on_canvas(page, place)
@@ -70,7 +70,7 @@ test "a finger that rests on a plot digs it as it lifts, and not if it's interru
   }
 }
 
-test "Clear on the door of Oudedorp's eastern mill spares the ditch, and on the ditch spares the mill" {
+test "Clear on the door of Oudedorp's eastern pump spares the ditch, and on the ditch spares the pump" {
   set_time_limit(5m)
   page = open_world()
   page.click("Clear")
@@ -85,36 +85,36 @@ test "Clear on the door of Oudedorp's eastern mill spares the ditch, and on the 
     == ["Oudedorp: pump", "Oudedorp: meadow", "Oudedorp: pump"]
 }
 
-test "a click or a tap on any mill's door or tower clears that mill and nothing else" {
+test "a click or a tap on any pump's door or tower clears that pump and nothing else" {
   set_time_limit(10m)
   page = open_trial()
   page.click("Clear")
-  expect first_mills.size == 11
+  expect first_pumps.size == 11
   for (is_door, is_finger) in [(true, false), (false, false), (true, true), (false, true)] {
-    for k, mill in first_mills {
-      press(page, if is_door { door(mill) } else { mid_tower(mill) }, is_finger: is_finger)
-      expect cost(page) == 199 - 10 * k and not what_is_at(page, spot_on(mill)).ends_with("pump")
+    for k, pump in first_pumps {
+      press(page, if is_door { door(pump) } else { mid_tower(pump) }, is_finger: is_finger)
+      expect cost(page) == 199 - 10 * k and not what_is_at(page, spot_on(pump)).ends_with("pump")
     }
 
     page.click("Put back Before's works")
   }
 }
 
-// What the player sees at a point: a mill's tower, or else the ground. A tower stands one plot
+// What the player sees at a point: a pump's tower, or else the ground. A tower stands one plot
 // high, and narrows from 0.64 to 0.34. This is none for a point that's too near its outline or its
 // cap.
 fn seen_at(place: Spot, works: Works) -> Plot? {
-  for mill in land.lowland.filter(plot => works.at(plot) == :pump) {
-    foot = spot_on(mill, east: -0.6, south: 0.2)
+  for pump in land.lowland.filter(plot => works.at(plot) == :pump) {
+    foot = spot_on(pump, east: -0.6, south: 0.2)
     (off, up) = ((place.x - foot.x).abs(), foot.y - place.y)
-    if 0.03 < up < 0.97 and off < 0.29 - up * 0.15 { return mill }
+    if 0.03 < up < 0.97 and off < 0.29 - up * 0.15 { return pump }
     if -0.03 < up < 1.25 and off < 0.35 - min(up, 0.7) * 0.15 { return none }
   }
 
   picture.plot_under(vec2(F32(place.x), F32(place.y)))
 }
 
-test "a click near a mill changes only what's seen there, with any tool, even if it slips" {
+test "a click near a pump changes only what's seen there, with any tool, even if it slips" {
   set_time_limit(10m)
   page = open_trial()
   var rng = random.new(29)
@@ -124,8 +124,8 @@ test "a click near a mill changes only what's seen there, with any tool, even if
     page.click("Put back Before's works")
     page.click(tool.label)
     for _ in 0..50 {
-      mill = first_mills[rng.below(first_mills.size)]
-      place = spot_on(mill, east: rng.float() * 1.1 - 1.1, south: rng.float() * 1.8 - 1.2)
+      pump = first_pumps[rng.below(first_pumps.size)]
+      place = spot_on(pump, east: rng.float() * 1.1 - 1.1, south: rng.float() * 1.8 - 1.2)
       seen = seen_at(place, session.works()) else continue
       expect what_is_at(page, place)
         == (report.describe(seen, session.world) else tool.hint).cut(',').0
@@ -142,19 +142,19 @@ test "a click near a mill changes only what's seen there, with any tool, even if
   }
 }
 
-test "a stroke takes in a tower's mill, and the ground behind it only if it goes on over that" {
+test "a stroke takes in a tower's pump, and the ground behind it only if it goes on over that" {
   set_time_limit(10m)
   page = open_trial()
-  (east_mill, low_mill) = (at(12, 6), at(11, 13))
-  top = spot_on(low_mill, east: -0.6, south: -0.8)
+  (east_pump, low_pump) = (at(12, 6), at(11, 13))
+  top = spot_on(low_pump, east: -0.6, south: -0.8)
   strokes: List<(Text, List<Spot>, Int)> = [
-    // It stays on a tower that has gone, or comes to one from the mill's own side.
-    ("Clear", [door(east_mill), spot_on(east_mill, east: -0.6, south: -0.8)], -10),
-    ("Clear", [spot(14, 6), door(east_mill)], -10),
+    // It stays on a tower that has gone, or comes to one from the pump's own side.
+    ("Clear", [door(east_pump), spot_on(east_pump, east: -0.6, south: -0.8)], -10),
+    ("Clear", [spot(14, 6), door(east_pump)], -10),
     // It goes on from the tower to the ditch.
-    ("Clear", [door(east_mill), spot(11, 6, east: -0.2)], -11),
+    ("Clear", [door(east_pump), spot(11, 6, east: -0.2)], -11),
     // It digs (10, 12) to (10, 14), down through a tower, and (8, 12) to (10, 12), up to one.
-    ("Ditch", [spot(10, 12), top, door(low_mill), spot(10, 14)], 3),
+    ("Ditch", [spot(10, 12), top, door(low_pump), spot(10, 14)], 3),
     ("Ditch", [spot(8, 12), top], 3),
   ]
 
@@ -167,7 +167,7 @@ test "a stroke takes in a tower's mill, and the ground behind it only if it goes
 
   // Once the tower has gone, the hint is about what a second click would clear.
   page.click("Clear")
-  press(page, door(east_mill))
+  press(page, door(east_pump))
   expect page.texts(css(".hint"))[0].starts_with("Oudedorp: ditch")
 }
 

@@ -112,7 +112,7 @@ fn status(
   if needs.homes[district] > 0 { return :waits_for_tide }
   if shares.fields[district] == needs.fields[district] { return :pumping }
 
-  // A share that's too small only slows the mills while the sluice is shut.
+  // A share that's too small only slows the pumps while the sluice is shut.
   if shares.fields[district] > 0 {
     return if tide.is_low(polder.minute) { :pumping } else { :rationed }
   }

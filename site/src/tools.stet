@@ -11,7 +11,7 @@ pub table Tool | label: Str | work: Work?   | hint: Str {
   clear        | "Clear"    | :nothing      | "Drag over ditches, pumps and flood meadows to remove them."
 }
 
-// Every mill is still standing, and no ditch has been cut.
+// Every pump is still standing, and no ditch has been cut.
 spec fn spares_channels(before: Works, after: Works) -> Bool {
   every plot: Plot {
     if before.at(plot) == :pump {
@@ -31,7 +31,7 @@ pub fn press(edit session: Session, work: Work, plot: Plot) {
 }
 
 // Builds on each plot of a line, and passes over those that can't take it. Only clearing removes
-// what's already there, so that a careless stroke can't cut a ditch or knock down a mill.
+// what's already there, so that a careless stroke can't cut a ditch or knock down a pump.
 pub fn drag(edit session: Session, work: Work, from: Plot, to: Plot) {
   claim work == :nothing or spares_channels((old session).works(), session.works())
 
@@ -43,11 +43,11 @@ pub fn drag(edit session: Session, work: Work, from: Plot, to: Plot) {
   }
 }
 
-// Where a line first touches a mill's plot, if only by a corner. If it never does, that's its end.
-pub fn first_beside(mill: Plot, from: Plot, to: Plot) -> Plot {
+// Where a line first touches a pump's plot, if only by a corner. If it never does, that's its end.
+pub fn first_beside(pump: Plot, from: Plot, to: Plot) -> Plot {
   line(from, to).first_where(plot => {
-    (land.column(plot) - land.column(mill)).abs() <= 1
-      and (land.row(plot) - land.row(mill)).abs() <= 1
+    (land.column(plot) - land.column(pump)).abs() <= 1
+      and (land.row(plot) - land.row(pump)).abs() <= 1
   }) else to
 }
 

@@ -20,7 +20,7 @@ test "a ditch that's dragged along a row spares its homes and its pumps" {
   expect session.world.network.canal_pumps.all(pump => land.district(pump) != 1)
 }
 
-test "a stroke of meadows that begins on a mill or a ditch leaves it there" {
+test "a stroke of meadows that begins on a pump or a ditch leaves it there" {
   start = each(at(27, 6), at(27, 7))
   var session = Session(Polder(Works.first()))
   press(edit session, :flood_meadow, start)

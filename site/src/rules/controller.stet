@@ -142,7 +142,7 @@ pub spec fn keeps_no_room_for_meadows(
 }
 
 // The least room that a district's threatened homes have to ask for, while the canal holds `canal`.
-// It's all of their water that the mills could lift in the time that has to be planned for.
+// It's all of their water that the pumps could lift in the time that has to be planned for.
 pub spec fn owed_to_homes(
   district: District,
   canal: Int,
@@ -158,8 +158,8 @@ pub spec fn owed_to_homes(
 }
 
 // It's the time to the next low tide, unless the sluice is open and has time to spare. That is, in
-// the minutes after this one it can let out what's `in_canal`, this minute's work of every mill,
-// and all that the mills could lift of what's `on_homes`.
+// the minutes after this one it can let out what's `in_canal`, this minute's work of every pump,
+// and all that the pumps could lift of what's `on_homes`.
 spec fn minutes_to_plan(on_homes: [Int], in_canal: Int, network: Network, minute: Size) -> Int {
   open_for = tide.low_minutes_left(minute) - 1
   from_homes =

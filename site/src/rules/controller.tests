@@ -75,8 +75,8 @@ test "fields pump while the open sluice has time to spare, and then make way for
 }
 
 // At minute 150 the sluice can let out 20,580 in the 49 minutes after this one. Of that, 360 is for
-// this minute's work of the six mills, and 1,000 for the rain on the canal. Oudedorp's home adds
-// its 3,000, and Nieuwland's only the 2,940 that its one mill could lift. That leaves 13,280.
+// this minute's work of the six pumps, and 1,000 for the rain on the canal. Oudedorp's home adds
+// its 3,000, and Nieuwland's only the 2,940 that its one pump could lift. That leaves 13,280.
 test "the sluice has time to spare only if it can also let out what's in the canal already" {
   (canal, minutes) = each((13_280, 49), (13_281, 594))
   var water = Water()

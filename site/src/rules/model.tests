@@ -23,7 +23,7 @@ pub fn rain_to_come(now: Weather, minute: Size, minutes: Size) -> Forecast {
   Forecast { plots: water.plots, canal: on_canal + water.canal }
 }
 
-// Every plot of ditch that water can get to from these, along a terrace or up through a mill.
+// Every plot of ditch that water can get to from these, along a terrace or up through a pump.
 fn reached_from(ditches: [Plot], works: Works) -> Set<Plot> {
   var reached = Set<Plot>(), waiting: List<Plot> = ditches
   while waiting.pop() is some(plot) {
@@ -111,16 +111,16 @@ pub fn on_threatened_homes(works: Works, water: Water, rain: Forecast) -> List<I
   loads
 }
 
-pub fn canal_mills(works: Works) -> List<Plot> {
+pub fn canal_pumps(works: Works) -> List<Plot> {
   land.lowland.filter(plot => works.at(plot) == :pump and land.depth(plot) == 1)
 }
 
-// How much a district's mills can lift into the canal in a minute.
+// How much a district's pumps can lift into the canal in a minute.
 pub fn lift_rate(district: District, works: Works) -> Int {
-  60 * canal_mills(works).count(mill => land.district(mill) == district)
+  60 * canal_pumps(works).count(pump => land.district(pump) == district)
 }
 
-// What everyone asks for, which is no more than their mills could lift in the time that's planned.
+// What everyone asks for, which is no more than their pumps could lift in the time that's planned.
 pub fn needs(polder: Polder, water: Water) -> Portions {
   wanted = List.filled_by(5, district => to_lift(district, polder, water))
   rates = List.filled_by(5, district => lift_rate(district, polder.works))

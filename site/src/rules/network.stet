@@ -20,14 +20,14 @@ pub data Network {
   downstream: Map<Plot, Plot>,
 }
 
-// The network has every mill that has somewhere to lift to, and nothing else as a mill. Each drain
+// The network has every pump that has somewhere to lift to, and nothing else as a pump. Each drain
 // runs from a plot that isn't dug to one that is, and a reach is all ditch.
 pub spec fn Network.fits(self, works: Works) -> Bool {
   every plot: Plot {
-    is_mill = works.at(plot) == :pump
-    @canal_pumps.has(plot) == (is_mill and land.depth(plot) == 1)
+    is_pump = works.at(plot) == :pump
+    @canal_pumps.has(plot) == (is_pump and land.depth(plot) == 1)
       and @stage_pumps.has(plot)
-        == (is_mill and land.depth(plot) > 1 and works.at(plot - land.columns).is_channel())
+        == (is_pump and land.depth(plot) > 1 and works.at(plot - land.columns).is_channel())
   }
     and every drain in @drains {
       not works.at(drain.plot).is_channel() and works.at(drain.ditch).is_channel()

@@ -82,7 +82,7 @@ pub fn Polder.step(edit self) {
     @released == 0
   }
 
-  // Apart from the rain, water leaves the land only by the mills, and the canal only by the sluice.
+  // Apart from the rain, water leaves the land only by the pumps, and the canal only by the sluice.
   claim @water.plots.sum() >= old @water.plots.sum() - @lifted.sum()
   claim @water.canal >= old @water.canal + @lifted.sum() - @released
   claim @water.sea >= old @water.sea + @released
@@ -101,21 +101,21 @@ pub fn Polder.step(edit self) {
 
   // No district lifts more than its share, but to top up a canal that's about to drain.
   claim @keeps_to_shares()
-  claim @counts_canal_mills(old @moved)
+  claim @counts_canal_pumps(old @moved)
 
   // All that was in such a canal goes out by the sluice.
-  claim if tide.is_low_after(old @minute) and old @water.canal <= 200 {
+  claim if tide.is_low_next_minute(old @minute) and old @water.canal <= 200 {
     @released >= old @water.canal
   }
 
-  // While a district's homes are short, its mills that are on none of their ways lift nothing. Its
+  // While a district's homes are short, its pumps that are on none of their ways lift nothing. Its
   // fields' drains are shut a minute later.
-  claim every mill: Plot {
-    d = land.district(mill)
-    @works.at(mill) != :pump
+  claim every pump: Plot {
+    d = land.district(pump)
+    @works.at(pump) != :pump
       or @plan.shares.homes[d] == @plan.needs.homes[d]
-      or @plan.ways.has(mill)
-      or @moved[mill] == (old @moved)[mill]
+      or @plan.ways.has(pump)
+      or @moved[pump] == (old @moved)[pump]
   }
 
   // This also covers the flood meadows that have to hold their water.
@@ -128,12 +128,12 @@ pub fn Polder.step(edit self) {
   flow.spread(edit @water, @works)
   @run_drains()
   for reach in @network.reaches { flow.level(edit @water, reach) }
-  @run_mills()
+  @run_pumps()
   @silt.settle(@water, @works, @minute)
 }
 
-// The controller makes its plan for the water as it stands, and the mills follow it for a minute.
-fn Polder.run_mills(edit self) {
+// The controller makes its plan for the water as it stands, and the pumps follow it for a minute.
+fn Polder.run_pumps(edit self) {
   claim @plan.favored == @works.favored
   claim @plans_for_real_water()
   claim @costs_homes_no_room()
@@ -143,32 +143,32 @@ fn Polder.run_mills(edit self) {
   claim @takes_only_spare_room(old @moved)
   claim @water.canal == old @water.canal + @lifted.sum()
   claim @keeps_to_shares()
-  claim @counts_canal_mills(old @moved)
+  claim @counts_canal_pumps(old @moved)
   claim every plot: Plot {
     @works.at(plot) == :pump or @moved[plot] == (old @moved)[plot]
   }
 
   // Nobody waits beside an empty canal that's about to drain, unless it's for their own homes.
-  claim if tide.is_low_after(@minute) and @water.canal < 200 {
-    every mill in @network.canal_pumps {
-      @plan.holds_back(mill) or @moved[mill] - (old @moved)[mill] >= pumping.load(mill, old @water)
+  claim if tide.is_low_next_minute(@minute) and @water.canal < 200 {
+    every pump in @network.canal_pumps {
+      @plan.holds_back(pump) or @moved[pump] - (old @moved)[pump] >= pumping.load(pump, old @water)
     }
   }
 
-  // The mills raise no ditch above its brim, and move no water that isn't in a ditch.
+  // The pumps raise no ditch above its brim, and move no water that isn't in a ditch.
   claim every plot: Plot {
     (was, now) = ((old @water.plots)[plot], @water.plots[plot])
     if @works.at(plot).is_channel() { now <= max(was, water.ditch_brim) } else { now == was }
   }
 
-  // Every mill on a threatened home's way has its turn, if it has somewhere to lift to.
-  claim every mill: Plot {
-    (amount, d) = (@moved[mill] - (old @moved)[mill], land.district(mill))
-    if @works.at(mill) == :pump and @plan.ways.has(mill) {
-      if land.depth(mill) == 1 {
-        amount >= pumping.load(mill, old @water) or @lifted[d] >= @plan.shares.homes[d]
-      } else if @works.at(mill - land.columns).is_channel() {
-        pumping.lifts_what_fits(mill, old @water, amount)
+  // Every pump on a threatened home's way has its turn, if it has somewhere to lift to.
+  claim every pump: Plot {
+    (amount, d) = (@moved[pump] - (old @moved)[pump], land.district(pump))
+    if @works.at(pump) == :pump and @plan.ways.has(pump) {
+      if land.depth(pump) == 1 {
+        amount >= pumping.load(pump, old @water) or @lifted[d] >= @plan.shares.homes[d]
+      } else if @works.at(pump - land.columns).is_channel() {
+        pumping.lifts_what_fits(pump, old @water, amount)
       }
     }
   }
@@ -254,7 +254,7 @@ fn Polder.run_drains(edit self) {
   }
 }
 
-// The plan is made from this minute's forecast, for the canal as it was before the mills ran, and
+// The plan is made from this minute's forecast, for the canal as it was before the pumps ran, and
 // for the water that's really on the homes.
 spec fn Polder.plans_for_real_water(self) -> Bool {
   @forecast == @weather.forecast(tide.minutes_to_next_low(@minute))
@@ -273,17 +273,17 @@ spec fn Polder.topped_up(self) -> Int { @lifted.sum() - @on_shares.sum() }
 spec fn Polder.keeps_to_shares(self) -> Bool {
   every d: District {
     @on_shares[d] <= min(@lifted[d], @plan.shares.homes[d] + @plan.shares.fields[d])
-  } and (@topped_up() == 0 or (tide.is_low_after(@minute) and @water.canal <= 200))
+  } and (@topped_up() == 0 or (tide.is_low_next_minute(@minute) and @water.canal <= 200))
 }
 
-// Whatever a mill has lifted into the canal is counted in its own district's `lifted`.
-spec fn Polder.counts_canal_mills(self, moved_before: ByPlot) -> Bool {
-  every mill in @network.canal_pumps {
-    @moved[mill] - moved_before[mill] <= @lifted[land.district(mill)]
+// Whatever a pump has lifted into the canal is counted in its own district's `lifted`.
+spec fn Polder.counts_canal_pumps(self, moved_before: ByPlot) -> Bool {
+  every pump in @network.canal_pumps {
+    @moved[pump] - moved_before[pump] <= @lifted[land.district(pump)]
   }
 }
 
-// The fields' mills together take no more than the room that no home needs. Only those on the canal
+// The fields' pumps together take no more than the room that no home needs. Only those on the canal
 // may lift more, and only to top it up.
 spec fn Polder.takes_only_spare_room(self, moved_before: ByPlot) -> Bool {
   spare = max(@plan.room - @plan.needs.homes.sum(), 0)

@@ -119,33 +119,33 @@ test "a flood meadow stays dry while the canal has room and no home is threatene
 
 // ## Homes before fields, ditch by ditch
 
-// The plan and one minute of the mills, with the sluice shut, no storm and no water but this.
-fn after_mills(canal: Volume, puddles: [(Int, Int, Volume)], new_pump: Plot? = none) -> Polder {
+// The plan and one minute of the pumps, with the sluice shut, no storm and no water but this.
+fn after_pumps(canal: Volume, puddles: [(Int, Int, Volume)], new_pump: Plot? = none) -> Polder {
   var polder = calm_polder()
   if new_pump is some(plot) { polder.build(plot, :pump) }
   polder.minute = 300
   polder.water.rain_on_canal(at(0, 6), canal)
   for (x, y, amount) in puddles { polder.water.rain_on_land(at(x, y), amount) }
-  polder.run_mills()
+  polder.run_pumps()
   polder
 }
 
-// A home in Oudedorp, a mill on its way, and the mill below the village.
+// A home in Oudedorp, a pump on its way, and the pump below the village.
 const wet_village: List<(Int, Int, Volume)> = [(8, 7, 250), (10, 6, 30), (11, 13, 300)]
 
 test "the ditch below a threatened village counts as the fields', and has its turn if there's room" {
-  polder = after_mills(0, wet_village)
+  polder = after_pumps(0, wet_village)
   expect polder.plan.needs == Portions { homes: [0, 280, 0, 0, 0], fields: [0, 300, 0, 0, 0] }
   expect (polder.moved[at(10, 6)], polder.moved[at(11, 13)]) == (30, 60)
 }
 
-test "the mill below a village that's short of room waits, and another district's doesn't" {
-  polder = after_mills(35_800, wet_village + [(3, 13, 300)])
+test "the pump below a village that's short of room waits, and another district's doesn't" {
+  polder = after_pumps(35_800, wet_village + [(3, 13, 300)])
   expect (polder.plan.shares.homes[1], polder.plan.needs.homes[1]) == (200, 280)
-  expect [at(10, 6), at(11, 13), at(3, 13)].map(mill => polder.moved[mill]) == [30, 0, 60]
+  expect [at(10, 6), at(11, 13), at(3, 13)].map(pump => polder.moved[pump]) == [30, 0, 60]
 }
 
-test "the mill below the village waits out a gale, and the village's own mills run" {
+test "the pump below the village waits out a gale, and the village's own pumps run" {
   var polder = calm_polder()
   run_for(edit polder, 200)
   pour(edit polder, 12, 18, 200)
@@ -158,45 +158,45 @@ test "the mill below the village waits out a gale, and the village's own mills r
   }
 
   expect polder.moved[at(11, 13)] - before[at(11, 13)] == 0
-  expect [at(10, 6), at(12, 6)].sum(mill => polder.moved[mill] - before[mill]) == 14_530
+  expect [at(10, 6), at(12, 6)].sum(pump => polder.moved[pump] - before[pump]) == 14_530
 }
 
 test "a threatened home wins no room for the tulips below it, at another district's cost" {
   polder =
-    after_mills(35_000, [(8, 7, 750), (30, 12, 250), (26, 16, 400), (27, 16, 400), (28, 16, 200)])
+    after_pumps(35_000, [(8, 7, 750), (30, 12, 250), (26, 16, 400), (27, 16, 400), (28, 16, 200)])
   expect polder.plan.shares == Portions { homes: [0, 750, 0, 250, 0] }
 }
 
-// Graswijk's home, the mill on its way, and one on the canal that joins no ditch.
-fn with_lone_mill(canal: Volume) -> Polder {
-  after_mills(canal, [(30, 12, 1000), (27, 6, 100), (31, 6, 400)], new_pump: at(31, 6))
+// Graswijk's home, the pump on its way, and one on the canal that joins no ditch.
+fn with_lone_pump(canal: Volume) -> Polder {
+  after_pumps(canal, [(30, 12, 1000), (27, 6, 100), (31, 6, 400)], new_pump: at(31, 6))
 }
 
-test "a mill on the canal that serves no home has the fields' share, if there's room" {
-  polder = with_lone_mill(0)
+test "a pump on the canal that serves no home has the fields' share, if there's room" {
+  polder = with_lone_pump(0)
   expect polder.plan.shares == Portions { homes: [0, 0, 0, 1100, 0], fields: [0, 0, 0, 400, 0] }
   expect (polder.moved[at(27, 6)], polder.moved[at(31, 6)]) == (60, 60)
 }
 
-test "a mill on the canal that serves no home waits while its district's homes are short" {
-  polder = with_lone_mill(35_500)
+test "a pump on the canal that serves no home waits while its district's homes are short" {
+  polder = with_lone_pump(35_500)
   expect (polder.moved[at(27, 6)], polder.moved[at(31, 6)]) == (60, 0)
   expect polder.plan.needs == Portions { homes: [0, 0, 0, 1100, 0], fields: [0, 0, 0, 400, 0] }
   expect polder.plan.shares == Portions { homes: [0, 0, 0, 500, 0] }
 }
 
 // The home's water is too shallow to spill onto the fields, which would free some of its room.
-test "a mill that serves no home lifts only what its district's homes can spare" {
+test "a pump that serves no home lifts only what its district's homes can spare" {
   spare = each(0, 25)
   var polder =
-    after_mills(35_420 - spare, [(30, 12, 480), (27, 6, 100), (31, 6, 400)], new_pump: at(31, 6))
+    after_pumps(35_420 - spare, [(30, 12, 480), (27, 6, 100), (31, 6, 400)], new_pump: at(31, 6))
   run_for(edit polder, 100)
   expect polder.moved[at(31, 6)] == spare
 }
 
-test "the mill below a village lifts into its ditch only what the village can spare" {
+test "the pump below a village lifts into its ditch only what the village can spare" {
   spare = each(0, 25)
-  polder = after_mills(35_720 - spare, wet_village)
+  polder = after_pumps(35_720 - spare, wet_village)
   expect (polder.moved[at(10, 6)], polder.moved[at(11, 13)]) == (30, spare)
 }
 
@@ -206,13 +206,13 @@ test "the fields around a village drain into its ditch only what the village can
   })
 
   puddles = fields.map(field => (land.column(field), land.row(field), Volume(150)))
-  var polder = after_mills(35_520 - 25, puddles + [(8, 7, 480)])
+  var polder = after_pumps(35_520 - 25, puddles + [(8, 7, 480)])
   polder.step()
   expect fields.sum(field => polder.moved[field]) == 25
 }
 
 test "every stage above a threatened home counts as its own, and runs while room is short" {
-  polder = after_mills(35_800, [(18, 14, 600), (20, 13, 100), (20, 9, 100), (20, 6, 100)])
+  polder = after_pumps(35_800, [(18, 14, 600), (20, 13, 100), (20, 9, 100), (20, 6, 100)])
   expect polder.plan.needs == Portions { homes: [0, 0, 900, 0, 0] }
   expect polder.plan.shares == Portions { homes: [0, 0, 200, 0, 0] }
   expect [13, 9, 6].all(y => polder.moved[at(20, y)] == 60)
@@ -265,14 +265,14 @@ test "every home's drain runs at its full pace while room is short" {
   expect before - polder.water.plots[home] == [360, 220, 110, 40][min(distance, 4) - 1]
 }
 
-// Ditches and mills are scattered so that they fork, join and come to dead ends, or else are few
+// Ditches and pumps are scattered so that they fork, join and come to dead ends, or else are few
 // and far between. Some meadows are marked, a few homes are damp or threatened, the canal is often
 // nearly full, and there may be a storm or a favored district.
 fn scattered_polder(seed: u32) -> Polder {
   var rng = random.new(seed)
   var works = if rng.chance(0.5) { Works.first() } else { Works() }
   dug = if rng.chance(0.25) { rng.float() * 0.05 } else { 0.1 + rng.float() * 0.5 }
-  (milled, wet) = (if rng.chance(0.25) { 0.05 } else { 0.3 }, rng.float() * 0.5)
+  (pumped, wet) = (if rng.chance(0.25) { 0.05 } else { 0.3 }, rng.float() * 0.5)
   marked = if rng.chance(0.5) { 0.0 } else { rng.float() }
   for plot in land.lowland {
     if works.at(plot) == :nothing and rng.chance(marked) {
@@ -283,7 +283,7 @@ fn scattered_polder(seed: u32) -> Polder {
       works.build(plot, :ditch) catch _ {}
     }
 
-    if rng.chance(milled) {
+    if rng.chance(pumped) {
       works.build(plot, :pump) catch _ {}
     }
   }
@@ -322,7 +322,7 @@ test "every plot has one drain, to the nearest ditch that leads to the canal if 
   }
 }
 
-// The dead ends are full, so the mills that feed them are as idle as those with no ditch above.
+// The dead ends are full, so the pumps that feed them are as idle as those with no ditch above.
 test "every ditch that leads to the canal is emptied to the last drop, whatever is built" (
   seed: u32,
 ) {
@@ -346,7 +346,7 @@ test "only the ditches on a threatened home's way count as the homes', whatever 
   var polder = scattered_polder(seed)
   polder.minute = max(polder.minute, tide.low_minutes)
   before = copy polder.water
-  polder.run_mills()
+  polder.run_pumps()
   expect polder.plan.needs == model.needs(polder, before)
 }
 
@@ -355,7 +355,7 @@ test "at low tide, the plan is for an hour only if the sluice has time to spare"
   var polder = scattered_polder(seed)
   polder.minute %= tide.low_minutes
   before = copy polder.water
-  polder.run_mills()
+  polder.run_pumps()
   expect polder.plan.needs == model.needs(polder, before)
 }
 
@@ -374,7 +374,7 @@ test "homes that have the room they need keep it, however little there is to spa
   if fill < 0 { return }
 
   polder.water.rain_on_canal(at(0, 6), fill)
-  polder.run_mills()
+  polder.run_pumps()
   for _ in 0..10 {
     polder.step()
     expect polder.plan.shares.homes == polder.plan.needs.homes
@@ -431,7 +431,7 @@ test "what a district's fields lift at low tide leaves no other district's threa
   }
 }
 
-test "a district's own fields share its mills, so they can leave its homes a little wetter" {
+test "a district's own fields share its pumps, so they can leave its homes a little wetter" {
   var spared = calm_polder()
   homes = land.homes.filter(home => land.district(home) == 1)
   ditches =
@@ -451,11 +451,11 @@ test "a district's own fields share its mills, so they can leave its homes a lit
   expect homes.sum(home => flooded.water.plots[home] - spared.water.plots[home]) == 72
 }
 
-// Whether a mill lifts fields' water into the canal, or onto a threatened home's way there.
-fn takes_room(mill: Plot, ways: Set<Plot>, works: Works) -> Bool {
-  above = mill - land.columns
-  not ways.has(mill)
-    and (land.depth(mill) == 1 or (ways.has(above) and model.leads_to_canal(above, works)))
+// Whether a pump lifts fields' water into the canal, or onto a threatened home's way there.
+fn takes_room(pump: Plot, ways: Set<Plot>, works: Works) -> Bool {
+  above = pump - land.columns
+  not ways.has(pump)
+    and (land.depth(pump) == 1 or (ways.has(above) and model.leads_to_canal(above, works)))
 }
 
 // Whether the canal holds so little that the sluice will let it all out in the next minute.
@@ -463,35 +463,35 @@ fn is_about_to_empty(polder: Polder) -> Bool {
   (polder.minute + 1) % 744 < 200 and polder.water.canal <= 200
 }
 
-test "a mill waits just when it's on no home's way, and the homes are short or can spare no more" (
+test "a pump waits just when it's on no home's way, and the homes are short or can spare no more" (
   seed: u32,
 ) {
   set_time_limit(120s)
   var polder = scattered_polder(seed)
   (start, before) = (copy polder, copy polder.water)
-  polder.run_mills()
+  polder.run_pumps()
 
   // What tops up the canal has a test of its own, and is taken off here.
   if is_about_to_empty(polder) {
     shared = on_shares(start, polder.plan)
-    for mill in model.canal_mills(polder.works) { polder.moved[mill] = shared[mill] }
+    for pump in model.canal_pumps(polder.works) { polder.moved[pump] = shared[pump] }
   }
 
   (needs, shares, ways) = (polder.plan.needs, polder.plan.shares, model.ways(polder, before))
-  takers = polder.network.pumps().filter(mill => takes_room(mill, ways, polder.works))
-  left = max(polder.plan.room - needs.homes.sum(), 0) - takers.sum(mill => polder.moved[mill])
+  takers = polder.network.pumps().filter(pump => takes_room(pump, ways, polder.works))
+  left = max(polder.plan.room - needs.homes.sum(), 0) - takers.sum(pump => polder.moved[pump])
   expect left >= 0
-  for mill in polder.network.pumps() {
-    district = land.district(mill)
-    load = min(before.plots[mill], pumping.pump_per_minute)
-    expect polder.moved[mill] <= 60
-    if shares.homes[district] < needs.homes[district] and not ways.has(mill) {
-      expect polder.moved[mill] == 0
-    } else if takers.has(mill) and left == 0 {
+  for pump in polder.network.pumps() {
+    district = land.district(pump)
+    load = min(before.plots[pump], pumping.pump_per_minute)
+    expect polder.moved[pump] <= 60
+    if shares.homes[district] < needs.homes[district] and not ways.has(pump) {
+      expect polder.moved[pump] == 0
+    } else if takers.has(pump) and left == 0 {
       continue
-    } else if land.depth(mill) > 1 {
-      expect polder.moved[mill] >= min(load, ditch_brim - before.plots[mill - land.columns])
-    } else if polder.moved[mill] < load {
+    } else if land.depth(pump) > 1 {
+      expect polder.moved[pump] >= min(load, ditch_brim - before.plots[pump - land.columns])
+    } else if polder.moved[pump] < load {
       // Its district has used up the homes' share, and has begun on the fields' if there is one.
       expect polder.lifted[district] >= shares.homes[district] + min(shares.fields[district], 1)
     }
@@ -517,7 +517,7 @@ test "room is kept for the rain that really comes, on the homes and on the canal
   for edit fell in rain.plots { fell = max(fell * 49 / 50 - 45, 0) }
 
   before = copy polder.water
-  polder.run_mills()
+  polder.run_pumps()
   expect polder.plan.room <= max(before.canal_room() - (rain.canal * 49 / 50 - 45), 0)
   for district, load in model.on_threatened_homes(polder.works, before, rain) {
     expect polder.plan.needs.homes[district]
@@ -532,7 +532,7 @@ const village_meadows: List<Plot> = [at(9, 16), at(10, 16), at(9, 17), at(10, 17
 
 fn with_full_meadows(canal: Volume, puddles: [(Int, Int, Volume)] = []) -> Polder {
   full = village_meadows.map(meadow => (land.column(meadow), land.row(meadow), Volume(5000)))
-  after_mills(canal, full + puddles)
+  after_pumps(canal, full + puddles)
 }
 
 fn run_until(edit polder: Polder, minute: Size) { run_for(edit polder, minute - polder.minute) }
@@ -597,7 +597,7 @@ test "flood meadows ask for no room while a home is threatened, and hold their w
   expect on_flood_meadows(polder, 1) == 19_382
 }
 
-test "no share and no mill's work depends on what the flood meadows hold, whatever is built" (
+test "no share and no pump's work depends on what the flood meadows hold, whatever is built" (
   seed: u32,
 ) {
   set_time_limit(120s)
@@ -607,8 +607,8 @@ test "no share and no mill's work depends on what the flood meadows hold, whatev
     full.water.rain_on_land(meadow, flow.meadow_brim - full.water.plots[meadow])
   }
 
-  low.run_mills()
-  full.run_mills()
+  low.run_pumps()
+  full.run_pumps()
   expect full.plan.needs == low.plan.needs and full.plan.shares == low.plan.shares
   expect full.moved == low.moved
 }
@@ -634,7 +634,7 @@ test "a flood meadow takes water and holds it just when it's called on, whatever
   set_time_limit(120s)
   var polder = scattered_polder(seed)
   before = copy polder.water
-  polder.run_mills()
+  polder.run_pumps()
   beside_full = after_drains(polder, 10_000, 0)
   beside_empty = [0, 1, 2].map(minute => after_drains(polder, 0, minute))
   for drain in polder.network.drains.filter(drain => polder.works.at(drain.plot) == :flood_meadow) {
@@ -644,7 +644,7 @@ test "a flood meadow takes water and holds it just when it's called on, whatever
   }
 }
 
-// Diepmeer's lowest terrace has lost its mill, and a gale is held there from minute 200 to 350.
+// Diepmeer's lowest terrace has lost its pump, and a gale is held there from minute 200 to 350.
 // This returns minute 2,049, and the score from minute 200.
 fn cut_off_in_gale(meadows: [Plot]) -> (Polder, Tally) {
   var polder = calm_polder(), tally = Tally {}
@@ -799,45 +799,45 @@ fn beside_empty_canal(seed: u32) -> Polder {
       polder.water.rain_on_land(home, 40_000)
     }
 
-    // With little in its mills' plots, it leaves the canal nearly empty.
-    for mill in polder.network.canal_pumps.filter(mill => land.district(mill) == district) {
-      polder.water.flow(mill, at(0, 18), polder.water.plots[mill] - rng.below(40))
+    // With little in its pumps' plots, it leaves the canal nearly empty.
+    for pump in polder.network.canal_pumps.filter(pump => land.district(pump) == district) {
+      polder.water.flow(pump, at(0, 18), polder.water.plots[pump] - rng.below(40))
     }
   }
 
   polder
 }
 
-// What each plot's mill would lift into the canal on the shares of this plan alone.
+// What each plot's pump would lift into the canal on the shares of this plan alone.
 fn on_shares(before: Polder, plan: Plan) -> ByPlot {
   var water = copy before.water, moved: ByPlot = copy before.moved
   var spare_room: Volume = plan.spare_room()
-  mills = model.canal_mills(before.works)
-  _ = pumping.run_canal_pumps(edit water, mills, plan, before.minute, edit moved, edit spare_room)
+  pumps = model.canal_pumps(before.works)
+  _ = pumping.run_canal_pumps(edit water, pumps, plan, before.minute, edit moved, edit spare_room)
   moved
 }
 
-test "mills go beyond their shares just until the canal holds 200, homes first and then the favored" (
+test "pumps go beyond their shares just until the canal holds 200, homes first and then the favored" (
   seed: u32,
 ) {
   set_time_limit(120s)
   var polder = beside_empty_canal(seed)
   before = copy polder
-  polder.run_mills()
-  (mills, ways) = (model.canal_mills(polder.works), model.ways(polder, before.water))
+  polder.run_pumps()
+  (pumps, ways) = (model.canal_pumps(polder.works), model.ways(polder, before.water))
   var canal = before.water.canal
   shared = on_shares(before, polder.plan)
-  for mill in mills { canal += shared[mill] }
+  for pump in pumps { canal += shared[pump] }
   for (is_on_way, is_favored) in [(true, true), (true, false), (false, true), (false, false)] {
     var could = 0, did = 0
-    for mill in mills {
-      d = land.district(mill)
-      if ways.has(mill) != is_on_way or (polder.works.favored == d) != is_favored { continue }
+    for pump in pumps {
+      d = land.district(pump)
+      if ways.has(pump) != is_on_way or (polder.works.favored == d) != is_favored { continue }
       is_held_back = not is_on_way and polder.plan.shares.homes[d] < polder.plan.needs.homes[d]
-      most = if is_held_back { 0 } else { min(before.water.plots[mill], 60) }
-      expect shared[mill] <= polder.moved[mill] <= most
-      could += most - shared[mill]
-      did += polder.moved[mill] - shared[mill]
+      most = if is_held_back { 0 } else { min(before.water.plots[pump], 60) }
+      expect shared[pump] <= polder.moved[pump] <= most
+      could += most - shared[pump]
+      did += polder.moved[pump] - shared[pump]
     }
 
     will_be_open = (polder.minute + 1) % 744 < 200
@@ -880,16 +880,16 @@ test "a home or a crop counts once it stands in 35 mm, dug or not, and a meadow 
     == Tally { homes: [0, 2, 0, 0, 0], crops: [2, 0, 0, 0, 1] }
 }
 
-test "a district waits if a mill on the canal lifts less than both 60 and what stood in its plot" (
+test "a district waits if a pump on the canal lifts less than both 60 and what stood in its plot" (
   seed: u32,
 ) {
   set_time_limit(120s)
   var polder = scattered_polder(seed), tally = Tally {}
   before = copy polder
-  polder.run_mills()
+  polder.run_pumps()
   tally.count(polder, before.moved)
-  slowed = model.canal_mills(polder.works)
-    .filter(mill => polder.moved[mill] - before.moved[mill] < min(before.water.plots[mill], 60))
+  slowed = model.canal_pumps(polder.works)
+    .filter(pump => polder.moved[pump] - before.moved[pump] < min(before.water.plots[pump], 60))
   expect tally.waits == List.filled_by(5, d => if slowed.map(land.district).has(d) { 1 } else { 0 })
 }
 
@@ -920,13 +920,13 @@ fn step_and_check(edit polder: Polder) {
     expect not (is_short and is_field(plot, polder.works))
   }
 
-  // Mills move no home's water, so the homes that are threatened now are those that were planned
+  // Pumps move no home's water, so the homes that are threatened now are those that were planned
   // for.
   ways = model.ways(polder, after)
   expect polder.plan.ways == ways
-  for mill in polder.network.pumps().filter(mill => polder.moved[mill] > moved_before[mill]) {
-    district = land.district(mill)
-    expect ways.has(mill) or polder.plan.shares.homes[district] == polder.plan.needs.homes[district]
+  for pump in polder.network.pumps().filter(pump => polder.moved[pump] > moved_before[pump]) {
+    district = land.district(pump)
+    expect ways.has(pump) or polder.plan.shares.homes[district] == polder.plan.needs.homes[district]
   }
 
   expect_room_for_homes(polder, ways, moved_before)
@@ -943,13 +943,13 @@ fn expect_fair_shares(polder: Polder) {
   }
 }
 
-// Whenever a mill lifts fields' water into the canal, in any district, the canal can still take its
+// Whenever a pump lifts fields' water into the canal, in any district, the canal can still take its
 // own rain and the water on the threatened homes, unless it's about to be emptied. This reads
 // nothing from the plan.
 fn expect_room_for_homes(polder: Polder, ways: Set<Plot>, moved_before: ByPlot) {
-  from_fields = model.canal_mills(polder.works)
-    .filter(mill => not ways.has(mill))
-    .sum(mill => polder.moved[mill] - moved_before[mill])
+  from_fields = model.canal_pumps(polder.works)
+    .filter(pump => not ways.has(pump))
+    .sum(pump => polder.moved[pump] - moved_before[pump])
   if from_fields == 0 or is_about_to_empty(polder) { return }
 
   (to_next_low, open_for) = (744 - polder.minute % 744, 199 - polder.minute % 744)

@@ -47,14 +47,14 @@ pub spec fn holds_back_fields(plan: Plan, moved_before: ByPlot, moved: ByPlot) -
   }
 }
 
-// All that the mills that serve no threatened home have lifted into the canal, or onto such a
+// All that the pumps that serve no threatened home have lifted into the canal, or onto such a
 // home's way there.
 pub spec fn lifted_from_fields(plan: Plan, drained_ditches: Set<Plot>, moved: ByPlot) -> Int {
-  range_list(0, land.plot_count).sum(mill => {
-    is_on_way = mill >= land.columns
-      and plan.ways.has(mill - land.columns)
-      and drained_ditches.has(mill - land.columns)
-    if not plan.ways.has(mill) and (land.depth(mill) == 1 or is_on_way) { moved[mill] } else { 0 }
+  range_list(0, land.plot_count).sum(pump => {
+    is_on_way = pump >= land.columns
+      and plan.ways.has(pump - land.columns)
+      and drained_ditches.has(pump - land.columns)
+    if not plan.ways.has(pump) and (land.depth(pump) == 1 or is_on_way) { moved[pump] } else { 0 }
   })
 }
 
@@ -169,7 +169,7 @@ pub fn top_up_canal(
   claim water.canal - old water.canal == lifted.sum() - old lifted.sum()
   claim water.fallen == old water.fallen and water.sea == old water.sea
   claim every d: District { lifted[d] >= (old lifted)[d] }
-  claim water.canal == old water.canal or (tide.is_low_after(minute) and water.canal <= 200)
+  claim water.canal == old water.canal or (tide.is_low_next_minute(minute) and water.canal <= 200)
   claim holds_back_fields(plan, old moved, moved)
 
   // Only the pumps' plots lose water, and it's all counted against their own districts.
@@ -184,7 +184,7 @@ pub fn top_up_canal(
     moved[plot] <= max((old moved)[plot], moved_before[plot] + 60)
   }
 
-  claim if tide.is_low_after(minute) and water.canal < 200 {
+  claim if tide.is_low_next_minute(minute) and water.canal < 200 {
     every pump in pumps { is_spent(pump, plan, water, moved_before, moved) }
   }
 
@@ -202,7 +202,7 @@ pub fn top_up_canal(
       <= water.canal - old water.canal
   }
 
-  if not tide.is_low_after(minute) { return }
+  if not tide.is_low_next_minute(minute) { return }
   for pump in pumps.sorted_by(pump => turn(plan, pump)) {
     most = min(pump_per_minute - (moved[pump] - moved_before[pump]), top_up_level - water.canal)
     if most <= 0 or plan.holds_back(pump) { continue }

@@ -46,13 +46,13 @@ fn flooded(plots: [Plot], polder: Polder) -> Int {
   plots.count(plot => silt.standing(plot, polder.water, polder.works) >= silt.flood_level)
 }
 
-// No mill can lift into the plot of one on the canal. So if there's water there at the end of the
-// minute, that mill lifted less than stood there.
+// No pump can lift into the plot of one on the canal. So if there's water there at the end of the
+// minute, that pump lifted less than stood there.
 fn has_waited(district: District, polder: Polder, moved_before: ByPlot) -> Bool {
-  polder.network.canal_pumps.any(mill => {
-    land.district(mill) == district
-      and polder.moved[mill] - moved_before[mill] < pump_per_minute
-      and polder.water.plots[mill] > 0
+  polder.network.canal_pumps.any(pump => {
+    land.district(pump) == district
+      and polder.moved[pump] - moved_before[pump] < pump_per_minute
+      and polder.water.plots[pump] > 0
   })
 }
 

@@ -17,7 +17,7 @@ fn scored(homes: Size, crops: Size, guilders: Size, waits: Size = 0) -> Score {
   Score { works: with_ditches(guilders), tally }
 }
 
-test "a plot of ditch costs 1 guilder, a flood meadow 2 and a mill 10" {
+test "a plot of ditch costs 1 guilder, a flood meadow 2 and a pump 10" {
   var built = with_ditches(3)
   expect cost(built) == 3
   built.build(at(0, 9), :flood_meadow)
@@ -46,7 +46,7 @@ test "works that cost 300 can be best, and those that cost 301 can't" {
   expect best(over, over) is none and best(none, over) is none and best(over, none) is none
 }
 
-test "no mill can stand where it would lift into the plot of one on the canal" {
+test "no pump can stand where it would lift into the plot of one on the canal" {
   sites = land.lowland.filter(plot => works.refusal(plot, :pump) is none)
   expect sites.all(site => land.depth(site) != 2 or not sites.has(site - land.columns))
 }

@@ -10,7 +10,7 @@ pub fn zeros() -> ByDistrict { List.filled(land.district_count, 0) }
 pub data Portions { homes: ByDistrict = zeros(), fields: ByDistrict = zeros() }
 
 // Who may use the canal's `room` between now and the next low tide. `ways` has the ditches and
-// mills that the threatened homes' water goes through. `cut_off` has the reaches that such homes
+// pumps that the threatened homes' water goes through. `cut_off` has the reaches that such homes
 // drain to, if those have no way to the canal.
 pub type Plan {
   pub readonly room: Volume,
@@ -64,7 +64,7 @@ pub fn Plan.new(
 // The room that no home needs.
 pub fn Plan.spare_room(self) -> Volume { max(@room - @needs.homes.sum(), 0) }
 
-// While a district's homes are short of room, its mills that serve only fields have to wait. What
+// While a district's homes are short of room, its pumps that serve only fields have to wait. What
 // they lifted would end up in the homes' share, even if it went by way of another ditch.
 pub fn Plan.holds_back(self, pump: Plot) -> Bool {
   district = land.district(pump)

@@ -6,7 +6,7 @@ pub const period = 744
 pub const low_minutes = 200
 
 pub fn is_low(minute: Size) -> Bool { minute % period < low_minutes }
-pub fn is_low_after(minute: Size) -> Bool { (minute + 1) % period < low_minutes }
+pub fn is_low_next_minute(minute: Size) -> Bool { (minute + 1) % period < low_minutes }
 
 // How long it is until a low tide next begins. During a low tide, that's the one after it.
 pub fn minutes_to_next_low(minute: Size) -> Int {

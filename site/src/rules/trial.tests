@@ -76,7 +76,7 @@ test "digging everywhere floods nothing, but is over the budget and can't be bes
   expect trial.best() == before
 }
 
-test "two flood meadows are best for a gale on Diepmeer, and better still without a spare mill" {
+test "two flood meadows are best for a gale on Diepmeer, and better still without a spare pump" {
   var trial = open(false)
   expect totals(work_out_before(edit trial)) == (2705, 12_425, 209)
   for x in [19, 21] { trial.build(at(x, 14), :flood_meadow) }

@@ -3,6 +3,7 @@
 import ./land { District, Plot }
 
 // A pump stands in a stretch of ditch, and lifts its water one step up, to the plot on its north.
+// It's drawn as a windmill, so the page's guide also calls it a mill.
 pub table Work | symbol: u8 {
   nothing      | '.'
   ditch        | '+'

@@ -1,4 +1,4 @@
-// The homes, the mills and the sluice. Each is painted around its foot, so up is negative.
+// The homes, the windmills and the sluice. Each is painted around its foot, so up is negative.
 import math { tau }
 import shading { Rgb, Vec2, direction, fract, mix, saturate, sin, srgb, vec2 }
 import ./ink { Ink }
@@ -64,7 +64,7 @@ fn warning(edit ink: Ink, at: Vec2) {
   )
 }
 
-// A mill's tower narrows from its foot to its cap. Each of these shapes is negative inside.
+// A windmill's tower narrows from its foot to its cap. Each of these shapes is negative inside.
 fn tower_half_width(at: Vec2) -> F32 { mix(0.32, 0.17, -at.y) }
 
 fn tower(at: Vec2) -> F32 {
@@ -76,7 +76,7 @@ fn cap(at: Vec2) -> F32 { max(disc(at, vec2(0, -0.98), 0.22), at.y + 0.94) }
 pub fn is_on_tower(at: Vec2) -> Bool { min(tower(at), cap(at)) <= 0 }
 
 // A windmill, whose sails have turned through `turn`. A sign shows while it has to wait.
-pub fn mill(edit ink: Ink, at: Vec2, turn: F32, waiting: F32, sky: Sky) {
+pub fn windmill(edit ink: Ink, at: Vec2, turn: F32, waiting: F32, sky: Sky) {
   ink.shadow(at, 0.55)
   half_width = tower_half_width(at)
   side: F32 = if at.x > half_width * 0.35 {
@@ -113,7 +113,7 @@ fn sails(edit ink: Ink, at: Vec2) {
   ink.outline(alarm, disc(at, Vec2.zero(), 0.055))
 }
 
-// The screw that a mill turns, which leans against the wall and carries the water up it.
+// The screw that a windmill turns, which leans against the wall and carries the water up it.
 pub fn screw(edit ink: Ink, at: Vec2, turn: F32) {
   trough = box(at, vec2(0, -0.52), vec2(0.15, 0.5)) - 0.04
   ink.outline(timber * 1.8, trough)

@@ -1,4 +1,5 @@
-// The moving parts of the mills and the sluice, which follow what the water really does.
+// The moving parts of the sluice, and of the windmill that each pump is drawn as. They follow what
+// the water really does.
 import math { tau }
 import shading { Vec2, mix, modulo, random, vec2 }
 import ../rules/land { Plot }
@@ -11,10 +12,14 @@ import ./picture
 import ./props { Prop }
 
 // `pace` is 1.0 when the pump runs flat out, and `lifted` is its total when it was last looked at.
-data Mill { turn: F32, pace: F32 = 0, lifted: Int }
+data Windmill { turn: F32, pace: F32 = 0, lifted: Int }
 
-// No mill is shown waiting until the machines have watched a minute go by.
-pub type Machines { mills: Map<Plot, Mill> = Map(), gates_open: F32, has_watched: Bool = false }
+// No windmill is shown waiting until the machines have watched a minute go by.
+pub type Machines {
+  windmills: Map<Plot, Windmill> = Map(),
+  gates_open: F32,
+  has_watched: Bool = false,
+}
 
 pub fn Machines.new(polder: Polder) -> Machines { Machines { gates_open: gates_goal(polder) } }
 
@@ -24,12 +29,12 @@ fn gates_goal(polder: Polder) -> F32 {
 
 // Call this after each of the polder's minutes.
 pub fn Machines.follow(edit self, polder: Polder) {
-  @mills.retain((plot, _) => polder.works.at(plot) == :pump)
+  @windmills.retain((plot, _) => polder.works.at(plot) == :pump)
   for plot in pumps(polder) {
     lifted = polder.moved[plot]
-    edit mill = @mills.get_or_insert(plot, Mill { turn: random(plot), lifted })
-    mill.pace = mix(mill.pace, F32(lifted - mill.lifted) / F32(pump_per_minute), 0.15)
-    mill.lifted = lifted
+    edit windmill = @windmills.get_or_insert(plot, Windmill { turn: random(plot), lifted })
+    windmill.pace = mix(windmill.pace, F32(lifted - windmill.lifted) / F32(pump_per_minute), 0.15)
+    windmill.lifted = lifted
   }
 
   @gates_open = mix(@gates_open, gates_goal(polder), 0.2)
@@ -38,8 +43,8 @@ pub fn Machines.follow(edit self, polder: Polder) {
 
 // The square root lets a pump that's only trickling still be seen to turn.
 pub fn Machines.turn(edit self, seconds: F32) {
-  for _, edit mill in @mills {
-    mill.turn = modulo(mill.turn + mill.pace.sqrt() * seconds * 4, tau)
+  for _, edit windmill in @windmills {
+    windmill.turn = modulo(windmill.turn + windmill.pace.sqrt() * seconds * 4, tau)
   }
 }
 
@@ -48,10 +53,10 @@ fn pumps(polder: Polder) -> List<Plot> {
 }
 
 // A tower stands beside its screw, so it's drawn mostly over the plots to the west.
-fn tower_foot(mill: Plot) -> Vec2 { picture.middle_of(mill) + vec2(-0.6, 0.2) }
+fn tower_foot(pump: Plot) -> Vec2 { picture.middle_of(pump) + vec2(-0.6, 0.2) }
 
-// The mill whose tower is drawn at a point of the picture.
-pub fn mill_at(at: Vec2, works: Works) -> Plot? {
+// The pump whose windmill has its tower at a point of the picture.
+pub fn tower_at(at: Vec2, works: Works) -> Plot? {
   land.lowland.first_where(plot => {
     works.at(plot) == :pump and buildings.is_on_tower(at - tower_foot(plot))
   })
@@ -60,14 +65,14 @@ pub fn mill_at(at: Vec2, works: Works) -> Plot? {
 pub fn Machines.add_props(self, edit props: List<Prop>, polder: Polder) {
   props.push(Prop { kind: :sluice, foot: vec2(picture.sluice_x, 4.3), amount: @gates_open })
   for plot in pumps(polder) {
-    mill = @mills.get(plot) else Mill { turn: random(plot), lifted: 0 }
-    is_waiting = @has_watched and mill.pace < 0.004 and polder.water.plots[plot] > 0
+    windmill = @windmills.get(plot) else Windmill { turn: random(plot), lifted: 0 }
+    is_waiting = @has_watched and windmill.pace < 0.004 and polder.water.plots[plot] > 0
     middle = picture.middle_of(plot)
-    props.push(Prop { kind: :screw, foot: middle - vec2(0, 0.25), amount: mill.turn })
+    props.push(Prop { kind: :screw, foot: middle - vec2(0, 0.25), amount: windmill.turn })
     props.push(Prop {
-      kind: :mill,
+      kind: :windmill,
       foot: tower_foot(plot),
-      amount: mill.turn,
+      amount: windmill.turn,
       sign: if is_waiting { 1 } else { 0 },
     })
   }

@@ -1,14 +1,14 @@
 import ../rules/helpers { at }
 import ../rules/weather { Force }
 
-fn has_sign(mill: Plot, machines: Machines, polder: Polder) -> Bool {
+fn has_sign(pump: Plot, machines: Machines, polder: Polder) -> Bool {
   var props = List<Prop>()
   machines.add_props(edit props, polder)
-  place = pumps(polder).find(mill) else panic("there's no mill there")
-  props.filter(prop => prop.kind == :mill)[place].sign == 1
+  place = pumps(polder).find(pump) else panic("there's no pump there")
+  props.filter(prop => prop.kind == :windmill)[place].sign == 1
 }
 
-test "the mill below a village that's short of room shows the yellow sign, and the village's don't" {
+test "the pump below a village that's short of room shows the yellow sign, and the village's don't" {
   var polder = Polder(Works.first()), machines = Machines(polder)
   polder.weather.is_wild = false
   for minute in 0..450 {
@@ -18,11 +18,11 @@ test "the mill below a village that's short of room shows the yellow sign, and t
     machines.follow(polder)
   }
 
-  signs = [at(10, 6), at(12, 6), at(11, 13)].map(mill => has_sign(mill, machines, polder))
+  signs = [at(10, 6), at(12, 6), at(11, 13)].map(pump => has_sign(pump, machines, polder))
   expect signs == [false, false, true]
 }
 
-test "a mill that's held back shows the yellow sign, though its ditch is shallow" {
+test "a pump that's held back shows the yellow sign, though its ditch is shallow" {
   var polder = Polder(Works.first()), machines = Machines(polder)
   polder.weather.is_wild = false
   for minute in 0..330 {
@@ -32,12 +32,12 @@ test "a mill that's held back shows the yellow sign, though its ditch is shallow
     machines.follow(polder)
   }
 
-  mill = at(11, 13)
-  expect polder.plan.holds_back(mill) and 0 < polder.water.plots[mill] < 60
-  expect has_sign(mill, machines, polder)
+  pump = at(11, 13)
+  expect polder.plan.holds_back(pump) and 0 < polder.water.plots[pump] < 60
+  expect has_sign(pump, machines, polder)
 }
 
-test "where a trial begins, the gates stand as the tide has them, and no mill is shown waiting" {
+test "where a trial begins, the gates stand as the tide has them, and no pump is shown waiting" {
   var polder = Polder(Works.first())
   expect Machines(polder).gates_open == 1
   for _ in 0..400 { polder.step() }
@@ -47,7 +47,7 @@ test "where a trial begins, the gates stand as the tide has them, and no mill is
 }
 
 // The sails take a little over half an hour to run down.
-test "a mill shows the sign if it has water and stands still, and not if it's dry or at work" (
+test "a pump shows the sign if it has water and stands still, and not if it's dry or at work" (
   first: Plot,
   second: Plot,
   forces: (Force, Force),
@@ -61,30 +61,30 @@ test "a mill shows the sign if it has water and stands still, and not if it's dr
     before = copy polder.moved
     polder.step()
     machines.follow(polder)
-    for mill in polder.network.pumps() {
-      lifted = polder.moved[mill] - before[mill]
-      if lifted > 0 { last_ran[mill] = minute }
+    for pump in polder.network.pumps() {
+      lifted = polder.moved[pump] - before[pump]
+      if lifted > 0 { last_ran[pump] = minute }
       if minute % 10 != 0 { continue }
-      if polder.water.plots[mill] == 0 or lifted > 1 {
-        expect not has_sign(mill, machines, polder)
-      } else if minute - last_ran[mill] > 35 {
-        expect has_sign(mill, machines, polder)
+      if polder.water.plots[pump] == 0 or lifted > 1 {
+        expect not has_sign(pump, machines, polder)
+      } else if minute - last_ran[pump] > 35 {
+        expect has_sign(pump, machines, polder)
       }
     }
   }
 }
 
-test "every plot's middle can be pointed at, with a mill wherever one can stand" {
+test "every plot's middle can be pointed at, with a pump wherever one can stand" {
   var built = Works()
   for plot in land.lowland {
     built.build(plot, :pump) catch _ {}
   }
 
   for plot in land.all_plots() {
-    expect mill_at(picture.middle_of(plot), built) is none
+    expect tower_at(picture.middle_of(plot), built) is none
     if built.at(plot) != :pump { continue }
     for up in [0.1, 0.5, 1.1] {
-      expect mill_at(tower_foot(plot) - vec2(0, F32(up)), built) == plot
+      expect tower_at(tower_foot(plot) - vec2(0, F32(up)), built) == plot
     }
   }
 }

@@ -9,7 +9,7 @@ import ./sky { Sky }
 // `reach` is how far it spreads to each side of its foot, and `height` how far above.
 pub table Kind | reach: F32 | height: F32 {
   house        | 0.75       | 1.45
-  mill         | 0.95       | 1.95
+  windmill     | 0.95       | 1.95
   screw        | 0.25       | 1.15
   sluice       | 1.4        | 1.55
   tree         | 0.95       | 1.5
@@ -46,7 +46,7 @@ pub fn Prop.color_at(self, in_picture: Vec2, sky: Sky) -> Rgba {
   var ink = Ink(sky.pixel)
   match @kind {
     :house => buildings.house(edit ink, at, @seed, @amount, @sign, sky)
-    :mill => buildings.mill(edit ink, at, @amount, @sign, sky)
+    :windmill => buildings.windmill(edit ink, at, @amount, @sign, sky)
     :screw => buildings.screw(edit ink, at, @amount)
     :sluice => buildings.sluice(edit ink, at, @amount, sky.time)
     :tree => nature.tree(edit ink, at, @seed, @amount, sky.time)

@@ -62,12 +62,13 @@ pub fn draw(edit pass: RenderPass, props: [Prop], sky: Sky) {
   show_through(edit pass, props, sky)
 }
 
-// The homes and the mills are painted again, with their signs, wherever the cloud has covered them.
+// The homes and the windmills are painted again, with their signs, wherever the cloud has covered
+// them.
 fn show_through(edit pass: RenderPass, props: [Prop], sky: Sky) {
   middle = cloud_middle(sky.rain)
   covered = props.filter(prop => {
     beyond = (prop.foot - middle).abs() - cloud_size * (sky.rain.radius / 2)
-    prop.kind is :house | :mill and max(beyond.x, beyond.y) < prop.kind.height
+    prop.kind is :house | :windmill and max(beyond.x, beyond.y) < prop.kind.height
   })
 
   pass.draw_quads(
