@@ -104,7 +104,7 @@ fn status(
     return if meadows.any(plot => polder.forecast.plots[plot] > 0) { :expecting } else { :dry }
   }
 
-  if polder.lifted[district] > polder.on_shares[district] {
+  if polder.lifts.has_topped_up(district) {
     return if needs.homes[district] > 0 { :saving_homes } else { :pumping }
   }
 

@@ -1,5 +1,5 @@
 import shading { vec2 }
-import ./rules/helpers { at }
+import ./rules/helpers { at, lifted }
 import ./rules/trial
 import ./rules/works { Work, Works }
 import ./tools { Tool }
@@ -123,7 +123,7 @@ test "a district doesn't wait for homes if it's the favored fields that have tak
   polder.toggle_favor(2)
   while polder.minute < 2000 {
     polder.step()
-    if polder.lifted[0] > 0 { continue }
+    if lifted(polder)[0] > 0 { continue }
     cards = Report(polder).districts
     if cards[0].need > cards[0].fields_share == 0 and cards.any(it => it.homes_share > 0) {
       seen.add((cards[2].fields_share > 0, cards[0].status))

@@ -98,6 +98,7 @@ pub const homes: List<Plot> = lowland.filter(plot => cover(plot) == :home)
 
 pub proof fn lowland_is_complete() {
   claim every plot: Plot { lowland.has(plot) == (depth(plot) > 0) }
+  claim lowland.all_distinct(plot => plot)
 }
 
 pub fn all_plots() -> List<Plot> { List.filled_by(plot_count, plot => plot) }

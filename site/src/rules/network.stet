@@ -20,8 +20,8 @@ pub data Network {
   downstream: Map<Plot, Plot>,
 }
 
-// The network has every pump that has somewhere to lift to, and nothing else as a pump. Each drain
-// runs from a plot that isn't dug to one that is, and a reach is all ditch.
+// The network lists once each pump that has somewhere to lift to, and nothing else as a pump. Each
+// drain runs from a plot that isn't dug to one that is, and a reach is all ditch.
 pub spec fn Network.fits(self, works: Works) -> Bool {
   every plot: Plot {
     is_pump = works.at(plot) == :pump
@@ -29,6 +29,8 @@ pub spec fn Network.fits(self, works: Works) -> Bool {
       and @stage_pumps.has(plot)
         == (is_pump and land.depth(plot) > 1 and works.at(plot - land.columns).is_channel())
   }
+    and @canal_pumps.all_distinct(pump => pump)
+    and @stage_pumps.all_distinct(pump => pump)
     and every drain in @drains {
       not works.at(drain.plot).is_channel() and works.at(drain.ditch).is_channel()
     }

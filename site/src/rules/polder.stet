@@ -3,18 +3,17 @@ import ./controller
 import ./flow
 import ./land { District, Plot }
 import ./network { Network }
-import ./pumping { ByPlot }
-import ./sharing { ByDistrict, Plan, Portions }
+import ./pumping { ByPlot, Lifts, in_district }
+import ./sharing { Plan, Portions }
 import ./silt { Silt }
 import ./tide
 import ./water { Volume, Water }
 import ./weather { Forecast, Weather }
 import ./works { Work, Works }
 
-// `moved` is all that has ever passed through each plot's pump or drain, and `lifted` is what each
-// district lifted into the canal in the last minute. Of that, `on_shares` came before the canal was
-// topped up. `spare_room` is the room that no home needed when the plan was made, less what the
-// fields have taken since.
+// `lifts` is what the pumps did in the last minute, and `released` what the sluice did. `moved` is
+// all that has ever passed through each plot's pump or drain. `spare_room` is the room that no home
+// needed when the plan was made, less what the fields have taken since.
 pub type Polder {
   pub readonly minute: Size = 0,
   pub readonly water: Water = Water(),
@@ -24,10 +23,9 @@ pub type Polder {
   pub readonly forecast: Forecast = Weather().forecast(0),
   pub readonly plan: Plan = Plan(0, Portions {}),
   pub readonly silt: Silt = Silt(),
-  pub readonly moved: ByPlot = List.filled(land.plot_count, 0),
-  pub readonly lifted: ByDistrict = sharing.zeros(),
-  pub readonly on_shares: ByDistrict = sharing.zeros(),
+  pub readonly lifts: Lifts = Lifts {},
   pub readonly released: Volume = 0,
+  pub readonly moved: ByPlot = pumping.zeros(),
   spare_room: Volume = 0,
 }
   claim @network.fits(@works)
@@ -64,8 +62,7 @@ pub spec fn Polder.differs_only_in_works(self, other: Polder) -> Bool {
   identical(@minute, other.minute)
     and identical((@water, @silt, @weather), (other.water, other.silt, other.weather))
     and identical((@forecast, @plan, @spare_room), (other.forecast, other.plan, other.spare_room))
-    and identical((@moved, @lifted, @released), (other.moved, other.lifted, other.released))
-    and identical(@on_shares, other.on_shares)
+    and identical((@lifts, @released, @moved), (other.lifts, other.released, other.moved))
 }
 
 pub fn Polder.step(edit self) {
@@ -83,8 +80,8 @@ pub fn Polder.step(edit self) {
   }
 
   // Apart from the rain, water leaves the land only by the pumps, and the canal only by the sluice.
-  claim @water.plots.sum() >= old @water.plots.sum() - @lifted.sum()
-  claim @water.canal >= old @water.canal + @lifted.sum() - @released
+  claim @water.plots.sum() >= old @water.plots.sum() - @lifted_to_canal()
+  claim @water.canal >= old @water.canal + @lifted_to_canal() - @released
   claim @water.sea >= old @water.sea + @released
 
   // No flood goes unrecorded.
@@ -97,11 +94,11 @@ pub fn Polder.step(edit self) {
 
   // Whenever a district has lifted more than its homes need, the canal is left with room for all
   // that every home has still to lift.
-  claim pumping.keeps_room_for_homes(@plan.needs.homes, @on_shares, @room_left())
+  claim pumping.keeps_room_for_homes(@plan.needs.homes, @lifts.on_shares, @room_left())
 
   // No district lifts more than its share, but to top up a canal that's about to drain.
   claim @keeps_to_shares()
-  claim @counts_canal_pumps(old @moved)
+  claim @records_lifts(old @moved)
 
   // All that was in such a canal goes out by the sluice.
   claim if tide.is_low_next_minute(old @minute) and old @water.canal <= 200 {
@@ -110,13 +107,7 @@ pub fn Polder.step(edit self) {
 
   // While a district's homes are short, its pumps that are on none of their ways lift nothing. Its
   // fields' drains are shut a minute later.
-  claim every pump: Plot {
-    d = land.district(pump)
-    @works.at(pump) != :pump
-      or @plan.shares.homes[d] == @plan.needs.homes[d]
-      or @plan.ways.has(pump)
-      or @moved[pump] == (old @moved)[pump]
-  }
+  claim @holds_back_fields()
 
   // This also covers the flood meadows that have to hold their water.
   claim shuts_drains(old @plan, @works, @network, old @moved, @moved)
@@ -137,13 +128,13 @@ fn Polder.run_pumps(edit self) {
   claim @plan.favored == @works.favored
   claim @plans_for_real_water()
   claim @costs_homes_no_room()
-  claim pumping.keeps_room_for_homes(@plan.needs.homes, @on_shares, @room_left())
+  claim pumping.keeps_room_for_homes(@plan.needs.homes, @lifts.on_shares, @room_left())
   claim controller.keeps_no_room_for_meadows(@plan, old @water, @works, @network, @forecast)
-  claim pumping.holds_back_fields(@plan, old @moved, @moved)
-  claim @takes_only_spare_room(old @moved)
-  claim @water.canal == old @water.canal + @lifted.sum()
+  claim @holds_back_fields()
+  claim @takes_only_spare_room()
+  claim @water.canal == old @water.canal + @lifted_to_canal()
   claim @keeps_to_shares()
-  claim @counts_canal_pumps(old @moved)
+  claim @records_lifts(old @moved)
   claim every plot: Plot {
     @works.at(plot) == :pump or @moved[plot] == (old @moved)[plot]
   }
@@ -151,7 +142,7 @@ fn Polder.run_pumps(edit self) {
   // Nobody waits beside an empty canal that's about to drain, unless it's for their own homes.
   claim if tide.is_low_next_minute(@minute) and @water.canal < 200 {
     every pump in @network.canal_pumps {
-      @plan.holds_back(pump) or @moved[pump] - (old @moved)[pump] >= pumping.load(pump, old @water)
+      @plan.holds_back(pump) or @lifts.of(pump) >= pumping.load(pump, old @water)
     }
   }
 
@@ -163,10 +154,11 @@ fn Polder.run_pumps(edit self) {
 
   // Every pump on a threatened home's way has its turn, if it has somewhere to lift to.
   claim every pump: Plot {
-    (amount, d) = (@moved[pump] - (old @moved)[pump], land.district(pump))
+    (amount, d) = (@lifts.of(pump), land.district(pump))
     if @works.at(pump) == :pump and @plan.ways.has(pump) {
       if land.depth(pump) == 1 {
-        amount >= pumping.load(pump, old @water) or @lifted[d] >= @plan.shares.homes[d]
+        amount >= pumping.load(pump, old @water)
+          or in_district(@lifts.on_shares, d) >= @plan.shares.homes[d]
       } else if @works.at(pump - land.columns).is_channel() {
         pumping.lifts_what_fits(pump, old @water, amount)
       }
@@ -177,37 +169,19 @@ fn Polder.run_pumps(edit self) {
   @forecast = @weather.forecast(tide.minutes_to_next_low(@minute))
   @plan = controller.plan(@water, @works, @network, @forecast, @minute)
   @spare_room = @plan.spare_room()
-  moved_before = copy @moved
-  @on_shares = pumping.run_canal_pumps(
-    edit @water,
-    @network.canal_pumps,
-    @plan,
-    @minute,
-    edit @moved,
-    edit @spare_room,
-  )
-  @lifted = @on_shares
-  pumping.top_up_canal(
-    edit @water,
-    @network.canal_pumps,
-    @plan,
-    @minute,
-    moved_before,
-    edit @moved,
-    edit @lifted,
-  )
-  pumping.run_stage_pumps(
-    edit @water,
-    @network.stage_pumps,
-    @network.drained_ditches,
-    @plan,
-    edit @moved,
-    edit @spare_room,
-  )
+  (on_canal, below) = (@network.canal_pumps, @network.stage_pumps)
+  on_shares = pumping.lift_shares(edit @water, on_canal, @plan, @minute, edit @spare_room)
+  top_up = pumping.top_up_canal(edit @water, on_canal, @plan, @minute, on_shares)
+  to_ditch =
+    pumping.lift_to_ditches(edit @water, below, @network.drained_ditches, @plan, edit @spare_room)
+  @lifts = Lifts { on_shares, top_up, to_ditch }
+  @lifts.add_to(edit @moved, on_canal)
+  @lifts.add_to(edit @moved, below)
+
   proof controller.only_homes_count(before, @water, @network, @forecast)
   prove every d: District { @plan.needs.homes[d] >= @owed_to_homes(d) }
-  prove @still_owed()
-    <= range_list(0, land.district_count).sum(d => max(@plan.needs.homes[d] - @on_shares[d], 0))
+  prove @still_owed() <= range_list(0, land.district_count)
+    .sum(d => max(@plan.needs.homes[d] - in_district(@lifts.on_shares, d), 0))
   prove every d: District {
     controller.has_threat(d, @water, @network, @forecast) or @plan.needs.homes[d] == 0
   }
@@ -258,57 +232,65 @@ fn Polder.run_drains(edit self) {
 // for the water that's really on the homes.
 spec fn Polder.plans_for_real_water(self) -> Bool {
   @forecast == @weather.forecast(tide.minutes_to_next_low(@minute))
-    and @plan.room == max(@water.canal_room() + @lifted.sum() - @forecast.canal, 0)
+    and @plan.room == max(@water.canal_room() + @lifted_to_canal() - @forecast.canal, 0)
     and every d: District { @plan.needs.homes[d] >= @owed_to_homes(d) }
 }
 
 spec fn Polder.owed_to_homes(self, district: District) -> Int {
-  canal = @water.canal - @lifted.sum()
+  canal = @water.canal - @lifted_to_canal()
   controller.owed_to_homes(district, canal, @water, @network, @forecast, @minute)
 }
 
-// What was lifted into the canal after the shares.
-spec fn Polder.topped_up(self) -> Int { @lifted.sum() - @on_shares.sum() }
+spec fn Polder.lifted_to_canal(self) -> Int { @lifts.on_shares.sum() + @lifts.top_up.sum() }
 
 spec fn Polder.keeps_to_shares(self) -> Bool {
   every d: District {
-    @on_shares[d] <= min(@lifted[d], @plan.shares.homes[d] + @plan.shares.fields[d])
-  } and (@topped_up() == 0 or (tide.is_low_next_minute(@minute) and @water.canal <= 200))
+    in_district(@lifts.on_shares, d) <= @plan.shares.homes[d] + @plan.shares.fields[d]
+  } and (@lifts.top_up.sum() == 0 or (tide.is_low_next_minute(@minute) and @water.canal <= 200))
 }
 
-// Whatever a pump has lifted into the canal is counted in its own district's `lifted`.
-spec fn Polder.counts_canal_pumps(self, moved_before: ByPlot) -> Bool {
-  every pump in @network.canal_pumps {
-    @moved[pump] - moved_before[pump] <= @lifted[land.district(pump)]
+// Only a pump on the canal has lifted into it, and only a lower stage into a ditch. Each pump's
+// lift has been added to what it has moved.
+spec fn Polder.records_lifts(self, moved_before: ByPlot) -> Bool {
+  every plot: Plot {
+    (@network.canal_pumps.has(plot) or @lifts.on_shares[plot] + @lifts.top_up[plot] == 0)
+      and (@network.stage_pumps.has(plot) or @lifts.to_ditch[plot] == 0)
+      and (@works.at(plot) != :pump or @moved[plot] == moved_before[plot] + @lifts.of(plot))
   }
 }
 
-// The fields' pumps together take no more than the room that no home needs. Only those on the canal
-// may lift more, and only to top it up.
-spec fn Polder.takes_only_spare_room(self, moved_before: ByPlot) -> Bool {
-  spare = max(@plan.room - @plan.needs.homes.sum(), 0)
-  in_all = pumping.lifted_from_fields(@plan, @network.drained_ditches, @moved)
-    - pumping.lifted_from_fields(@plan, @network.drained_ditches, moved_before)
-  into_canal = pumping.lifted_from_fields(@plan, Set(), @moved)
-    - pumping.lifted_from_fields(@plan, Set(), moved_before)
-  in_all <= spare + min(into_canal, @topped_up())
+spec fn Polder.holds_back_fields(self) -> Bool {
+  every pump: Plot {
+    d = land.district(pump)
+    @plan.shares.homes[d] == @plan.needs.homes[d] or @plan.ways.has(pump) or @lifts.of(pump) == 0
+  }
+}
+
+// Topping up apart, the fields' pumps together take no more than the room that no home needs.
+spec fn Polder.takes_only_spare_room(self) -> Bool {
+  pumping.off_ways(@lifts.on_shares, @plan)
+      + pumping.onto_ways(@lifts.to_ditch, @plan, @network.drained_ditches)
+    <= max(@plan.room - @plan.needs.homes.sum(), 0)
 }
 
 // The room in the canal before it was topped up, less what its own rain is expected to take.
-spec fn Polder.room_left(self) -> Int { @water.canal_room() + @topped_up() - @forecast.canal }
+spec fn Polder.room_left(self) -> Int {
+  @water.canal_room() + @lifts.top_up.sum() - @forecast.canal
+}
 
 // This doesn't mention the plan. If a district with no threatened home has lifted anything, the
 // canal still has room for all that's owed to every district's homes.
 spec fn Polder.costs_homes_no_room(self) -> Bool {
   every d: District {
     controller.has_threat(d, @water, @network, @forecast)
-      or @on_shares[d] == 0
+      or in_district(@lifts.on_shares, d) == 0
       or @room_left() >= @still_owed()
   }
 }
 
 spec fn Polder.still_owed(self) -> Int {
-  range_list(0, land.district_count).sum(d => max(@owed_to_homes(d) - @on_shares[d], 0))
+  range_list(0, land.district_count)
+    .sum(d => max(@owed_to_homes(d) - in_district(@lifts.on_shares, d), 0))
 }
 
 // Whether this is a field, in a district whose homes are short of room. A flood meadow is shut

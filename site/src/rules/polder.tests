@@ -1,6 +1,6 @@
 import random
 import shading { Vec2, vec2 }
-import ./helpers { at }
+import ./helpers { at, lifted }
 import ./model
 import ./score { Tally }
 import ./water { canal_brim, ditch_brim }
@@ -62,7 +62,7 @@ test "with the village threatened, the tulips' pump waits, and the tulips take t
   var polder = calm_polder()
   run_for(edit polder, tide.low_minutes)
   pour(edit polder, 3, 10, 150)
-  expect polder.lifted[0] > 0
+  expect lifted(polder)[0] > 0
 
   pour(edit polder, 12, 9, 150)
   before = polder.moved[at(3, 6)]
@@ -468,32 +468,29 @@ test "a pump waits just when it's on no home's way, and the homes are short or c
 ) {
   set_time_limit(120s)
   var polder = scattered_polder(seed)
-  (start, before) = (copy polder, copy polder.water)
+  before = copy polder.water
   polder.run_pumps()
 
-  // What tops up the canal has a test of its own, and is taken off here.
-  if is_about_to_empty(polder) {
-    shared = on_shares(start, polder.plan)
-    for pump in model.canal_pumps(polder.works) { polder.moved[pump] = shared[pump] }
-  }
-
+  // What tops up the canal has a test of its own.
+  expect is_about_to_empty(polder) or polder.lifts.top_up.sum() == 0
+  by_plan = List.filled_by(land.plot_count, it => polder.lifts.of(it) - polder.lifts.top_up[it])
   (needs, shares, ways) = (polder.plan.needs, polder.plan.shares, model.ways(polder, before))
   takers = polder.network.pumps().filter(pump => takes_room(pump, ways, polder.works))
-  left = max(polder.plan.room - needs.homes.sum(), 0) - takers.sum(pump => polder.moved[pump])
+  left = max(polder.plan.room - needs.homes.sum(), 0) - takers.sum(pump => by_plan[pump])
   expect left >= 0
   for pump in polder.network.pumps() {
     district = land.district(pump)
     load = min(before.plots[pump], pumping.pump_per_minute)
-    expect polder.moved[pump] <= 60
+    expect by_plan[pump] <= 60
     if shares.homes[district] < needs.homes[district] and not ways.has(pump) {
-      expect polder.moved[pump] == 0
+      expect by_plan[pump] == 0
     } else if takers.has(pump) and left == 0 {
       continue
     } else if land.depth(pump) > 1 {
-      expect polder.moved[pump] >= min(load, ditch_brim - before.plots[pump - land.columns])
-    } else if polder.moved[pump] < load {
+      expect by_plan[pump] >= min(load, ditch_brim - before.plots[pump - land.columns])
+    } else if by_plan[pump] < load {
       // Its district has used up the homes' share, and has begun on the fields' if there is one.
-      expect polder.lifted[district] >= shares.homes[district] + min(shares.fields[district], 1)
+      expect lifted(polder)[district] >= shares.homes[district] + min(shares.fields[district], 1)
     }
   }
 }
@@ -554,13 +551,13 @@ test "flood meadows that hold more than the canal could are drained once the hom
   run_for(edit polder, 200)
   pour(edit polder, 12, 12, 150)
   run_until(edit polder, 2452)
-  var lifted = 0
+  var in_all = 0
   while polder.minute < 2696 {
     polder.step()
-    lifted += polder.lifted[1]
+    in_all += lifted(polder)[1]
   }
 
-  expect lifted > 12_000
+  expect in_all > 12_000
   run_until(edit polder, 4850)
   expect on_flood_meadows(polder, 1) < 11_000
 }
@@ -654,9 +651,8 @@ fn cut_off_in_gale(meadows: [Plot]) -> (Polder, Tally) {
   polder.weather.hold(vec2(20, 14), :gale)
   while polder.minute < 2049 {
     if polder.minute == 350 { polder.weather.release() }
-    before = copy polder.moved
     polder.step()
-    tally.count(polder, before)
+    tally.count(polder)
     expect polder.plan.needs.homes[2] == 0
   }
 
@@ -708,7 +704,7 @@ test "with none favored, or one that needs no room, a gale's room is shared by n
 
 test "favored tulips get all that they need, and the village's fields are rationed on the rest" {
   polder = in_gale(0)
-  expect polder.plan.room == 15_372 and polder.lifted == [60, 3, 0, 0, 0]
+  expect polder.plan.room == 15_372 and lifted(polder) == [60, 3, 0, 0, 0]
   expect (gets(polder, 0), gets(polder, 1)) == ((14_640, 14_640), (732, 28_621))
 }
 
@@ -738,7 +734,7 @@ test "favored tulips still wait while another district's homes are short of room
   for _ in 0..200 {
     step_and_check(edit polder)
     expect polder.plan.shares.homes[1] < polder.plan.needs.homes[1]
-    expect gets(polder, 0).1 > 0 and polder.lifted[0] == 0
+    expect gets(polder, 0).1 > 0 and lifted(polder)[0] == 0
   }
 }
 
@@ -750,11 +746,11 @@ test "flooded homes with no share go on lifting while the sluice will let it out
   run_until(edit polder, 500)
   polder.weather.hold(vec2(17, 8), :cloudburst)
   run_until(edit polder, 869)
-  expect (polder.lifted, polder.water.canal) == ([0, 52, 60, 0, 0], 200)
+  expect (lifted(polder), polder.water.canal) == ([0, 52, 60, 0, 0], 200)
   for minute in 870..=943 {
     expect gets(polder, 1).0 == 0
     polder.step()
-    expect polder.lifted == [0, if minute < 943 { 120 } else { 0 }, 60, 0, 0]
+    expect lifted(polder) == [0, if minute < 943 { 120 } else { 0 }, 60, 0, 0]
     if minute == 900 {
       expect (polder.plan.room, gets(polder, 2).0) == (14_695, 14_695)
       polder.weather.release()
@@ -769,12 +765,12 @@ test "fields with no share top up the canal after the homes, until the sluice's 
   polder.weather.hold(vec2(9, 6), :cloudburst)
   for (minute, from_tulips) in [(50, 29), (100, 50), (198, 60), (199, 0)] {
     run_until(edit polder, minute)
-    expect polder.lifted == [from_tulips, 120, 0, 0, 0]
+    expect lifted(polder) == [from_tulips, 120, 0, 0, 0]
   }
 }
 
 test "equals top up the canal from west to east, and the favored district before them" {
-  (favored, lifted) = each((none, [60, 120, 20, 0, 0]), (some(District(2)), [20, 120, 60, 0, 0]))
+  (favored, amounts) = each((none, [60, 120, 20, 0, 0]), (some(District(2)), [20, 120, 60, 0, 0]))
   var polder = calm_polder()
   if favored is some(district) { polder.toggle_favor(district) }
   for (heart, until) in [(vec2(2, 9), 40), (vec2(22, 7), 80), (vec2(12, 6), 150)] {
@@ -783,7 +779,7 @@ test "equals top up the canal from west to east, and the favored district before
   }
 
   expect List.filled_by(5, d => gets(polder, d).0 > 0) == [false, true, false, false, false]
-  expect polder.lifted == lifted and polder.water.canal == 200
+  expect lifted(polder) == amounts and polder.water.canal == 200
 }
 
 // The canal is nearly empty, it's close to a turn of the sluice, and some districts are so deep in
@@ -808,15 +804,6 @@ fn beside_empty_canal(seed: u32) -> Polder {
   polder
 }
 
-// What each plot's pump would lift into the canal on the shares of this plan alone.
-fn on_shares(before: Polder, plan: Plan) -> ByPlot {
-  var water = copy before.water, moved: ByPlot = copy before.moved
-  var spare_room: Volume = plan.spare_room()
-  pumps = model.canal_pumps(before.works)
-  _ = pumping.run_canal_pumps(edit water, pumps, plan, before.minute, edit moved, edit spare_room)
-  moved
-}
-
 test "pumps go beyond their shares just until the canal holds 200, homes first and then the favored" (
   seed: u32,
 ) {
@@ -826,7 +813,10 @@ test "pumps go beyond their shares just until the canal holds 200, homes first a
   polder.run_pumps()
   (pumps, ways) = (model.canal_pumps(polder.works), model.ways(polder, before.water))
   var canal = before.water.canal
-  shared = on_shares(before, polder.plan)
+  shared = polder.lifts.on_shares
+  var water = copy before.water, spare_room: Volume = polder.plan.spare_room()
+  expect shared
+    == pumping.lift_shares(edit water, pumps, polder.plan, polder.minute, edit spare_room)
   for pump in pumps { canal += shared[pump] }
   for (is_on_way, is_favored) in [(true, true), (true, false), (false, true), (false, false)] {
     var could = 0, did = 0
@@ -835,9 +825,9 @@ test "pumps go beyond their shares just until the canal holds 200, homes first a
       if ways.has(pump) != is_on_way or (polder.works.favored == d) != is_favored { continue }
       is_held_back = not is_on_way and polder.plan.shares.homes[d] < polder.plan.needs.homes[d]
       most = if is_held_back { 0 } else { min(before.water.plots[pump], 60) }
-      expect shared[pump] <= polder.moved[pump] <= most
+      expect shared[pump] <= polder.lifts.of(pump) <= most
       could += most - shared[pump]
-      did += polder.moved[pump] - shared[pump]
+      did += polder.lifts.top_up[pump]
     }
 
     will_be_open = (polder.minute + 1) % 744 < 200
@@ -870,7 +860,7 @@ fn tally_of(puddles: [(Int, Int, Volume)]) -> Tally {
   var polder = calm_polder(), tally = Tally {}
   polder.build(at(0, 6), :ditch)
   for (x, y, amount) in puddles { polder.water.rain_on_land(at(x, y), amount) }
-  tally.count(polder, polder.moved)
+  tally.count(polder)
   tally
 }
 
@@ -887,9 +877,9 @@ test "a district waits if a pump on the canal lifts less than both 60 and what s
   var polder = scattered_polder(seed), tally = Tally {}
   before = copy polder
   polder.run_pumps()
-  tally.count(polder, before.moved)
+  tally.count(polder)
   slowed = model.canal_pumps(polder.works)
-    .filter(pump => polder.moved[pump] - before.moved[pump] < min(before.water.plots[pump], 60))
+    .filter(pump => polder.lifts.of(pump) < min(before.water.plots[pump], 60))
   expect tally.waits == List.filled_by(5, d => if slowed.map(land.district).has(d) { 1 } else { 0 })
 }
 
@@ -903,7 +893,7 @@ fn step_and_check(edit polder: Polder) {
   (last_plan, will_empty) = (copy polder.plan, is_about_to_empty(polder))
   polder.step()
   after = polder.water
-  expect not will_empty or after.canal == polder.lifted.sum()
+  expect not will_empty or after.canal == lifted(polder).sum()
   expect after.fallen == after.plots.sum() + after.canal + after.sea and after.canal <= canal_brim
   expect tide.is_low(polder.minute) or after.canal >= water_before.canal
 
@@ -924,14 +914,14 @@ fn step_and_check(edit polder: Polder) {
   // for.
   ways = model.ways(polder, after)
   expect polder.plan.ways == ways
-  for pump in polder.network.pumps().filter(pump => polder.moved[pump] > moved_before[pump]) {
+  for pump in polder.network.pumps().filter(pump => polder.lifts.of(pump) > 0) {
     district = land.district(pump)
     expect ways.has(pump) or polder.plan.shares.homes[district] == polder.plan.needs.homes[district]
   }
 
-  expect_room_for_homes(polder, ways, moved_before)
+  expect_room_for_homes(polder, ways)
   expect_fair_shares(polder)
-  for district, amount in polder.lifted {
+  for district, amount in lifted(polder) {
     expect amount <= gets(polder, district).0 or is_about_to_empty(polder)
   }
 }
@@ -946,10 +936,10 @@ fn expect_fair_shares(polder: Polder) {
 // Whenever a pump lifts fields' water into the canal, in any district, the canal can still take its
 // own rain and the water on the threatened homes, unless it's about to be emptied. This reads
 // nothing from the plan.
-fn expect_room_for_homes(polder: Polder, ways: Set<Plot>, moved_before: ByPlot) {
+fn expect_room_for_homes(polder: Polder, ways: Set<Plot>) {
   from_fields = model.canal_pumps(polder.works)
     .filter(pump => not ways.has(pump))
-    .sum(pump => polder.moved[pump] - moved_before[pump])
+    .sum(pump => polder.lifts.of(pump))
   if from_fields == 0 or is_about_to_empty(polder) { return }
 
   (to_next_low, open_for) = (744 - polder.minute % 744, 199 - polder.minute % 744)

@@ -79,10 +79,9 @@ pub fn Run.step(edit self, storm: Recording) {
   }
 
   if @is_over(storm) { return }
-  moved_before = copy @polder.moved
   @polder.weather = storm.sky_at(@polder.minute)
   @polder.step()
-  @tally.count(@polder, moved_before)
+  @tally.count(@polder)
 }
 
 pub fn Run.score(self, storm: Recording) -> Score? {

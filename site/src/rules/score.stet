@@ -1,7 +1,7 @@
 // What a set of works costs, and how it fares in a storm.
 import ./land { District, Plot }
 import ./polder { Polder }
-import ./pumping { ByPlot, pump_per_minute }
+import ./pumping { pump_per_minute }
 import ./sharing { ByDistrict }
 import ./silt
 import ./works { Work, Works }
@@ -26,12 +26,12 @@ pub data Tally {
   waits: ByDistrict = sharing.zeros(),
 }
 
-// Counts the minute that has just ended. `moved_before` is the polder's `moved` when that began.
-pub fn Tally.count(edit self, polder: Polder, moved_before: ByPlot) {
+// Counts the minute that has just ended.
+pub fn Tally.count(edit self, polder: Polder) {
   for district in 0..land.district_count {
     @homes[district] += flooded(homes_in[district], polder)
     @crops[district] += flooded(crops_in[district], polder)
-    if has_waited(district, polder, moved_before) { @waits[district] += 1 }
+    if has_waited(district, polder) { @waits[district] += 1 }
   }
 }
 
@@ -48,10 +48,10 @@ fn flooded(plots: [Plot], polder: Polder) -> Int {
 
 // No pump can lift into the plot of one on the canal. So if there's water there at the end of the
 // minute, that pump lifted less than stood there.
-fn has_waited(district: District, polder: Polder, moved_before: ByPlot) -> Bool {
+fn has_waited(district: District, polder: Polder) -> Bool {
   polder.network.canal_pumps.any(pump => {
     land.district(pump) == district
-      and polder.moved[pump] - moved_before[pump] < pump_per_minute
+      and polder.lifts.of(pump) < pump_per_minute
       and polder.water.plots[pump] > 0
   })
 }

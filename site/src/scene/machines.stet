@@ -11,8 +11,8 @@ import ./buildings
 import ./picture
 import ./props { Prop }
 
-// `pace` is 1.0 when the pump runs flat out, and `lifted` is its total when it was last looked at.
-data Windmill { turn: F32, pace: F32 = 0, lifted: Int }
+// `pace` is 1.0 when the pump runs flat out.
+data Windmill { turn: F32, pace: F32 = 0 }
 
 // No windmill is shown waiting until the machines have watched a minute go by.
 pub type Machines {
@@ -27,14 +27,16 @@ fn gates_goal(polder: Polder) -> F32 {
   if tide.is_low(polder.minute) { 1 } else { 0 }
 }
 
-// Call this after each of the polder's minutes.
+// Call this after each of the polder's minutes. A windmill stands still in the first that it's
+// seen.
 pub fn Machines.follow(edit self, polder: Polder) {
   @windmills.retain((plot, _) => polder.works.at(plot) == :pump)
   for plot in pumps(polder) {
-    lifted = polder.moved[plot]
-    edit windmill = @windmills.get_or_insert(plot, Windmill { turn: random(plot), lifted })
-    windmill.pace = mix(windmill.pace, F32(lifted - windmill.lifted) / F32(pump_per_minute), 0.15)
-    windmill.lifted = lifted
+    if edit @windmills.get(plot) is some(windmill) {
+      windmill.pace = mix(windmill.pace, F32(polder.lifts.of(plot)) / F32(pump_per_minute), 0.15)
+    } else {
+      @windmills[plot] = Windmill { turn: random(plot) }
+    }
   }
 
   @gates_open = mix(@gates_open, gates_goal(polder), 0.2)
@@ -65,7 +67,7 @@ pub fn tower_at(at: Vec2, works: Works) -> Plot? {
 pub fn Machines.add_props(self, edit props: List<Prop>, polder: Polder) {
   props.push(Prop { kind: :sluice, foot: vec2(picture.sluice_x, 4.3), amount: @gates_open })
   for plot in pumps(polder) {
-    windmill = @windmills.get(plot) else Windmill { turn: random(plot), lifted: 0 }
+    windmill = @windmills.get(plot) else Windmill { turn: random(plot) }
     is_waiting = @has_watched and windmill.pace < 0.004 and polder.water.plots[plot] > 0
     middle = picture.middle_of(plot)
     props.push(Prop { kind: :screw, foot: middle - vec2(0, 0.25), amount: windmill.turn })

@@ -58,11 +58,10 @@ test "a pump shows the sign if it has water and stands still, and not if it's dr
   for minute in 0..600 {
     (heart, force) = if minute < 200 { (first, forces.0) } else { (second, forces.1) }
     polder.weather.hold(vec2(F32(land.column(heart)), F32(land.row(heart))), force)
-    before = copy polder.moved
     polder.step()
     machines.follow(polder)
     for pump in polder.network.pumps() {
-      lifted = polder.moved[pump] - before[pump]
+      lifted = polder.lifts.of(pump)
       if lifted > 0 { last_ran[pump] = minute }
       if minute % 10 != 0 { continue }
       if polder.water.plots[pump] == 0 or lifted > 1 {
