@@ -2,6 +2,7 @@
 import ./controller
 import ./flow
 import ./land { District, Plot }
+import ./needs_spec
 import ./network { Network }
 import ./pumping { ByPlot, Lifts, in_district }
 import ./sharing { Plan, Portions }
@@ -129,7 +130,7 @@ fn Polder.run_pumps(edit self) {
   claim @plans_for_real_water()
   claim @costs_homes_no_room()
   claim pumping.keeps_room_for_homes(@plan.needs.homes, @lifts.on_shares, @room_left())
-  claim controller.keeps_no_room_for_meadows(@plan, old @water, @works, @network, @forecast)
+  claim needs_spec.keeps_no_room_for_meadows(@plan, old @water, @works, @network, @forecast)
   claim @holds_back_fields()
   claim @takes_only_spare_room()
   claim @water.canal == old @water.canal + @lifted_to_canal()
@@ -178,12 +179,12 @@ fn Polder.run_pumps(edit self) {
   @lifts.add_to(edit @moved, on_canal)
   @lifts.add_to(edit @moved, below)
 
-  proof controller.only_homes_count(before, @water, @network, @forecast)
+  proof needs_spec.only_homes_count(before, @water, @network, @forecast)
   prove every d: District { @plan.needs.homes[d] >= @owed_to_homes(d) }
   prove @still_owed() <= range_list(0, land.district_count)
     .sum(d => max(@plan.needs.homes[d] - in_district(@lifts.on_shares, d), 0))
   prove every d: District {
-    controller.has_threat(d, @water, @network, @forecast) or @plan.needs.homes[d] == 0
+    needs_spec.has_threat(d, @water, @network, @forecast) or @plan.needs.homes[d] == 0
   }
 }
 
@@ -238,7 +239,7 @@ spec fn Polder.plans_for_real_water(self) -> Bool {
 
 spec fn Polder.owed_to_homes(self, district: District) -> Int {
   canal = @water.canal - @lifted_to_canal()
-  controller.owed_to_homes(district, canal, @water, @network, @forecast, @minute)
+  needs_spec.owed_to_homes(district, canal, @water, @network, @forecast, @minute)
 }
 
 spec fn Polder.lifted_to_canal(self) -> Int { @lifts.on_shares.sum() + @lifts.top_up.sum() }
@@ -282,7 +283,7 @@ spec fn Polder.room_left(self) -> Int {
 // canal still has room for all that's owed to every district's homes.
 spec fn Polder.costs_homes_no_room(self) -> Bool {
   every d: District {
-    controller.has_threat(d, @water, @network, @forecast)
+    needs_spec.has_threat(d, @water, @network, @forecast)
       or in_district(@lifts.on_shares, d) == 0
       or @room_left() >= @still_owed()
   }
