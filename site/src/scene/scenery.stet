@@ -1,6 +1,6 @@
 // Where the homes, the trees, the animals and the boats are.
 import shading { Vec2, cos, modulo, random, sign, sin, vec2 }
-import ../rules/controller
+import ../rules/needs
 import ../rules/land { Plot }
 import ../rules/polder { Polder }
 import ../rules/silt { flood_level }
@@ -28,7 +28,7 @@ fn house(plot: Plot, polder: Polder) -> Prop {
     foot: picture.middle_of(plot) + vec2(0, 0.3),
     seed: random(plot),
     amount: F32(polder.water.plots[plot]) / F32(flood_level),
-    sign: if controller.is_threatened(plot, polder.water, polder.forecast) { 1 } else { 0 },
+    sign: if needs.is_threatened(plot, polder.water, polder.forecast) { 1 } else { 0 },
   }
 }
 
