@@ -5,11 +5,11 @@ import ./needs_spec {
   along_ways, could_lift, drains_cut_off_home, has_threat, keeps_no_room_for_meadows,
   minutes_to_plan, more_water_is_owed_more, off_flood_meadows, on_all_homes, owed_to_homes,
 }
-import ./network { Drain, Network }
+import ./network { Network }
 import ./pumping { pump_per_minute }
 import ./sharing { Plan, Portions }
 import ./tide
-import ./water { Volume, Water, ditch_brim, sluice_per_minute }
+import ./water { Volume, Water, sluice_per_minute }
 import ./weather { Forecast }
 import ./works { Works }
 
@@ -110,33 +110,4 @@ fn capped(wanted: Portions, network: Network, minutes: Volume) -> Portions {
 // How much a district can lift into the canal in a minute.
 fn pump_rate(network: Network, district: District) -> Volume {
   network.canal_pumps.count(pump => land.district(pump) == district) * pump_per_minute
-}
-
-// Whether the flood meadow with this drain takes water in. It's kept for when it does some good.
-pub fn opens_inlet(plan: Plan, drain: Drain) -> Bool {
-  district = land.district(drain.plot)
-  plan.needs.homes[district] > 0
-    or plan.shares.fields[district] < plan.needs.fields[district]
-    or plan.cut_off.has(drain.ditch)
-}
-
-// How full a plot's drain may fill its ditch. This puts homes first within a district too, since
-// a field could otherwise pass its water off as theirs.
-pub fn ditch_limit(plan: Plan, drain: Drain, is_flood_meadow: Bool) -> Volume {
-  spec d = land.district(drain.plot)
-
-  claim if land.cover(drain.plot) == :home {
-    result == ditch_brim
-  } else if plan.shares.homes[d] < plan.needs.homes[d] {
-    result == 0
-  }
-
-  district = land.district(drain.plot)
-  if land.cover(drain.plot) == :home { return ditch_brim }
-  if is_flood_meadow {
-    return if opens_inlet(plan, drain) { 0 } else { ditch_brim / 4 }
-  }
-
-  if plan.needs.homes[district] == 0 { return ditch_brim }
-  if plan.shares.fields[district] == 0 { 0 } else { ditch_brim / 2 }
 }

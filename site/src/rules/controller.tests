@@ -2,14 +2,14 @@ import ./helpers { at }
 
 const dry = Forecast { plots: List.filled(land.plot_count, 0) }
 
-fn plan_for(puddles: [(Plot, Int)], forecast: Forecast = dry, minute: Size = 300) -> Plan {
+pub fn plan_for(puddles: [(Plot, Int)], forecast: Forecast = dry, minute: Size = 300) -> Plan {
   var water = Water()
   for (plot, amount) in puddles { water.rain_on_land(plot, amount) }
   plan(water, Works.first(), Network(Works.first()), forecast, minute)
 }
 
 // These are a home, a ditch and a field in Oudedorp.
-fn village(on_home: Int) -> List<(Plot, Int)> {
+pub fn village(on_home: Int) -> List<(Plot, Int)> {
   [(at(8, 7), on_home), (at(11, 8), 30), (at(8, 13), 700)]
 }
 
@@ -43,28 +43,6 @@ test "the water and the rain on a flood meadow ask for nothing, unlike a plain m
   (forecast.plots[at(9, 16)], forecast.plots[at(8, 16)]) = (600, 70)
   expect plan_for([(at(9, 16), 3000), (at(8, 16), 100)], forecast: forecast).needs
     == Portions { fields: [0, 170, 0, 0, 0] }
-}
-
-test "fields hold their water back while their own district's homes are threatened" {
-  field = Drain { plot: at(8, 13), ditch: at(8, 15), distance: 2, is_drained: true }
-  needs = plan_for(village(250)).needs
-  expect ditch_limit(Plan(280, needs), field, false) == 0
-  expect ditch_limit(Plan(281, needs), field, false) == 200
-  expect ditch_limit(plan_for(village(0)), field, false) == 400
-}
-
-test "a flood meadow fills its ditch a quarter full, unless a home is threatened or a share is short" {
-  meadow = Drain { plot: at(10, 16), ditch: at(11, 16), distance: 1, is_drained: true }
-  expect ditch_limit(plan_for(village(250)), meadow, true) == 0
-  expect ditch_limit(Plan(729, plan_for(village(0)).needs), meadow, true) == 0
-  expect ditch_limit(Plan(730, plan_for(village(0)).needs), meadow, true) == 100
-}
-
-test "inlets open for a threatened home or a short share, and not otherwise" {
-  meadow = Drain { plot: at(10, 16), ditch: at(11, 16), distance: 1, is_drained: true }
-  expect opens_inlet(plan_for(village(250)), meadow)
-  expect opens_inlet(Plan(729, plan_for(village(0)).needs), meadow)
-  expect not opens_inlet(Plan(730, plan_for(village(0)).needs), meadow)
 }
 
 test "fields pump while the open sluice has time to spare, and then make way for the homes" {

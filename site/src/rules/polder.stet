@@ -3,14 +3,16 @@ import ./controller
 import ./flow
 import ./land { District, Plot }
 import ./needs_spec
-import ./network { Network }
+import ./network { Drain, Network }
 import ./pumping { ByPlot, Lifts, in_district }
 import ./sharing { Plan, Portions }
 import ./silt { Silt }
 import ./tide
-import ./water { Volume, Water }
+import ./water { Volume, Water, ditch_brim }
 import ./weather { Forecast, Weather }
 import ./works { Work, Works }
+
+part drains
 
 // `lifts` is what the pumps did in the last minute, and `released` what the sluice did. `moved` is
 // all that has ever passed through each plot's pump or drain. `spare_room` is the room that no home
@@ -150,7 +152,7 @@ fn Polder.run_pumps(edit self) {
   // The pumps raise no ditch above its brim, and move no water that isn't in a ditch.
   claim every plot: Plot {
     (was, now) = ((old @water.plots)[plot], @water.plots[plot])
-    if @works.at(plot).is_channel() { now <= max(was, water.ditch_brim) } else { now == was }
+    if @works.at(plot).is_channel() { now <= max(was, ditch_brim) } else { now == was }
   }
 
   // Every pump on a threatened home's way has its turn, if it has somewhere to lift to.
@@ -188,46 +190,7 @@ fn Polder.run_pumps(edit self) {
   }
 }
 
-// The drains and inlets are set by the last minute's plan.
-fn Polder.run_drains(edit self) {
-  claim flow.stays_on_land(old @water, @water)
-  claim every plot: Plot {
-    not @works.at(plot).is_channel() or @moved[plot] == (old @moved)[plot]
-  }
-
-  claim shuts_drains(@plan, @works, @network, old @moved, @moved)
-
-  // No water leaves such a field by another way, either.
-  claim every plot: Plot {
-    not is_shut(plot, @plan, @works, @network) or @water.plots[plot] >= (old @water.plots)[plot]
-  }
-
-  // The only land that's flooded on purpose is a marked meadow, up to its banks, and only when its
-  // own district has a threatened home or is short of room, or a cut-off home needs its ditch.
-  claim every plot: Plot {
-    d = land.district(plot)
-    if not @works.at(plot).is_channel() and @water.plots[plot] > (old @water.plots)[plot] {
-      @works.at(plot) == :flood_meadow
-        and @water.plots[plot] <= flow.meadow_brim
-        and (@plan.needs.homes[d] > 0
-          or @plan.shares.fields[d] < @plan.needs.fields[d]
-          or any drain in @network.drains { drain.plot == plot and @plan.cut_off.has(drain.ditch) })
-    }
-  }
-
-  for drain in @network.drains {
-    var limit = controller.ditch_limit(@plan, drain, @works.at(drain.plot) == :flood_meadow)
-
-    // Once a field's water is on a threatened home's way to the canal, it takes up room.
-    takes_room =
-      land.cover(drain.plot) != :home and drain.is_drained and @plan.ways.has(drain.ditch)
-    if takes_room { limit = min(limit, @water.plots[drain.ditch] + @spare_room) }
-    amount = flow.run_drain(edit @water, drain, limit, @minute)
-    if takes_room { @spare_room -= amount }
-    @moved[drain.plot] += amount
-    if controller.opens_inlet(@plan, drain) { _ = flow.run_inlet(edit @water, @works, drain) }
-  }
-}
+// ## What the claims mean
 
 // The plan is made from this minute's forecast, for the canal as it was before the pumps ran, and
 // for the water that's really on the homes.
@@ -292,32 +255,4 @@ spec fn Polder.costs_homes_no_room(self) -> Bool {
 spec fn Polder.still_owed(self) -> Int {
   range_list(0, land.district_count)
     .sum(d => max(@owed_to_homes(d) - in_district(@lifts.on_shares, d), 0))
-}
-
-// Whether this is a field, in a district whose homes are short of room. A flood meadow is shut
-// sooner: as soon as its district has a threatened home, or less room than it needs, or a cut-off
-// home needs its ditch.
-spec fn is_shut(plot: Plot, plan: Plan, works: Works, network: Network) -> Bool {
-  d = land.district(plot)
-  if works.at(plot) == :flood_meadow {
-    plan.needs.homes[d] > 0
-      or plan.shares.fields[d] < plan.needs.fields[d]
-      or every drain in network.drains { drain.plot != plot or plan.cut_off.has(drain.ditch) }
-  } else {
-    land.cover(plot) != :home
-      and not works.at(plot).is_channel()
-      and plan.shares.homes[d] < plan.needs.homes[d]
-  }
-}
-
-spec fn shuts_drains(
-  plan: Plan,
-  works: Works,
-  network: Network,
-  moved_before: ByPlot,
-  moved: ByPlot,
-) -> Bool {
-  every plot: Plot {
-    not is_shut(plot, plan, works, network) or moved[plot] == moved_before[plot]
-  }
 }

@@ -3,7 +3,7 @@ import shading { Vec2, vec2 }
 import ./helpers { at, lifted }
 import ./model
 import ./score { Tally }
-import ./water { canal_brim, ditch_brim }
+import ./water { canal_brim }
 import ./weather { Force }
 
 fn calm_polder() -> Polder {
@@ -452,7 +452,7 @@ test "a district's own fields share its pumps, so they can leave its homes a lit
 }
 
 // Whether a pump lifts fields' water into the canal, or onto a threatened home's way there.
-fn takes_room(pump: Plot, ways: Set<Plot>, works: Works) -> Bool {
+fn lifts_into_room(pump: Plot, ways: Set<Plot>, works: Works) -> Bool {
   above = pump - land.columns
   not ways.has(pump)
     and (land.depth(pump) == 1 or (ways.has(above) and model.leads_to_canal(above, works)))
@@ -475,7 +475,7 @@ test "a pump waits just when it's on no home's way, and the homes are short or c
   expect is_about_to_empty(polder) or polder.lifts.top_up.sum() == 0
   by_plan = List.filled_by(land.plot_count, it => polder.lifts.of(it) - polder.lifts.top_up[it])
   (needs, shares, ways) = (polder.plan.needs, polder.plan.shares, model.ways(polder, before))
-  takers = polder.network.pumps().filter(pump => takes_room(pump, ways, polder.works))
+  takers = polder.network.pumps().filter(pump => lifts_into_room(pump, ways, polder.works))
   left = max(polder.plan.room - needs.homes.sum(), 0) - takers.sum(pump => by_plan[pump])
   expect left >= 0
   for pump in polder.network.pumps() {
