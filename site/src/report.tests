@@ -1,16 +1,15 @@
 import shading { vec2 }
-import ./rules/helpers { at, lifted }
+import ./rules/helpers { at, calm_polder, lifted, run_for, run_until }
 import ./rules/trial
 import ./rules/works { Work, Works }
 import ./tools { Tool }
 
 fn after_cloudbursts(places: [(F32, F32)]) -> Polder {
-  var polder = Polder(Works.first())
-  polder.weather.is_wild = false
-  for _ in 0..tide.low_minutes { polder.step() }
+  var polder = calm_polder()
+  run_for(edit polder, tide.low_minutes)
   for (x, y) in places {
     polder.weather.hold(vec2(x, y), :cloudburst)
-    for _ in 0..100 { polder.step() }
+    run_for(edit polder, 100)
   }
 
   polder
@@ -68,9 +67,9 @@ test "a district whose flood meadows hold more than the canal could is shown pum
   }
 
   polder.weather.hold(vec2(12, 12), :cloudburst)
-  for _ in 0..150 { polder.step() }
+  run_for(edit polder, 150)
   polder.weather.release()
-  while polder.minute < 2600 { polder.step() }
+  run_until(edit polder, 2600)
   meadows = land.lowland.filter(plot => polder.works.at(plot) == :flood_meadow)
   expect meadows.sum(meadow => polder.water.plots[meadow]) > canal_brim
   card = Report(polder).districts[1]
@@ -86,7 +85,7 @@ test "a district isn't dry when the only rain that's forecast for it is on its f
   for y in 6..=9 { polder.build(at(25, y), :flood_meadow) }
 
   // The shower's rim will pass over some of those meadows before the next low tide.
-  while polder.minute < tide.period - 60 { polder.step() }
+  run_until(edit polder, tide.period - 60)
   polder.weather.hold(vec2(21.3, 7.5), :shower)
   polder.weather.release()
   polder.step()
@@ -112,7 +111,7 @@ test "favored tulips are pumping, while the village's fields are rationed" {
   var polder = after_cloudbursts([])
   polder.toggle_favor(0)
   polder.weather.hold(vec2(7, 17), :gale)
-  while polder.minute < 500 { polder.step() }
+  run_until(edit polder, 500)
   cards = Report(polder).districts[..2]
   expect cards.map(it => (it.status, it.fields_share, it.need))
     == [(:pumping, 14_640, 14_640), (:rationed, 732, 28_621)]
@@ -148,7 +147,7 @@ test "a card doesn't say that its district waits while it tops up the canal" {
   var tulips = Polder(Works.first())
   tulips.weather.hold(vec2(9, 6), :cloudburst)
   for (minute, doing) in [(50, Status.pumping), (198, :pumping), (199, :waits_for_homes)] {
-    while tulips.minute < minute { tulips.step() }
+    run_until(edit tulips, minute)
     expect Report(tulips).districts[0].status == doing
   }
 }

@@ -1,20 +1,10 @@
 import random
 import shading { Vec2, vec2 }
-import ./helpers { at, lifted }
+import ./helpers { at, calm_polder, lifted, over, run_for, run_until }
 import ./model
 import ./score { Tally }
 import ./water { canal_brim }
 import ./weather { Force }
-
-fn calm_polder() -> Polder {
-  var polder = Polder(Works.first())
-  polder.weather.is_wild = false
-  polder
-}
-
-fn run_for(edit polder: Polder, minutes: Int) {
-  for _ in 0..minutes { polder.step() }
-}
 
 fn pour(edit polder: Polder, x: F32, y: F32, minutes: Int) {
   polder.weather.hold(vec2(x, y), :cloudburst)
@@ -327,8 +317,7 @@ test "every ditch that leads to the canal is emptied to the last drop, whatever 
   seed: u32,
 ) {
   set_time_limit(120s)
-  var polder = Polder(scattered_polder(seed).works)
-  polder.weather.is_wild = false
+  var polder = calm_polder(works: scattered_polder(seed).works)
   ditches = land.lowland.filter(plot => polder.works.at(plot).is_channel())
   drained = ditches.filter(ditch => model.leads_to_canal(ditch, polder.works))
   for k, ditch in ditches {
@@ -411,8 +400,8 @@ test "what a district's fields lift at low tide leaves no other district's threa
 ) {
   set_time_limit(120s)
   var rng = random.new(seed)
-  var spared = Polder(if rng.chance(0.5) { Works.first() } else { scattered_polder(seed).works })
-  spared.weather.is_wild = false
+  built = if rng.chance(0.5) { Works.first() } else { scattered_polder(seed).works }
+  var spared = calm_polder(works: built)
   spared.minute = rng.below(tide.low_minutes)
   spared.water.rain_on_canal(at(0, 6), canal_brim - rng.below(canal_brim) / rng.between(1, 10))
   elsewhere = land.homes.filter(home => land.district(home) != district)
@@ -506,7 +495,7 @@ test "room is kept for the rain that really comes, on the homes and on the canal
   set_time_limit(120s)
   var polder = scattered_polder(seed)
   polder.minute = max(polder.minute, tide.low_minutes)
-  polder.weather.hold(vec2(F32(land.column(heart)), F32(land.row(heart))), force)
+  polder.weather.hold(over(heart), force)
   polder.weather.release()
   for _ in 0..age { polder.weather.step() }
   minutes = tide.period - polder.minute
@@ -531,8 +520,6 @@ fn with_full_meadows(canal: Volume, puddles: [(Int, Int, Volume)] = []) -> Polde
   full = village_meadows.map(meadow => (land.column(meadow), land.row(meadow), Volume(5000)))
   after_pumps(canal, full + puddles)
 }
-
-fn run_until(edit polder: Polder, minute: Size) { run_for(edit polder, minute - polder.minute) }
 
 fn on_flood_meadows(polder: Polder, district: District) -> Int {
   land.lowland
@@ -856,7 +843,7 @@ test "the sluice lets out a canal that has been topped up, along with any storm'
 
 // ## What a score counts
 
-fn tally_of(puddles: [(Int, Int, Volume)]) -> Tally {
+fn count_puddles(puddles: [(Int, Int, Volume)]) -> Tally {
   var polder = calm_polder(), tally = Tally {}
   polder.build(at(0, 6), :ditch)
   for (x, y, amount) in puddles { polder.water.rain_on_land(at(x, y), amount) }
@@ -865,8 +852,8 @@ fn tally_of(puddles: [(Int, Int, Volume)]) -> Tally {
 }
 
 test "a home or a crop counts once it stands in 35 mm, dug or not, and a meadow never does" {
-  expect tally_of([(8, 7, 349), (1, 6, 349), (0, 6, 749), (0, 9, 900)]) == Tally {}
-  expect tally_of([(8, 7, 350), (9, 7, 900), (1, 6, 350), (0, 6, 750), (39, 17, 350)])
+  expect count_puddles([(8, 7, 349), (1, 6, 349), (0, 6, 749), (0, 9, 900)]) == Tally {}
+  expect count_puddles([(8, 7, 350), (9, 7, 900), (1, 6, 350), (0, 6, 750), (39, 17, 350)])
     == Tally { homes: [0, 2, 0, 0, 0], crops: [2, 0, 0, 0, 1] }
 }
 
@@ -975,8 +962,7 @@ test "the rules hold whatever the player does" (moves: List<Move>) {
     match move {
       :build(plot, work) => polder.build(plot, work) catch _ {}
       :favor(district) => polder.toggle_favor(district)
-      :hold(plot, force) =>
-        polder.weather.hold(vec2(F32(land.column(plot)), F32(land.row(plot))), force)
+      :hold(plot, force) => polder.weather.hold(over(plot), force)
       :release => polder.weather.release()
       :wait(minutes) => for _ in 0..minutes { step_and_check(edit polder) }
     }
@@ -996,7 +982,7 @@ test "the rules hold while a cloudburst leaves each district's homes short in tu
   var polder = calm_polder(), minutes_short = 0
   polder.water.rain_on_canal(at(0, 6), canal_brim)
   polder.minute = 100
-  polder.weather.hold(vec2(F32(land.column(home)), F32(land.row(home))), :cloudburst)
+  polder.weather.hold(over(home), :cloudburst)
   while polder.minute < tide.period + tide.low_minutes {
     if polder.minute == 700 { polder.weather.release() }
     if polder.minute == 400 {

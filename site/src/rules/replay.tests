@@ -1,31 +1,8 @@
 import shading { Vec2, vec2 }
+import ./helpers { first_storm, gale_on_diepmeer, held_storm, over, record }
 import ./land { Plot }
 import ./weather { Force }
 import ./works { Work }
-
-// Plays until a storm has ended. `meddle` is the player, and has a turn before each minute.
-fn record(take first: Polder, meddle: fn(edit Polder)) -> Recording {
-  var polder = first, recorder = Recorder()
-  loop {
-    meddle(edit polder)
-    if recorder.watch(polder) is some(ended) { return ended }
-    polder.step()
-  }
-}
-
-fn calm_polder() -> Polder {
-  var polder = Polder(Works.first())
-  polder.weather.is_wild = false
-  polder
-}
-
-// A gale that's held at (20, 14) from minute 200.
-fn held_for(minutes: Size) -> Recording {
-  record(calm_polder(), (edit polder) => {
-    if polder.minute == 200 { polder.weather.hold(vec2(20, 14), :gale) }
-    if polder.minute == 200 + minutes { polder.weather.release() }
-  })
-}
 
 fn run_through(storm: Recording, works: Works) -> Run {
   var run = Run(storm, works)
@@ -34,7 +11,7 @@ fn run_through(storm: Recording, works: Works) -> Run {
 }
 
 test "the world's first storm is run from minute 0 to 2,540, and no other blows in" {
-  storm = record(Polder(Works.first()), (edit _) => {})
+  storm = first_storm()
   expect storm.start.minute == 0 and storm.start.water.fallen == 0
   run = run_through(storm, Works.first())
   expect run.polder.minute == 2540
@@ -47,7 +24,7 @@ test "the world's first storm is run from minute 0 to 2,540, and no other blows 
 }
 
 test "a held gale is run from the minute before it, and the run then stands still" {
-  storm = held_for(150)
+  storm = gale_on_diepmeer()
   var run = run_through(storm, Works.first())
   run.step(storm)
   expect (storm.start.minute, run.polder.minute) == (200, 2049)
@@ -55,32 +32,27 @@ test "a held gale is run from the minute before it, and the run then stands stil
     == Tally { homes: [0, 0, 2705, 0, 0], crops: [0, 0, 12_425, 0, 0], waits: [0, 550, 0, 313, 0] }
 }
 
-// The score of a storm that's held from one minute to another, over these works.
-fn tally_of(works: Works, heart: Vec2, force: Force, from: Size, to: Size) -> Tally {
-  var first = calm_polder()
-  first.rebuild(works)
-  storm = record(first, (edit polder) => {
-    if polder.minute == from { polder.weather.hold(heart, force) }
-    if polder.minute == to { polder.weather.release() }
-  })
-
-  run_through(storm, works).tally
+// How these works fare in a cloudburst that's held from one minute to another.
+fn in_cloudburst(works: Works, heart: Vec2, from: Size, to: Size) -> Tally {
+  run_through(held_storm(works, heart, :cloudburst, from, to), works).tally
 }
 
 test "topping up the canal spares homes and crops that have no share, and costs other homes nothing" {
   var favoring = Works.first()
   favoring.toggle_favor(2)
-  expect tally_of(favoring, vec2(17, 8), :cloudburst, 500, 900).homes[1] == 31_064
-  expect tally_of(Works.first(), vec2(17, 8), :cloudburst, 500, 900).homes[1] == 20_545
-  tally = tally_of(Works.first(), vec2(9, 6), :cloudburst, 0, 199)
+  expect in_cloudburst(favoring, vec2(17, 8), 500, 900).homes[1] == 31_064
+  expect in_cloudburst(Works.first(), vec2(17, 8), 500, 900).homes[1] == 20_545
+  tally = in_cloudburst(Works.first(), vec2(9, 6), 0, 199)
   expect (tally.crops[0], tally.homes[1]) == (17_335, 16_053)
 }
 
 // A storm goes on for 259 minutes after it's let go.
 test "a storm of 4,320 minutes can be run again, and a longer one is no longer kept" {
   set_time_limit(120s)
-  expect not held_for(4061).is_too_long() and held_for(4061).end() == 200 + 4320 + 1440
-  expect held_for(4062).is_too_long() and held_for(6000).skies.size == 4321
+  expect not gale_on_diepmeer(minutes: 4061).is_too_long()
+    and gale_on_diepmeer(minutes: 4061).end() == 200 + 4320 + 1440
+  expect gale_on_diepmeer(minutes: 4062).is_too_long()
+    and gale_on_diepmeer(minutes: 6000).skies.size == 4321
 }
 
 test "a storm that's caught in its last minute goes on, and a minute later it has ended" {
@@ -105,8 +77,7 @@ test "however a storm was dragged, any works get its rain and its forecasts, min
   world.weather.hold(vec2(12, 8), :gale)
   for (wait, meddling) in turns[..min(turns.size, 8)] {
     match meddling {
-      :hold(plot, force) =>
-        world.weather.hold(vec2(F32(land.column(plot)), F32(land.row(plot))), force)
+      :hold(plot, force) => world.weather.hold(over(plot), force)
       :release => world.weather.release()
       :toggle_wild => world.weather.is_wild = not world.weather.is_wild
     }

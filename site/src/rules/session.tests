@@ -1,6 +1,6 @@
 import shading { vec2 }
-import ./helpers { at }
-import ./score { Score, cost }
+import ./helpers { at, totals }
+import ./score { Score }
 import ./silt
 
 fn play_until(edit session: Session, minute: Size) {
@@ -23,10 +23,6 @@ fn scores(edit session: Session) -> List<Score?> {
   while edit session.trial is some(open) and open.before() is none { open.step_before() }
   open = open_trial(session)
   [open.before(), open.latest, open.best()]
-}
-
-fn totals(score: Score?) -> (Int, Int, Int)? {
-  score.map(it => (it.tally.homes.sum(), it.tally.crops.sum(), cost(it.works)))
 }
 
 // The rain that has fallen, and how much is on the land, in channels and in the sea.
@@ -92,7 +88,8 @@ test "a trial begins with the water of that time, and with today's works" {
 
   finish_run(edit session)
   found = scores(edit session)
-  expect found.map(totals) == [(1993, 19_099, 209), (1974, 19_018, 215), (1974, 19_018, 215)]
+  expect found.map(it => it.map(totals))
+    == [(1993, 19_099, 209), (1974, 19_018, 215), (1974, 19_018, 215)]
   expect found[0]?.tally.homes == [0, 1270, 723, 0, 0] and session.polder().minute == 2699
 }
 
@@ -187,7 +184,7 @@ test "a trial has today's favor, Before has the storm's, and a favor costs nothi
 
   found = [first[0], first[1], second[1]].filter_map(it => it)
   expect found.map(it => it.works.favored) == [none, 1, 0]
-  expect found.map(it => totals(it)) == [(0, 10_000, 209), (0, 14_178, 209), (0, 5049, 209)]
+  expect found.map(totals) == [(0, 10_000, 209), (0, 14_178, 209), (0, 5049, 209)]
   expect found.map(it => (it.tally.waits[0], it.tally.waits[1])) == [(509, 251), (480, 0), (0, 490)]
   expect first[2] == first[0] and second[2] == second[1]
 }

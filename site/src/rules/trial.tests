@@ -1,20 +1,4 @@
-import shading { vec2 }
-import ./helpers { at }
-import ./polder { Polder }
-import ./replay { Recorder }
-import ./score { cost }
-
-// The world's first storm, or else a gale that's held at (20, 14) from minute 200 to 350.
-fn open(is_wild: Bool, works: Works = Works.first()) -> Trial {
-  var polder = Polder(works), recorder = Recorder()
-  polder.weather.is_wild = is_wild
-  loop {
-    if not is_wild and polder.minute == 200 { polder.weather.hold(vec2(20, 14), :gale) }
-    if polder.minute == 350 { polder.weather.release() }
-    if recorder.watch(polder) is some(storm) { return Trial(storm) }
-    polder.step()
-  }
-}
+import ./helpers { at, first_storm, gale_on_diepmeer, totals }
 
 fn work_out_before(edit trial: Trial) -> Score {
   loop {
@@ -31,10 +15,6 @@ fn run_once(edit trial: Trial) -> Score {
   trial.latest else panic("the run has no score")
 }
 
-fn totals(score: Score) -> (Int, Int, Int) {
-  (score.tally.homes.sum(), score.tally.crops.sum(), cost(score.works))
-}
-
 // Every plot that can take a ditch, and has nothing built on it, gets one.
 fn dug_up(first: Works) -> Works {
   var dug = copy first
@@ -46,7 +26,7 @@ fn dug_up(first: Works) -> Works {
 }
 
 test "Before needs no run, and a run with nothing changed scores the same" {
-  var trial = open(true)
+  var trial = Trial(first_storm())
   before = work_out_before(edit trial)
   expect totals(before) == (684, 47_914, 209)
   expect trial.latest is none and trial.best() == before and trial.run.polder.minute == 0
@@ -54,7 +34,7 @@ test "Before needs no run, and a run with nothing changed scores the same" {
 }
 
 test "draining Nieuwland saves crops, but Before is still the best, since homes come first" {
-  var trial = open(true)
+  var trial = Trial(first_storm())
   before = work_out_before(edit trial)
   for y in 10..=16 {
     trial.build(at(35, y), if y == 10 or y == 15 { :pump } else { :ditch })
@@ -66,7 +46,7 @@ test "draining Nieuwland saves crops, but Before is still the best, since homes 
 }
 
 test "digging everywhere floods nothing, but is over the budget and can't be best" {
-  var trial = open(true)
+  var trial = Trial(first_storm())
   before = work_out_before(edit trial)
   trial.build(at(35, 10), :pump)
   trial.put_back(before.works)
@@ -77,7 +57,7 @@ test "digging everywhere floods nothing, but is over the budget and can't be bes
 }
 
 test "two flood meadows are best for a gale on Diepmeer, and better still without a spare pump" {
-  var trial = open(false)
+  var trial = Trial(gale_on_diepmeer())
   expect totals(work_out_before(edit trial)) == (2705, 12_425, 209)
   for x in [19, 21] { trial.build(at(x, 14), :flood_meadow) }
   expect totals(run_once(edit trial)) == (1138, 7060, 213) and trial.best() == trial.latest
@@ -90,7 +70,7 @@ test "two flood meadows are best for a gale on Diepmeer, and better still withou
 }
 
 test "Before wins a tie, even with a run that finished before it was worked out" {
-  var trial = open(false)
+  var trial = Trial(gale_on_diepmeer())
   trial.build(at(3, 17), :nothing)
   trial.build(at(3, 18), :ditch)
   latest = run_once(edit trial)
@@ -100,7 +80,7 @@ test "Before wins a tie, even with a run that finished before it was worked out"
 }
 
 test "if Before is over the budget, there's no best until a run is within it" {
-  var trial = open(false, works: dug_up(Works.first()))
+  var trial = Trial(gale_on_diepmeer(works: dug_up(Works.first())))
   _ = work_out_before(edit trial)
   expect trial.best() is none
   trial.put_back(Works.first())
@@ -108,7 +88,7 @@ test "if Before is over the budget, there's no best until a run is within it" {
 }
 
 test "time stands still but for a run, and nothing is built during one or after it" {
-  var trial = open(false)
+  var trial = Trial(gale_on_diepmeer())
   trial.step()
   expect trial.run.polder.minute == 200
 

@@ -1,8 +1,7 @@
-import ../rules/works { Works }
+import ../rules/helpers { calm_polder }
 
 test "a bead sets out up a wall for each 150 cubic meters that a pump lifts, and none lingers" {
-  var polder = Polder(Works.first()), journeys = Journeys(polder), climbs = 0
-  polder.weather.is_wild = false
+  var polder = calm_polder(), journeys = Journeys(polder), climbs = 0
   polder.weather.hold(vec2(20, 16), :gale)
   polder.weather.release()
   for _ in 0..5000 {

@@ -1,4 +1,4 @@
-import ../rules/helpers { at }
+import ../rules/helpers { at, calm_polder, over }
 import ../rules/weather { Force }
 
 fn has_sign(pump: Plot, machines: Machines, polder: Polder) -> Bool {
@@ -9,8 +9,7 @@ fn has_sign(pump: Plot, machines: Machines, polder: Polder) -> Bool {
 }
 
 test "the pump below a village that's short of room shows the yellow sign, and the village's don't" {
-  var polder = Polder(Works.first()), machines = Machines(polder)
-  polder.weather.is_wild = false
+  var polder = calm_polder(), machines = Machines(polder)
   for minute in 0..450 {
     if minute == 200 { polder.weather.hold(vec2(12, 18), :cloudburst) }
     if minute == 400 { polder.weather.hold(vec2(12, 8), :gale) }
@@ -23,8 +22,7 @@ test "the pump below a village that's short of room shows the yellow sign, and t
 }
 
 test "a pump that's held back shows the yellow sign, though its ditch is shallow" {
-  var polder = Polder(Works.first()), machines = Machines(polder)
-  polder.weather.is_wild = false
+  var polder = calm_polder(), machines = Machines(polder)
   for minute in 0..330 {
     if minute == 200 { polder.weather.hold(vec2(12, 18), :shower) }
     if minute == 230 { polder.weather.hold(vec2(12, 8), :cloudburst) }
@@ -57,7 +55,7 @@ test "a pump shows the sign if it has water and stands still, and not if it's dr
   var last_ran = List.filled(land.plot_count, 0)
   for minute in 0..600 {
     (heart, force) = if minute < 200 { (first, forces.0) } else { (second, forces.1) }
-    polder.weather.hold(vec2(F32(land.column(heart)), F32(land.row(heart))), force)
+    polder.weather.hold(over(heart), force)
     polder.step()
     machines.follow(polder)
     for pump in polder.network.pumps() {
