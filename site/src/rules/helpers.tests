@@ -1,6 +1,6 @@
 // Helpers that the tests of several modules share.
 import shading { Vec2, vec2 }
-import ./land { Plot }
+import ./land { District, Plot }
 import ./polder { Polder }
 import ./replay { Recorder, Recording }
 import ./score { Score }
@@ -13,6 +13,10 @@ pub fn at(x: Int, y: Int) -> Plot { land.plot_at(x, y) else panic("that's off th
 
 // The place of a storm that's held at a plot.
 pub fn over(plot: Plot) -> Vec2 { vec2(F32(land.column(plot)), F32(land.row(plot))) }
+
+pub fn is_field(plot: Plot, works: Works) -> Bool {
+  land.cover(plot) != :home and not works.at(plot).is_channel()
+}
 
 // ## Playing
 
@@ -28,6 +32,13 @@ pub fn run_for(edit polder: Polder, minutes: Int) {
 }
 
 pub fn run_until(edit polder: Polder, minute: Size) { run_for(edit polder, minute - polder.minute) }
+
+// Holds a cloudburst at a place for this long, and lets it go.
+pub fn pour(edit polder: Polder, x: F32, y: F32, minutes: Int) {
+  polder.weather.hold(vec2(x, y), :cloudburst)
+  run_for(edit polder, minutes)
+  polder.weather.release()
+}
 
 // ## Recording a storm
 
@@ -69,6 +80,12 @@ pub fn lifted(polder: Polder) -> List<Int> {
   }
 
   by_district
+}
+
+// A district's share, and its need.
+pub fn gets(polder: Polder, district: District) -> (Int, Int) {
+  (shares, needs) = (polder.plan.shares, polder.plan.needs)
+  (shares.homes[district] + shares.fields[district], needs.homes[district] + needs.fields[district])
 }
 
 // The minutes that homes were flooded, those that crops were, and the cost.

@@ -1,16 +1,38 @@
 import random
 import shading { Vec2, vec2 }
-import ./helpers { at, calm_polder, lifted, over, run_for, run_until }
+import ./checks { is_about_to_empty, step_and_check }
+import ./helpers { at, calm_polder, gets, is_field, lifted, over, pour, run_for, run_until }
 import ./model
+import ./samples { after_pumps, beside_empty_canal, scattered_polder, wet_village }
 import ./score { Tally }
 import ./water { canal_brim }
 import ./weather { Force }
 
-fn pour(edit polder: Polder, x: F32, y: F32, minutes: Int) {
-  polder.weather.hold(vec2(x, y), :cloudburst)
-  run_for(edit polder, minutes)
-  polder.weather.release()
+// ## Setting a polder up
+// Only this module can change a polder's clock or its water, so other modules' tests use these.
+
+pub fn set_minute(edit polder: Polder, minute: Size) { polder.minute = minute }
+
+pub fn rain_on(edit polder: Polder, plot: Plot, amount: Volume) {
+  polder.water.rain_on_land(plot, amount)
 }
+
+pub fn move_water(edit polder: Polder, from: Plot, to: Plot, most: Int) {
+  polder.water.flow(from, to, most)
+}
+
+pub fn add_to_canal(edit polder: Polder, amount: Volume) {
+  polder.water.rain_on_canal(at(0, 6), amount)
+}
+
+pub fn empty_canal(edit polder: Polder) {
+  while polder.water.canal > 0 { polder.water.work_sluice(0) }
+}
+
+// The plan and one minute of the pumps, with nothing else of that minute.
+pub fn pump_once(edit polder: Polder) { polder.run_pumps() }
+
+// ## From the rain to the sea
 
 fn water_in(polder: Polder, district: Int) -> Int {
   land.lowland.filter(plot => land.district(plot) == district).sum(plot => polder.water.plots[plot])
@@ -29,7 +51,7 @@ test "rain on the deepest land is lifted through three stages, and all reaches t
 test "a pump with no ditch above it doesn't keep the last of the water from the one beside it" {
   var polder = calm_polder()
   polder.build(at(2, 13), :pump)
-  polder.water.rain_on_land(at(3, 16), 300)
+  rain_on(edit polder, at(3, 16), 300)
   run_for(edit polder, 150)
   expect (water_in(polder, 0), polder.water.sea) == (0, 300)
 }
@@ -94,7 +116,7 @@ test "the forecast expects the last quarter of an hour of a cloudburst on the ca
 test "a ditch finds one level, even if it leads nowhere" {
   var polder = calm_polder()
   for x in 35..=37 { polder.build(at(x, 17), :ditch) }
-  polder.water.rain_on_land(at(35, 17), 300)
+  rain_on(edit polder, at(35, 17), 300)
   polder.step()
   expect [35, 36, 37].all(x => polder.water.plots[at(x, 17)] == 100)
 }
@@ -102,26 +124,12 @@ test "a ditch finds one level, even if it leads nowhere" {
 test "a flood meadow stays dry while the canal has room and no home is threatened" {
   var polder = calm_polder()
   polder.build(at(6, 9), :flood_meadow)
-  for y in 6..=12 { polder.water.rain_on_land(at(3, y), 600) }
+  for y in 6..=12 { rain_on(edit polder, at(3, y), 600) }
   run_for(edit polder, 10)
   expect polder.water.plots[at(5, 9)] > 200 and polder.water.plots[at(6, 9)] == 0
 }
 
 // ## Homes before fields, ditch by ditch
-
-// The plan and one minute of the pumps, with the sluice shut, no storm and no water but this.
-fn after_pumps(canal: Volume, puddles: [(Int, Int, Volume)], new_pump: Plot? = none) -> Polder {
-  var polder = calm_polder()
-  if new_pump is some(plot) { polder.build(plot, :pump) }
-  polder.minute = 300
-  polder.water.rain_on_canal(at(0, 6), canal)
-  for (x, y, amount) in puddles { polder.water.rain_on_land(at(x, y), amount) }
-  polder.run_pumps()
-  polder
-}
-
-// A home in Oudedorp, a pump on its way, and the pump below the village.
-const wet_village: List<(Int, Int, Volume)> = [(8, 7, 250), (10, 6, 30), (11, 13, 300)]
 
 test "the ditch below a threatened village counts as the fields', and has its turn if there's room" {
   polder = after_pumps(0, wet_village)
@@ -211,15 +219,11 @@ test "every stage above a threatened home counts as its own, and runs while room
 // The sluice is shut on a full canal, and the controller has seen the water on these homes.
 fn with_no_room(wet_homes: [Plot]) -> Polder {
   var polder = calm_polder()
-  polder.minute = 300
-  polder.water.rain_on_canal(at(0, 6), canal_brim)
-  for home in wet_homes { polder.water.rain_on_land(home, 480) }
+  set_minute(edit polder, 300)
+  add_to_canal(edit polder, canal_brim)
+  for home in wet_homes { rain_on(edit polder, home, 480) }
   polder.step()
   polder
-}
-
-fn is_field(plot: Plot, works: Works) -> Bool {
-  land.cover(plot) != :home and not works.at(plot).is_channel()
 }
 
 test "while a district's homes are short, its fields' drains stay shut, and no other district's do" {
@@ -228,7 +232,7 @@ test "while a district's homes are short, its fields' drains stay shut, and no o
   fields = land.lowland.filter(plot => is_field(plot, polder.works))
 
   // These puddles are too shallow to run off over the ground.
-  for field in fields { polder.water.rain_on_land(field, 150) }
+  for field in fields { rain_on(edit polder, field, 150) }
   run_for(edit polder, 30)
   for district in 0..land.district_count {
     own = fields.filter(field => land.district(field) == district)
@@ -239,9 +243,9 @@ test "while a district's homes are short, its fields' drains stay shut, and no o
 test "a flood meadow takes water for its own district's homes, and not for another's" {
   (home, is_own) = each((at(30, 12), true), (at(8, 7), false))
   var polder = calm_polder()
-  polder.minute = 300
-  polder.water.rain_on_land(home, 480)
-  for y in 6..=13 { polder.water.rain_on_land(at(27, y), 480) }
+  set_minute(edit polder, 300)
+  rain_on(edit polder, home, 480)
+  for y in 6..=13 { rain_on(edit polder, at(27, y), 480) }
   run_for(edit polder, 5)
   expect (polder.water.plots[at(28, 13)] > 0) == is_own
 }
@@ -253,46 +257,6 @@ test "every home's drain runs at its full pace while room is short" {
   run_for(edit polder, 60)
   distance = model.outlets(home, polder.works)?.distance else panic("the home has no drain")
   expect before - polder.water.plots[home] == [360, 220, 110, 40][min(distance, 4) - 1]
-}
-
-// Ditches and pumps are scattered so that they fork, join and come to dead ends, or else are few
-// and far between. Some meadows are marked, a few homes are damp or threatened, the canal is often
-// nearly full, and there may be a storm or a favored district.
-fn scattered_polder(seed: u32) -> Polder {
-  var rng = random.new(seed)
-  var works = if rng.chance(0.5) { Works.first() } else { Works() }
-  dug = if rng.chance(0.25) { rng.float() * 0.05 } else { 0.1 + rng.float() * 0.5 }
-  (pumped, wet) = (if rng.chance(0.25) { 0.05 } else { 0.3 }, rng.float() * 0.5)
-  marked = if rng.chance(0.5) { 0.0 } else { rng.float() }
-  for plot in land.lowland {
-    if works.at(plot) == :nothing and rng.chance(marked) {
-      works.build(plot, :flood_meadow) catch _ {}
-    }
-
-    if rng.chance(dug) {
-      works.build(plot, :ditch) catch _ {}
-    }
-
-    if rng.chance(pumped) {
-      works.build(plot, :pump) catch _ {}
-    }
-  }
-
-  var polder = Polder(works)
-  polder.minute = rng.below(tide.period)
-  polder.water.rain_on_canal(at(0, 6), canal_brim - rng.below(canal_brim) / rng.between(1, 40))
-  for plot in land.lowland {
-    if works.at(plot) == :pump or rng.chance(wet) {
-      polder.water.rain_on_land(plot, rng.below(450))
-    }
-  }
-
-  if rng.chance(0.3) {
-    polder.weather.hold(vec2(F32(rng.below(land.columns)), 12), :shower)
-  }
-
-  if rng.chance(0.5) { polder.toggle_favor(rng.below(land.district_count)) }
-  polder
 }
 
 test "every plot has one drain, to the nearest ditch that leads to the canal if there is one" (
@@ -321,7 +285,7 @@ test "every ditch that leads to the canal is emptied to the last drop, whatever 
   ditches = land.lowland.filter(plot => polder.works.at(plot).is_channel())
   drained = ditches.filter(ditch => model.leads_to_canal(ditch, polder.works))
   for k, ditch in ditches {
-    polder.water.rain_on_land(ditch, if drained.has(ditch) { k % 5 } else { ditch_brim })
+    rain_on(edit polder, ditch, if drained.has(ditch) { k % 5 } else { ditch_brim })
   }
 
   run_for(edit polder, 30)
@@ -333,18 +297,18 @@ test "only the ditches on a threatened home's way count as the homes', whatever 
 ) {
   set_time_limit(120s)
   var polder = scattered_polder(seed)
-  polder.minute = max(polder.minute, tide.low_minutes)
+  set_minute(edit polder, max(polder.minute, tide.low_minutes))
   before = copy polder.water
-  polder.run_pumps()
+  pump_once(edit polder)
   expect polder.plan.needs == model.needs(polder, before)
 }
 
 test "at low tide, the plan is for an hour only if the sluice has time to spare" (seed: u32) {
   set_time_limit(120s)
   var polder = scattered_polder(seed)
-  polder.minute %= tide.low_minutes
+  set_minute(edit polder, polder.minute % tide.low_minutes)
   before = copy polder.water
-  polder.run_pumps()
+  pump_once(edit polder)
   expect polder.plan.needs == model.needs(polder, before)
 }
 
@@ -357,13 +321,13 @@ test "homes that have the room they need keep it, however little there is to spa
   set_time_limit(120s)
   var polder = scattered_polder(seed)
   polder.weather = calm_polder().weather
-  polder.minute = polder.minute.clamp(tide.low_minutes, tide.period - 20)
-  while polder.water.canal > 0 { polder.water.work_sluice(0) }
+  set_minute(edit polder, polder.minute.clamp(tide.low_minutes, tide.period - 20))
+  empty_canal(edit polder)
   fill = canal_brim - model.needs(polder, polder.water).homes.sum() - spare
   if fill < 0 { return }
 
-  polder.water.rain_on_canal(at(0, 6), fill)
-  polder.run_pumps()
+  add_to_canal(edit polder, fill)
+  pump_once(edit polder)
   for _ in 0..10 {
     polder.step()
     expect polder.plan.shares.homes == polder.plan.needs.homes
@@ -376,11 +340,11 @@ test "what the tulips lift at low tide leaves no threatened home any wetter" {
   set_time_limit(120s)
   (minute, canal) = each((0, 0), (0, canal_brim), (100, 20_000), (150, 10_000), (150, 30_000))
   var spared = calm_polder()
-  spared.minute = minute
-  spared.water.rain_on_canal(at(0, 6), canal)
-  for home in land.homes { spared.water.rain_on_land(home, 3000) }
+  set_minute(edit spared, minute)
+  add_to_canal(edit spared, canal)
+  for home in land.homes { rain_on(edit spared, home, 3000) }
   var flooded = copy spared
-  for y in 6..=12 { flooded.water.rain_on_land(at(3, y), 5000) }
+  for y in 6..=12 { rain_on(edit flooded, at(3, y), 5000) }
 
   while spared.minute < tide.period {
     spared.step()
@@ -402,13 +366,13 @@ test "what a district's fields lift at low tide leaves no other district's threa
   var rng = random.new(seed)
   built = if rng.chance(0.5) { Works.first() } else { scattered_polder(seed).works }
   var spared = calm_polder(works: built)
-  spared.minute = rng.below(tide.low_minutes)
-  spared.water.rain_on_canal(at(0, 6), canal_brim - rng.below(canal_brim) / rng.between(1, 10))
+  set_minute(edit spared, rng.below(tide.low_minutes))
+  add_to_canal(edit spared, canal_brim - rng.below(canal_brim) / rng.between(1, 10))
   elsewhere = land.homes.filter(home => land.district(home) != district)
-  for home in elsewhere { spared.water.rain_on_land(home, rng.between(250, 500)) }
+  for home in elsewhere { rain_on(edit spared, home, rng.between(250, 500)) }
   var flooded = copy spared
   for plot in land.lowland.filter(it => land.district(it) == district and land.cover(it) != :home) {
-    flooded.water.rain_on_land(plot, 400)
+    rain_on(edit flooded, plot, 400)
   }
 
   for _ in 0..120 {
@@ -425,14 +389,12 @@ test "a district's own fields share its pumps, so they can leave its homes a lit
   homes = land.homes.filter(home => land.district(home) == 1)
   ditches =
     land.lowland.filter(plot => land.district(plot) == 1 and spared.works.at(plot).is_channel())
-  for home in homes { spared.water.rain_on_land(home, 480) }
-  for ditch in ditches.filter(it => land.depth(it) == 1) {
-    spared.water.rain_on_land(ditch, ditch_brim)
-  }
+  for home in homes { rain_on(edit spared, home, 480) }
+  for ditch in ditches.filter(it => land.depth(it) == 1) { rain_on(edit spared, ditch, ditch_brim) }
 
   var flooded = copy spared
   for ditch in ditches.filter(it => land.depth(it) == 2) {
-    flooded.water.rain_on_land(ditch, ditch_brim)
+    rain_on(edit flooded, ditch, ditch_brim)
   }
 
   run_for(edit spared, 60)
@@ -447,18 +409,13 @@ fn lifts_into_room(pump: Plot, ways: Set<Plot>, works: Works) -> Bool {
     and (land.depth(pump) == 1 or (ways.has(above) and model.leads_to_canal(above, works)))
 }
 
-// Whether the canal holds so little that the sluice will let it all out in the next minute.
-fn is_about_to_empty(polder: Polder) -> Bool {
-  (polder.minute + 1) % 744 < 200 and polder.water.canal <= 200
-}
-
 test "a pump waits just when it's on no home's way, and the homes are short or can spare no more" (
   seed: u32,
 ) {
   set_time_limit(120s)
   var polder = scattered_polder(seed)
   before = copy polder.water
-  polder.run_pumps()
+  pump_once(edit polder)
 
   // What tops up the canal has a test of its own.
   expect is_about_to_empty(polder) or polder.lifts.top_up.sum() == 0
@@ -494,7 +451,7 @@ test "room is kept for the rain that really comes, on the homes and on the canal
 ) {
   set_time_limit(120s)
   var polder = scattered_polder(seed)
-  polder.minute = max(polder.minute, tide.low_minutes)
+  set_minute(edit polder, max(polder.minute, tide.low_minutes))
   polder.weather.hold(over(heart), force)
   polder.weather.release()
   for _ in 0..age { polder.weather.step() }
@@ -503,7 +460,7 @@ test "room is kept for the rain that really comes, on the homes and on the canal
   for edit fell in rain.plots { fell = max(fell * 49 / 50 - 45, 0) }
 
   before = copy polder.water
-  polder.run_pumps()
+  pump_once(edit polder)
   expect polder.plan.room <= max(before.canal_room() - (rain.canal * 49 / 50 - 45), 0)
   for district, load in model.on_threatened_homes(polder.works, before, rain) {
     expect polder.plan.needs.homes[district]
@@ -588,11 +545,11 @@ test "no share and no pump's work depends on what the flood meadows hold, whatev
   var low = scattered_polder(seed)
   var full = copy low
   for meadow in land.lowland.filter(plot => full.works.at(plot) == :flood_meadow) {
-    full.water.rain_on_land(meadow, flow.meadow_brim - full.water.plots[meadow])
+    rain_on(edit full, meadow, flow.meadow_brim - full.water.plots[meadow])
   }
 
-  low.run_pumps()
-  full.run_pumps()
+  pump_once(edit low)
+  pump_once(edit full)
   expect full.plan.needs == low.plan.needs and full.plan.shares == low.plan.shares
   expect full.moved == low.moved
 }
@@ -603,8 +560,8 @@ fn after_drains(planned: Polder, in_ditch: Volume, minute: Size) -> Polder {
   var polder = copy planned
   (polder.water, polder.minute) = (Water(), minute)
   for plot in land.lowland {
-    if polder.works.at(plot).is_channel() { polder.water.rain_on_land(plot, in_ditch) }
-    if polder.works.at(plot) == :flood_meadow { polder.water.rain_on_land(plot, 1000) }
+    if polder.works.at(plot).is_channel() { rain_on(edit polder, plot, in_ditch) }
+    if polder.works.at(plot) == :flood_meadow { rain_on(edit polder, plot, 1000) }
   }
 
   polder.run_drains()
@@ -618,7 +575,7 @@ test "a flood meadow takes water and holds it just when it's called on, whatever
   set_time_limit(120s)
   var polder = scattered_polder(seed)
   before = copy polder.water
-  polder.run_pumps()
+  pump_once(edit polder)
   beside_full = after_drains(polder, 10_000, 0)
   beside_empty = [0, 1, 2].map(minute => after_drains(polder, 0, minute))
   for drain in polder.network.drains.filter(drain => polder.works.at(drain.plot) == :flood_meadow) {
@@ -675,12 +632,6 @@ fn in_gale(favored: District?, first: Vec2 = vec2(7, 17), then: Vec2 = vec2(7, 1
   run_until(edit polder, 500)
   polder.weather.release()
   polder
-}
-
-// A district's share, and its need.
-fn gets(polder: Polder, district: District) -> (Int, Int) {
-  (shares, needs) = (polder.plan.shares, polder.plan.needs)
-  (shares.homes[district] + shares.fields[district], needs.homes[district] + needs.fields[district])
 }
 
 test "with none favored, or one that needs no room, a gale's room is shared by need" {
@@ -769,35 +720,13 @@ test "equals top up the canal from west to east, and the favored district before
   expect lifted(polder) == amounts and polder.water.canal == 200
 }
 
-// The canal is nearly empty, it's close to a turn of the sluice, and some districts are so deep in
-// water that the others often get no share.
-fn beside_empty_canal(seed: u32) -> Polder {
-  var polder = scattered_polder(seed), rng = random.new(seed +% 1)
-  while polder.water.canal > 0 { polder.water.work_sluice(0) }
-  polder.water.rain_on_canal(at(0, 6), if rng.chance(0.7) { 0 } else { rng.below(250) })
-  polder.minute = [190, 197, 198, 199, 742, 743][rng.below(6)]
-  for district in 0..land.district_count {
-    if rng.chance(0.6) { continue }
-    for home in land.homes.filter(home => land.district(home) == district) {
-      polder.water.rain_on_land(home, 40_000)
-    }
-
-    // With little in its pumps' plots, it leaves the canal nearly empty.
-    for pump in polder.network.canal_pumps.filter(pump => land.district(pump) == district) {
-      polder.water.flow(pump, at(0, 18), polder.water.plots[pump] - rng.below(40))
-    }
-  }
-
-  polder
-}
-
 test "pumps go beyond their shares just until the canal holds 200, homes first and then the favored" (
   seed: u32,
 ) {
   set_time_limit(120s)
   var polder = beside_empty_canal(seed)
   before = copy polder
-  polder.run_pumps()
+  pump_once(edit polder)
   (pumps, ways) = (model.canal_pumps(polder.works), model.ways(polder, before.water))
   var canal = before.water.canal
   shared = polder.lifts.on_shares
@@ -846,7 +775,7 @@ test "the sluice lets out a canal that has been topped up, along with any storm'
 fn count_puddles(puddles: [(Int, Int, Volume)]) -> Tally {
   var polder = calm_polder(), tally = Tally {}
   polder.build(at(0, 6), :ditch)
-  for (x, y, amount) in puddles { polder.water.rain_on_land(at(x, y), amount) }
+  for (x, y, amount) in puddles { rain_on(edit polder, at(x, y), amount) }
   tally.count(polder)
   tally
 }
@@ -863,7 +792,7 @@ test "a district waits if a pump on the canal lifts less than both 60 and what s
   set_time_limit(120s)
   var polder = scattered_polder(seed), tally = Tally {}
   before = copy polder
-  polder.run_pumps()
+  pump_once(edit polder)
   tally.count(polder)
   slowed = model.canal_pumps(polder.works)
     .filter(pump => polder.lifts.of(pump) < min(before.water.plots[pump], 60))
@@ -873,75 +802,6 @@ test "a district waits if a pump on the canal lifts less than both 60 and what s
 // ## Whatever happens
 
 type Move = build(Plot, Work) | favor(District) | hold(Plot, Force) | release | wait(u8)
-
-// This watches the water itself, and not the controller's own figures.
-fn step_and_check(edit polder: Polder) {
-  (water_before, moved_before) = (copy polder.water, copy polder.moved)
-  (last_plan, will_empty) = (copy polder.plan, is_about_to_empty(polder))
-  polder.step()
-  after = polder.water
-  expect not will_empty or after.canal == lifted(polder).sum()
-  expect after.fallen == after.plots.sum() + after.canal + after.sea and after.canal <= canal_brim
-  expect tide.is_low(polder.minute) or after.canal >= water_before.canal
-
-  // With no rain, the sea rises by just what the sluice lets out at this minute of the tide.
-  if after.fallen == water_before.fallen {
-    let_out = if polder.minute % 744 < 200 { min(water_before.canal, 420) } else { 0 }
-    expect after.sea == water_before.sea + let_out
-  }
-
-  // The drains follow the last minute's plan.
-  for plot in land.lowland.filter(plot => polder.moved[plot] > moved_before[plot]) {
-    district = land.district(plot)
-    is_short = last_plan.shares.homes[district] < last_plan.needs.homes[district]
-    expect not (is_short and is_field(plot, polder.works))
-  }
-
-  // Pumps move no home's water, so the homes that are threatened now are those that were planned
-  // for.
-  ways = model.ways(polder, after)
-  expect polder.plan.ways == ways
-  for pump in polder.network.pumps().filter(pump => polder.lifts.of(pump) > 0) {
-    district = land.district(pump)
-    expect ways.has(pump) or polder.plan.shares.homes[district] == polder.plan.needs.homes[district]
-  }
-
-  expect_room_for_homes(polder, ways)
-  expect_fair_shares(polder)
-  for district, amount in lifted(polder) {
-    expect amount <= gets(polder, district).0 or is_about_to_empty(polder)
-  }
-}
-
-fn expect_fair_shares(polder: Polder) {
-  exact = model.shares(polder.plan.room, polder.plan.needs, polder.works.favored)
-  for k, share in polder.plan.shares.homes + polder.plan.shares.fields {
-    expect (F64(share) - exact[k]).abs() < 1
-  }
-}
-
-// Whenever a pump lifts fields' water into the canal, in any district, the canal can still take its
-// own rain and the water on the threatened homes, unless it's about to be emptied. This reads
-// nothing from the plan.
-fn expect_room_for_homes(polder: Polder, ways: Set<Plot>) {
-  from_fields = model.canal_pumps(polder.works)
-    .filter(pump => not ways.has(pump))
-    .sum(pump => polder.lifts.of(pump))
-  if from_fields == 0 or is_about_to_empty(polder) { return }
-
-  (to_next_low, open_for) = (744 - polder.minute % 744, 199 - polder.minute % 744)
-  rain = polder.weather.forecast(to_next_low)
-  in_canal = polder.water.canal + rain.canal
-  var before_shutting = 0, before_next_low = 0
-  for district, load in model.on_threatened_homes(polder.works, polder.water, rain) {
-    rate = model.lift_rate(district, polder.works)
-    before_shutting += min(load, rate * open_for)
-    before_next_low += min(load, rate * (to_next_low - 1))
-  }
-
-  is_emptied_in_time = open_for > 0 and in_canal + before_shutting <= 420 * open_for
-  expect is_emptied_in_time or in_canal + before_next_low <= canal_brim
-}
 
 test "the rules hold on scattered works, as the canal fills or empties" (seed: u32) {
   set_time_limit(120s)
@@ -980,14 +840,12 @@ test "the rules hold while a cloudburst leaves each district's homes short in tu
   set_time_limit(120s)
   (district, home) = each((1, at(12, 9)), (2, at(18, 15)), (3, at(30, 12)), (4, at(34, 8)))
   var polder = calm_polder(), minutes_short = 0
-  polder.water.rain_on_canal(at(0, 6), canal_brim)
-  polder.minute = 100
+  add_to_canal(edit polder, canal_brim)
+  set_minute(edit polder, 100)
   polder.weather.hold(over(home), :cloudburst)
   while polder.minute < tide.period + tide.low_minutes {
     if polder.minute == 700 { polder.weather.release() }
-    if polder.minute == 400 {
-      polder.water.rain_on_canal(at(0, 6), polder.water.canal_room())
-    }
+    if polder.minute == 400 { add_to_canal(edit polder, polder.water.canal_room()) }
 
     step_and_check(edit polder)
     if polder.plan.shares.homes[district] < polder.plan.needs.homes[district] { minutes_short += 1 }
