@@ -1,4 +1,6 @@
 import ./helpers { at }
+import ./model
+import ./samples { scattered_polder }
 
 fn drain_of(works: Works, plot: Plot) -> Drain? {
   Network(works).drains.first_where(drain => drain.plot == plot)
@@ -53,4 +55,21 @@ test "a ditch runs toward its pump" {
   downstream = Network(Works.first()).downstream
   expect downstream.get(at(1, 9)) == at(2, 9) and downstream.get(at(3, 7)) == at(3, 6)
   expect downstream.get(at(3, 6)) is none
+}
+
+test "every plot has one drain, to the nearest ditch that leads to the canal if there is one" (
+  seed: u32,
+) {
+  set_time_limit(120s)
+  polder = scattered_polder(seed)
+  for plot in land.lowland.filter(plot => not polder.works.at(plot).is_channel()) {
+    drains = polder.network.drains.filter(drain => drain.plot == plot)
+    if model.outlets(plot, polder.works) is some(nearest) {
+      expect drains.map(drain => (drain.distance, drain.is_drained))
+        == [(nearest.distance, nearest.is_drained)]
+      expect nearest.ditches.has(drains[0].ditch)
+    } else {
+      expect drains.is_empty()
+    }
+  }
 }

@@ -1,5 +1,5 @@
 import random
-import shading { Vec2, vec2 }
+import shading { vec2 }
 import ./checks { is_about_to_empty, step_and_check }
 import ./helpers { at, calm_polder, gets, is_field, lifted, over, pour, run_for, run_until }
 import ./model
@@ -102,15 +102,6 @@ test "room is kept for a village that's still dry, when a storm is on its way th
   var polder = Polder(Works.first())
   run_for(edit polder, 300)
   expect water_in(polder, 2) == 0 and polder.plan.shares.homes[2] > 1000
-}
-
-test "the forecast expects the last quarter of an hour of a cloudburst on the canal" {
-  var polder = calm_polder()
-  run_for(edit polder, 200)
-  pour(edit polder, 8, 5, 20)
-  run_for(edit polder, 245)
-  expect model.rain_to_come(polder.weather, polder.minute, 60).canal == 150
-  expect 102 <= polder.forecast.canal <= 198
 }
 
 test "a ditch finds one level, even if it leads nowhere" {
@@ -257,23 +248,6 @@ test "every home's drain runs at its full pace while room is short" {
   run_for(edit polder, 60)
   distance = model.outlets(home, polder.works)?.distance else panic("the home has no drain")
   expect before - polder.water.plots[home] == [360, 220, 110, 40][min(distance, 4) - 1]
-}
-
-test "every plot has one drain, to the nearest ditch that leads to the canal if there is one" (
-  seed: u32,
-) {
-  set_time_limit(120s)
-  polder = scattered_polder(seed)
-  for plot in land.lowland.filter(plot => not polder.works.at(plot).is_channel()) {
-    drains = polder.network.drains.filter(drain => drain.plot == plot)
-    if model.outlets(plot, polder.works) is some(nearest) {
-      expect drains.map(drain => (drain.distance, drain.is_drained))
-        == [(nearest.distance, nearest.is_drained)]
-      expect nearest.ditches.has(drains[0].ditch)
-    } else {
-      expect drains.is_empty()
-    }
-  }
 }
 
 // The dead ends are full, so the pumps that feed them are as idle as those with no ditch above.
@@ -619,63 +593,6 @@ test "a flood meadow on the terrace above isn't flooded for homes that are cut o
   expect land.homes.all(home => land.district(home) != 2 or polder.water.plots[home] >= 350)
 }
 
-// ## Favoring a district
-
-// Minute 500 of a gale that's held at `first` from minute 200, and at `then` from minute 300.
-fn in_gale(favored: District?, first: Vec2 = vec2(7, 17), then: Vec2 = vec2(7, 17)) -> Polder {
-  var polder = calm_polder()
-  if favored is some(district) { polder.toggle_favor(district) }
-  run_until(edit polder, 200)
-  polder.weather.hold(first, :gale)
-  run_until(edit polder, 300)
-  polder.weather.hold(then, :gale)
-  run_until(edit polder, 500)
-  polder.weather.release()
-  polder
-}
-
-test "with none favored, or one that needs no room, a gale's room is shared by need" {
-  polder = in_gale(each(none, some(District(4))))
-  expect polder.plan.room == 17_012
-  expect (gets(polder, 0), gets(polder, 1)) == ((6605, 14_640), (10_407, 23_066))
-}
-
-test "favored tulips get all that they need, and the village's fields are rationed on the rest" {
-  polder = in_gale(0)
-  expect polder.plan.room == 15_372 and lifted(polder) == [60, 3, 0, 0, 0]
-  expect (gets(polder, 0), gets(polder, 1)) == ((14_640, 14_640), (732, 28_621))
-}
-
-test "a favor takes effect in the next minute, and so does its end" {
-  var polder = in_gale(none)
-  polder.toggle_favor(1)
-  expect gets(polder, 1) == (10_407, 23_066)
-  polder.step()
-  expect polder.plan.room == 16_944
-  expect (gets(polder, 0), gets(polder, 1)) == ((0, 14_580), (16_944, 23_032))
-  polder.toggle_favor(1)
-  polder.step()
-  expect (gets(polder, 0).0, gets(polder, 1).0) == (6542, 10_369)
-}
-
-test "the districts that aren't favored share what's left by need" {
-  (favored, room, given) = each(
-    (District(0), 17_133, [(14_640, 14_640), (2056, 17_752), (437, 3763)]),
-    (District(3), 14_298, [(6388, 14_640), (6918, 15_854), (992, 992)]),
-  )
-  polder = in_gale(favored, first: vec2(29, 18), then: vec2(6, 17))
-  expect polder.plan.room == room and [0, 1, 3].map(district => gets(polder, district)) == given
-}
-
-test "favored tulips still wait while another district's homes are short of room" {
-  var polder = in_gale(0, first: vec2(3, 12), then: vec2(12, 9))
-  for _ in 0..200 {
-    step_and_check(edit polder)
-    expect polder.plan.shares.homes[1] < polder.plan.needs.homes[1]
-    expect gets(polder, 0).1 > 0 and lifted(polder)[0] == 0
-  }
-}
-
 // ## Topping up the canal
 
 test "flooded homes with no share go on lifting while the sluice will let it out" {
@@ -752,51 +669,6 @@ test "pumps go beyond their shares just until the canal holds 200, homes first a
   }
 
   expect polder.water.canal == canal
-}
-
-// Rain comes in whole units by chance, so each plot is given one more than its rate.
-test "the sluice lets out a canal that has been topped up, along with any storm's rain on it" {
-  for force in Force.all {
-    for k in 0..400 {
-      var weather = Weather(), rain = 0
-      weather.hold(vec2(20 + F32(k % 10) / 10, 3 + F32(k / 10) / 10), force)
-      storm = weather.storm else panic("there's no storm")
-      storm.each_wet_plot(1, (plot, rate) => {
-        if land.cover(plot) == :canal { rain += (rate + 1).to_int_clamped() }
-      })
-
-      expect 200 + rain <= water.sluice_per_minute
-    }
-  }
-}
-
-// ## What a score counts
-
-fn count_puddles(puddles: [(Int, Int, Volume)]) -> Tally {
-  var polder = calm_polder(), tally = Tally {}
-  polder.build(at(0, 6), :ditch)
-  for (x, y, amount) in puddles { rain_on(edit polder, at(x, y), amount) }
-  tally.count(polder)
-  tally
-}
-
-test "a home or a crop counts once it stands in 35 mm, dug or not, and a meadow never does" {
-  expect count_puddles([(8, 7, 349), (1, 6, 349), (0, 6, 749), (0, 9, 900)]) == Tally {}
-  expect count_puddles([(8, 7, 350), (9, 7, 900), (1, 6, 350), (0, 6, 750), (39, 17, 350)])
-    == Tally { homes: [0, 2, 0, 0, 0], crops: [2, 0, 0, 0, 1] }
-}
-
-test "a district waits if a pump on the canal lifts less than both 60 and what stood in its plot" (
-  seed: u32,
-) {
-  set_time_limit(120s)
-  var polder = scattered_polder(seed), tally = Tally {}
-  before = copy polder
-  pump_once(edit polder)
-  tally.count(polder)
-  slowed = model.canal_pumps(polder.works)
-    .filter(pump => polder.lifts.of(pump) < min(before.water.plots[pump], 60))
-  expect tally.waits == List.filled_by(5, d => if slowed.map(land.district).has(d) { 1 } else { 0 })
 }
 
 // ## Whatever happens

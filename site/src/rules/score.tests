@@ -1,4 +1,8 @@
-import ./helpers { at }
+import ./helpers { at, calm_polder }
+import ./model
+import ./polder { pump_once, rain_on }
+import ./samples { scattered_polder }
+import ./water { Volume }
 
 fn with_ditches(count: Size) -> Works {
   var dug = Works()
@@ -49,4 +53,33 @@ test "works that cost 300 can be best, and those that cost 301 can't" {
 test "no pump can stand where it would lift into the plot of one on the canal" {
   sites = land.lowland.filter(plot => works.refusal(plot, :pump) is none)
   expect sites.all(site => land.depth(site) != 2 or not sites.has(site - land.columns))
+}
+
+// ## What a minute counts
+
+fn count_puddles(puddles: [(Int, Int, Volume)]) -> Tally {
+  var polder = calm_polder(), tally = Tally {}
+  polder.build(at(0, 6), :ditch)
+  for (x, y, amount) in puddles { rain_on(edit polder, at(x, y), amount) }
+  tally.count(polder)
+  tally
+}
+
+test "a home or a crop counts once it stands in 35 mm, dug or not, and a meadow never does" {
+  expect count_puddles([(8, 7, 349), (1, 6, 349), (0, 6, 749), (0, 9, 900)]) == Tally {}
+  expect count_puddles([(8, 7, 350), (9, 7, 900), (1, 6, 350), (0, 6, 750), (39, 17, 350)])
+    == Tally { homes: [0, 2, 0, 0, 0], crops: [2, 0, 0, 0, 1] }
+}
+
+test "a district waits if a pump on the canal lifts less than both 60 and what stood in its plot" (
+  seed: u32,
+) {
+  set_time_limit(120s)
+  var polder = scattered_polder(seed), tally = Tally {}
+  before = copy polder
+  pump_once(edit polder)
+  tally.count(polder)
+  slowed = model.canal_pumps(polder.works)
+    .filter(pump => polder.lifts.of(pump) < min(before.water.plots[pump], 60))
+  expect tally.waits == List.filled_by(5, d => if slowed.map(land.district).has(d) { 1 } else { 0 })
 }

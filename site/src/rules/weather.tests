@@ -1,7 +1,8 @@
 import random as generators
-import ./helpers { at }
+import ./helpers { at, calm_polder, pour, run_for }
 import ./model
 import ./tide
+import ./water { sluice_per_minute }
 
 fn rain_for(edit weather: Weather, minutes: Size) -> Water {
   var water = Water()
@@ -129,5 +130,30 @@ test "a storm's rain thins out from its heart to its rim, right up to the edges 
 
   for plot in land.all_plots() {
     expect (F64(water.plots[plot]) - due[plot]).abs() <= if due[plot] == 0 { 0 } else { 25 }
+  }
+}
+
+test "the forecast expects the last quarter of an hour of a cloudburst on the canal" {
+  var polder = calm_polder()
+  run_for(edit polder, 200)
+  pour(edit polder, 8, 5, 20)
+  run_for(edit polder, 245)
+  expect model.rain_to_come(polder.weather, polder.minute, 60).canal == 150
+  expect 102 <= polder.forecast.canal <= 198
+}
+
+// Rain comes in whole units by chance, so each plot is given one more than its rate.
+test "the sluice lets out a canal that has been topped up, along with any storm's rain on it" {
+  for force in Force.all {
+    for k in 0..400 {
+      var weather = Weather(), rain = 0
+      weather.hold(vec2(20 + F32(k % 10) / 10, 3 + F32(k / 10) / 10), force)
+      storm = weather.storm else panic("there's no storm")
+      storm.each_wet_plot(1, (plot, rate) => {
+        if land.cover(plot) == :canal { rain += (rate + 1).to_int_clamped() }
+      })
+
+      expect 200 + rain <= sluice_per_minute
+    }
   }
 }
