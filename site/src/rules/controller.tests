@@ -1,4 +1,10 @@
-import ./helpers { at }
+import random
+import ./helpers { at, calm_polder, over, run_for, water_in }
+import ./model
+import ./polder { Polder, add_to_canal, empty_canal, pump_once, rain_on, set_minute }
+import ./samples { after_pumps, scattered_polder }
+import ./water { canal_brim, ditch_brim }
+import ./weather { Force }
 
 const dry = Forecast { plots: List.filled(land.plot_count, 0) }
 
@@ -66,4 +72,157 @@ test "the sluice has time to spare only if it can also let out what's in the can
   made = plan(water, Works.first(), Network(Works.first()), Forecast { ..dry, canal: 1000 }, 150)
   expect made.needs
     == Portions { homes: [0, 3000, 0, 0, 60 * minutes], fields: [60 * minutes, 0, 0, 0, 0] }
+}
+
+// ## In a whole polder
+
+test "room is kept for a village that's still dry, when a storm is on its way there" {
+  var polder = Polder(Works.first())
+  run_for(edit polder, 300)
+  expect water_in(polder, 2) == 0 and polder.plan.shares.homes[2] > 1000
+}
+
+test "a threatened home wins no room for the tulips below it, at another district's cost" {
+  polder =
+    after_pumps(35_000, [(8, 7, 750), (30, 12, 250), (26, 16, 400), (27, 16, 400), (28, 16, 200)])
+  expect polder.plan.shares == Portions { homes: [0, 750, 0, 250, 0] }
+}
+
+test "only the ditches on a threatened home's way count as the homes', whatever is built" (
+  seed: u32,
+) {
+  set_time_limit(120s)
+  var polder = scattered_polder(seed)
+  set_minute(edit polder, max(polder.minute, tide.low_minutes))
+  before = copy polder.water
+  pump_once(edit polder)
+  expect polder.plan.needs == model.needs(polder, before)
+}
+
+test "at low tide, the plan is for an hour only if the sluice has time to spare" (seed: u32) {
+  set_time_limit(120s)
+  var polder = scattered_polder(seed)
+  set_minute(edit polder, polder.minute % tide.low_minutes)
+  before = copy polder.water
+  pump_once(edit polder)
+  expect polder.plan.needs == model.needs(polder, before)
+}
+
+// This goes by the rain that really falls, less what a forecast may be out by, and not by the
+// program's forecast.
+test "room is kept for the rain that really comes, on the homes and on the canal" (
+  seed: u32,
+  heart: Plot,
+  force: Force,
+  age: u8,
+) {
+  set_time_limit(120s)
+  var polder = scattered_polder(seed)
+  set_minute(edit polder, max(polder.minute, tide.low_minutes))
+  polder.weather.hold(over(heart), force)
+  polder.weather.release()
+  for _ in 0..age { polder.weather.step() }
+  minutes = tide.period - polder.minute
+  var rain = model.rain_to_come(polder.weather, polder.minute, minutes)
+  for edit fell in rain.plots { fell = max(fell * 49 / 50 - 45, 0) }
+
+  before = copy polder.water
+  pump_once(edit polder)
+  expect polder.plan.room <= max(before.canal_room() - (rain.canal * 49 / 50 - 45), 0)
+  for district, load in model.on_threatened_homes(polder.works, before, rain) {
+    expect polder.plan.needs.homes[district]
+      >= min(load, model.lift_rate(district, polder.works) * minutes)
+  }
+}
+
+// The sluice is shut, no rain comes, and no water is deep enough to spill over a bank. So only what
+// the fields lift or drain could take the homes' room.
+test "homes that have the room they need keep it, however little there is to spare" (
+  seed: u32,
+  spare: u8,
+) {
+  set_time_limit(120s)
+  var polder = scattered_polder(seed)
+  polder.weather = calm_polder().weather
+  set_minute(edit polder, polder.minute.clamp(tide.low_minutes, tide.period - 20))
+  empty_canal(edit polder)
+  fill = canal_brim - model.needs(polder, polder.water).homes.sum() - spare
+  if fill < 0 { return }
+
+  add_to_canal(edit polder, fill)
+  pump_once(edit polder)
+  for _ in 0..10 {
+    polder.step()
+    expect polder.plan.shares.homes == polder.plan.needs.homes
+  }
+}
+
+// ## Pumping the fields at low tide
+
+// Two polders differ only in a flood on the tulips. It's a dry day, so nothing takes the controller
+// by surprise. A home that's only damp has to share with the fields.
+test "what the tulips lift at low tide leaves no threatened home any wetter" {
+  set_time_limit(120s)
+  (minute, canal) = each((0, 0), (0, canal_brim), (100, 20_000), (150, 10_000), (150, 30_000))
+  var spared = calm_polder()
+  set_minute(edit spared, minute)
+  add_to_canal(edit spared, canal)
+  for home in land.homes { rain_on(edit spared, home, 3000) }
+  var flooded = copy spared
+  for y in 6..=12 { rain_on(edit flooded, at(3, y), 5000) }
+
+  while spared.minute < tide.period {
+    spared.step()
+    flooded.step()
+    for home in land.homes.filter(home => flooded.water.plots[home] >= 250) {
+      expect flooded.water.plots[home] <= spared.water.plots[home]
+    }
+  }
+
+  expect minute > 100 or flooded.moved[at(3, 6)] > 0
+}
+
+// No more rain comes, and no water is deep enough to spill over a bank.
+test "what a district's fields lift at low tide leaves no other district's threatened home wetter" (
+  seed: u32,
+  district: District,
+) {
+  set_time_limit(120s)
+  var rng = random.new(seed)
+  built = if rng.chance(0.5) { Works.first() } else { scattered_polder(seed).works }
+  var spared = calm_polder(works: built)
+  set_minute(edit spared, rng.below(tide.low_minutes))
+  add_to_canal(edit spared, canal_brim - rng.below(canal_brim) / rng.between(1, 10))
+  elsewhere = land.homes.filter(home => land.district(home) != district)
+  for home in elsewhere { rain_on(edit spared, home, rng.between(250, 500)) }
+  var flooded = copy spared
+  for plot in land.lowland.filter(it => land.district(it) == district and land.cover(it) != :home) {
+    rain_on(edit flooded, plot, 400)
+  }
+
+  for _ in 0..120 {
+    spared.step()
+    flooded.step()
+    for home in elsewhere.filter(home => flooded.water.plots[home] >= 250) {
+      expect flooded.water.plots[home] <= spared.water.plots[home]
+    }
+  }
+}
+
+test "a district's own fields share its pumps, so they can leave its homes a little wetter" {
+  var spared = calm_polder()
+  homes = land.homes.filter(home => land.district(home) == 1)
+  ditches =
+    land.lowland.filter(plot => land.district(plot) == 1 and spared.works.at(plot).is_channel())
+  for home in homes { rain_on(edit spared, home, 480) }
+  for ditch in ditches.filter(it => land.depth(it) == 1) { rain_on(edit spared, ditch, ditch_brim) }
+
+  var flooded = copy spared
+  for ditch in ditches.filter(it => land.depth(it) == 2) {
+    rain_on(edit flooded, ditch, ditch_brim)
+  }
+
+  run_for(edit spared, 60)
+  run_for(edit flooded, 60)
+  expect homes.sum(home => flooded.water.plots[home] - spared.water.plots[home]) == 72
 }

@@ -72,6 +72,10 @@ pub fn gale_on_diepmeer(minutes: Size = 150, works: Works = Works.first()) -> Re
 
 // ## Reading the figures
 
+pub fn water_in(polder: Polder, district: District) -> Int {
+  land.lowland.filter(plot => land.district(plot) == district).sum(plot => polder.water.plots[plot])
+}
+
 // What each district lifted into the canal in the last minute.
 pub fn lifted(polder: Polder) -> List<Int> {
   var by_district = List.filled(land.district_count, 0)
