@@ -11,6 +11,7 @@ import ./rules/works { Work, Works }
 import ./scene/cursor { Cursor }
 import ./scene/scene { Scene }
 import ./scene/track { Track }
+import ./stroke { Stroke }
 import ./tools
 
 const minutes_a_second = 20.0
@@ -98,7 +99,7 @@ pub fn toggle_favor(district: District) { @session.toggle_favor(district) }
 pub fn hold_storm(at: Vec2, force: Force) { @session.hold_storm(at, force) }
 pub fn release_storm() { @session.release_storm() }
 pub fn press(work: Work, plot: Plot) { tools.press(edit @session, work, plot) }
-pub fn drag(work: Work, from: Plot, to: Plot) { tools.drag(edit @session, work, from, to) }
+pub fn extend(edit stroke: Stroke, at: Vec2) { stroke.extend(edit @session, at) }
 
 // ## Trials
 

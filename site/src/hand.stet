@@ -6,11 +6,12 @@ import ./report
 import ./rules/land { Plot }
 import ./rules/trial
 import ./rules/weather { Force }
-import ./rules/works { Work, Works }
+import ./rules/works { Works }
 import ./scene/machines
 import ./scene/picture
 import ./scene/cursor { Cursor }
 import ./scene/storm
+import ./stroke { Stroke }
 import ./tools { Tool }
 
 pub var tool = Tool.storm
@@ -22,12 +23,11 @@ var is_storm_aside = false
 // The plot that the pointer is over, or the pump if it's on one's tower.
 pub var plot: Plot? = none
 
-// A storm is held by the point that's `grip` away from the heart of its rain.
-// A stroke has reached the plot `end`. It goes by the towers that stood `before` it, so that
-// clearing one doesn't leave the pointer on the plot behind.
-type Drag = storm(to: Vec2, grip: Vec2) | works(end: Plot?, before: Works)
+// What a press has taken hold of. A storm is held by the point that's `grip` away from the heart of
+// its rain, and is pulled `to` the pointer.
+type Held = storm(to: Vec2, grip: Vec2) | stroke(Stroke)
 
-var drag: Drag? = none
+var held: Held? = none
 
 // Why the tool can't be used just now.
 pub live refusal = game.session.refusal_to_use(@tool.work)
@@ -40,7 +40,7 @@ pub live pointing: Cursor? = if @refusal is none and @tool.work is some(work) {
 
 // What there is to say about the plot under the pointer, or else about the tool.
 pub live hint: Text = if @plot is some(plot)
-    and @drag is none
+    and @held is none
     and report.describe(plot, game.session.polder()) is some(text) {
   text
 } else {
@@ -78,13 +78,18 @@ pub fn press(at: Vec2) {
   @plot = pointed_at(at, game.session.works())
   if @refusal is some(why) { return refuse(why.reason) }
   work = @tool.work else {
-    @drag =
-      :storm(at, game.session.world.weather.storm.map(it => storm.grip(it, at)) else Vec2.zero())
+    grip = game.session.world.weather.storm.map(it => storm.grip(it, at)) else Vec2.zero()
+    @held = :storm(at, grip)
     return
   }
 
   pressed = @plot else return
-  if work != :pump { @drag = :works(pressed, game.session.works()) }
+
+  // Pumps are placed one at a time, so that tool has no stroke.
+  if work != :pump {
+    @held = :stroke(Stroke { work, end: pressed, before: game.session.works() })
+  }
+
   game.press(work, pressed) catch why {
     match why {
       works.Refusal(refusal) => refuse(refusal.reason)
@@ -95,44 +100,29 @@ pub fn press(at: Vec2) {
 
 pub fn refuse(reason: Str) { toasts.show(reason, kind: :warning) }
 
+// Whatever is held follows.
 pub fn move(at: Vec2) {
-  @plot = pointed_at(at, game.session.works())
-  match @drag {
-    some(:storm(_, grip)) => @drag = :storm(at, grip)
-    some(:works(end, before)) => if @tool.work is some(work) {
-      @plot = pointed_at(at, before)
-      @drag = :works(extend_stroke(work, end, at, before), before)
-    }
-    none => {}
-  }
-}
-
-// Returns the stroke's new end. On a tower, it takes in the pump but stops short of the ground
-// behind, and it goes on from there if the pointer does.
-fn extend_stroke(work: Work, end: Plot?, at: Vec2, before: Works) -> Plot? {
-  ground = picture.plot_under(at)
-  pump = machines.tower_at(at, before) else {
-    if ground is some(now) { game.drag(work, end else now, now) }
-    return ground
+  @plot = if @held is some(:stroke(stroke)) {
+    pointed_at(at, stroke.before)
+  } else {
+    pointed_at(at, game.session.works())
   }
 
-  from = end else pump
-  beside = tools.first_beside(pump, from, ground else pump)
-  game.drag(work, from, beside)
-  game.drag(work, pump, pump)
-  beside
+  if edit @held is some(:storm(to, _)) { to = at }
+  if edit @held is some(:stroke(stroke)) { game.extend(edit stroke, at) }
 }
 
 pub fn release() {
-  @drag = none
+  @held = none
   game.release_storm()
 }
 
-pub fn leave() { @plot = none }
+// Call this when the pointer goes off the canvas.
+pub fn point_away() { @plot = none }
 
 // Call this with the time that has passed. A storm is heavy, so it glides after the pointer.
 pub fn pull_storm(seconds: F64) {
-  some(:storm(to, grip)) = @drag else return
+  some(:storm(to, grip)) = @held else return
   goal = storm.on_map(to - grip)
   from = game.session.world.weather.storm?.at else goal
   game.hold_storm(goal.mix(from, exp(F32(seconds) * -9)), @force)

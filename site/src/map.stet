@@ -136,7 +136,7 @@ pub view MapCanvas() {
       @pointers.cancel(event)
       let_go()
     }
-    on.pointerleave={hand.leave()}
+    on.pointerleave={hand.point_away()}
     on.wheel.prevent={@viewing.follow(gestures.wheel(event, always_zooms: true))}
     on.contextmenu={event.prevent_default()}
   ></canvas>

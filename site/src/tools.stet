@@ -43,17 +43,9 @@ pub fn drag(edit session: Session, work: Work, from: Plot, to: Plot) {
   }
 }
 
-// Where a line first touches a pump's plot, if only by a corner. If it never does, that's its end.
-pub fn first_beside(pump: Plot, from: Plot, to: Plot) -> Plot {
-  line(from, to).first_where(plot => {
-    (land.column(plot) - land.column(pump)).abs() <= 1
-      and (land.row(plot) - land.row(pump)).abs() <= 1
-  }) else to
-}
-
 // The plots from one to another. Each shares a side with the last, so a ditch along them is
 // unbroken.
-fn line(from: Plot, to: Plot) -> List<Plot> {
+pub fn line(from: Plot, to: Plot) -> List<Plot> {
   (across, down) = (land.column(to) - land.column(from), land.row(to) - land.row(from))
   steps = across.abs() + down.abs()
   List.filled_by(steps + 1, step => {
