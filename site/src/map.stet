@@ -1,4 +1,4 @@
-// The canvas: it finds a GPU, runs the frames, and passes the pointer to the hand or the lens.
+// The canvas: it finds a GPU, runs the frames, and passes its events to the pointer or the lens.
 import browser
 import gpu
 import graphics
@@ -8,25 +8,14 @@ import extra/zoomable/buttons
 import ./game
 import ./hand
 import ./lens { Lens, most_zoom }
+import ./pointer
 
 var screen: HTMLCanvasElement? = none
 var has_gpu: Bool? = none
 var viewing = Lens {}
-var pointers = gestures.Pointers.new()
 
 // The cards are laid out to this width.
 pub live land_width = @viewing.land_width()
-
-// A finger that lands may be the first of a pinch, so it does nothing until it moves or lifts. A
-// storm can also be held still, so it takes a finger that has rested for `resting_seconds`.
-data Touch { at: Vec2, seconds: F64 = 0 }
-
-const resting_seconds = 0.3
-
-var pending_touch: Touch? = none
-
-// The right and middle buttons move the map, as two fingers do.
-var is_panning = false
 
 // A browser may take its GPU away, as after a long sleep, and then have none for a while.
 task find_gpu {
@@ -52,7 +41,7 @@ task play {
     seconds = min((now - last_frame) / 1000.0, 0.25)
     last_frame = now
     hand.pull_storm(seconds)
-    rest_finger(seconds)
+    pointer.rest(seconds)
     game.advance(seconds)
     fit(canvas)
     game.draw(canvas, @viewing.camera(), hand.pointing)
@@ -66,57 +55,7 @@ fn fit(canvas: HTMLCanvasElement) {
   if height != @viewing.height { @viewing.height = height }
 }
 
-fn press(event: PointerEvent) {
-  @pointers.press(event)
-  @is_panning = event.button != 0 or @pointers.count() > 1
-  at = @viewing.point_at(event.x, event.y)
-  if @is_panning {
-    let_go()
-  } else if event.touch {
-    @pending_touch = Touch { at }
-  } else {
-    hand.press(at)
-  }
-}
-
-fn move(event: PointerEvent) {
-  if @pointers.move(event) is some(motion) {
-    if @is_panning { return @viewing.follow(motion) }
-    press_pending()
-  } else if @pointers.count() > 0 and hand.tool != :storm {
-    // A click that slips a little isn't a stroke.
-    return
-  }
-
-  if @pending_touch is none { hand.move(@viewing.point_at(event.x, event.y)) }
-}
-
-fn lift(event: PointerEvent) {
-  if @pointers.lift(event) { press_pending() }
-  let_go()
-
-  // The tower that was under the pointer may have gone.
-  hand.move(@viewing.point_at(event.x, event.y))
-}
-
-fn rest_finger(seconds: F64) {
-  touch = @pending_touch else return
-  waited = touch.seconds + seconds
-  @pending_touch = Touch { ..touch, seconds: waited }
-  if hand.tool == :storm and waited >= resting_seconds { press_pending() }
-}
-
-// A storm makes up for the wait, since a tap lets go of it before the next frame.
-fn press_pending() {
-  touch = @pending_touch.take() else return
-  hand.press(touch.at)
-  hand.pull_storm(touch.seconds)
-}
-
-fn let_go() {
-  @pending_touch = none
-  hand.release()
-}
+fn under(event: PointerEvent) -> Vec2 { @viewing.point_at(event.x, event.y) }
 
 fn zoom_by(scale: F64) {
   @viewing.follow(Motion { x: @viewing.width / 2, y: @viewing.height / 2, scale })
@@ -129,13 +68,10 @@ pub view MapCanvas() {
     class="tool-{hand.tool.name}"
     class.is-refused={hand.refusal is not none}
     on.mount={@screen = element}
-    on.pointerdown={press(event)}
-    on.pointermove={move(event)}
-    on.pointerup={lift(event)}
-    on.pointercancel={
-      @pointers.cancel(event)
-      let_go()
-    }
+    on.pointerdown={pointer.press(event, under(event))}
+    on.pointermove={if pointer.move(event, under(event)) is some(pan) { @viewing.follow(pan) }}
+    on.pointerup={pointer.lift(event, under(event))}
+    on.pointercancel={pointer.cancel(event)}
     on.pointerleave={hand.point_away()}
     on.wheel.prevent={@viewing.follow(gestures.wheel(event, always_zooms: true))}
     on.contextmenu={event.prevent_default()}
