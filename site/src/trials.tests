@@ -2,7 +2,7 @@ import test_tabs { BrowserTab, css, open_tab, wait }
 import ./app
 import ./tab {
   after_first_storm, color, count_in, favored, hurry, is_sandy, is_white, look, middle_of, numbers,
-  open_calm_world, open_trial, press_at, spot, stroke, what_is_at,
+  open_calm_world, open_trial, open_world, press_at, spot, stroke, what_is_at,
 }
 
 with test_tabs
@@ -204,6 +204,21 @@ test "the storm's way is drawn while the player builds, and a finished run shows
 // ## The scores
 
 const first_score = "Homes 11 h 24 Crops 798 h 34 209 guilders"
+
+test "the first game in README.md runs as it's shown" {
+  set_time_limit(10m)
+  page = open_world()
+  page.click("Wild weather")
+  wait(45s)
+  page.click("Try that storm again")
+  wait(400ms)
+  expect score_cards(page)[0] == "Homes 11 h 24 Crops 798 h 34 209 guilders"
+  page.click("Favor Oudedorp")
+  page.click("Run")
+  skip(page)
+  favoring = "Homes 10 h 46 Crops 828 h 38 209 guilders Favored Oudedorp"
+  expect score_cards(page)[1..] == [favoring, favoring] and page.is_visible("Build again")
+}
 
 test "three scores stand side by side, with their districts, and any one's works can be put back" {
   set_time_limit(10m)
