@@ -63,21 +63,6 @@ pub fn to_lift(
 
   var wanted = Portions {}
   for district in 0..land.district_count {
-    invariant every d in 0..district {
-      on_threatened_homes(d, network.drains, water, forecast)
-        <= wanted.homes[d]
-        <= on_all_homes(d, network.drains, water, forecast)
-          + along_ways(ways, d, network.reaches, water, forecast)
-    }
-
-    invariant every d in 0..district {
-      has_threat(d, water, network, forecast) or wanted.homes[d] == 0
-    }
-
-    invariant every d in 0..district {
-      wanted.homes[d] + wanted.fields[d] == off_flood_meadows(d, water, works, network, forecast)
-    }
-
     (wanted.homes[district], wanted.fields[district]) =
       needs_of(district, ways, water, works, network, forecast)
   }

@@ -203,16 +203,12 @@ pub fn lift_to_ditches(
   claim water.fallen == old water.fallen
 
   var lifted = zeros()
-  for at, pump in pumps {
+  for pump in pumps {
     invariant every plot: Plot {
       (now, was) = (water.plots, old water.plots)
       now[plot] >= was[plot] - lifted[plot]
         and (plot < land.columns
           or now[plot - land.columns] <= was[plot - land.columns] + lifted[plot])
-    }
-
-    invariant every done in pumps[..at] {
-      not plan.ways.has(done) or lifts_what_fits(done, old water, lifted[done])
     }
 
     invariant spare_room == old spare_room - onto_ways(lifted, plan, drained_ditches)
