@@ -386,6 +386,10 @@ fn after_presses(page: BrowserTab, x: F64, y: F64, count: Int, is_finger: Bool) 
 
   wait(600ms)
   page.point_at(css("main"), x, y)
+
+  // The browser may or may not have noticed already that the pointer is on what the shield hid. So
+  // this waits until any tooltip there is showing either way.
+  wait(400ms)
   page.screen()
 }
 
